@@ -1,0 +1,24 @@
+# Notes
+
+## Open questions about the spec
+1. **What settles the remaining places?** The group's size is exact, so the two ranks can't both be
+   absolute. We do as stock indexes do, and let either one start a replacement. An outsider at the
+   entry rank displaces the lowest member, even one who hasn't passed the exit rank. A member past
+   the exit rank gives way to the best outsider, even one who hasn't reached the entry rank.
+2. **What makes an item eligible?** Being in the ranking. So a caller who cuts the ranking short
+   makes the members below the cut ineligible.
+3. **Does replacing an ineligible member use up the turnover limit?** No: we read "other
+   replacements" as the only ones that count. Nor does filling an empty place, or shrinking.
+4. **What if the requested size is below the number of members?** The size wins over the turnover
+   limit. It wins over a minimum stay only when there are more such members than places.
+
+## Rules that must always hold
+1. The group has exactly the size that I asked for, or every eligible item if there are too few.
+   Nobody is in it twice.
+2. An ineligible member always leaves, and nothing ineligible ever gets in.
+3. No more eligible members are replaced than my turnover limit allows.
+4. No member is displaced by an outsider who ranks below it.
+5. An eligible member serves its minimum stay, unless I shrink the group until there's no room.
+6. Borderline members don't flicker: nobody is replaced unless an outsider has reached the entry
+   rank, or a member has fallen past the exit rank.
+7. Every entry, exit and deferral is reported once, with a reason that's true.
