@@ -19,11 +19,15 @@ pub fn decide(standings: [Standing], rules: Rules) -> List<Verdict> {
   for standing in standings {
     match standing {
       :outsider => {
-        verdicts.push(if outsiders < plan.vacancies { :enters } else { :stays_out })
+        verdicts.push(
+          if outsiders < plan.vacancies + plan.replacements { :enters } else { :stays_out }
+        )
         outsiders += 1
       }
       :member => {
-        verdicts.push(if members < plan.members_with_room { :stays } else { :leaves })
+        verdicts.push(
+          if members < plan.members_with_room - plan.replacements { :stays } else { :leaves }
+        )
         members += 1
       }
     }
@@ -37,10 +41,23 @@ type Plan {
   vacancies: Int,
   // The members that the group has room for.
   members_with_room: Int,
+  // How many of those members give way to outsiders.
+  replacements: Int,
 }
 
 fn plan_for(standings: [Standing], rules: Rules) -> Plan {
   places = min(rules.size, standings.size)
-  members_with_room = min(standings.count(standing => standing == :member), places)
-  Plan { vacancies: places - members_with_room, members_with_room }
+  members_with_room = min(count_in_top(standings, standings.size, :member), places)
+  vacancies = places - members_with_room
+
+  // The two sides are paired off, so one replacement can settle both an entry and an exit.
+  entries_due = count_in_top(standings, rules.entry_rank, :outsider) - vacancies
+  exits_due = members_with_room - count_in_top(standings, rules.exit_rank, :member)
+  replacements_due = max(max(entries_due, exits_due), 0)
+
+  Plan { vacancies, members_with_room, replacements: min(replacements_due, rules.turnover_limit) }
+}
+
+fn count_in_top(standings: [Standing], last_rank: Size, wanted: Standing) -> Size {
+  standings.first_items(last_rank).count(standing => standing == wanted)
 }

@@ -6,9 +6,16 @@ must only panic explicitly
 
 import ./selection { Standing }
 
+// Ranks count from 1, and have to satisfy entry_rank <= size <= exit_rank.
 pub data Rules {
   // How many members the group should have.
   size: Size,
+  // An outsider at this rank or better is due to enter.
+  entry_rank: Size,
+  // A member ranked worse than this is due to leave.
+  exit_rank: Size,
+  // The most eligible members that one update may replace.
+  turnover_limit: Size,
 }
 
 // `served` counts the updates in a row that have chosen this member, so it's 1 for a new one.
@@ -20,11 +27,16 @@ pub data Outcome<Id: Owned> {
 }
 
 // Each number is an index into the list that was passed, counted from 0.
-pub type Problem = repeated_in_ranking(Int) | repeated_in_members(Int) | served_out_of_range(Int)
+pub type Problem =
+  | ranks_out_of_order
+  | repeated_in_ranking(Int)
+  | repeated_in_members(Int)
+  | served_out_of_range(Int)
 
 Problem is Shown {
   fn text(self) -> Text {
     match self {
+      :ranks_out_of_order => "the rules need entry_rank <= size <= exit_rank"
       :repeated_in_ranking(at) => "ranking[{at}] repeats an earlier id"
       :repeated_in_members(at) => "members[{at}] repeats an earlier id"
       :served_out_of_range(at) => "members[{at}].served is negative, or too large to add 1 to"
@@ -39,6 +51,9 @@ pub fn update<Id: Owned + Key + Copy>(
   members: [Member<Id>],
   rules: Rules,
 ) -> Outcome<Id> fails Problem {
+  // Otherwise, even a group that's just the top of the ranking would have changes due.
+  if not (rules.entry_rank <= rules.size <= rules.exit_rank) { fail :ranks_out_of_order }
+
   _ = eligible_ids(ranking)
   served = served_by_id(members)
   standings = ranking.map(id => standing_of(served.get(id)))

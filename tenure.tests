@@ -9,7 +9,8 @@ fn group_after(ranking: Str, members: [Member<Text>], rules: Rules) -> Text {
   update(letters(ranking), members, rules).members.map(member => member.id).join("")
 }
 
-const three = Rules { size: 3 }
+const three = Rules { size: 3, entry_rank: 2, exit_rank: 4, turnover_limit: 3 }
+const frozen = Rules { ..three, turnover_limit: 0 }
 
 test "the first group is the top of the ranking" { expect group_after("abcde", [], three) == "abc" }
 
@@ -39,4 +40,51 @@ test "a repeated id is refused" {
 test "a length of service that can't be counted on from is refused" {
   members = serving("a") + serving("b", each(-1, Int.max_value()))
   expect group_after("abc", members, three) fails :served_out_of_range(1)
+}
+
+test "a member at the exit rank keeps its place from an outsider just short of the entry rank" {
+  expect group_after("abcde", serving("abd"), three) == "abd"
+}
+
+test "an outsider at the entry rank displaces the lowest member" {
+  expect group_after("abcde", serving("acd"), three) == "abc"
+}
+
+test "a member past the exit rank gives way to the best outsider" {
+  expect group_after("abcde", serving("abe"), three) == "abc"
+}
+
+test "one replacement settles both an entry and an exit that are due" {
+  expect group_after("abcde", serving("ade"), three) == "abd"
+}
+
+test "an outsider at the entry rank takes an empty place before anyone else's" {
+  expect group_after("abcde", serving("adx"), three) == "abd"
+}
+
+test "under the turnover limit, the best outsiders replace the lowest members" {
+  expect group_after("abcdefg", serving("efg"), three) == "abc"
+  expect group_after("abcdefg", serving("efg"), Rules { ..three, turnover_limit: 2 }) == "abe"
+  expect group_after("abcdefg", serving("efg"), Rules { ..three, turnover_limit: 1 }) == "aef"
+  expect group_after("abcdefg", serving("efg"), frozen) == "efg"
+}
+
+test "ineligible members are replaced without using up the turnover limit" {
+  expect group_after("abcdefg", serving("xyz"), frozen) == "abc"
+  expect group_after("abcdefg", serving("xfg"), Rules { ..three, turnover_limit: 1 }) == "abf"
+}
+
+test "the turnover limit doesn't stop a group from growing or shrinking" {
+  expect group_after("abcdefg", serving("g"), frozen) == "abg"
+  expect group_after("abcdefg", serving("cdefg"), frozen) == "cde"
+}
+
+test "a group can have no places" {
+  expect group_after("ab", serving("ab"), Rules { ..three, size: 0, entry_rank: 0 }) == ""
+}
+
+test "the size has to lie between the two ranks" {
+  expect group_after("abc", [], Rules { ..three, size: each(1, 5) }) fails :ranks_out_of_order
+  expect group_after("abcde", [], Rules { ..three, size: 2 }) == "ab"
+  expect group_after("abcde", [], Rules { ..three, size: 4 }) == "abcd"
 }
