@@ -16,6 +16,8 @@ pub data Rules {
   exit_rank: Size,
   // The most eligible members that one update may replace.
   turnover_limit: Size,
+  // An eligible member can't be replaced until it has served this many updates.
+  minimum_stay: Size = 0,
 }
 
 // `served` counts the updates in a row that have chosen this member, so it's 1 for a new one.
@@ -56,7 +58,7 @@ pub fn update<Id: Owned + Key + Copy>(
 
   _ = eligible_ids(ranking)
   served = served_by_id(members)
-  standings = ranking.map(id => standing_of(served.get(id)))
+  standings = ranking.map(id => standing_of(served.get(id), rules))
 
   var chosen = List<Member<Id>>()
   for at, verdict in selection.decide(standings, rules) {
@@ -72,8 +74,9 @@ pub fn update<Id: Owned + Key + Copy>(
 // A count of updates that one more can be added to.
 type Served = Int where 0 <= it < Int.max_value()
 
-fn standing_of(served: Served?) -> Standing {
-  if served is none { :outsider } else { :member }
+fn standing_of(served: Served?, rules: Rules) -> Standing {
+  updates = served else return :outsider
+  if updates < rules.minimum_stay { :protected } else { :replaceable }
 }
 
 // An id that's listed twice has two ranks, and could take two places.

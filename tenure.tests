@@ -9,7 +9,7 @@ fn group_after(ranking: Str, members: [Member<Text>], rules: Rules) -> Text {
   update(letters(ranking), members, rules).members.map(member => member.id).join("")
 }
 
-const three = Rules { size: 3, entry_rank: 2, exit_rank: 4, turnover_limit: 3 }
+const three = Rules { size: 3, entry_rank: 2, exit_rank: 4, turnover_limit: 3, minimum_stay: 2 }
 const frozen = Rules { ..three, turnover_limit: 0 }
 
 test "the first group is the top of the ranking" { expect group_after("abcde", [], three) == "abc" }
@@ -87,4 +87,26 @@ test "the size has to lie between the two ranks" {
   expect group_after("abc", [], Rules { ..three, size: each(1, 5) }) fails :ranks_out_of_order
   expect group_after("abcde", [], Rules { ..three, size: 2 }) == "ab"
   expect group_after("abcde", [], Rules { ..three, size: 4 }) == "abcd"
+}
+
+test "a member can be replaced once it has served exactly the minimum stay" {
+  expect group_after("abcde", serving("ab") + serving("e", 1), three) == "abe"
+  expect group_after("abcde", serving("ab") + serving("e", 2), three) == "abc"
+}
+
+test "a minimum stay doesn't keep an ineligible member" {
+  expect group_after("abcde", serving("abx", 1), three) == "abc"
+}
+
+test "an outsider passes over a protected member, and displaces the next lowest" {
+  expect group_after("abcde", serving("ad") + serving("e", 1), three) == "abe"
+}
+
+test "a member who ranks within the size doesn't pay for a worse one's minimum stay" {
+  expect group_after("abcde", serving("bc") + serving("e", 1), three) == "bce"
+}
+
+test "a group that shrinks keeps its protected members while it has room" {
+  expect group_after("abcdef", serving("ab") + serving("ef", 1), three) == "aef"
+  expect group_after("abcdef", serving("a") + serving("cdef", 1), three) == "cde"
 }
