@@ -3,33 +3,40 @@
 // Among items of the same standing, a better rank always wins. So it's enough to work out how many
 // of each standing get a place, and then to hand those places out from the top.
 
+import ./reasons { DeferralReason, EntryReason, ExitReason }
 import ./tenure { Rules }
 
 // What an eligible item is before the update. A member is protected during its minimum stay.
 pub type Standing = outsider | protected | replaceable
 
-pub type Verdict = stays | enters | leaves | stays_out
+// An item that stays where it was has a reason only if it was due to move.
+pub type Verdict =
+  | enters(EntryReason)
+  | leaves(ExitReason)
+  | stays_in(DeferralReason?)
+  | stays_out(DeferralReason?)
 
-pub fn Verdict.is_in_group(self) -> Bool { self is :stays | :enters }
+pub fn Verdict.is_in_group(self) -> Bool { self is :enters(_) | :stays_in(_) }
 
 // Returns a verdict for each of the standings, which are in the ranking's order.
 pub fn decide(standings: [Standing], rules: Rules) -> List<Verdict> {
   plan = plan_for(standings, rules)
   var verdicts = List<Verdict>()
   var outsiders = 0, protected = 0, replaceable = 0
-  for standing in standings {
+  for at, standing in standings {
+    rank = at + 1
     match standing {
       :outsider => {
         outsiders += 1
-        verdicts.push(plan.for_outsider(outsiders))
+        verdicts.push(plan.for_outsider(outsiders, rank, rules))
       }
       :protected => {
         protected += 1
-        verdicts.push(plan.for_protected(protected))
+        verdicts.push(plan.for_protected(protected, rank, rules))
       }
       :replaceable => {
         replaceable += 1
-        verdicts.push(plan.for_replaceable(replaceable))
+        verdicts.push(plan.for_replaceable(replaceable, rank, rules))
       }
     }
   }
@@ -43,7 +50,9 @@ type Plan {
   // The members of each kind that the group has room for.
   protected_with_room: Size,
   replaceable_with_room: Size,
-  // How many of those replaceable members give way to outsiders.
+  // How many of those replaceable members would give way to outsiders if there were no turnover
+  // limit, and how many do.
+  replacements_due: Size,
   replacements: Size,
 }
 
@@ -65,7 +74,7 @@ fn plan_for(standings: [Standing], rules: Rules) -> Plan {
   replacements_due = max(min(max(entries_due, exits_due), can_make_way), 0)
   replacements = min(replacements_due, rules.turnover_limit)
 
-  Plan { vacancies, protected_with_room, replaceable_with_room, replacements }
+  Plan { vacancies, protected_with_room, replaceable_with_room, replacements_due, replacements }
 }
 
 fn count_in_top(standings: [Standing], last_rank: Size, wanted: Standing) -> Size {
@@ -74,14 +83,37 @@ fn count_in_top(standings: [Standing], last_rank: Size, wanted: Standing) -> Siz
 
 // In each of these, `nth` is 1 for the best item of that standing.
 
-fn Plan.for_outsider(self, nth: Int) -> Verdict {
-  if nth <= @vacancies + @replacements { :enters } else { :stays_out }
+fn Plan.for_outsider(self, nth: Int, rank: Int, rules: Rules) -> Verdict {
+  is_due = rank <= rules.entry_rank
+  if nth <= @vacancies {
+    :enters(:vacancy)
+  } else if nth <= @vacancies + @replacements {
+    :enters(if is_due { :reached_entry_rank } else { :best_outsider })
+  } else if not is_due {
+    :stays_out(none)
+  } else if nth <= @vacancies + @replacements_due {
+    :stays_out(:entry_over_limit)
+  } else {
+    :stays_out(:entry_behind_stay)
+  }
 }
 
-fn Plan.for_protected(self, nth: Int) -> Verdict {
-  if nth <= @protected_with_room { :stays } else { :leaves }
+fn Plan.for_protected(self, nth: Int, rank: Int, rules: Rules) -> Verdict {
+  is_due = rank > rules.exit_rank
+  if nth > @protected_with_room {
+    :leaves(:group_shrank)
+  } else {
+    :stays_in(if is_due { :exit_within_stay } else { none })
+  }
 }
 
-fn Plan.for_replaceable(self, nth: Int) -> Verdict {
-  if nth <= @replaceable_with_room - @replacements { :stays } else { :leaves }
+fn Plan.for_replaceable(self, nth: Int, rank: Int, rules: Rules) -> Verdict {
+  is_due = rank > rules.exit_rank
+  if nth > @replaceable_with_room {
+    :leaves(:group_shrank)
+  } else if nth > @replaceable_with_room - @replacements {
+    :leaves(if is_due { :past_exit_rank } else { :displaced })
+  } else {
+    :stays_in(if is_due { :exit_over_limit } else { none })
+  }
 }

@@ -4,6 +4,7 @@ pub module
 
 must only panic explicitly
 
+import ./reasons
 import ./selection { Standing }
 
 // Ranks count from 1, and have to satisfy entry_rank <= size <= exit_rank.
@@ -26,7 +27,23 @@ pub data Member<Id: Owned> { id: Id, served: Int }
 pub data Outcome<Id: Owned> {
   // The new group, best first. Pass it to the next update as it is.
   members: List<Member<Id>>,
+  // These are best first too. The exits end with the ineligible members, in the order given.
+  entries: List<Entry<Id>>,
+  exits: List<Exit<Id>>,
+  deferrals: List<Deferral<Id>>,
 }
+
+pub data Entry<Id: Owned> { id: Id, rank: Int, reason: EntryReason }
+
+// An ineligible member has no rank.
+pub data Exit<Id: Owned> { id: Id, rank: Int?, reason: ExitReason }
+
+// An outsider who was due to enter and didn't, or a member who was due to leave and didn't.
+pub data Deferral<Id: Owned> { id: Id, rank: Int, reason: DeferralReason }
+
+pub type EntryReason = reasons.EntryReason
+pub type ExitReason = reasons.ExitReason
+pub type DeferralReason = reasons.DeferralReason
 
 // Each number is an index into the list that was passed, counted from 0.
 pub type Problem =
@@ -56,19 +73,35 @@ pub fn update<Id: Owned + Key + Copy>(
   // Otherwise, even a group that's just the top of the ranking would have changes due.
   if not (rules.entry_rank <= rules.size <= rules.exit_rank) { fail :ranks_out_of_order }
 
-  _ = eligible_ids(ranking)
+  eligible = eligible_ids(ranking)
   served = served_by_id(members)
   standings = ranking.map(id => standing_of(served.get(id), rules))
 
-  var chosen = List<Member<Id>>()
+  var outcome = Outcome<Id> { members: [], entries: [], exits: [], deferrals: [] }
   for at, verdict in selection.decide(standings, rules) {
     id = ranking[at]
+    rank = at + 1
     if verdict.is_in_group() {
-      chosen.push(Member { id, served: (served.get(id) else 0) + 1 })
+      outcome.members.push(Member { id, served: (served.get(id) else 0) + 1 })
+    }
+
+    match verdict {
+      :enters(reason) => outcome.entries.push(Entry { id, rank, reason })
+      :leaves(reason) => outcome.exits.push(Exit { id, rank, reason })
+      :stays_in(some(reason)) | :stays_out(some(reason)) => {
+        outcome.deferrals.push(Deferral { id, rank, reason })
+      }
+      :stays_in(none) | :stays_out(none) => {}
     }
   }
 
-  Outcome { members: chosen }
+  for member in members {
+    if not eligible.has(member.id) {
+      outcome.exits.push(Exit { id: member.id, rank: none, reason: :ineligible })
+    }
+  }
+
+  outcome
 }
 
 // A count of updates that one more can be added to.

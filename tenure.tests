@@ -9,6 +9,20 @@ fn group_after(ranking: Str, members: [Member<Text>], rules: Rules) -> Text {
   update(letters(ranking), members, rules).members.map(member => member.id).join("")
 }
 
+// Lists the entries, the exits and the deferrals, as "+a1 vacancy", "-x ineligible" and so on.
+fn reasons_for(ranking: Str, members: [Member<Text>], rules: Rules) -> List<Text> {
+  outcome = update(letters(ranking), members, rules)
+  entries = outcome.entries.map(entry => "+{entry.id}{entry.rank} {entry.reason.name}")
+  exits = outcome.exits.map(exit => {
+    rank = if exit.rank is some(number) { "{number}" } else { "" }
+    "-{exit.id}{rank} {exit.reason.name}"
+  })
+
+  entries
+    + exits
+    + outcome.deferrals.map(put_off => "{put_off.id}{put_off.rank} {put_off.reason.name}")
+}
+
 const three = Rules { size: 3, entry_rank: 2, exit_rank: 4, turnover_limit: 3, minimum_stay: 2 }
 const frozen = Rules { ..three, turnover_limit: 0 }
 
@@ -109,4 +123,39 @@ test "a member who ranks within the size doesn't pay for a worse one's minimum s
 test "a group that shrinks keeps its protected members while it has room" {
   expect group_after("abcdef", serving("ab") + serving("ef", 1), three) == "aef"
   expect group_after("abcdef", serving("a") + serving("cdef", 1), three) == "cde"
+}
+
+test "there's nothing to report while everyone is between the two ranks" {
+  expect reasons_for("abcde", serving("abd"), three).is_empty()
+}
+
+test "each entry and exit has its reason" {
+  expect reasons_for("abcde", serving("acd"), three) == ["+b2 reached_entry_rank", "-d4 displaced"]
+  expect reasons_for("abcde", serving("abe"), three) == ["+c3 best_outsider", "-e5 past_exit_rank"]
+  expect reasons_for("abcde", serving("abx"), three) == ["+c3 vacancy", "-x ineligible"]
+  expect reasons_for("abcde", serving("yxabcd"), three)
+    == ["-d4 group_shrank", "-y ineligible", "-x ineligible"]
+}
+
+test "the turnover limit defers both sides of a replacement" {
+  expect reasons_for("abcde", serving("ace"), frozen)
+    == ["b2 entry_over_limit", "e5 exit_over_limit"]
+}
+
+test "a minimum stay defers both sides of a replacement, whatever the limit" {
+  expect reasons_for("abcde", serving("ace", 1), each(three, frozen))
+    == ["b2 entry_behind_stay", "e5 exit_within_stay"]
+}
+
+test "two outsiders can be waiting for different reasons" {
+  expect reasons_for("abcde", serving("cd") + serving("e", 1), frozen)
+    == ["a1 entry_over_limit", "b2 entry_behind_stay", "e5 exit_within_stay"]
+}
+
+test "reasons and problems print as sentences" {
+  expect "{EntryReason.vacancy}" == "a place was empty"
+  expect "{ExitReason.ineligible}" == "it isn't eligible"
+  expect "{DeferralReason.exit_within_stay}"
+    == "it's due to leave, but hasn't served its minimum stay"
+  expect "{Problem.repeated_in_ranking(3)}" == "ranking[3] repeats an earlier id"
 }
