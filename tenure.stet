@@ -17,6 +17,8 @@ pub data Rules {
   exit_rank: Size,
   // The most eligible members that one update may replace.
   turnover_limit: Size,
+  // The most items that the reserve list may have.
+  reserve_size: Size,
   // An eligible member can't be replaced until it has served this many updates.
   minimum_stay: Size = 0,
 }
@@ -27,6 +29,8 @@ pub data Member<Id: Owned> { id: Id, served: Int }
 pub data Outcome<Id: Owned> {
   // The new group, best first. Pass it to the next update as it is.
   members: List<Member<Id>>,
+  // The best eligible items outside the new group, best first. They may have only just left it.
+  reserves: List<Id>,
   // These are best first too. The exits end with the ineligible members, in the order given.
   entries: List<Entry<Id>>,
   exits: List<Exit<Id>>,
@@ -77,12 +81,14 @@ pub fn update<Id: Owned + Key + Copy>(
   served = served_by_id(members)
   standings = ranking.map(id => standing_of(served.get(id), rules))
 
-  var outcome = Outcome<Id> { members: [], entries: [], exits: [], deferrals: [] }
+  var outcome = Outcome<Id> { members: [], reserves: [], entries: [], exits: [], deferrals: [] }
   for at, verdict in selection.decide(standings, rules) {
     id = ranking[at]
     rank = at + 1
     if verdict.is_in_group() {
       outcome.members.push(Member { id, served: (served.get(id) else 0) + 1 })
+    } else if outcome.reserves.size < rules.reserve_size {
+      outcome.reserves.push(id)
     }
 
     match verdict {

@@ -23,7 +23,15 @@ fn reasons_for(ranking: Str, members: [Member<Text>], rules: Rules) -> List<Text
     + outcome.deferrals.map(put_off => "{put_off.id}{put_off.rank} {put_off.reason.name}")
 }
 
-const three = Rules { size: 3, entry_rank: 2, exit_rank: 4, turnover_limit: 3, minimum_stay: 2 }
+const three = Rules {
+  size: 3,
+  entry_rank: 2,
+  exit_rank: 4,
+  turnover_limit: 3,
+  reserve_size: 2,
+  minimum_stay: 2,
+}
+
 const frozen = Rules { ..three, turnover_limit: 0 }
 
 test "the first group is the top of the ranking" { expect group_after("abcde", [], three) == "abc" }
@@ -158,4 +166,14 @@ test "reasons and problems print as sentences" {
   expect "{DeferralReason.exit_within_stay}"
     == "it's due to leave, but hasn't served its minimum stay"
   expect "{Problem.repeated_in_ranking(3)}" == "ranking[3] repeats an earlier id"
+}
+
+test "the reserves are the best items left outside, even one that has just left" {
+  expect update(letters("abcdefg"), serving("abd"), three).reserves == ["c", "e"]
+  expect update(letters("abcdefg"), serving("acd"), three).reserves == ["d", "e"]
+}
+
+test "the reserve list is short if too few eligible items are left" {
+  expect update(letters("abcd"), serving("x"), three).reserves == ["d"]
+  expect update(letters("abcd"), [], Rules { ..three, reserve_size: 0 }).reserves.is_empty()
 }
