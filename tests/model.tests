@@ -1,0 +1,174 @@
+// Compares the package with a slow model, which moves one item at a time as README.md describes.
+import random
+import tenure { Deferral, DeferralReason, Entry, Exit, Member, Outcome, Rules }
+
+data Week { ranking: List<Int>, members: List<Member<Int>>, rules: Rules }
+
+fn Week.rank(self, id: Int) -> Int { (@ranking.find(id) else panic("it's eligible")) + 1 }
+
+fn Week.served(self, id: Int) -> Int {
+  @members.first_where(member => member.id == id)?.served else 0
+}
+
+fn Week.was_member(self, id: Int) -> Bool { @members.any(member => member.id == id) }
+
+fn Week.may_leave(self, id: Int) -> Bool { @was_member(id) and @served(id) >= @rules.minimum_stay }
+
+data Moves { group: Set<Int>, entries: List<Entry<Int>> = [], exits: List<Exit<Int>> = [] }
+
+fn Week.moves(self, turnover_limit: Int) -> Moves {
+  var moves = Moves { group: Set.of(@ranking.filter(id => @was_member(id))) }
+  while moves.group.size > @rules.size {
+    inside = @ranking.filter(id => moves.group.has(id))
+    id = inside.filter(each_id => @may_leave(each_id)).last() else inside[inside.size - 1]
+    _ = moves.group.swap_remove(id)
+    moves.exits.push(Exit { id, rank: @rank(id), reason: :group_shrank })
+  }
+
+  while moves.group.size < @rules.size {
+    id = @ranking.first_where(each_id => not moves.group.has(each_id)) else break
+    moves.group.add(id)
+    moves.entries.push(Entry { id, rank: @rank(id), reason: :vacancy })
+  }
+
+  for _ in 0..turnover_limit {
+    best = @ranking.first_where(id => not moves.group.has(id) and not @was_member(id)) else break
+    worst = @ranking.last_where(id => moves.group.has(id) and @may_leave(id)) else break
+    has_reached = @rank(best) <= @rules.entry_rank
+    has_fallen = @rank(worst) > @rules.exit_rank
+    if @rank(worst) <= @rules.size or not (has_reached or has_fallen) { break }
+
+    _ = moves.group.swap_remove(worst)
+    moves.group.add(best)
+    moves.entries.push(Entry {
+      id: best,
+      rank: @rank(best),
+      reason: if has_reached { :reached_entry_rank } else { :best_outsider },
+    })
+
+    moves.exits.push(Exit {
+      id: worst,
+      rank: @rank(worst),
+      reason: if has_fallen { :past_exit_rank } else { :displaced },
+    })
+  }
+
+  moves
+}
+
+// The turnover limit is to blame for just what would have happened without it.
+fn Week.deferral(self, id: Int, group: Set<Int>, unlimited: Set<Int>) -> DeferralReason? {
+  if group.has(id) and @rank(id) > @rules.exit_rank {
+    if unlimited.has(id) { :exit_within_stay } else { :exit_over_limit }
+  } else if not group.has(id) and not @was_member(id) and @rank(id) <= @rules.entry_rank {
+    if unlimited.has(id) { :entry_over_limit } else { :entry_behind_stay }
+  } else {
+    none
+  }
+}
+
+fn Week.expected(self) -> Outcome<Int> {
+  Moves { group, entries, exits } = @moves(@rules.turnover_limit)
+  unlimited = @moves(@ranking.size).group
+  ineligible = @members.filter(member => not @ranking.has(member.id))
+  Outcome {
+    members: @ranking.filter(id => group.has(id)).map(id => Member { id, served: @served(id) + 1 }),
+    reserves: @ranking.filter(id => not group.has(id)).first_items(@rules.reserve_size),
+    entries: entries.sorted_by(entry => entry.rank),
+    exits: exits.sorted_by(exit => @rank(exit.id))
+      + ineligible.map(member => Exit<Int> { id: member.id, rank: none, reason: :ineligible }),
+    deferrals: @ranking.filter_map(id => {
+      some(Deferral { id, rank: @rank(id), reason: try @deferral(id, group, unlimited) })
+    }),
+  }
+}
+
+fn Week.outcome(self) -> Outcome<Int> { tenure.update(@ranking, @members, @rules) }
+
+// Every way for the items to be outsiders, protected members or other members, under every choice
+// of rules that could make a difference.
+fn small_weeks(items: Size) -> List<Week> {
+  var weeks = List<Week>()
+  for pattern in 0..3.pow(items) {
+    ranking = List.filled_by(items, id => id)
+    members = ranking
+      .map(id => Member { id, served: pattern / 3.pow(id) % 3 })
+      .filter(member => member.served > 0)
+    for size in 0..=items + 1 {
+      for entry_rank in 0..=size {
+        for exit_rank in size..=items + 1 {
+          for turnover_limit in 0..=items / 2 {
+            rules = Rules {
+              size,
+              entry_rank,
+              exit_rank,
+              turnover_limit,
+              reserve_size: 2,
+              minimum_stay: 2,
+            }
+
+            weeks.push(Week { ranking, members, rules })
+          }
+        }
+      }
+    }
+  }
+
+  weeks
+}
+
+test "every update of up to five items agrees with the model" {
+  set_time_limit(120s)
+  for week in small_weeks(each(0..=5)) { expect week.outcome() == week.expected() }
+}
+
+// Draws a ranking of most of 30 items, and rules that suit it.
+fn random_week(edit rng: random.Rng, take members: List<Member<Int>>) -> Week {
+  var ranking = List.filled_by(30, id => id)
+  rng.shuffle(edit ranking)
+  ranking.truncate(30 - rng.below(6))
+  size = 10 + rng.below(4)
+  rules = Rules {
+    size,
+    entry_rank: size - rng.below(8),
+    exit_rank: size + rng.below(12),
+    turnover_limit: rng.below(7),
+    reserve_size: rng.below(20),
+    minimum_stay: rng.below(5),
+  }
+
+  rng.shuffle(edit members)
+  Week { ranking, members, rules }
+}
+
+test "a run of larger updates agrees with the model" (seed: u64) {
+  var rng = random.new(seed), members = List<Member<Int>>()
+  for _ in 0..10 {
+    week = random_week(edit rng, members)
+    expect week.outcome() == week.expected()
+    members = week.outcome().members
+  }
+}
+
+// This is what the package is for, so it's tested without the model.
+test "while the ranking holds still, the group settles and nobody's move is undone" (seed: u64) {
+  var rng = random.new(seed)
+  var week = random_week(edit rng, [])
+  week.members = week.outcome().members
+  rng.shuffle(edit week.ranking)
+  week.rules.turnover_limit += 1
+
+  var moved = Set<Int>()
+  for _ in 0..week.rules.minimum_stay + week.rules.size {
+    outcome = week.outcome()
+    for id in outcome.entries.map(entry => entry.id) + outcome.exits.map(exit => exit.id) {
+      expect not moved.has(id)
+      moved.add(id)
+    }
+
+    week.members = outcome.members
+  }
+
+  last = week.outcome()
+  expect last.entries.is_empty() and last.exits.is_empty() and last.deferrals.is_empty()
+}
