@@ -20,10 +20,63 @@ pub fn Verdict.is_in_group(self) -> Bool { self is :enters(_) | :stays_in(_) }
 
 // Returns a verdict for each of the standings, which are in the ranking's order.
 pub fn decide(standings: [Standing], rules: Rules) -> List<Verdict> {
+  proved require rules.entry_rank <= rules.size <= rules.exit_rank
+
+  spec members = standings.count(standing => standing != :outsider)
+  spec protected_members = standings.count(standing => standing == :protected)
+
+  claim result.size == standings.size
+  claim every at, verdict in result {
+    (standings[at] == :outsider) == (verdict is :enters(_) | :stays_out(_))
+  }
+
+  claim result.count(verdict => verdict.is_in_group()) == min(rules.size, standings.size)
+  claim result.count(verdict => verdict is :leaves(_))
+    <= rules.turnover_limit + max(members - rules.size, 0)
+
+  claim every i, exit in result {
+    every j, entry in result {
+      if exit is :leaves(_) and entry is :enters(_) { j < i }
+    }
+  }
+
+  claim if protected_members <= rules.size {
+    every at, verdict in result {
+      if standings[at] == :protected { verdict is :stays_in(_) }
+    }
+  }
+
+  claim if members <= rules.size and nothing_is_due(standings, rules) {
+    every verdict in result { verdict is not :leaves(_) }
+  }
+
+  proof tallies_add_up(standings)
+  proof tally_grows(standings, min(rules.size, standings.size), standings.size, :outsider)
   plan = plan_for(standings, rules)
   var verdicts = List<Verdict>()
   var outsiders = 0, protected = 0, replaceable = 0
   for at, standing in standings {
+    invariant outsiders == tally(standings[..at], :outsider)
+    invariant protected == tally(standings[..at], :protected)
+    invariant replaceable == tally(standings[..at], :replaceable)
+    invariant verdicts.count(verdict => verdict.is_in_group())
+      == min(outsiders, plan.vacancies + plan.replacements)
+        + min(protected, plan.protected_with_room)
+        + min(replaceable, plan.replaceable_with_room - plan.replacements)
+    invariant verdicts.count(verdict => verdict is :leaves(_))
+      == max(protected - plan.protected_with_room, 0)
+        + max(replaceable - plan.replaceable_with_room + plan.replacements, 0)
+    invariant every i, verdict in verdicts {
+      if verdict is :enters(_) { i < rules.size and plan.vacancies + plan.replacements > 0 }
+    }
+
+    invariant every i, verdict in verdicts {
+      if verdict is :leaves(_) { i >= rules.size or plan.vacancies + plan.replacements == 0 }
+    }
+
+    proof tally_grows(standings, at + 1, standings.size, standing)
+    proof tally_grows(standings, at + 1, min(rules.size, standings.size), standing)
+    proof tally_grows(standings, min(rules.size, standings.size), at, standing)
     rank = at + 1
     match standing {
       :outsider => {
@@ -57,6 +110,31 @@ type Plan {
 }
 
 fn plan_for(standings: [Standing], rules: Rules) -> Plan {
+  proved require rules.entry_rank <= rules.size <= rules.exit_rank
+
+  spec top = standings[..min(rules.size, standings.size)]
+  spec entries = result.vacancies + result.replacements
+
+  claim result.vacancies + result.protected_with_room + result.replaceable_with_room == top.size
+  claim result.protected_with_room == min(tally(standings, :protected), rules.size)
+  claim result.replaceable_with_room
+    == min(tally(standings, :replaceable), rules.size - result.protected_with_room)
+  claim result.replacements == min(result.replacements_due, rules.turnover_limit)
+  claim result.replacements_due <= result.replaceable_with_room
+
+  // Only outsiders within the size get in, and if any do, every member within the size stays.
+  claim entries <= tally(top, :outsider)
+  claim if entries > 0 {
+    result.protected_with_room == tally(standings, :protected)
+      and result.replaceable_with_room - result.replacements >= tally(top, :replaceable)
+  }
+
+  claim if nothing_is_due(standings, rules) { result.replacements == 0 }
+
+  proof tallies_add_up(standings)
+  proof tallies_add_up(top)
+  proof tally_grows(standings, top.size, standings.size, :protected)
+  proof tally_grows(standings, top.size, standings.size, :replaceable)
   everyone = standings.size
   places = min(rules.size, everyone)
   protected_with_room = min(count_in_top(standings, everyone, :protected), places)
@@ -78,6 +156,8 @@ fn plan_for(standings: [Standing], rules: Rules) -> Plan {
 }
 
 fn count_in_top(standings: [Standing], last_rank: Size, wanted: Standing) -> Size {
+  claim result == tally(standings[..min(last_rank, standings.size)], wanted)
+
   standings.first_items(last_rank).count(standing => standing == wanted)
 }
 
@@ -115,5 +195,31 @@ fn Plan.for_replaceable(self, nth: Int, rank: Int, rules: Rules) -> Verdict {
     :leaves(if is_due { :past_exit_rank } else { :displaced })
   } else {
     :stays_in(if is_due { :exit_over_limit } else { none })
+  }
+}
+
+// The rest is only for the proofs.
+
+// No outsider has reached the entry rank, and no member is past the exit rank.
+pub spec fn nothing_is_due(standings: [Standing], rules: Rules) -> Bool {
+  every at, standing in standings {
+    if standing == :outsider { at + 1 > rules.entry_rank } else { at + 1 <= rules.exit_rank }
+  }
+}
+
+spec fn tally(standings: [Standing], wanted: Standing) -> Int {
+  standings.count(standing => standing == wanted)
+}
+
+proof fn tallies_add_up(standings: [Standing]) {
+  claim tally(standings, :protected) + tally(standings, :replaceable)
+    == standings.count(standing => standing != :outsider)
+  claim tally(standings, :outsider) + tally(standings, :protected) + tally(standings, :replaceable)
+    == standings.size
+}
+
+proof fn tally_grows(standings: [Standing], shorter: Int, longer: Int, wanted: Standing) {
+  claim if 0 <= shorter <= longer <= standings.size {
+    tally(standings[..shorter], wanted) <= tally(standings[..longer], wanted)
   }
 }
