@@ -5,7 +5,7 @@ pub module
 must only panic explicitly
 
 import ./reasons
-import ./selection { Standing }
+import ./selection { Standing, Verdict }
 
 // Ranks count from 1, and have to satisfy entry_rank <= size <= exit_rank.
 pub data Rules {
@@ -74,20 +74,115 @@ pub fn update<Id: Owned + Key + Copy>(
   members: [Member<Id>],
   rules: Rules,
 ) -> Outcome<Id> fails Problem {
+  claim succeeds
+    == (rules.entry_rank <= rules.size <= rules.exit_rank
+      and is_valid_ranking(ranking)
+      and is_valid_group(members))
+
+  // The group is as full as it can be, of different items that are all eligible.
+  claim if succeeds { result.members.size == min(rules.size, ranking.size) }
+  claim if succeeds { has_no_repeats(result.members) }
+  claim if succeeds {
+    every member in result.members { ranking.has(member.id) }
+  }
+
+  // Apart from any that there's no room for, the turnover limit caps the eligible members who
+  // leave.
+  claim if succeeds {
+    ranking.count(id => is_in(members, id) and not is_in(result.members, id))
+      <= rules.turnover_limit + max(ranking.count(id => is_in(members, id)) - rules.size, 0)
+  }
+
+  // Everyone who enters ranks above every eligible member who leaves.
+  claim if succeeds {
+    every i, leaver in ranking {
+      every j, entrant in ranking {
+        if is_in(members, leaver)
+            and not is_in(result.members, leaver)
+            and not is_in(members, entrant)
+            and is_in(result.members, entrant) {
+          j < i
+        }
+      }
+    }
+  }
+
+  // An eligible member serves its minimum stay, if there's room for all such members.
+  claim if succeeds and ranking.count(id => is_protected(members, id, rules)) <= rules.size {
+    every id in ranking {
+      if is_protected(members, id, rules) { is_in(result.members, id) }
+    }
+  }
+
+  // If there's room, and nobody has crossed the entry or the exit rank, no eligible member leaves.
+  claim if succeeds
+      and ranking.count(id => is_in(members, id)) <= rules.size
+      and every at, id in ranking { not is_due(is_in(members, id), at + 1, rules) } {
+    every id in ranking {
+      if is_in(members, id) { is_in(result.members, id) }
+    }
+  }
+
   // Otherwise, even a group that's just the top of the ranking would have changes due.
   if not (rules.entry_rank <= rules.size <= rules.exit_rank) { fail :ranks_out_of_order }
 
   eligible = eligible_ids(ranking)
   served = served_by_id(members)
   standings = ranking.map(id => standing_of(served.get(id), rules))
+  verdicts = selection.decide(standings, rules)
+  var outcome = outcome_of(ranking, verdicts, served, rules.reserve_size)
+  for member in members {
+    if not eligible.has(member.id) {
+      outcome.exits.push(Exit { id: member.id, rank: none, reason: :ineligible })
+    }
+  }
+
+  prove every at, id in ranking { is_in(members, id) == (standings[at] != :outsider) }
+  prove every at, id in ranking {
+    is_protected(members, id, rules) == (standings[at] == :protected)
+  }
+
+  prove ranking.count(id => is_in(members, id))
+    == standings.count(standing => standing != :outsider)
+  prove ranking.count(id => is_protected(members, id, rules))
+    == standings.count(standing => standing == :protected)
+  proof counts_match(
+    ranking,
+    verdicts,
+    id => is_in(members, id) and not is_in(outcome.members, id),
+    verdict => verdict is :leaves(_),
+  )
+  outcome
+}
+
+// Puts the ids back on the verdicts.
+fn outcome_of<Id: Owned + Key + Copy>(
+  ranking: [Id],
+  verdicts: [Verdict],
+  served: Map<Id, Served>,
+  reserve_size: Size,
+) -> Outcome<Id> {
+  proved require verdicts.size == ranking.size and is_valid_ranking(ranking)
+
+  claim result.members.size == verdicts.count(verdict => verdict.is_in_group())
+  claim has_no_repeats(result.members)
+  claim every member in result.members { ranking.has(member.id) }
+  claim every at, id in ranking { is_in(result.members, id) == verdicts[at].is_in_group() }
 
   var outcome = Outcome<Id> { members: [], reserves: [], entries: [], exits: [], deferrals: [] }
-  for at, verdict in selection.decide(standings, rules) {
+  for at, verdict in verdicts {
+    invariant outcome.members.size == verdicts[..at].count(earlier => earlier.is_in_group())
+    invariant has_no_repeats(outcome.members)
+    invariant every member in outcome.members { ranking.has(member.id) }
+    invariant every i, id in ranking {
+      is_in(outcome.members, id) == (i < at and verdicts[i].is_in_group())
+    }
+
     id = ranking[at]
     rank = at + 1
     if verdict.is_in_group() {
       outcome.members.push(Member { id, served: (served.get(id) else 0) + 1 })
-    } else if outcome.reserves.size < rules.reserve_size {
+    } else if outcome.reserves.size < reserve_size {
       outcome.reserves.push(id)
     }
 
@@ -98,12 +193,6 @@ pub fn update<Id: Owned + Key + Copy>(
         outcome.deferrals.push(Deferral { id, rank, reason })
       }
       :stays_in(none) | :stays_out(none) => {}
-    }
-  }
-
-  for member in members {
-    if not eligible.has(member.id) {
-      outcome.exits.push(Exit { id: member.id, rank: none, reason: :ineligible })
     }
   }
 
@@ -120,8 +209,16 @@ fn standing_of(served: Served?, rules: Rules) -> Standing {
 
 // An id that's listed twice has two ranks, and could take two places.
 fn eligible_ids<Id: Owned + Key + Copy>(ranking: [Id]) -> Set<Id> fails Problem {
+  claim succeeds == is_valid_ranking(ranking)
+  claim if succeeds {
+    every id: Id { result.has(id) == ranking.has(id) }
+  }
+
   var ids = Set<Id>()
   for at, id in ranking {
+    invariant is_valid_ranking(ranking[..at])
+    invariant every other: Id { ids.has(other) == ranking[..at].has(other) }
+
     if ids.has(id) { fail :repeated_in_ranking(at) }
     ids.add(id)
   }
@@ -130,11 +227,61 @@ fn eligible_ids<Id: Owned + Key + Copy>(ranking: [Id]) -> Set<Id> fails Problem 
 }
 
 fn served_by_id<Id: Owned + Key + Copy>(members: [Member<Id>]) -> Map<Id, Served> fails Problem {
+  claim succeeds == is_valid_group(members)
+  claim if succeeds {
+    every id: Id { result.has(id) == is_in(members, id) }
+  }
+
+  claim if succeeds {
+    every member in members { result.get(member.id) == member.served }
+  }
+
   var served = Map<Id, Served>()
   for at, member in members {
+    invariant is_valid_group(members[..at])
+    invariant every id: Id { served.has(id) == is_in(members[..at], id) }
+    invariant every earlier in members[..at] { served.get(earlier.id) == earlier.served }
+
     if served.has(member.id) { fail :repeated_in_members(at) }
     served[member.id] = Served.of(member.served) else fail :served_out_of_range(at)
   }
 
   served
+}
+
+// The rest is only for the proofs.
+
+spec fn is_in<Id: Owned + Key>(members: [Member<Id>], id: Id) -> Bool {
+  any member in members { member.id == id }
+}
+
+spec fn is_protected<Id: Owned + Key>(members: [Member<Id>], id: Id, rules: Rules) -> Bool {
+  any member in members { member.id == id and member.served < rules.minimum_stay }
+}
+
+spec fn is_due(is_member: Bool, rank: Int, rules: Rules) -> Bool {
+  if is_member { rank > rules.exit_rank } else { rank <= rules.entry_rank }
+}
+
+spec fn has_no_repeats<Id: Owned + Key>(members: [Member<Id>]) -> Bool {
+  every i in 0..members.size {
+    every j in 0..i { members[i].id != members[j].id }
+  }
+}
+
+spec fn is_valid_group<Id: Owned + Key>(members: [Member<Id>]) -> Bool {
+  has_no_repeats(members) and every member in members { 0 <= member.served < Int.max_value() }
+}
+
+spec fn is_valid_ranking<Id: Owned + Key>(ranking: [Id]) -> Bool {
+  every i in 0..ranking.size {
+    every j in 0..i { ranking[i] != ranking[j] }
+  }
+}
+
+proof fn counts_match<A: Exact, B: Exact>(a: [A], b: [B], f: fn(A) -> Bool, g: fn(B) -> Bool) {
+  require a.size == b.size, every at in 0..a.size { f(a[at]) == g(b[at]) }
+  claim a.count(f) == b.count(g)
+
+  if a.size > 0 { counts_match(a[..a.size - 1], b[..b.size - 1], f, g) }
 }
