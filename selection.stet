@@ -30,6 +30,14 @@ pub fn decide(standings: [Standing], rules: Rules) -> List<Verdict> {
     (standings[at] == :outsider) == (verdict is :enters(_) | :stays_out(_))
   }
 
+  claim every at, verdict in result {
+    match verdict {
+      :stays_in(reason) => (reason is not none) == (at + 1 > rules.exit_rank)
+      :stays_out(reason) => (reason is not none) == (at + 1 <= rules.entry_rank)
+      else => true
+    }
+  }
+
   claim result.count(verdict => verdict.is_in_group()) == min(rules.size, standings.size)
   claim result.count(verdict => verdict is :leaves(_))
     <= rules.turnover_limit + max(members - rules.size, 0)

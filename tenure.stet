@@ -123,6 +123,30 @@ pub fn update<Id: Owned + Key + Copy>(
     }
   }
 
+  // Each entry, exit and deferral is reported once, and nothing else is.
+  claim if succeeds {
+    every id: Id {
+      result.entries.count(entry => entry.id == id)
+        == Int(is_in(result.members, id) and not is_in(members, id))
+    }
+  }
+
+  claim if succeeds {
+    every id: Id {
+      result.exits.count(exit => exit.id == id)
+        == Int(is_in(members, id) and not is_in(result.members, id))
+    }
+  }
+
+  claim if succeeds {
+    (every deferral in result.deferrals { ranking.has(deferral.id) }) and every at, id in ranking {
+      result.deferrals.count(deferral => deferral.id == id) == Int(
+        is_in(members, id) == is_in(result.members, id)
+          and is_due(is_in(members, id), at + 1, rules)
+      )
+    }
+  }
+
   // Otherwise, even a group that's just the top of the ranking would have changes due.
   if not (rules.entry_rank <= rules.size <= rules.exit_rank) { fail :ranks_out_of_order }
 
@@ -131,11 +155,7 @@ pub fn update<Id: Owned + Key + Copy>(
   standings = ranking.map(id => standing_of(served.get(id), rules))
   verdicts = selection.decide(standings, rules)
   var outcome = outcome_of(ranking, verdicts, served, rules.reserve_size)
-  for member in members {
-    if not eligible.has(member.id) {
-      outcome.exits.push(Exit { id: member.id, rank: none, reason: :ineligible })
-    }
-  }
+  outcome.exits.append(ineligible_exits(members, eligible))
 
   prove every at, id in ranking { is_in(members, id) == (standings[at] != :outsider) }
   prove every at, id in ranking {
@@ -168,6 +188,7 @@ fn outcome_of<Id: Owned + Key + Copy>(
   claim has_no_repeats(result.members)
   claim every member in result.members { ranking.has(member.id) }
   claim every at, id in ranking { is_in(result.members, id) == verdicts[at].is_in_group() }
+  claim reports_first(ranking.size, result, ranking, verdicts)
 
   var outcome = Outcome<Id> { members: [], reserves: [], entries: [], exits: [], deferrals: [] }
   for at, verdict in verdicts {
@@ -177,6 +198,8 @@ fn outcome_of<Id: Owned + Key + Copy>(
     invariant every i, id in ranking {
       is_in(outcome.members, id) == (i < at and verdicts[i].is_in_group())
     }
+
+    invariant reports_first(at, outcome, ranking, verdicts)
 
     id = ranking[at]
     rank = at + 1
@@ -197,6 +220,30 @@ fn outcome_of<Id: Owned + Key + Copy>(
   }
 
   outcome
+}
+
+fn ineligible_exits<Id: Owned + Key + Copy>(
+  members: [Member<Id>],
+  eligible: Set<Id>,
+) -> List<Exit<Id>> {
+  proved require has_no_repeats(members)
+
+  claim every id: Id {
+    result.count(exit => exit.id == id) == Int(is_in(members, id) and not eligible.has(id))
+  }
+
+  var exits = List<Exit<Id>>()
+  for at, member in members {
+    invariant every id: Id {
+      exits.count(exit => exit.id == id) == Int(is_in(members[..at], id) and not eligible.has(id))
+    }
+
+    if not eligible.has(member.id) {
+      exits.push(Exit { id: member.id, rank: none, reason: :ineligible })
+    }
+  }
+
+  exits
 }
 
 // A count of updates that one more can be added to.
@@ -277,6 +324,27 @@ spec fn is_valid_ranking<Id: Owned + Key>(ranking: [Id]) -> Bool {
   every i in 0..ranking.size {
     every j in 0..i { ranking[i] != ranking[j] }
   }
+}
+
+// The outcome reports what the first `done` verdicts call for, and nothing else.
+spec fn reports_first<Id: Owned + Key>(
+  done: Int,
+  outcome: Outcome<Id>,
+  ranking: [Id],
+  verdicts: [Verdict],
+) -> Bool {
+  ranking.size == verdicts.size
+    and (every entry in outcome.entries { ranking.has(entry.id) })
+    and (every exit in outcome.exits { ranking.has(exit.id) })
+    and (every deferral in outcome.deferrals { ranking.has(deferral.id) })
+    and every at, id in ranking {
+      outcome.entries.count(entry => entry.id == id)
+          == Int(at < done and verdicts[at] is :enters(_))
+        and outcome.exits.count(exit => exit.id == id)
+          == Int(at < done and verdicts[at] is :leaves(_))
+        and outcome.deferrals.count(deferral => deferral.id == id)
+          == Int(at < done and verdicts[at] is :stays_in(some(_)) | :stays_out(some(_)))
+    }
 }
 
 proof fn counts_match<A: Exact, B: Exact>(a: [A], b: [B], f: fn(A) -> Bool, g: fn(B) -> Bool) {
