@@ -22,7 +22,9 @@ pub fn Verdict.is_in_group(self) -> Bool { self is :enters(_) | :stays_in(_) }
 pub fn decide(standings: [Standing], rules: Rules) -> List<Verdict> {
   proved require rules.entry_rank <= rules.size <= rules.exit_rank
 
-  spec members = standings.count(standing => standing != :outsider)
+  // These are update's claims in terms of positions. They're explained there.
+  spec leavers = result.count(verdict => verdict is :leaves(_))
+  spec surplus = max(standings.count(standing => standing != :outsider) - rules.size, 0)
   spec protected_members = standings.count(standing => standing == :protected)
 
   claim result.size == standings.size
@@ -39,8 +41,19 @@ pub fn decide(standings: [Standing], rules: Rules) -> List<Verdict> {
   }
 
   claim result.count(verdict => verdict.is_in_group()) == min(rules.size, standings.size)
-  claim result.count(verdict => verdict is :leaves(_))
-    <= rules.turnover_limit + max(members - rules.size, 0)
+  claim leavers <= rules.turnover_limit + surplus
+
+  claim every i, kept in result {
+    every j, waiting in result {
+      if standings[i] == :replaceable
+          and kept is :stays_in(_)
+          and i >= rules.size
+          and waiting is :stays_out(_)
+          and (i >= rules.exit_rank or j < rules.entry_rank) {
+        leavers == rules.turnover_limit + surplus
+      }
+    }
+  }
 
   claim every i, exit in result {
     every j, entry in result {
@@ -54,13 +67,15 @@ pub fn decide(standings: [Standing], rules: Rules) -> List<Verdict> {
     }
   }
 
-  claim if members <= rules.size and nothing_is_due(standings, rules) {
+  claim if surplus == 0 and nothing_is_due(standings, rules) {
     every verdict in result { verdict is not :leaves(_) }
   }
 
   proof tallies_add_up(standings)
   proof tally_grows(standings, min(rules.size, standings.size), standings.size, :outsider)
   plan = plan_for(standings, rules)
+  spec entries = plan.vacancies + plan.replacements
+  spec replaceable_kept = plan.replaceable_with_room - plan.replacements
   var verdicts = List<Verdict>()
   var outsiders = 0, protected = 0, replaceable = 0
   for at, standing in standings {
@@ -68,20 +83,35 @@ pub fn decide(standings: [Standing], rules: Rules) -> List<Verdict> {
     invariant protected == tally(standings[..at], :protected)
     invariant replaceable == tally(standings[..at], :replaceable)
     invariant verdicts.count(verdict => verdict.is_in_group())
-      == min(outsiders, plan.vacancies + plan.replacements)
+      == min(outsiders, entries)
         + min(protected, plan.protected_with_room)
-        + min(replaceable, plan.replaceable_with_room - plan.replacements)
+        + min(replaceable, replaceable_kept)
     invariant verdicts.count(verdict => verdict is :leaves(_))
-      == max(protected - plan.protected_with_room, 0)
-        + max(replaceable - plan.replaceable_with_room + plan.replacements, 0)
+      == max(protected - plan.protected_with_room, 0) + max(replaceable - replaceable_kept, 0)
     invariant every i, verdict in verdicts {
-      if verdict is :enters(_) { i < rules.size and plan.vacancies + plan.replacements > 0 }
+      if verdict is :enters(_) { i < rules.size and entries > 0 }
     }
 
     invariant every i, verdict in verdicts {
-      if verdict is :leaves(_) { i >= rules.size or plan.vacancies + plan.replacements == 0 }
+      if verdict is :leaves(_) { i >= rules.size or entries == 0 }
     }
 
+    invariant every i, verdict in verdicts {
+      if standings[i] == :replaceable and verdict is :stays_in(_) {
+        (i < rules.size or replaceable_kept > tally_in_top(standings, rules.size, :replaceable))
+          and (i < rules.exit_rank
+            or replaceable_kept > tally_in_top(standings, rules.exit_rank, :replaceable))
+      }
+    }
+
+    invariant every i, verdict in verdicts {
+      if verdict is :stays_out(_) and i < rules.entry_rank {
+        entries < tally_in_top(standings, rules.entry_rank, :outsider)
+      }
+    }
+
+    proof tally_grows(standings, at + 1, min(rules.entry_rank, standings.size), standing)
+    proof tally_grows(standings, min(rules.exit_rank, standings.size), at, standing)
     proof tally_grows(standings, at + 1, standings.size, standing)
     proof tally_grows(standings, at + 1, min(rules.size, standings.size), standing)
     proof tally_grows(standings, min(rules.size, standings.size), at, standing)
@@ -164,7 +194,7 @@ fn plan_for(standings: [Standing], rules: Rules) -> Plan {
 }
 
 fn count_in_top(standings: [Standing], last_rank: Size, wanted: Standing) -> Size {
-  claim result == tally(standings[..min(last_rank, standings.size)], wanted)
+  claim result == tally_in_top(standings, last_rank, wanted)
 
   standings.first_items(last_rank).count(standing => standing == wanted)
 }
@@ -217,6 +247,10 @@ pub spec fn nothing_is_due(standings: [Standing], rules: Rules) -> Bool {
 
 spec fn tally(standings: [Standing], wanted: Standing) -> Int {
   standings.count(standing => standing == wanted)
+}
+
+spec fn tally_in_top(standings: [Standing], last_rank: Size, wanted: Standing) -> Int {
+  tally(standings[..min(last_rank, standings.size)], wanted)
 }
 
 proof fn tallies_add_up(standings: [Standing]) {

@@ -74,6 +74,10 @@ pub fn update<Id: Owned + Key + Copy>(
   members: [Member<Id>],
   rules: Rules,
 ) -> Outcome<Id> fails Problem {
+  // How many eligible members leave, and how many there's no room for.
+  spec leavers = ranking.count(id => is_in(members, id) and not is_in(result.members, id))
+  spec surplus = max(ranking.count(id => is_in(members, id)) - rules.size, 0)
+
   claim succeeds
     == (rules.entry_rank <= rules.size <= rules.exit_rank
       and is_valid_ranking(ranking)
@@ -86,12 +90,7 @@ pub fn update<Id: Owned + Key + Copy>(
     every member in result.members { ranking.has(member.id) }
   }
 
-  // Apart from any that there's no room for, the turnover limit caps the eligible members who
-  // leave.
-  claim if succeeds {
-    ranking.count(id => is_in(members, id) and not is_in(result.members, id))
-      <= rules.turnover_limit + max(ranking.count(id => is_in(members, id)) - rules.size, 0)
-  }
+  claim if succeeds { leavers <= rules.turnover_limit + surplus }
 
   // Everyone who enters ranks above every eligible member who leaves.
   claim if succeeds {
@@ -116,10 +115,27 @@ pub fn update<Id: Owned + Key + Copy>(
 
   // If there's room, and nobody has crossed the entry or the exit rank, no eligible member leaves.
   claim if succeeds
-      and ranking.count(id => is_in(members, id)) <= rules.size
+      and surplus == 0
       and every at, id in ranking { not is_due(is_in(members, id), at + 1, rules) } {
     every id in ranking {
       if is_in(members, id) { is_in(result.members, id) }
+    }
+  }
+
+  // The turnover limit is used up before a replacement is put off, if a member could make way.
+  claim if succeeds {
+    every i, member in ranking {
+      every j, outsider in ranking {
+        if is_in(members, member)
+            and is_in(result.members, member)
+            and not is_protected(members, member, rules)
+            and i + 1 > rules.size
+            and not is_in(members, outsider)
+            and not is_in(result.members, outsider)
+            and (is_due(true, i + 1, rules) or is_due(false, j + 1, rules)) {
+          leavers == rules.turnover_limit + surplus
+        }
+      }
     }
   }
 
