@@ -177,3 +177,27 @@ test "the reserve list is short if too few eligible items are left" {
   expect update(letters("abcd"), serving("x"), three).reserves == ["d"]
   expect update(letters("abcd"), [], Rules { ..three, reserve_size: 0 }).reserves.is_empty()
 }
+
+test "a large group is turned over up to its limit" {
+  ranking = List.filled_by(200_000, id => id)
+  members = List.filled_by(100_000, at => Member { id: 100_000 + at, served: 2 })
+  rules = Rules { ..three, size: 100_000, exit_rank: 150_000, turnover_limit: 30_000 }
+  outcome = update(ranking, members, rules)
+  expect outcome.members.map(member => member.id) == ranking[..30_000] + ranking[100_000..170_000]
+  expect outcome.deferrals.size == 20_000
+}
+
+test "the largest rules and length of service are accepted" {
+  most = 1 << 56
+  rules = Rules {
+    size: most,
+    entry_rank: most,
+    exit_rank: most,
+    turnover_limit: most,
+    reserve_size: most,
+    minimum_stay: most,
+  }
+
+  outcome = update([7], [Member { id: 7, served: Int.max_value() - 1 }], rules)
+  expect outcome.members == [Member { id: 7, served: Int.max_value() }]
+}
