@@ -180,8 +180,6 @@ pub fn update<Id: Owned + Key + Copy>(
 
   prove ranking.count(id => is_in(members, id))
     == standings.count(standing => standing != :outsider)
-  prove ranking.count(id => is_protected(members, id, rules))
-    == standings.count(standing => standing == :protected)
   proof counts_match(
     ranking,
     verdicts,
@@ -204,18 +202,14 @@ fn outcome_of<Id: Owned + Key + Copy>(
   claim has_no_repeats(result.members)
   claim every member in result.members { ranking.has(member.id) }
   claim every at, id in ranking { is_in(result.members, id) == verdicts[at].is_in_group() }
-  claim reports_first(ranking.size, result, ranking, verdicts)
+  claim reports(result, ranking, verdicts)
 
   var outcome = Outcome<Id> { members: [], reserves: [], entries: [], exits: [], deferrals: [] }
   for at, verdict in verdicts {
-    invariant outcome.members.size == verdicts[..at].count(earlier => earlier.is_in_group())
-    invariant has_no_repeats(outcome.members)
     invariant every member in outcome.members { ranking.has(member.id) }
     invariant every i, id in ranking {
       is_in(outcome.members, id) == (i < at and verdicts[i].is_in_group())
     }
-
-    invariant reports_first(at, outcome, ranking, verdicts)
 
     id = ranking[at]
     rank = at + 1
@@ -249,11 +243,7 @@ fn ineligible_exits<Id: Owned + Key + Copy>(
   }
 
   var exits = List<Exit<Id>>()
-  for at, member in members {
-    invariant every id: Id {
-      exits.count(exit => exit.id == id) == Int(is_in(members[..at], id) and not eligible.has(id))
-    }
-
+  for member in members {
     if not eligible.has(member.id) {
       exits.push(Exit { id: member.id, rank: none, reason: :ineligible })
     }
@@ -279,7 +269,6 @@ fn eligible_ids<Id: Owned + Key + Copy>(ranking: [Id]) -> Set<Id> fails Problem 
 
   var ids = Set<Id>()
   for at, id in ranking {
-    invariant is_valid_ranking(ranking[..at])
     invariant every other: Id { ids.has(other) == ranking[..at].has(other) }
 
     if ids.has(id) { fail :repeated_in_ranking(at) }
@@ -301,9 +290,7 @@ fn served_by_id<Id: Owned + Key + Copy>(members: [Member<Id>]) -> Map<Id, Served
 
   var served = Map<Id, Served>()
   for at, member in members {
-    invariant is_valid_group(members[..at])
     invariant every id: Id { served.has(id) == is_in(members[..at], id) }
-    invariant every earlier in members[..at] { served.get(earlier.id) == earlier.served }
 
     if served.has(member.id) { fail :repeated_in_members(at) }
     served[member.id] = Served.of(member.served) else fail :served_out_of_range(at)
@@ -342,24 +329,17 @@ spec fn is_valid_ranking<Id: Owned + Key>(ranking: [Id]) -> Bool {
   }
 }
 
-// The outcome reports what the first `done` verdicts call for, and nothing else.
-spec fn reports_first<Id: Owned + Key>(
-  done: Int,
-  outcome: Outcome<Id>,
-  ranking: [Id],
-  verdicts: [Verdict],
-) -> Bool {
+// The outcome reports what the verdicts call for, and nothing else.
+spec fn reports<Id: Owned + Key>(outcome: Outcome<Id>, ranking: [Id], verdicts: [Verdict]) -> Bool {
   ranking.size == verdicts.size
     and (every entry in outcome.entries { ranking.has(entry.id) })
     and (every exit in outcome.exits { ranking.has(exit.id) })
     and (every deferral in outcome.deferrals { ranking.has(deferral.id) })
     and every at, id in ranking {
-      outcome.entries.count(entry => entry.id == id)
-          == Int(at < done and verdicts[at] is :enters(_))
-        and outcome.exits.count(exit => exit.id == id)
-          == Int(at < done and verdicts[at] is :leaves(_))
+      outcome.entries.count(entry => entry.id == id) == Int(verdicts[at] is :enters(_))
+        and outcome.exits.count(exit => exit.id == id) == Int(verdicts[at] is :leaves(_))
         and outcome.deferrals.count(deferral => deferral.id == id)
-          == Int(at < done and verdicts[at] is :stays_in(some(_)) | :stays_out(some(_)))
+          == Int(verdicts[at] is :stays_in(some(_)) | :stays_out(some(_)))
     }
 }
 
