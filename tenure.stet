@@ -202,7 +202,7 @@ fn outcome_of<Id: Owned + Key + Copy>(
   claim has_no_repeats(result.members)
   claim every member in result.members { ranking.has(member.id) }
   claim every at, id in ranking { is_in(result.members, id) == verdicts[at].is_in_group() }
-  claim reports(result, ranking, verdicts)
+  claim reports_first(ranking.size, result, ranking, verdicts)
 
   var outcome = Outcome<Id> { members: [], reserves: [], entries: [], exits: [], deferrals: [] }
   for at, verdict in verdicts {
@@ -210,6 +210,9 @@ fn outcome_of<Id: Owned + Key + Copy>(
     invariant every i, id in ranking {
       is_in(outcome.members, id) == (i < at and verdicts[i].is_in_group())
     }
+
+    // Without this, the proof's search takes over a minute.
+    invariant reports_first(at, outcome, ranking, verdicts)
 
     id = ranking[at]
     rank = at + 1
@@ -329,17 +332,24 @@ spec fn is_valid_ranking<Id: Owned + Key>(ranking: [Id]) -> Bool {
   }
 }
 
-// The outcome reports what the verdicts call for, and nothing else.
-spec fn reports<Id: Owned + Key>(outcome: Outcome<Id>, ranking: [Id], verdicts: [Verdict]) -> Bool {
+// The outcome reports what the first `done` verdicts call for, and nothing else.
+spec fn reports_first<Id: Owned + Key>(
+  done: Int,
+  outcome: Outcome<Id>,
+  ranking: [Id],
+  verdicts: [Verdict],
+) -> Bool {
   ranking.size == verdicts.size
     and (every entry in outcome.entries { ranking.has(entry.id) })
     and (every exit in outcome.exits { ranking.has(exit.id) })
     and (every deferral in outcome.deferrals { ranking.has(deferral.id) })
     and every at, id in ranking {
-      outcome.entries.count(entry => entry.id == id) == Int(verdicts[at] is :enters(_))
-        and outcome.exits.count(exit => exit.id == id) == Int(verdicts[at] is :leaves(_))
+      outcome.entries.count(entry => entry.id == id)
+          == Int(at < done and verdicts[at] is :enters(_))
+        and outcome.exits.count(exit => exit.id == id)
+          == Int(at < done and verdicts[at] is :leaves(_))
         and outcome.deferrals.count(deferral => deferral.id == id)
-          == Int(verdicts[at] is :stays_in(some(_)) | :stays_out(some(_)))
+          == Int(at < done and verdicts[at] is :stays_in(some(_)) | :stays_out(some(_)))
     }
 }
 
