@@ -11,6 +11,8 @@
    replacements" as the only ones that count. Nor does filling an empty place, or shrinking.
 4. **What if the requested size is below the number of members?** The size wins over the turnover
    limit. It wins over a minimum stay only when there are more such members than places.
+5. **Who pays for a minimum stay?** The outsider, who waits. It doesn't displace a member ranked
+   within the group's size instead, since that member would only be back when the stay had ended.
 
 ## Rules that must always hold
 1. The group has exactly the size that I asked for, or every eligible item if there are too few.
@@ -22,3 +24,10 @@
 6. Borderline members don't flicker: nobody is replaced unless an outsider has reached the entry
    rank, or a member has fallen past the exit rank.
 7. Every entry, exit and deferral is reported once, with a reason that's true.
+
+## Other rules
+- The entry and exit ranks may both equal the size, which leaves no buffer between them.
+- An entry rank of 0 means that no outsider is ever due to enter, and a size of 0 empties the group.
+- The new members and each list of reports are best first. The exits end with the ineligible
+  members, which have no rank, in the order that they were passed.
+- A member who has just left can be a reserve. If it comes back, its service starts again at 1.
