@@ -61,6 +61,12 @@ pub fn decide(standings: [Standing], rules: Rules) -> List<Verdict> {
     }
   }
 
+  claim every i, exit in result {
+    every j, entry in result {
+      if exit is :leaves(_) and entry is :enters(_) { i >= rules.exit_rank or j < rules.entry_rank }
+    }
+  }
+
   claim if protected_members <= rules.size {
     every at, verdict in result {
       if standings[at] == :protected { verdict is :stays_in(_) }
@@ -110,6 +116,20 @@ pub fn decide(standings: [Standing], rules: Rules) -> List<Verdict> {
       }
     }
 
+    invariant every i, verdict in verdicts {
+      if verdict is :enters(_) and i >= rules.entry_rank {
+        entries > tally_in_top(standings, rules.entry_rank, :outsider)
+      }
+    }
+
+    invariant every i, verdict in verdicts {
+      if verdict is :leaves(_) and i < rules.exit_rank and entries > 0 {
+        replaceable_kept < tally_in_top(standings, rules.exit_rank, :replaceable)
+      }
+    }
+
+    proof tally_grows(standings, min(rules.entry_rank, standings.size), at, standing)
+    proof tally_grows(standings, at + 1, min(rules.exit_rank, standings.size), standing)
     proof tally_grows(standings, at + 1, min(rules.entry_rank, standings.size), standing)
     proof tally_grows(standings, min(rules.exit_rank, standings.size), at, standing)
     proof tally_grows(standings, at + 1, standings.size, standing)

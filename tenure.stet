@@ -75,7 +75,7 @@ pub fn update<Id: Owned + Key + Copy>(
   rules: Rules,
 ) -> Outcome<Id> fails Problem {
   // How many eligible members leave, and how many there's no room for.
-  spec leavers = ranking.count(id => is_in(members, id) and not is_in(result.members, id))
+  spec leavers = ranking.count(id => leaves(id, members, result))
   spec surplus = max(ranking.count(id => is_in(members, id)) - rules.size, 0)
 
   claim succeeds
@@ -96,12 +96,7 @@ pub fn update<Id: Owned + Key + Copy>(
   claim if succeeds {
     every i, leaver in ranking {
       every j, entrant in ranking {
-        if is_in(members, leaver)
-            and not is_in(result.members, leaver)
-            and not is_in(members, entrant)
-            and is_in(result.members, entrant) {
-          j < i
-        }
+        if leaves(leaver, members, result) and enters(entrant, members, result) { j < i }
       }
     }
   }
@@ -119,6 +114,17 @@ pub fn update<Id: Owned + Key + Copy>(
       and every at, id in ranking { not is_due(is_in(members, id), at + 1, rules) } {
     every id in ranking {
       if is_in(members, id) { is_in(result.members, id) }
+    }
+  }
+
+  // However many others are due, nobody gives way to an outsider unless one of the two is due.
+  claim if succeeds {
+    every i, leaver in ranking {
+      every j, entrant in ranking {
+        if leaves(leaver, members, result) and enters(entrant, members, result) {
+          is_due(true, i + 1, rules) or is_due(false, j + 1, rules)
+        }
+      }
     }
   }
 
@@ -142,15 +148,13 @@ pub fn update<Id: Owned + Key + Copy>(
   // Each entry, exit and deferral is reported once, and nothing else is.
   claim if succeeds {
     every id: Id {
-      result.entries.count(entry => entry.id == id)
-        == Int(is_in(result.members, id) and not is_in(members, id))
+      result.entries.count(entry => entry.id == id) == Int(enters(id, members, result))
     }
   }
 
   claim if succeeds {
     every id: Id {
-      result.exits.count(exit => exit.id == id)
-        == Int(is_in(members, id) and not is_in(result.members, id))
+      result.exits.count(exit => exit.id == id) == Int(leaves(id, members, result))
     }
   }
 
@@ -183,7 +187,7 @@ pub fn update<Id: Owned + Key + Copy>(
   proof counts_match(
     ranking,
     verdicts,
-    id => is_in(members, id) and not is_in(outcome.members, id),
+    id => leaves(id, members, outcome),
     verdict => verdict is :leaves(_),
   )
   outcome
@@ -306,6 +310,14 @@ fn served_by_id<Id: Owned + Key + Copy>(members: [Member<Id>]) -> Map<Id, Served
 
 spec fn is_in<Id: Owned + Key>(members: [Member<Id>], id: Id) -> Bool {
   any member in members { member.id == id }
+}
+
+spec fn enters<Id: Owned + Key>(id: Id, members: [Member<Id>], outcome: Outcome<Id>) -> Bool {
+  not is_in(members, id) and is_in(outcome.members, id)
+}
+
+spec fn leaves<Id: Owned + Key>(id: Id, members: [Member<Id>], outcome: Outcome<Id>) -> Bool {
+  is_in(members, id) and not is_in(outcome.members, id)
 }
 
 spec fn is_protected<Id: Owned + Key>(members: [Member<Id>], id: Id, rules: Rules) -> Bool {

@@ -80,6 +80,12 @@ test "one replacement settles both an entry and an exit that are due" {
   expect group_after("abcde", serving("ade"), three) == "abd"
 }
 
+test "a replacement that's due doesn't bring others with it, though the limit has room" {
+  wide = Rules { ..three, entry_rank: 1, exit_rank: 5 }
+  expect group_after("abcdef", serving("cde"), wide) == "acd"
+  expect group_after("abcdef", serving("aef"), wide) == "abe"
+}
+
 test "an outsider at the entry rank takes an empty place before anyone else's" {
   expect group_after("abcde", serving("adx"), three) == "abd"
 }
