@@ -67,6 +67,30 @@ pub fn decide(standings: [Standing], rules: Rules) -> List<Verdict> {
     }
   }
 
+  claim every at, verdict in result {
+    if verdict is :enters(_) { at < rules.size }
+  }
+
+  claim every at, verdict in result {
+    if verdict is :leaves(_) and at < rules.size {
+      surplus > 0 and every other in result { other is not :enters(_) }
+    }
+  }
+
+  claim every i, entry in result {
+    every j, waiting in result {
+      if entry is :enters(_) and waiting is :stays_out(_) { i < j }
+    }
+  }
+
+  claim every i, exit in result {
+    every j, kept in result {
+      if exit is :leaves(_) and kept is :stays_in(_) {
+        if standings[i] == standings[j] { j < i } else { standings[j] == :protected }
+      }
+    }
+  }
+
   claim if protected_members <= rules.size {
     every at, verdict in result {
       if standings[at] == :protected { verdict is :stays_in(_) }
@@ -126,6 +150,24 @@ pub fn decide(standings: [Standing], rules: Rules) -> List<Verdict> {
       if verdict is :leaves(_) and i < rules.exit_rank and entries > 0 {
         replaceable_kept < tally_in_top(standings, rules.exit_rank, :replaceable)
       }
+    }
+
+    invariant every verdict in verdicts {
+      if verdict is :stays_out(_) { outsiders > entries }
+    }
+
+    invariant every i, verdict in verdicts {
+      if verdict is :leaves(_) {
+        if standings[i] == :protected {
+          protected > plan.protected_with_room
+        } else {
+          replaceable > replaceable_kept
+        }
+      }
+    }
+
+    invariant every i, verdict in verdicts {
+      if verdict is :stays_in(_) and standings[i] == :replaceable { replaceable_kept > 0 }
     }
 
     proof tally_grows(standings, min(rules.entry_rank, standings.size), at, standing)

@@ -101,6 +101,43 @@ pub fn update<Id: Owned + Key + Copy>(
     }
   }
 
+  // Only the best outsiders enter, and only from within the top `size`.
+  claim if succeeds {
+    every i, entrant in ranking {
+      if enters(entrant, members, result) {
+        i + 1 <= rules.size and every j in 0..i {
+          is_in(members, ranking[j]) or is_in(result.members, ranking[j])
+        }
+      }
+    }
+  }
+
+  // The lowest members are the ones who leave, and protected ones go last.
+  claim if succeeds {
+    every i, leaver in ranking {
+      every j, kept in ranking {
+        if leaves(leaver, members, result)
+            and is_in(members, kept)
+            and is_in(result.members, kept) {
+          if is_protected(members, leaver, rules) == is_protected(members, kept, rules) {
+            j < i
+          } else {
+            is_protected(members, kept, rules)
+          }
+        }
+      }
+    }
+  }
+
+  // A member within the top `size` is never replaced. It leaves only if the group has to shrink.
+  claim if succeeds {
+    every at, id in ranking {
+      if at + 1 <= rules.size and leaves(id, members, result) {
+        surplus > 0 and every other in ranking { not enters(other, members, result) }
+      }
+    }
+  }
+
   // An eligible member serves its minimum stay, if there's room for all such members.
   claim if succeeds and ranking.count(id => is_protected(members, id, rules)) <= rules.size {
     every id in ranking {
