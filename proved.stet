@@ -1,6 +1,8 @@
+// This file is only here for its proofs, and the package's users can't import it.
+import ./tenure { Member, Outcome, Rules, has_no_repeats, is_in, is_protected, is_valid_ranking }
+
 // A generic function is only proved for the types that the package calls it with. These calls have
 // update's claims proved for the two usual kinds of id.
-import ./tenure { Member, Outcome, Rules }
 
 pub fn update_numbers(ranking: [Int], members: [Member<Int>], rules: Rules) -> Outcome<Int> {
   tenure.update(ranking, members, rules)
@@ -8,4 +10,65 @@ pub fn update_numbers(ranking: [Int], members: [Member<Int>], rules: Rules) -> O
 
 pub fn update_names(ranking: [Text], members: [Member<Text>], rules: Rules) -> Outcome<Text> {
   tenure.update(ranking, members, rules)
+}
+
+// These are laws about several updates in a row, each of which is passed the last one's members.
+
+pub data Week { ranking: List<Int>, rules: Rules }
+
+// An update never refuses the members that the last one returned.
+pub fn update_weekly(weeks: [Week]) -> List<Member<Int>> {
+  claim succeeds == every week in weeks {
+    is_valid_ranking(week.ranking)
+      and week.rules.entry_rank <= week.rules.size <= week.rules.exit_rank
+  }
+
+  var group = List<Member<Int>>()
+  for at, week in weeks {
+    invariant has_no_repeats(group) and every member in group { 1 <= member.served <= at }
+
+    group = tenure.update(week.ranking, group, week.rules).members
+  }
+
+  group
+}
+
+// An item that enters in the first week is chosen in each later one that its minimum stay covers,
+// if it's still eligible and the size is never cut. It may rank anywhere, and the rules may change.
+pub fn serves_its_stay(id: Int, members: [Member<Int>], first: Week, later: [Week]) -> Bool {
+  require every at, week in later { at + 2 <= week.rules.minimum_stay and week.ranking.has(id) }
+  require every at, week in later {
+    week.rules.size >= if at == 0 { first.rules.size } else { later[at - 1].rules.size }
+  }
+
+  claim if succeeds { result }
+
+  var group = tenure.update(first.ranking, members, first.rules).members
+  has_entered = group.any(member => member.id == id) and not members.any(member => member.id == id)
+  if not has_entered { return true }
+
+  for at, week in later {
+    invariant group.size <= if at == 0 { first.rules.size } else { later[at - 1].rules.size }
+    invariant any member in group { member.id == id and member.served == at + 1 }
+
+    proof protected_fit(week.ranking, group, week.rules)
+    group = tenure.update(week.ranking, group, week.rules).members
+    if not group.any(member => member.id == id) { return false }
+  }
+
+  true
+}
+
+proof fn protected_fit(ranking: [Int], members: [Member<Int>], rules: Rules) {
+  claim if is_valid_ranking(ranking) {
+    ranking.count(id => is_protected(members, id, rules)) <= members.size
+  }
+
+  if is_valid_ranking(ranking) {
+    pigeonhole(
+      ranking.filter(id => is_protected(members, id, rules)),
+      id => id,
+      members.map(member => member.id),
+    )
+  }
 }

@@ -145,6 +145,21 @@ pub fn update<Id: Owned + Key + Copy>(
     }
   }
 
+  // A new member comes back with 1 served, and one who stays with one more than before.
+  claim if succeeds {
+    every member in result.members {
+      if not is_in(members, member.id) { member.served == 1 }
+    }
+  }
+
+  claim if succeeds {
+    every earlier in members {
+      every member in result.members {
+        if member.id == earlier.id { member.served == earlier.served + 1 }
+      }
+    }
+  }
+
   // If there's room, and nobody has crossed the entry or the exit rank, no eligible member leaves.
   claim if succeeds
       and surplus == 0
@@ -243,6 +258,7 @@ fn outcome_of<Id: Owned + Key + Copy>(
   claim has_no_repeats(result.members)
   claim every member in result.members { ranking.has(member.id) }
   claim every at, id in ranking { is_in(result.members, id) == verdicts[at].is_in_group() }
+  claim every member in result.members { member.served == (served.get(member.id) else 0) + 1 }
   claim reports_first(ranking.size, result, ranking, verdicts)
 
   var outcome = Outcome<Id> { members: [], reserves: [], entries: [], exits: [], deferrals: [] }
@@ -345,7 +361,7 @@ fn served_by_id<Id: Owned + Key + Copy>(members: [Member<Id>]) -> Map<Id, Served
 
 // The rest is only for the proofs.
 
-spec fn is_in<Id: Owned + Key>(members: [Member<Id>], id: Id) -> Bool {
+internal spec fn is_in<Id: Owned + Key>(members: [Member<Id>], id: Id) -> Bool {
   any member in members { member.id == id }
 }
 
@@ -357,7 +373,11 @@ spec fn leaves<Id: Owned + Key>(id: Id, members: [Member<Id>], outcome: Outcome<
   is_in(members, id) and not is_in(outcome.members, id)
 }
 
-spec fn is_protected<Id: Owned + Key>(members: [Member<Id>], id: Id, rules: Rules) -> Bool {
+internal spec fn is_protected<Id: Owned + Key>(
+  members: [Member<Id>],
+  id: Id,
+  rules: Rules,
+) -> Bool {
   any member in members { member.id == id and member.served < rules.minimum_stay }
 }
 
@@ -365,7 +385,7 @@ spec fn is_due(is_member: Bool, rank: Int, rules: Rules) -> Bool {
   if is_member { rank > rules.exit_rank } else { rank <= rules.entry_rank }
 }
 
-spec fn has_no_repeats<Id: Owned + Key>(members: [Member<Id>]) -> Bool {
+internal spec fn has_no_repeats<Id: Owned + Key>(members: [Member<Id>]) -> Bool {
   every i in 0..members.size {
     every j in 0..i { members[i].id != members[j].id }
   }
@@ -375,7 +395,7 @@ spec fn is_valid_group<Id: Owned + Key>(members: [Member<Id>]) -> Bool {
   has_no_repeats(members) and every member in members { 0 <= member.served < Int.max_value() }
 }
 
-spec fn is_valid_ranking<Id: Owned + Key>(ranking: [Id]) -> Bool {
+internal spec fn is_valid_ranking<Id: Owned + Key>(ranking: [Id]) -> Bool {
   every i in 0..ranking.size {
     every j in 0..i { ranking[i] != ranking[j] }
   }

@@ -122,6 +122,17 @@ test "a member can be replaced once it has served exactly the minimum stay" {
   expect group_after("abcde", serving("ab") + serving("e", 2), three) == "abc"
 }
 
+test "a new member is chosen by exactly its minimum stay of updates, however far it falls" {
+  rules = Rules { ..three, minimum_stay: each(1..=4) }
+  var members = update(letters("abecd"), [], rules).members
+  for _ in 1..rules.minimum_stay {
+    expect group_after("abcde", members, rules) == "abe"
+    members = update(letters("abcde"), members, rules).members
+  }
+
+  expect group_after("abcde", members, rules) == "abc"
+}
+
 test "a minimum stay doesn't keep an ineligible member" {
   expect group_after("abcde", serving("abx", 1), three) == "abc"
 }
