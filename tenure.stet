@@ -90,6 +90,11 @@ pub fn update<Id: Owned + Key + Copy>(
     every member in result.members { ranking.has(member.id) }
   }
 
+  // The group is listed best first.
+  claim if succeeds {
+    result.members.map(member => member.id) == ranking.filter(id => is_in(result.members, id))
+  }
+
   claim if succeeds { leavers <= rules.turnover_limit + surplus }
 
   // Everyone who enters ranks above every eligible member who leaves.
@@ -197,6 +202,22 @@ pub fn update<Id: Owned + Key + Copy>(
     }
   }
 
+  // The reserves are the best items outside the new group, in order.
+  claim if succeeds {
+    result.reserves
+      == ranking.filter(id => not is_in(result.members, id)).first_items(rules.reserve_size)
+  }
+
+  // So a caller can fill any place from them: none is ineligible, already a member or repeated.
+  claim if succeeds {
+    result.reserves.all_distinct(id => id)
+      and every id in result.reserves { ranking.has(id) and not is_in(result.members, id) }
+  }
+
+  claim if succeeds {
+    result.reserves.size == min(rules.reserve_size, ranking.size - result.members.size)
+  }
+
   // Each entry, exit and deferral is reported once, and nothing else is.
   claim if succeeds {
     every id: Id {
@@ -259,6 +280,9 @@ fn outcome_of<Id: Owned + Key + Copy>(
   claim every member in result.members { ranking.has(member.id) }
   claim every at, id in ranking { is_in(result.members, id) == verdicts[at].is_in_group() }
   claim every member in result.members { member.served == (served.get(member.id) else 0) + 1 }
+  claim result.members.map(member => member.id) == ranking.filter(id => is_in(result.members, id))
+  claim result.reserves
+    == ranking.filter(id => not is_in(result.members, id)).first_items(reserve_size)
   claim reports_first(ranking.size, result, ranking, verdicts)
 
   var outcome = Outcome<Id> { members: [], reserves: [], entries: [], exits: [], deferrals: [] }
@@ -267,6 +291,11 @@ fn outcome_of<Id: Owned + Key + Copy>(
     invariant every i, id in ranking {
       is_in(outcome.members, id) == (i < at and verdicts[i].is_in_group())
     }
+
+    invariant outcome.members.map(member => member.id)
+      == ranking[..at].filter(id => is_chosen(id, ranking, verdicts))
+    invariant outcome.reserves
+      == ranking[..at].filter(id => not is_chosen(id, ranking, verdicts)).first_items(reserve_size)
 
     // Without this, the proof's search takes over a minute.
     invariant reports_first(at, outcome, ranking, verdicts)
@@ -289,6 +318,16 @@ fn outcome_of<Id: Owned + Key + Copy>(
     }
   }
 
+  proof filter_same(
+    ranking,
+    id => is_chosen(id, ranking, verdicts),
+    id => is_in(outcome.members, id),
+  )
+  proof filter_same(
+    ranking,
+    id => not is_chosen(id, ranking, verdicts),
+    id => not is_in(outcome.members, id),
+  )
   outcome
 }
 
@@ -399,6 +438,10 @@ internal spec fn is_valid_ranking<Id: Owned + Key>(ranking: [Id]) -> Bool {
   every i in 0..ranking.size {
     every j in 0..i { ranking[i] != ranking[j] }
   }
+}
+
+spec fn is_chosen<Id: Owned + Key>(id: Id, ranking: [Id], verdicts: [Verdict]) -> Bool {
+  any at, verdict in verdicts { ranking.get(at) == id and verdict.is_in_group() }
 }
 
 // The outcome reports what the first `done` verdicts call for, and nothing else.
