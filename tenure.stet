@@ -240,6 +240,27 @@ pub fn update<Id: Owned + Key + Copy>(
     }
   }
 
+  // Each report gives its item's rank, and each list of them is best first.
+  claim if succeeds {
+    every entry in result.entries { has_rank(entry.id, entry.rank, ranking) }
+  }
+
+  claim if succeeds {
+    every exit in result.exits {
+      if exit.rank is some(rank) {
+        has_rank(exit.id, rank, ranking)
+      } else {
+        not ranking.has(exit.id)
+      }
+    }
+  }
+
+  claim if succeeds {
+    every deferral in result.deferrals { has_rank(deferral.id, deferral.rank, ranking) }
+  }
+
+  claim if succeeds { is_best_first(result) }
+
   // Otherwise, even a group that's just the top of the ranking would have changes due.
   if not (rules.entry_rank <= rules.size <= rules.exit_rank) { fail :ranks_out_of_order }
 
@@ -283,6 +304,8 @@ fn outcome_of<Id: Owned + Key + Copy>(
   claim result.members.map(member => member.id) == ranking.filter(id => is_in(result.members, id))
   claim result.reserves
     == ranking.filter(id => not is_in(result.members, id)).first_items(reserve_size)
+  claim matches_verdicts(ranking.size, result, ranking, verdicts)
+  claim is_best_first(result)
   claim reports_first(ranking.size, result, ranking, verdicts)
 
   var outcome = Outcome<Id> { members: [], reserves: [], entries: [], exits: [], deferrals: [] }
@@ -296,6 +319,9 @@ fn outcome_of<Id: Owned + Key + Copy>(
       == ranking[..at].filter(id => is_chosen(id, ranking, verdicts))
     invariant outcome.reserves
       == ranking[..at].filter(id => not is_chosen(id, ranking, verdicts)).first_items(reserve_size)
+
+    invariant matches_verdicts(at, outcome, ranking, verdicts)
+    invariant is_best_first(outcome)
 
     // Without this, the proof's search takes over a minute.
     invariant reports_first(at, outcome, ranking, verdicts)
@@ -339,6 +365,10 @@ fn ineligible_exits<Id: Owned + Key + Copy>(
 
   claim every id: Id {
     result.count(exit => exit.id == id) == Int(is_in(members, id) and not eligible.has(id))
+  }
+
+  claim every exit in result {
+    exit.rank is none and exit.reason == :ineligible and not eligible.has(exit.id)
   }
 
   var exits = List<Exit<Id>>()
@@ -438,6 +468,52 @@ internal spec fn is_valid_ranking<Id: Owned + Key>(ranking: [Id]) -> Bool {
   every i in 0..ranking.size {
     every j in 0..i { ranking[i] != ranking[j] }
   }
+}
+
+spec fn has_rank<Id: Owned + Key>(id: Id, rank: Int, ranking: [Id]) -> Bool {
+  1 <= rank <= ranking.size and ranking[rank - 1] == id
+}
+
+// The exits that have no rank come last.
+spec fn is_best_first<Id: Owned + Key>(outcome: Outcome<Id>) -> Bool {
+  (every i, entry in outcome.entries {
+    every j in 0..i { outcome.entries[j].rank < entry.rank }
+  })
+    and (every i, exit in outcome.exits {
+      every j in 0..i {
+        if exit.rank is some(rank) { outcome.exits[j].rank is some(better) and better < rank }
+      }
+    })
+    and every i, deferral in outcome.deferrals {
+      every j in 0..i { outcome.deferrals[j].rank < deferral.rank }
+    }
+}
+
+// Each report has the id, the rank and the reason of one of the first `done` verdicts.
+spec fn matches_verdicts<Id: Owned + Key>(
+  done: Int,
+  outcome: Outcome<Id>,
+  ranking: [Id],
+  verdicts: [Verdict],
+) -> Bool {
+  ranking.size == verdicts.size
+    and (every entry in outcome.entries {
+      entry.rank <= done
+        and has_rank(entry.id, entry.rank, ranking)
+        and verdicts[entry.rank - 1] == :enters(entry.reason)
+    })
+    and (every exit in outcome.exits {
+      exit.rank is some(rank)
+        and rank <= done
+        and has_rank(exit.id, rank, ranking)
+        and verdicts[rank - 1] == :leaves(exit.reason)
+    })
+    and every deferral in outcome.deferrals {
+      deferral.rank <= done
+        and has_rank(deferral.id, deferral.rank, ranking)
+        and verdicts[deferral.rank - 1] is :stays_in(some(reason)) | :stays_out(some(reason))
+        and reason == deferral.reason
+    }
 }
 
 spec fn is_chosen<Id: Owned + Key>(id: Id, ranking: [Id], verdicts: [Verdict]) -> Bool {
