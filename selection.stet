@@ -118,65 +118,8 @@ pub fn decide(standings: [Standing], rules: Rules) -> List<Verdict> {
         + min(replaceable, replaceable_kept)
     invariant verdicts.count(verdict => verdict is :leaves(_))
       == max(protected - plan.protected_with_room, 0) + max(replaceable - replaceable_kept, 0)
-    invariant every i, verdict in verdicts {
-      if verdict is :enters(_) { i < rules.size and entries > 0 }
-    }
+    invariant every i, verdict in verdicts { verdict == plan.verdict_at(standings, i, rules) }
 
-    invariant every i, verdict in verdicts {
-      if verdict is :leaves(_) { i >= rules.size or entries == 0 }
-    }
-
-    invariant every i, verdict in verdicts {
-      if standings[i] == :replaceable and verdict is :stays_in(_) {
-        (i < rules.size or replaceable_kept > tally_in_top(standings, rules.size, :replaceable))
-          and (i < rules.exit_rank
-            or replaceable_kept > tally_in_top(standings, rules.exit_rank, :replaceable))
-      }
-    }
-
-    invariant every i, verdict in verdicts {
-      if verdict is :stays_out(_) and i < rules.entry_rank {
-        entries < tally_in_top(standings, rules.entry_rank, :outsider)
-      }
-    }
-
-    invariant every i, verdict in verdicts {
-      if verdict is :enters(_) and i >= rules.entry_rank {
-        entries > tally_in_top(standings, rules.entry_rank, :outsider)
-      }
-    }
-
-    invariant every i, verdict in verdicts {
-      if verdict is :leaves(_) and i < rules.exit_rank and entries > 0 {
-        replaceable_kept < tally_in_top(standings, rules.exit_rank, :replaceable)
-      }
-    }
-
-    invariant every verdict in verdicts {
-      if verdict is :stays_out(_) { outsiders > entries }
-    }
-
-    invariant every i, verdict in verdicts {
-      if verdict is :leaves(_) {
-        if standings[i] == :protected {
-          protected > plan.protected_with_room
-        } else {
-          replaceable > replaceable_kept
-        }
-      }
-    }
-
-    invariant every i, verdict in verdicts {
-      if verdict is :stays_in(_) and standings[i] == :replaceable { replaceable_kept > 0 }
-    }
-
-    proof tally_grows(standings, min(rules.entry_rank, standings.size), at, standing)
-    proof tally_grows(standings, at + 1, min(rules.exit_rank, standings.size), standing)
-    proof tally_grows(standings, at + 1, min(rules.entry_rank, standings.size), standing)
-    proof tally_grows(standings, min(rules.exit_rank, standings.size), at, standing)
-    proof tally_grows(standings, at + 1, standings.size, standing)
-    proof tally_grows(standings, at + 1, min(rules.size, standings.size), standing)
-    proof tally_grows(standings, min(rules.size, standings.size), at, standing)
     rank = at + 1
     match standing {
       :outsider => {
@@ -192,8 +135,15 @@ pub fn decide(standings: [Standing], rules: Rules) -> List<Verdict> {
         verdicts.push(plan.for_replaceable(replaceable, rank, rules))
       }
     }
+
+    // With this, the proof of the last invariant is several times as fast.
+    prove verdicts[at] == plan.verdict_at(standings, at, rules)
   }
 
+  proof turns_follow_ranks(standings, rules.entry_rank)
+  proof turns_follow_ranks(standings, rules.size)
+  proof turns_follow_ranks(standings, rules.exit_rank)
+  proof turns_are_in_order(standings)
   verdicts
 }
 
@@ -313,6 +263,49 @@ spec fn tally(standings: [Standing], wanted: Standing) -> Int {
 
 spec fn tally_in_top(standings: [Standing], last_rank: Size, wanted: Standing) -> Int {
   tally(standings[..min(last_rank, standings.size)], wanted)
+}
+
+// This is 1 for the best item of each standing, 2 for the next, and so on.
+spec fn turn(standings: [Standing], at: Int) -> Int {
+  require 0 <= at < standings.size
+
+  tally(standings[..at], standings[at]) + 1
+}
+
+spec fn Plan.verdict_at(self, standings: [Standing], at: Int, rules: Rules) -> Verdict {
+  require 0 <= at < standings.size <= 1 << 56
+
+  match standings[at] {
+    :outsider => @for_outsider(turn(standings, at), at + 1, rules)
+    :protected => @for_protected(turn(standings, at), at + 1, rules)
+    :replaceable => @for_replaceable(turn(standings, at), at + 1, rules)
+  }
+}
+
+// The plan counts turns and the rules count ranks. This takes a fact from one to the other.
+proof fn turns_follow_ranks(standings: [Standing], last_rank: Size) {
+  claim every at, standing in standings {
+    (at < last_rank) == (turn(standings, at) <= tally_in_top(standings, last_rank, standing))
+  } by {
+    tally_grows(standings, at + 1, min(last_rank, standings.size), standing)
+    tally_grows(standings, min(last_rank, standings.size), at, standing)
+  }
+}
+
+proof fn turns_are_in_order(standings: [Standing]) {
+  claim every at, standing in standings {
+    1 <= turn(standings, at) <= tally(standings, standing)
+  } by {
+    tally_grows(standings, at + 1, standings.size, standing)
+  }
+
+  claim every i, standing in standings {
+    every j in i + 1..standings.size {
+      if standings[j] == standing { turn(standings, i) < turn(standings, j) }
+    }
+  } by {
+    tally_grows(standings, i + 1, j, standing)
+  }
 }
 
 proof fn tallies_add_up(standings: [Standing]) {
