@@ -25,6 +25,8 @@ pub fn decide(standings: [Standing], rules: Rules) -> List<Verdict> {
   // These are update's claims in terms of positions. They're explained there.
   spec leavers = result.count(verdict => verdict is :leaves(_))
   spec surplus = max(standings.count(standing => standing != :outsider) - rules.size, 0)
+  spec vacancies =
+    max(min(rules.size, standings.size) - standings.count(standing => standing != :outsider), 0)
   spec protected_members = standings.count(standing => standing == :protected)
 
   claim result.size == standings.size
@@ -91,6 +93,23 @@ pub fn decide(standings: [Standing], rules: Rules) -> List<Verdict> {
     }
   }
 
+  claim every at, verdict in result {
+    match verdict {
+      :enters(:vacancy) => vacancies > 0
+      :enters(:reached_entry_rank) => at < rules.entry_rank
+      :enters(:best_outsider) => at >= rules.entry_rank
+        and any other in result { other is :leaves(_) }
+      :leaves(:ineligible) => false
+      :leaves(:group_shrank) => surplus > 0
+      :leaves(:past_exit_rank) => at >= rules.exit_rank
+      :leaves(:displaced) => at < rules.exit_rank and any other in result { other is :enters(_) }
+      else => true
+    }
+  }
+
+  claim result.count(verdict => verdict is :enters(:vacancy)) == vacancies
+  claim result.count(verdict => verdict is :leaves(:group_shrank)) == surplus
+
   claim if protected_members <= rules.size {
     every at, verdict in result {
       if standings[at] == :protected { verdict is :stays_in(_) }
@@ -118,6 +137,12 @@ pub fn decide(standings: [Standing], rules: Rules) -> List<Verdict> {
         + min(replaceable, replaceable_kept)
     invariant verdicts.count(verdict => verdict is :leaves(_))
       == max(protected - plan.protected_with_room, 0) + max(replaceable - replaceable_kept, 0)
+    invariant verdicts.count(verdict => verdict is :enters(_)) == min(outsiders, entries)
+    invariant verdicts.count(verdict => verdict is :enters(:vacancy))
+      == min(outsiders, plan.vacancies)
+    invariant verdicts.count(verdict => verdict is :leaves(:group_shrank))
+      == max(protected - plan.protected_with_room, 0)
+        + max(replaceable - plan.replaceable_with_room, 0)
     invariant every i, verdict in verdicts { verdict == plan.verdict_at(standings, i, rules) }
 
     rank = at + 1

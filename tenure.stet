@@ -74,9 +74,10 @@ pub fn update<Id: Owned + Key + Copy>(
   members: [Member<Id>],
   rules: Rules,
 ) -> Outcome<Id> fails Problem {
-  // How many eligible members leave, and how many there's no room for.
+  // How many eligible members leave, how many there's no room for, and how many places are empty.
   spec leavers = ranking.count(id => leaves(id, members, result))
   spec surplus = max(ranking.count(id => is_in(members, id)) - rules.size, 0)
+  spec vacancies = max(min(rules.size, ranking.size) - ranking.count(id => is_in(members, id)), 0)
 
   claim succeeds
     == (rules.entry_rank <= rules.size <= rules.exit_rank
@@ -261,6 +262,42 @@ pub fn update<Id: Owned + Key + Copy>(
 
   claim if succeeds { is_best_first(result) }
 
+  // The reason for each entry and exit is true, as its explanation words it.
+  claim if succeeds {
+    every entry in result.entries {
+      match entry.reason {
+        :vacancy => vacancies > 0
+        :reached_entry_rank => entry.rank <= rules.entry_rank
+        :best_outsider => entry.rank > rules.entry_rank
+          and any at, id in ranking { leaves(id, members, result) and at + 1 > rules.exit_rank }
+      }
+    }
+  }
+
+  claim if succeeds {
+    every exit in result.exits {
+      match exit.reason {
+        :ineligible => not ranking.has(exit.id)
+        :group_shrank => exit.rank is not none and surplus > 0
+        :past_exit_rank => exit.rank is some(rank) and rank > rules.exit_rank
+        :displaced => exit.rank is some(rank)
+          and rank <= rules.exit_rank
+          and any at, id in ranking {
+            enters(id, members, result) and at + 1 <= rules.entry_rank and at + 1 < rank
+          }
+      }
+    }
+  }
+
+  // No replacement is passed off as filling an empty place or as shrinking, which have no limit.
+  claim if succeeds {
+    result.entries.count(entry => entry.reason == :vacancy) == vacancies
+  }
+
+  claim if succeeds {
+    result.exits.count(exit => exit.reason == :group_shrank) == surplus
+  }
+
   // Otherwise, even a group that's just the top of the ranking would have changes due.
   if not (rules.entry_rank <= rules.size <= rules.exit_rank) { fail :ranks_out_of_order }
 
@@ -305,6 +342,10 @@ fn outcome_of<Id: Owned + Key + Copy>(
   claim result.reserves
     == ranking.filter(id => not is_in(result.members, id)).first_items(reserve_size)
   claim matches_verdicts(ranking.size, result, ranking, verdicts)
+  claim result.entries.count(entry => entry.reason == :vacancy)
+    == verdicts.count(verdict => verdict is :enters(:vacancy))
+  claim result.exits.count(exit => exit.reason == :group_shrank)
+    == verdicts.count(verdict => verdict is :leaves(:group_shrank))
   claim is_best_first(result)
   claim reports_first(ranking.size, result, ranking, verdicts)
 
