@@ -1,5 +1,8 @@
 // This file is only here for its proofs, and the package's users can't import it.
-import ./tenure { Member, Outcome, Rules, has_no_repeats, is_in, is_protected, is_valid_ranking }
+import ./tenure {
+  Deferral, Member, Outcome, Rules, has_no_repeats, has_room_for, is_due, is_in, is_protected,
+  is_valid_ranking,
+}
 
 // A generic function is only proved for the types that the package calls it with. These calls have
 // update's claims proved for the two usual kinds of id.
@@ -10,6 +13,58 @@ pub fn update_numbers(ranking: [Int], members: [Member<Int>], rules: Rules) -> O
 
 pub fn update_names(ranking: [Text], members: [Member<Text>], rules: Rules) -> Outcome<Text> {
   tenure.update(ranking, members, rules)
+}
+
+// A move is put down to the turnover limit only if it would have been made without one, and an
+// entry is put down to a minimum stay only if it wouldn't.
+pub fn with_and_without_limit(
+  ranking: [Int],
+  members: [Member<Int>],
+  rules: Rules,
+) -> (Outcome<Int>, Outcome<Int>) {
+  claim if succeeds {
+    every deferral in result.0.deferrals { blames_fairly(deferral, result.1) }
+  }
+
+  no_limit = Rules { ..rules, turnover_limit: rules.size }
+  limited = tenure.update(ranking, members, rules)
+  unlimited = tenure.update(ranking, members, no_limit)
+
+  prove every deferral in limited.deferrals { blames_fairly(deferral, unlimited) } by {
+    room_ignores_limit(deferral.rank, ranking, members, rules, no_limit)
+    prove limited.deferrals.count(other => other.id == deferral.id) > 0
+    prove is_due(is_in(members, deferral.id), deferral.rank, rules)
+    prove if is_in(members, deferral.id) == is_in(unlimited.members, deferral.id) {
+      unlimited.deferrals.count(other => other.id == deferral.id) > 0
+    }
+
+    prove if is_in(members, deferral.id) == is_in(unlimited.members, deferral.id) {
+      any again in unlimited.deferrals { again.id == deferral.id and again.rank == deferral.rank }
+    }
+  }
+
+  (limited, unlimited)
+}
+
+spec fn blames_fairly(deferral: Deferral<Int>, unlimited: Outcome<Int>) -> Bool {
+  match deferral.reason {
+    :entry_over_limit => is_in(unlimited.members, deferral.id)
+    :exit_over_limit | :entry_behind_stay => not is_in(unlimited.members, deferral.id)
+    // Update itself claims that this member is protected, whatever the limit.
+    :exit_within_stay => true
+  }
+}
+
+proof fn room_ignores_limit(rank: Int, ranking: [Int], members: [Member<Int>], a: Rules, b: Rules) {
+  require a.size == b.size, a.minimum_stay == b.minimum_stay
+  claim has_room_for(rank, ranking, members, a) == has_room_for(rank, ranking, members, b)
+
+  count_same(ranking, id => is_protected(members, id, a), id => is_protected(members, id, b))
+  count_same(
+    ranking[..min(a.size, ranking.size)],
+    id => is_in(members, id) and not is_protected(members, id, a),
+    id => is_in(members, id) and not is_protected(members, id, b),
+  )
 }
 
 // These are laws about several updates in a row, each of which is passed the last one's members.

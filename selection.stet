@@ -28,6 +28,11 @@ pub fn decide(standings: [Standing], rules: Rules) -> List<Verdict> {
   spec vacancies =
     max(min(rules.size, standings.size) - standings.count(standing => standing != :outsider), 0)
   spec protected_members = standings.count(standing => standing == :protected)
+  spec is_held_by_limit =
+    leavers == rules.turnover_limit + surplus and rules.turnover_limit < rules.size
+  spec holds_a_place = any at, verdict in result {
+    at >= rules.size and standings[at] == :protected and verdict is :stays_in(_)
+  }
 
   claim result.size == standings.size
   claim every at, verdict in result {
@@ -107,6 +112,20 @@ pub fn decide(standings: [Standing], rules: Rules) -> List<Verdict> {
     }
   }
 
+  claim every at, verdict in result {
+    match verdict {
+      :enters(_) => has_room_for(at + 1, standings, rules)
+      :stays_out(some(:entry_over_limit)) =>
+        is_held_by_limit and has_room_for(at + 1, standings, rules)
+      :stays_out(some(:entry_behind_stay)) =>
+        not has_room_for(at + 1, standings, rules) and holds_a_place
+      :stays_in(some(:exit_over_limit)) => is_held_by_limit and standings[at] == :replaceable
+      :stays_in(some(:exit_within_stay)) => standings[at] == :protected
+      :stays_in(some(_)) | :stays_out(some(_)) => false
+      else => true
+    }
+  }
+
   claim result.count(verdict => verdict is :enters(:vacancy)) == vacancies
   claim result.count(verdict => verdict is :leaves(:group_shrank)) == surplus
 
@@ -169,6 +188,8 @@ pub fn decide(standings: [Standing], rules: Rules) -> List<Verdict> {
   proof turns_follow_ranks(standings, rules.size)
   proof turns_follow_ranks(standings, rules.exit_rank)
   proof turns_are_in_order(standings)
+  proof turn_is_taken(standings, :protected, tally_in_top(standings, rules.size, :protected) + 1)
+  proof tallies_add_up(standings[..min(rules.size, standings.size)])
   verdicts
 }
 
@@ -204,6 +225,11 @@ fn plan_for(standings: [Standing], rules: Rules) -> Plan {
       and result.replaceable_with_room - result.replacements >= tally(top, :replaceable)
   }
 
+  // If anyone is replaced, all who enter are due to, or all who leave are.
+  claim result.replacements == 0
+    or entries <= tally_in_top(standings, rules.entry_rank, :outsider)
+    or result.replaceable_with_room - result.replacements
+      >= tally_in_top(standings, rules.exit_rank, :replaceable)
   claim if nothing_is_due(standings, rules) { result.replacements == 0 }
 
   proof tallies_add_up(standings)
@@ -282,6 +308,11 @@ pub spec fn nothing_is_due(standings: [Standing], rules: Rules) -> Bool {
   }
 }
 
+pub spec fn has_room_for(rank: Int, standings: [Standing], rules: Rules) -> Bool {
+  held = tally(standings, :protected) + tally_in_top(standings, rules.size, :replaceable)
+  0 <= rank <= standings.size and tally(standings[..rank], :outsider) + held <= rules.size
+}
+
 spec fn tally(standings: [Standing], wanted: Standing) -> Int {
   standings.count(standing => standing == wanted)
 }
@@ -315,6 +346,14 @@ proof fn turns_follow_ranks(standings: [Standing], last_rank: Size) {
     tally_grows(standings, at + 1, min(last_rank, standings.size), standing)
     tally_grows(standings, min(last_rank, standings.size), at, standing)
   }
+}
+
+proof fn turn_is_taken(standings: [Standing], wanted: Standing, nth: Int) {
+  claim if 1 <= nth <= tally(standings, wanted) {
+    any at, standing in standings { standing == wanted and turn(standings, at) == nth }
+  }
+
+  if standings.size > 0 { turn_is_taken(standings[..standings.size - 1], wanted, nth) }
 }
 
 proof fn turns_are_in_order(standings: [Standing]) {

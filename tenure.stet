@@ -78,6 +78,7 @@ pub fn update<Id: Owned + Key + Copy>(
   spec leavers = ranking.count(id => leaves(id, members, result))
   spec surplus = max(ranking.count(id => is_in(members, id)) - rules.size, 0)
   spec vacancies = max(min(rules.size, ranking.size) - ranking.count(id => is_in(members, id)), 0)
+  spec is_at_limit = leavers == rules.turnover_limit + surplus
 
   claim succeeds
     == (rules.entry_rank <= rules.size <= rules.exit_rank
@@ -197,7 +198,7 @@ pub fn update<Id: Owned + Key + Copy>(
             and not is_in(members, outsider)
             and not is_in(result.members, outsider)
             and (is_due(true, i + 1, rules) or is_due(false, j + 1, rules)) {
-          leavers == rules.turnover_limit + surplus
+          is_at_limit
         }
       }
     }
@@ -298,6 +299,35 @@ pub fn update<Id: Owned + Key + Copy>(
     result.exits.count(exit => exit.reason == :group_shrank) == surplus
   }
 
+  // The reason for each deferral is true. A limit of `size` never holds anyone up.
+  claim if succeeds {
+    every deferral in result.deferrals {
+      match deferral.reason {
+        :entry_over_limit => not is_in(members, deferral.id)
+          and is_at_limit
+          and rules.turnover_limit < rules.size
+          and has_room_for(deferral.rank, ranking, members, rules)
+        :entry_behind_stay => not is_in(members, deferral.id)
+          and not has_room_for(deferral.rank, ranking, members, rules)
+          and any at, id in ranking {
+            at + 1 > rules.size and is_protected(members, id, rules) and is_in(result.members, id)
+          }
+        :exit_over_limit => is_in(members, deferral.id)
+          and not is_protected(members, deferral.id, rules)
+          and is_at_limit
+          and rules.turnover_limit < rules.size
+        :exit_within_stay => is_protected(members, deferral.id, rules)
+      }
+    }
+  }
+
+  // Nobody enters unless there's room for it.
+  claim if succeeds {
+    every at, id in ranking {
+      if enters(id, members, result) { has_room_for(at + 1, ranking, members, rules) }
+    }
+  }
+
   // Otherwise, even a group that's just the top of the ranking would have changes due.
   if not (rules.entry_rank <= rules.size <= rules.exit_rank) { fail :ranks_out_of_order }
 
@@ -315,6 +345,7 @@ pub fn update<Id: Owned + Key + Copy>(
 
   prove ranking.count(id => is_in(members, id))
     == standings.count(standing => standing != :outsider)
+  proof room_matches(ranking, members, rules, standings)
   proof counts_match(
     ranking,
     verdicts,
@@ -491,8 +522,61 @@ internal spec fn is_protected<Id: Owned + Key>(
   any member in members { member.id == id and member.served < rules.minimum_stay }
 }
 
-spec fn is_due(is_member: Bool, rank: Int, rules: Rules) -> Bool {
+internal spec fn is_due(is_member: Bool, rank: Int, rules: Rules) -> Bool {
   if is_member { rank > rules.exit_rank } else { rank <= rules.entry_rank }
+}
+
+// The outsiders down to this rank fit in the group beside the members who can't be replaced, which
+// are the protected ones and the others within the top `size`.
+internal spec fn has_room_for<Id: Owned + Key>(
+  rank: Int,
+  ranking: [Id],
+  members: [Member<Id>],
+  rules: Rules,
+) -> Bool {
+  top = ranking[..min(rules.size, ranking.size)]
+  held = ranking.count(id => is_protected(members, id, rules))
+    + top.count(id => is_in(members, id) and not is_protected(members, id, rules))
+  0 <= rank <= ranking.size
+    and ranking[..rank].count(id => not is_in(members, id)) + held <= rules.size
+}
+
+// The standings describe the ranking, so there's room by one if there is by the other.
+proof fn room_matches<Id: Owned + Key>(
+  ranking: [Id],
+  members: [Member<Id>],
+  rules: Rules,
+  standings: [Standing],
+) {
+  require standings.size == ranking.size
+  require every at, id in ranking {
+    is_in(members, id) == (standings[at] != :outsider)
+      and is_protected(members, id, rules) == (standings[at] == :protected)
+  }
+
+  claim every rank in 1..=ranking.size {
+    has_room_for(rank, ranking, members, rules) == selection.has_room_for(rank, standings, rules)
+  } by {
+    top = min(rules.size, ranking.size)
+    counts_match(
+      ranking[..rank],
+      standings[..rank],
+      id => not is_in(members, id),
+      standing => standing == :outsider,
+    )
+    counts_match(
+      ranking,
+      standings,
+      id => is_protected(members, id, rules),
+      standing => standing == :protected,
+    )
+    counts_match(
+      ranking[..top],
+      standings[..top],
+      id => is_in(members, id) and not is_protected(members, id, rules),
+      standing => standing == :replaceable,
+    )
+  }
 }
 
 internal spec fn has_no_repeats<Id: Owned + Key>(members: [Member<Id>]) -> Bool {
