@@ -5,13 +5,23 @@ import ./tenure {
 }
 
 // A generic function is only proved for the types that the package calls it with. These calls have
-// update's claims proved for the two usual kinds of id.
+// update's claims proved for the two usual kinds of id, and for a record.
 
 pub fn update_numbers(ranking: [Int], members: [Member<Int>], rules: Rules) -> Outcome<Int> {
   tenure.update(ranking, members, rules)
 }
 
 pub fn update_names(ranking: [Text], members: [Member<Text>], rules: Rules) -> Outcome<Text> {
+  tenure.update(ranking, members, rules)
+}
+
+pub data Product { shop: Int, name: Text, edition: Int? }
+
+pub fn update_records(
+  ranking: [Product],
+  members: [Member<Product>],
+  rules: Rules,
+) -> Outcome<Product> {
   tenure.update(ranking, members, rules)
 }
 

@@ -59,6 +59,14 @@ test "a repeated id is refused" {
   expect group_after("abc", serving("xax"), three) fails :repeated_in_members(2)
 }
 
+test "an id of several parts is repeated only if all of them are" {
+  ranking: List<(Int, Text)> = [(1, "a"), (1, "b"), (2, "a"), (1, "b")]
+  members = ranking.map(id => Member { id, served: 1 })
+  expect update(ranking[..3], members[..3], three).members.size == 3
+  expect update(ranking, [], three) fails :repeated_in_ranking(3)
+  expect update(ranking[..3], members, three) fails :repeated_in_members(3)
+}
+
 test "a length of service that can't be counted on from is refused" {
   members = serving("a") + serving("b", each(-1, Int.max_value()))
   expect group_after("abc", members, three) fails :served_out_of_range(1)

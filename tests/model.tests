@@ -150,6 +150,55 @@ test "a run of larger updates agrees with the model" (seed: u64) {
   }
 }
 
+// Runs a week with other ids in place of its numbers, and expects the model's outcome in those ids.
+fn expect_model_with<Id: Owned + Key + Copy>(week: Week, id_for: fn(Int) -> Id) {
+  members = week.members.map(member => Member { id: id_for(member.id), served: member.served })
+  outcome = tenure.update(week.ranking.map(id_for), members, week.rules)
+  model = week.expected()
+  expect outcome == Outcome {
+    members: model.members.map(member => Member { id: id_for(member.id), served: member.served }),
+    reserves: model.reserves.map(id_for),
+    entries: model.entries.map(entry => Entry {
+      id: id_for(entry.id),
+      rank: entry.rank,
+      reason: entry.reason,
+    }),
+    exits: model.exits.map(exit => Exit {
+      id: id_for(exit.id),
+      rank: exit.rank,
+      reason: exit.reason,
+    }),
+    deferrals: model.deferrals.map(put_off => Deferral {
+      id: id_for(put_off.id),
+      rank: put_off.rank,
+      reason: put_off.reason,
+    }),
+  }
+}
+
+data Product { shop: Int, name: Text }
+type Listing = placeholder | book(Int) | film(Int)
+
+fn listing(id: Int) -> Listing {
+  if id == 0 { :placeholder } else if id % 2 == 0 { :book(id / 2) } else { :film(id / 2) }
+}
+
+// The ids of each kind share some of their parts, and include an empty one where there is one.
+test "other kinds of id agree with the model" (seed: u64) {
+  var rng = random.new(seed), members = List<Member<Int>>()
+  for _ in 0..4 {
+    week = random_week(edit rng, members)
+    expect_model_with(week, id => Product { shop: id % 5, name: "item {id / 5}" })
+    expect_model_with(week, id => (id / 2, id % 2 == 0))
+    expect_model_with(week, listing)
+    expect_model_with(week, id => if id == 0 { none } else { some(id - 1) })
+    expect_model_with(week, id => List.filled(id, u8(0)))
+    expect_model_with(week, id => "é".repeat(id))
+    expect_model_with(week, id => u64.max_value() - u64(id))
+    members = week.outcome().members
+  }
+}
+
 // This is what the package is for, so it's tested without the model.
 test "while the ranking holds still, the group settles and nobody's move is undone" (seed: u64) {
   var rng = random.new(seed)
