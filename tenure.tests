@@ -141,6 +141,11 @@ test "a new member is chosen by exactly its minimum stay of updates, however far
   expect group_after("abcde", members, rules) == "abc"
 }
 
+test "nobody is protected if the minimum stay is left out" {
+  rules = Rules { size: 3, entry_rank: 2, exit_rank: 4, turnover_limit: 3, reserve_size: 2 }
+  expect group_after("abcde", serving("abe", each(0, 1)), rules) == "abc"
+}
+
 test "a minimum stay doesn't keep an ineligible member" {
   expect group_after("abcde", serving("abx", 1), three) == "abc"
 }
@@ -188,9 +193,17 @@ test "two outsiders can be waiting for different reasons" {
 test "reasons and problems print as sentences" {
   expect "{EntryReason.vacancy}" == "a place was empty"
   expect "{ExitReason.ineligible}" == "it isn't eligible"
+  expect "{ExitReason.group_shrank}" == "the group had more members than places"
+  expect "{ExitReason.displaced}" == "a better outsider has reached the entry rank"
+  expect "{DeferralReason.entry_behind_stay}"
+    == "it's due to enter, but its place is held by a member's minimum stay"
   expect "{DeferralReason.exit_within_stay}"
     == "it's due to leave, but hasn't served its minimum stay"
   expect "{Problem.repeated_in_ranking(3)}" == "ranking[3] repeats an earlier id"
+  expect "{Problem.repeated_in_members(2)}" == "members[2] repeats an earlier id"
+  expect "{Problem.served_out_of_range(1)}"
+    == "members[1].served is negative, or too large to add 1 to"
+  expect "{Problem.ranks_out_of_order}" == "the rules need entry_rank <= size <= exit_rank"
 }
 
 test "the reserves are the best items left outside, even one that has just left" {
@@ -225,4 +238,20 @@ test "the largest rules and length of service are accepted" {
 
   outcome = update([7], [Member { id: 7, served: Int.max_value() - 1 }], rules)
   expect outcome.members == [Member { id: 7, served: Int.max_value() }]
+}
+
+test "the example in README.md gives what it says" {
+  ranking: List<Text> = ["ash", "birch", "cedar", "elm", "fir"]
+  members: List<Member<Text>> = [
+    Member { id: "ash", served: 5 },
+    Member { id: "elm", served: 3 },
+    Member { id: "fir", served: 1 },
+  ]
+
+  outcome = update(ranking, members, Rules { ..three, turnover_limit: 1 })
+  expect outcome.members.map(member => member.id) == ["ash", "birch", "fir"]
+  expect outcome.entries == [Entry { id: "birch", rank: 2, reason: :reached_entry_rank }]
+  expect outcome.exits == [Exit { id: "elm", rank: 4, reason: :displaced }]
+  expect outcome.deferrals == [Deferral { id: "fir", rank: 5, reason: :exit_within_stay }]
+  expect outcome.reserves == ["cedar", "elm"]
 }
