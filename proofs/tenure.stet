@@ -1,0 +1,99 @@
+// Terms and lemmas that carry the claims about verdicts over to ids. No claim of update names them.
+part of tenure
+
+// Each report has the id, the rank and the reason of one of the first `done` verdicts.
+spec fn matches_verdicts<Id: Owned + Key>(
+  done: Int,
+  outcome: Outcome<Id>,
+  ranking: [Id],
+  verdicts: [Verdict],
+) -> Bool {
+  ranking.size == verdicts.size
+    and (every entry in outcome.entries {
+      entry.rank <= done
+        and has_rank(entry.id, entry.rank, ranking)
+        and verdicts[entry.rank - 1] == :enters(entry.reason)
+    })
+    and (every exit in outcome.exits {
+      exit.rank is some(rank)
+        and rank <= done
+        and has_rank(exit.id, rank, ranking)
+        and verdicts[rank - 1] == :leaves(exit.reason)
+    })
+    and every deferral in outcome.deferrals {
+      deferral.rank <= done
+        and has_rank(deferral.id, deferral.rank, ranking)
+        and verdicts[deferral.rank - 1] is :stays_in(some(reason)) | :stays_out(some(reason))
+        and reason == deferral.reason
+    }
+}
+
+spec fn is_chosen<Id: Owned + Key>(id: Id, ranking: [Id], verdicts: [Verdict]) -> Bool {
+  any at, verdict in verdicts { ranking.get(at) == id and verdict.is_in_group() }
+}
+
+// The outcome reports what the first `done` verdicts call for, and nothing else.
+spec fn reports_first<Id: Owned + Key>(
+  done: Int,
+  outcome: Outcome<Id>,
+  ranking: [Id],
+  verdicts: [Verdict],
+) -> Bool {
+  ranking.size == verdicts.size
+    and (every entry in outcome.entries { ranking.has(entry.id) })
+    and (every exit in outcome.exits { ranking.has(exit.id) })
+    and (every deferral in outcome.deferrals { ranking.has(deferral.id) })
+    and every at, id in ranking {
+      outcome.entries.count(entry => entry.id == id)
+          == Int(at < done and verdicts[at] is :enters(_))
+        and outcome.exits.count(exit => exit.id == id)
+          == Int(at < done and verdicts[at] is :leaves(_))
+        and outcome.deferrals.count(deferral => deferral.id == id)
+          == Int(at < done and verdicts[at] is :stays_in(some(_)) | :stays_out(some(_)))
+    }
+}
+
+// The standings describe the ranking, so there's room by one if there is by the other.
+proof fn room_matches<Id: Owned + Key>(
+  ranking: [Id],
+  members: [Member<Id>],
+  rules: Rules,
+  standings: [Standing],
+) {
+  require standings.size == ranking.size
+  require every at, id in ranking {
+    is_in(members, id) == (standings[at] != :outsider)
+      and is_protected(members, id, rules) == (standings[at] == :protected)
+  }
+
+  claim every rank in 1..=ranking.size {
+    has_room_for(rank, ranking, members, rules) == selection.has_room_for(rank, standings, rules)
+  } by {
+    top = min(rules.size, ranking.size)
+    counts_match(
+      ranking[..rank],
+      standings[..rank],
+      id => not is_in(members, id),
+      standing => standing == :outsider,
+    )
+    counts_match(
+      ranking,
+      standings,
+      id => is_protected(members, id, rules),
+      standing => standing == :protected,
+    )
+    counts_match(
+      ranking[..top],
+      standings[..top],
+      id => is_in(members, id) and not is_protected(members, id, rules),
+      standing => standing == :replaceable,
+    )
+  }
+}
+
+proof fn counts_match<A: Exact, B: Exact>(a: [A], b: [B], f: fn(A) -> Bool, g: fn(B) -> Bool) {
+  require a.size == b.size, every at in 0..a.size { f(a[at]) == g(b[at]) }
+  claim a.count(f) == b.count(g)
+
+  if a.size > 0 { counts_match(a[..a.size - 1], b[..b.size - 1], f, g) }
+}
