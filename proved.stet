@@ -43,7 +43,6 @@ pub fn with_and_without_limit(
   prove every deferral in limited.deferrals { blames_fairly(deferral, unlimited) } by {
     room_ignores_limit(deferral.rank, ranking, members, rules, no_limit)
     prove limited.deferrals.count(other => other.id == deferral.id) > 0
-    prove is_due(is_in(members, deferral.id), deferral.rank, rules)
     prove if is_in(members, deferral.id) == is_in(unlimited.members, deferral.id) {
       unlimited.deferrals.count(other => other.id == deferral.id) > 0
     }
@@ -68,13 +67,6 @@ spec fn blames_fairly(deferral: Deferral<Int>, unlimited: Outcome<Int>) -> Bool 
 proof fn room_ignores_limit(rank: Int, ranking: [Int], members: [Member<Int>], a: Rules, b: Rules) {
   require a.size == b.size, a.minimum_stay == b.minimum_stay
   claim has_room_for(rank, ranking, members, a) == has_room_for(rank, ranking, members, b)
-
-  count_same(ranking, id => is_protected(members, id, a), id => is_protected(members, id, b))
-  count_same(
-    ranking[..min(a.size, ranking.size)],
-    id => is_in(members, id) and not is_protected(members, id, a),
-    id => is_in(members, id) and not is_protected(members, id, b),
-  )
 }
 
 // These are laws about several updates in a row, each of which is passed the last one's members.

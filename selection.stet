@@ -342,9 +342,6 @@ spec fn Plan.verdict_at(self, standings: [Standing], at: Int, rules: Rules) -> V
 proof fn turns_follow_ranks(standings: [Standing], last_rank: Size) {
   claim every at, standing in standings {
     (at < last_rank) == (turn(standings, at) <= tally_in_top(standings, last_rank, standing))
-  } by {
-    tally_grows(standings, at + 1, min(last_rank, standings.size), standing)
-    tally_grows(standings, min(last_rank, standings.size), at, standing)
   }
 }
 
@@ -357,11 +354,7 @@ proof fn turn_is_taken(standings: [Standing], wanted: Standing, nth: Int) {
 }
 
 proof fn turns_are_in_order(standings: [Standing]) {
-  claim every at, standing in standings {
-    1 <= turn(standings, at) <= tally(standings, standing)
-  } by {
-    tally_grows(standings, at + 1, standings.size, standing)
-  }
+  claim every at, standing in standings { 1 <= turn(standings, at) <= tally(standings, standing) }
 
   claim every i, standing in standings {
     every j in i + 1..standings.size {

@@ -69,24 +69,11 @@ proof fn room_matches<Id: Owned + Key>(
   claim every rank in 1..=ranking.size {
     has_room_for(rank, ranking, members, rules) == selection.has_room_for(rank, standings, rules)
   } by {
-    top = min(rules.size, ranking.size)
-    counts_match(
-      ranking[..rank],
-      standings[..rank],
-      id => not is_in(members, id),
-      standing => standing == :outsider,
-    )
     counts_match(
       ranking,
       standings,
       id => is_protected(members, id, rules),
       standing => standing == :protected,
-    )
-    counts_match(
-      ranking[..top],
-      standings[..top],
-      id => is_in(members, id) and not is_protected(members, id, rules),
-      standing => standing == :replaceable,
     )
   }
 }
