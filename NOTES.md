@@ -21,8 +21,8 @@
 3. No more eligible members are replaced than my turnover limit allows.
 4. No member is displaced by an outsider who ranks below it.
 5. An eligible member serves its minimum stay, unless I shrink the group until there's no room.
-6. Borderline members don't flicker: nobody is replaced unless an outsider has reached the entry
-   rank, or a member has fallen past the exit rank.
+6. Borderline members don't flicker: in every replacement, the outsider has reached the entry rank,
+   or the member has fallen past the exit rank.
 7. Every entry, exit and deferral is reported once, with a reason that's true.
 
 ## Other rules

@@ -59,14 +59,36 @@ Keep `outcome.members`, and pass it to the next update. The first time, pass an 
 Time and memory grow in step with the two lists. Five million Text ids take about three seconds.
 
 ## What's proved
-These hold for every call of `update` with Int or Text ids:
+These hold for every call of `update`:
 - It fails for the inputs listed above, and for no others.
-- The group has exactly `size` members, or every eligible item if there are fewer. All of them are eligible, and none is there twice.
+- The group has exactly `size` members, or every eligible item if there are fewer. All of them are eligible, none is there twice, and they're listed best first.
 - No more eligible members leave than the turnover limit, plus any that a smaller `size` has no room for.
 - Everyone who enters ranks above every eligible member who leaves.
+- Those who enter are the best outsiders, and rank within the top `size`. The eligible members who leave are the lowest, and protected ones go last.
+- A member within the top `size` is never replaced. It leaves only if the group has to shrink, and then nobody enters.
 - An eligible member who is protected stays, unless there are more such members than places.
-- If there's room for the eligible members, and nobody is due to enter or leave, they all stay.
+- A new member comes back with a `served` of 1, and one who stays with one more than before.
+- Borderline members don't flicker. Take any outsider who enters and any eligible member who leaves: at least one of the two was due to. If nobody is due and there's room, every eligible member stays.
 - A replacement that step 4 calls for is put off only once the turnover limit is used up.
-- Every entry, exit and deferral is reported exactly once, and nothing else is.
+- The reserves are the best items outside the new group, in order, up to `reserve_size`. So they're eligible, and none is a member or is there twice.
+- Every entry, exit and deferral is reported exactly once, and nothing else is. Each list is best first, and each report gives the item's rank, or none if it's ineligible.
+- Each report's reason is true. There are as many `vacancy` entries as there were empty places to fill, and as many `group_shrank` exits as eligible members without room.
 
-The rest is only tested: exactly who moves when several could, which reason and rank each report gives, the reserve list, the order of the lists and the new `served` counts. The tests compare all of that with a slow model, on every mix of outsiders and members among up to five ranked items, and on random runs of larger updates. They also check that while the ranking and the rules hold still, the group settles and no move is undone.
+These hold across calls (proved.stet):
+- If you start with no members and pass each update's members to the next, they're never refused.
+- In a run of updates, a new member is chosen until it has served its minimum stay, as long as it's eligible and `size` isn't cut. The rankings and the other rules may change.
+- A move that's put down to the turnover limit would have been made with a limit of `size`. An entry that's put down to a minimum stay wouldn't.
+
+### Where the proofs stop
+- Stet proves a generic function one type at a time. `update` is proved for Int ids, Text ids and one record, which holds an Int, a Text and an optional. The laws across calls are proved for Int ids.
+- They cover calls that return, so not one that runs out of memory. Time and memory aren't proved.
+- They take the ranking and the `served` counts as you pass them. `update` checks at run time only for the `Problem`s above.
+
+### What's only tested
+- Which entrants get `vacancy`, when others enter by replacement in the same update, and likewise which leavers get `group_shrank`.
+- The order of the ineligible exits among themselves.
+- Which `Problem` and index a bad input gets, and the wording of the reasons and problems.
+- That while the ranking and the rules hold still, the group settles and no move is undone.
+- Other kinds of id: tuples, variants, optionals, lists of bytes, u64 and a second record.
+
+The tests also compare whole outcomes with a slow model, on every mix of outsiders and members among up to five ranked items, and on random runs of larger updates.

@@ -73,7 +73,7 @@ proof fn room_ignores_limit(rank: Int, ranking: [Int], members: [Member<Int>], a
 
 pub data Week { ranking: List<Int>, rules: Rules }
 
-// An update never refuses the members that the last one returned.
+// Starting from no members, an update never refuses the ones that the last update returned.
 pub fn update_weekly(weeks: [Week]) -> List<Member<Int>> {
   claim succeeds == every week in weeks {
     is_valid_ranking(week.ranking)
