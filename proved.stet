@@ -32,6 +32,10 @@ pub fn with_and_without_limit(
   members: [Member<Int>],
   rules: Rules,
 ) -> (Outcome<Int>, Outcome<Int>) {
+  claim if tenure.update(ranking, members, rules) returns outcome {
+    succeeds and result.0 == outcome
+  }
+
   claim if succeeds {
     every deferral in result.0.deferrals { blames_fairly(deferral, result.1) }
   }

@@ -1,0 +1,25 @@
+// A law would also hold if no input met its conditions, so these give each one an input that does.
+const rules = Rules {
+  size: 3,
+  entry_rank: 2,
+  exit_rank: 4,
+  turnover_limit: 0,
+  reserve_size: 0,
+  minimum_stay: 3,
+}
+
+test "the law about the limit covers every kind of deferral" {
+  members = [Member { id: 3, served: 1 }, Member { id: 5, served: 3 }, Member { id: 6, served: 1 }]
+  (limited, unlimited) = with_and_without_limit([1, 2, 3, 4, 5, 6], members, rules)
+  expect limited.deferrals.map(deferral => deferral.reason)
+    == [:entry_over_limit, :entry_behind_stay, :exit_over_limit, :exit_within_stay]
+  expect unlimited.members.map(member => member.id) == [1, 3, 6]
+}
+
+test "the law about the minimum stay covers an entrant who falls to last place" {
+  first = Week { ranking: [9, 1, 2, 3, 4], rules }
+  fallen = Week { ranking: [1, 2, 3, 4, 9], rules: Rules { ..rules, turnover_limit: 3 } }
+  expect serves_its_stay(9, [], first, [fallen, fallen])
+  expect update_weekly([first, fallen, fallen]).has(Member { id: 9, served: 3 })
+  expect update_weekly([first, fallen, fallen, fallen]).map(member => member.id) == [1, 2, 3]
+}
