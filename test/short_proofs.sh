@@ -1,0 +1,20 @@
+#!/bin/sh
+# Every claim has to be proved from nothing by a short search, since `stet add` proves the package
+# again on the user's machine, and doesn't copy proofs/found/. Stet saves a proof in that folder
+# well before its search is long enough to fail, so this gives warning before add.sh would.
+set -eu
+
+work=$(mktemp -d)
+trap 'rm -rf "$work"' EXIT
+export STET_CACHE="$work/cache"
+
+mkdir "$work/tenure"
+tar -c --exclude ./.git --exclude ./tmp --exclude ./out --exclude ./proofs/found . |
+  tar -x -C "$work/tenure"
+cd "$work/tenure"
+stet prove
+
+if ls proofs/found/*.found 2> /dev/null; then
+  echo "Those proofs took a long search. Move some of each function's work into lemmas."
+  exit 1
+fi
