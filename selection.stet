@@ -29,12 +29,6 @@ pub fn decide(standings: [Standing], rules: Rules) -> List<Verdict> {
   spec surplus = max(standings.count(standing => standing != :outsider) - rules.size, 0)
   spec vacancies =
     max(min(rules.size, standings.size) - standings.count(standing => standing != :outsider), 0)
-  spec protected_members = standings.count(standing => standing == :protected)
-  spec is_held_by_limit =
-    leavers == rules.turnover_limit + surplus and rules.turnover_limit < rules.size
-  spec holds_a_place = any at, verdict in result {
-    at >= rules.size and standings[at] == :protected and verdict is :stays_in(_)
-  }
 
   claim result.size == standings.size
   claim every at, verdict in result {
@@ -51,95 +45,11 @@ pub fn decide(standings: [Standing], rules: Rules) -> List<Verdict> {
 
   claim result.count(verdict => verdict.is_in_group()) == min(rules.size, standings.size)
   claim leavers <= rules.turnover_limit + surplus
-
-  claim every i, kept in result {
-    every j, waiting in result {
-      if standings[i] == :replaceable
-          and kept is :stays_in(_)
-          and i >= rules.size
-          and waiting is :stays_out(_)
-          and (i >= rules.exit_rank or j < rules.entry_rank) {
-        leavers == rules.turnover_limit + surplus
-      }
-    }
-  }
-
-  claim every i, exit in result {
-    every j, entry in result {
-      if exit is :leaves(_) and entry is :enters(_) { j < i }
-    }
-  }
-
-  claim every i, exit in result {
-    every j, entry in result {
-      if exit is :leaves(_) and entry is :enters(_) { i >= rules.exit_rank or j < rules.entry_rank }
-    }
-  }
-
-  claim every at, verdict in result {
-    if verdict is :enters(_) { at < rules.size }
-  }
-
-  claim every at, verdict in result {
-    if verdict is :leaves(_) and at < rules.size {
-      surplus > 0 and every other in result { other is not :enters(_) }
-    }
-  }
-
-  claim every i, entry in result {
-    every j, waiting in result {
-      if entry is :enters(_) and waiting is :stays_out(_) { i < j }
-    }
-  }
-
-  claim every i, exit in result {
-    every j, kept in result {
-      if exit is :leaves(_) and kept is :stays_in(_) {
-        if standings[i] == standings[j] { j < i } else { standings[j] == :protected }
-      }
-    }
-  }
-
-  claim every at, verdict in result {
-    match verdict {
-      :enters(:vacancy) => vacancies > 0
-      :enters(:reached_entry_rank) => at < rules.entry_rank
-      :enters(:best_outsider) => at >= rules.entry_rank
-        and any other in result { other is :leaves(_) }
-      :leaves(:ineligible) => false
-      :leaves(:group_shrank) => surplus > 0
-      :leaves(:past_exit_rank) => at >= rules.exit_rank
-      :leaves(:displaced) => at < rules.exit_rank and any other in result { other is :enters(_) }
-      else => true
-    }
-  }
-
-  claim every at, verdict in result {
-    match verdict {
-      :enters(_) => has_room_for(at + 1, standings, rules)
-      :stays_out(some(:entry_over_limit)) =>
-        is_held_by_limit and has_room_for(at + 1, standings, rules)
-      :stays_out(some(:entry_behind_stay)) =>
-        not has_room_for(at + 1, standings, rules) and holds_a_place
-      :stays_in(some(:exit_over_limit)) => is_held_by_limit and standings[at] == :replaceable
-      :stays_in(some(:exit_within_stay)) => standings[at] == :protected
-      :stays_in(some(_)) | :stays_out(some(_)) => false
-      else => true
-    }
-  }
-
   claim result.count(verdict => verdict is :enters(:vacancy)) == vacancies
   claim result.count(verdict => verdict is :leaves(:group_shrank)) == surplus
 
-  claim if protected_members <= rules.size {
-    every at, verdict in result {
-      if standings[at] == :protected { verdict is :stays_in(_) }
-    }
-  }
-
-  claim if surplus == 0 and nothing_is_due(standings, rules) {
-    every verdict in result { verdict is not :leaves(_) }
-  }
+  // The lemmas in proofs/selection.stet take it from here: who moves, who waits, and why.
+  claim follows_plan(result, standings, rules)
 
   proof tallies_add_up(standings)
   proof tally_grows(standings, min(rules.size, standings.size), standings.size, :outsider)
@@ -186,12 +96,7 @@ pub fn decide(standings: [Standing], rules: Rules) -> List<Verdict> {
     prove verdicts[at] == plan.verdict_at(standings, at, rules)
   }
 
-  proof turns_follow_ranks(standings, rules.entry_rank)
-  proof turns_follow_ranks(standings, rules.size)
-  proof turns_follow_ranks(standings, rules.exit_rank)
-  proof turns_are_in_order(standings)
-  proof turn_is_taken(standings, :protected, tally_in_top(standings, rules.size, :protected) + 1)
-  proof tallies_add_up(standings[..min(rules.size, standings.size)])
+  proof unfold follows_plan(verdicts, standings, rules)
   verdicts
 }
 

@@ -354,6 +354,11 @@ pub fn update<Id: Owned + Key + Copy>(
     id => leaves(id, members, outcome),
     verdict => verdict is :leaves(_),
   )
+  proof selection.moves_follow_ranks(verdicts, standings, rules)
+  proof selection.stays_are_served(verdicts, standings, rules)
+  proof selection.moves_are_due(verdicts, standings, rules)
+  proof selection.moves_have_true_reasons(verdicts, standings, rules)
+  proof selection.deferrals_have_true_reasons(verdicts, standings, rules)
   outcome
 }
 

@@ -1,6 +1,196 @@
 // Terms and lemmas about the plan, and the verdicts that it gives.
 part of selection
 
+// The verdicts are the ones that the plan gives. `decide` claims this, and its rules follow from
+// it.
+pub spec fn follows_plan(verdicts: [Verdict], standings: [Standing], rules: Rules) -> Bool {
+  opaque
+
+  // `plan_for` can only be called with ranks that are in order, and a list that code could hold.
+  if not (rules.entry_rank <= rules.size <= rules.exit_rank) { return false }
+  if not (verdicts.size == standings.size <= 1 << 48) { return false }
+
+  plan = plan_for(standings, rules)
+  surplus = max(standings.count(standing => standing != :outsider) - rules.size, 0)
+  (every at, verdict in verdicts { verdict == plan.verdict_at(standings, at, rules) })
+    and verdicts.count(verdict => verdict is :enters(_)) == plan.vacancies + plan.replacements
+    and verdicts.count(verdict => verdict is :leaves(_)) == surplus + plan.replacements
+}
+
+// These five are update's claims in terms of positions, and they're explained there. Each lemma
+// gets a search of its own. As claims of `decide`, they'd share one that's too long for `stet add`.
+
+pub proof fn moves_follow_ranks(verdicts: [Verdict], standings: [Standing], rules: Rules) {
+  require follows_plan(verdicts, standings, rules)
+
+  spec surplus = max(standings.count(standing => standing != :outsider) - rules.size, 0)
+
+  claim every i, exit in verdicts {
+    every j, entry in verdicts {
+      if exit is :leaves(_) and entry is :enters(_) { j < i }
+    }
+  }
+
+  claim every at, verdict in verdicts {
+    if verdict is :enters(_) { at < rules.size }
+  }
+
+  claim every at, verdict in verdicts {
+    if verdict is :leaves(_) and at < rules.size {
+      surplus > 0 and every other in verdicts { other is not :enters(_) }
+    }
+  }
+
+  claim every i, entry in verdicts {
+    every j, waiting in verdicts {
+      if entry is :enters(_) and waiting is :stays_out(_) { i < j }
+    }
+  }
+
+  claim every i, exit in verdicts {
+    every j, kept in verdicts {
+      if exit is :leaves(_) and kept is :stays_in(_) {
+        if standings[i] == standings[j] { j < i } else { standings[j] == :protected }
+      }
+    }
+  }
+
+  unfold follows_plan(verdicts, standings, rules)
+  tallies_add_up(standings)
+  tallies_add_up(standings[..min(rules.size, standings.size)])
+  tally_grows(standings, min(rules.size, standings.size), standings.size, :outsider)
+  turns_follow_ranks(standings, rules.entry_rank)
+  turns_follow_ranks(standings, rules.size)
+  turns_follow_ranks(standings, rules.exit_rank)
+  turns_are_in_order(standings)
+}
+
+pub proof fn stays_are_served(verdicts: [Verdict], standings: [Standing], rules: Rules) {
+  require follows_plan(verdicts, standings, rules)
+
+  spec protected_members = standings.count(standing => standing == :protected)
+
+  claim if protected_members <= rules.size {
+    every at, verdict in verdicts {
+      if standings[at] == :protected { verdict is :stays_in(_) }
+    }
+  }
+
+  unfold follows_plan(verdicts, standings, rules)
+  tallies_add_up(standings)
+  tallies_add_up(standings[..min(rules.size, standings.size)])
+  tally_grows(standings, min(rules.size, standings.size), standings.size, :outsider)
+  turns_follow_ranks(standings, rules.entry_rank)
+  turns_follow_ranks(standings, rules.size)
+  turns_follow_ranks(standings, rules.exit_rank)
+  turns_are_in_order(standings)
+}
+
+pub proof fn moves_are_due(verdicts: [Verdict], standings: [Standing], rules: Rules) {
+  require follows_plan(verdicts, standings, rules)
+
+  spec leavers = verdicts.count(verdict => verdict is :leaves(_))
+  spec surplus = max(standings.count(standing => standing != :outsider) - rules.size, 0)
+
+  claim if surplus == 0 and nothing_is_due(standings, rules) {
+    every verdict in verdicts { verdict is not :leaves(_) }
+  }
+
+  claim every i, exit in verdicts {
+    every j, entry in verdicts {
+      if exit is :leaves(_) and entry is :enters(_) { i >= rules.exit_rank or j < rules.entry_rank }
+    }
+  }
+
+  claim every i, kept in verdicts {
+    every j, waiting in verdicts {
+      if standings[i] == :replaceable
+          and kept is :stays_in(_)
+          and i >= rules.size
+          and waiting is :stays_out(_)
+          and (i >= rules.exit_rank or j < rules.entry_rank) {
+        leavers == rules.turnover_limit + surplus
+      }
+    }
+  }
+
+  unfold follows_plan(verdicts, standings, rules)
+  tallies_add_up(standings)
+  tallies_add_up(standings[..min(rules.size, standings.size)])
+  tally_grows(standings, min(rules.size, standings.size), standings.size, :outsider)
+  turns_follow_ranks(standings, rules.entry_rank)
+  turns_follow_ranks(standings, rules.size)
+  turns_follow_ranks(standings, rules.exit_rank)
+  turns_are_in_order(standings)
+}
+
+pub proof fn moves_have_true_reasons(verdicts: [Verdict], standings: [Standing], rules: Rules) {
+  require follows_plan(verdicts, standings, rules)
+
+  spec surplus = max(standings.count(standing => standing != :outsider) - rules.size, 0)
+  spec vacancies =
+    max(min(rules.size, standings.size) - standings.count(standing => standing != :outsider), 0)
+
+  claim every at, verdict in verdicts {
+    match verdict {
+      :enters(:vacancy) => vacancies > 0
+      :enters(:reached_entry_rank) => at < rules.entry_rank
+      :enters(:best_outsider) => at >= rules.entry_rank
+        and any other in verdicts { other is :leaves(_) }
+      :leaves(:ineligible) => false
+      :leaves(:group_shrank) => surplus > 0
+      :leaves(:past_exit_rank) => at >= rules.exit_rank
+      :leaves(:displaced) => at < rules.exit_rank and any other in verdicts { other is :enters(_) }
+      else => true
+    }
+  }
+
+  unfold follows_plan(verdicts, standings, rules)
+  tallies_add_up(standings)
+  tallies_add_up(standings[..min(rules.size, standings.size)])
+  tally_grows(standings, min(rules.size, standings.size), standings.size, :outsider)
+  turns_follow_ranks(standings, rules.entry_rank)
+  turns_follow_ranks(standings, rules.size)
+  turns_follow_ranks(standings, rules.exit_rank)
+  turns_are_in_order(standings)
+}
+
+pub proof fn deferrals_have_true_reasons(verdicts: [Verdict], standings: [Standing], rules: Rules) {
+  require follows_plan(verdicts, standings, rules)
+
+  spec leavers = verdicts.count(verdict => verdict is :leaves(_))
+  spec surplus = max(standings.count(standing => standing != :outsider) - rules.size, 0)
+  spec is_held_by_limit =
+    leavers == rules.turnover_limit + surplus and rules.turnover_limit < rules.size
+  spec holds_a_place = any at, verdict in verdicts {
+    at >= rules.size and standings[at] == :protected and verdict is :stays_in(_)
+  }
+
+  claim every at, verdict in verdicts {
+    match verdict {
+      :enters(_) => has_room_for(at + 1, standings, rules)
+      :stays_out(some(:entry_over_limit)) =>
+        is_held_by_limit and has_room_for(at + 1, standings, rules)
+      :stays_out(some(:entry_behind_stay)) =>
+        not has_room_for(at + 1, standings, rules) and holds_a_place
+      :stays_in(some(:exit_over_limit)) => is_held_by_limit and standings[at] == :replaceable
+      :stays_in(some(:exit_within_stay)) => standings[at] == :protected
+      :stays_in(some(_)) | :stays_out(some(_)) => false
+      else => true
+    }
+  }
+
+  unfold follows_plan(verdicts, standings, rules)
+  tallies_add_up(standings)
+  tallies_add_up(standings[..min(rules.size, standings.size)])
+  tally_grows(standings, min(rules.size, standings.size), standings.size, :outsider)
+  turns_follow_ranks(standings, rules.entry_rank)
+  turns_follow_ranks(standings, rules.size)
+  turns_follow_ranks(standings, rules.exit_rank)
+  turns_are_in_order(standings)
+  turn_is_taken(standings, :protected, tally_in_top(standings, rules.size, :protected) + 1)
+}
+
 // This is 1 for the best item of each standing, 2 for the next, and so on.
 spec fn turn(standings: [Standing], at: Int) -> Int {
   require 0 <= at < standings.size
