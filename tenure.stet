@@ -7,7 +7,7 @@ must only panic explicitly
 import ./reasons
 import ./selection { Standing, Verdict }
 
-part proofs/tenure
+part proofs/rules, proofs/tenure
 
 // Ranks count from 1, and have to satisfy entry_rank <= size <= exit_rank.
 pub data Rules {
@@ -108,6 +108,8 @@ pub fn update<Id: Owned + Key + Copy>(
         if leaves(leaver, members, result) and enters(entrant, members, result) { j < i }
       }
     }
+  } by {
+    moves_follow_ranks(result, ranking, members, rules)
   }
 
   // Only the best outsiders enter, and only from within the top `size`.
@@ -119,6 +121,8 @@ pub fn update<Id: Owned + Key + Copy>(
         }
       }
     }
+  } by {
+    moves_follow_ranks(result, ranking, members, rules)
   }
 
   // The lowest members are the ones who leave, and protected ones go last.
@@ -136,6 +140,8 @@ pub fn update<Id: Owned + Key + Copy>(
         }
       }
     }
+  } by {
+    moves_follow_ranks(result, ranking, members, rules)
   }
 
   // A member within the top `size` is never replaced. It leaves only if the group has to shrink.
@@ -145,6 +151,8 @@ pub fn update<Id: Owned + Key + Copy>(
         surplus > 0 and every other in ranking { not enters(other, members, result) }
       }
     }
+  } by {
+    moves_follow_ranks(result, ranking, members, rules)
   }
 
   // An eligible member serves its minimum stay, if there's room for all such members.
@@ -152,6 +160,8 @@ pub fn update<Id: Owned + Key + Copy>(
     every id in ranking {
       if is_protected(members, id, rules) { is_in(result.members, id) }
     }
+  } by {
+    stays_are_served(result, ranking, members, rules)
   }
 
   // A new member comes back with 1 served, and one who stays with one more than before.
@@ -176,6 +186,8 @@ pub fn update<Id: Owned + Key + Copy>(
     every id in ranking {
       if is_in(members, id) { is_in(result.members, id) }
     }
+  } by {
+    moves_are_due(result, ranking, members, rules)
   }
 
   // However many others are due, nobody gives way to an outsider unless one of the two is due.
@@ -187,6 +199,8 @@ pub fn update<Id: Owned + Key + Copy>(
         }
       }
     }
+  } by {
+    moves_are_due(result, ranking, members, rules)
   }
 
   // The turnover limit is used up before a replacement is put off, if a member could make way.
@@ -204,6 +218,8 @@ pub fn update<Id: Owned + Key + Copy>(
         }
       }
     }
+  } by {
+    moves_are_due(result, ranking, members, rules)
   }
 
   // The reserves are the best items outside the new group, in order.
@@ -216,10 +232,14 @@ pub fn update<Id: Owned + Key + Copy>(
   claim if succeeds {
     result.reserves.all_distinct(id => id)
       and every id in result.reserves { ranking.has(id) and not is_in(result.members, id) }
+  } by {
+    picks_are_distinct(ranking, id => not is_in(result.members, id), rules.reserve_size)
   }
 
   claim if succeeds {
     result.reserves.size == min(rules.reserve_size, ranking.size - result.members.size)
+  } by {
+    filters_add_up(ranking, id => is_in(result.members, id), id => not is_in(result.members, id))
   }
 
   // Each entry, exit and deferral is reported once, and nothing else is.
@@ -275,6 +295,8 @@ pub fn update<Id: Owned + Key + Copy>(
           and any at, id in ranking { leaves(id, members, result) and at + 1 > rules.exit_rank }
       }
     }
+  } by {
+    moves_have_true_reasons(result, ranking, members, rules)
   }
 
   claim if succeeds {
@@ -290,6 +312,8 @@ pub fn update<Id: Owned + Key + Copy>(
           }
       }
     }
+  } by {
+    moves_have_true_reasons(result, ranking, members, rules)
   }
 
   // No replacement is passed off as filling an empty place or as shrinking, which have no limit.
@@ -321,6 +345,8 @@ pub fn update<Id: Owned + Key + Copy>(
         :exit_within_stay => is_protected(members, deferral.id, rules)
       }
     }
+  } by {
+    deferrals_have_true_reasons(result, ranking, members, rules)
   }
 
   // Nobody enters unless there's room for it.
@@ -328,6 +354,8 @@ pub fn update<Id: Owned + Key + Copy>(
     every at, id in ranking {
       if enters(id, members, result) { has_room_for(at + 1, ranking, members, rules) }
     }
+  } by {
+    deferrals_have_true_reasons(result, ranking, members, rules)
   }
 
   // Otherwise, even a group that's just the top of the ranking would have changes due.
@@ -347,18 +375,20 @@ pub fn update<Id: Owned + Key + Copy>(
 
   prove ranking.count(id => is_in(members, id))
     == standings.count(standing => standing != :outsider)
-  proof room_matches(ranking, members, rules, standings)
   proof counts_match(
     ranking,
     verdicts,
     id => leaves(id, members, outcome),
     verdict => verdict is :leaves(_),
   )
-  proof selection.moves_follow_ranks(verdicts, standings, rules)
-  proof selection.stays_are_served(verdicts, standings, rules)
-  proof selection.moves_are_due(verdicts, standings, rules)
-  proof selection.moves_have_true_reasons(verdicts, standings, rules)
-  proof selection.deferrals_have_true_reasons(verdicts, standings, rules)
+  prove standings == standings_for(ranking, members, rules) by {
+    unfold standings_for(ranking, members, rules)
+  }
+
+  prove is_outcome(outcome, ranking, members, rules) by {
+    unfold is_outcome(outcome, ranking, members, rules)
+  }
+
   outcome
 }
 
