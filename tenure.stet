@@ -121,8 +121,6 @@ pub fn update<Id: Owned + Key + Copy>(
         }
       }
     }
-  } by {
-    moves_follow_ranks(result, ranking, members, rules)
   }
 
   // The lowest members are the ones who leave, and protected ones go last.
@@ -140,8 +138,6 @@ pub fn update<Id: Owned + Key + Copy>(
         }
       }
     }
-  } by {
-    moves_follow_ranks(result, ranking, members, rules)
   }
 
   // A member within the top `size` is never replaced. It leaves only if the group has to shrink.
@@ -151,8 +147,6 @@ pub fn update<Id: Owned + Key + Copy>(
         surplus > 0 and every other in ranking { not enters(other, members, result) }
       }
     }
-  } by {
-    moves_follow_ranks(result, ranking, members, rules)
   }
 
   // An eligible member serves its minimum stay, if there's room for all such members.
@@ -186,8 +180,6 @@ pub fn update<Id: Owned + Key + Copy>(
     every id in ranking {
       if is_in(members, id) { is_in(result.members, id) }
     }
-  } by {
-    moves_are_due(result, ranking, members, rules)
   }
 
   // However many others are due, nobody gives way to an outsider unless one of the two is due.
@@ -218,8 +210,6 @@ pub fn update<Id: Owned + Key + Copy>(
         }
       }
     }
-  } by {
-    moves_are_due(result, ranking, members, rules)
   }
 
   // The reserves are the best items outside the new group, in order.
@@ -312,8 +302,6 @@ pub fn update<Id: Owned + Key + Copy>(
           }
       }
     }
-  } by {
-    moves_have_true_reasons(result, ranking, members, rules)
   }
 
   // No replacement is passed off as filling an empty place or as shrinking, which have no limit.
@@ -354,8 +342,6 @@ pub fn update<Id: Owned + Key + Copy>(
     every at, id in ranking {
       if enters(id, members, result) { has_room_for(at + 1, ranking, members, rules) }
     }
-  } by {
-    deferrals_have_true_reasons(result, ranking, members, rules)
   }
 
   // Otherwise, even a group that's just the top of the ranking would have changes due.
@@ -381,14 +367,10 @@ pub fn update<Id: Owned + Key + Copy>(
     id => leaves(id, members, outcome),
     verdict => verdict is :leaves(_),
   )
-  prove standings == standings_for(ranking, members, rules) by {
-    unfold standings_for(ranking, members, rules)
-  }
+  prove standings == standings_for(ranking, members, rules)
 
-  prove is_outcome(outcome, ranking, members, rules) by {
-    unfold is_outcome(outcome, ranking, members, rules)
-  }
-
+  // The lemmas that the claims cite all start from this.
+  prove is_outcome(outcome, ranking, members, rules)
   outcome
 }
 

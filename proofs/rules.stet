@@ -1,8 +1,8 @@
 // Lemmas that restate the harder claims of update, and prove them from those in selection.
 //
 // All of a function's claims share one search, and `stet add` fails if that's too long. So prove a
-// new rule in a lemma here, and cite it in a `by` on update's claim, which keeps it out of the
-// proofs of the others. That adds very little to update's search.
+// new rule in a lemma here, which gets a search of its own, and cite that in a `by` on update's
+// claim. The claims below that one can then use the lemma too.
 part of tenure
 
 // The outcome has the verdicts that `decide` gives for these inputs.
@@ -108,7 +108,6 @@ proof fn moves_follow_ranks<Id: Owned + Key>(
     }
   }
 
-  unfold is_outcome(outcome, ranking, members, rules)
   standings = standings_for(ranking, members, rules)
   verdicts = selection.decide(standings, rules)
   selection.moves_follow_ranks(verdicts, standings, rules)
@@ -128,7 +127,6 @@ proof fn stays_are_served<Id: Owned + Key>(
     }
   }
 
-  unfold is_outcome(outcome, ranking, members, rules)
   standings = standings_for(ranking, members, rules)
   verdicts = selection.decide(standings, rules)
   selection.stays_are_served(verdicts, standings, rules)
@@ -181,7 +179,6 @@ proof fn moves_are_due<Id: Owned + Key>(
     }
   }
 
-  unfold is_outcome(outcome, ranking, members, rules)
   standings = standings_for(ranking, members, rules)
   verdicts = selection.decide(standings, rules)
   selection.moves_are_due(verdicts, standings, rules)
@@ -218,7 +215,6 @@ proof fn moves_have_true_reasons<Id: Owned + Key>(
     }
   }
 
-  unfold is_outcome(outcome, ranking, members, rules)
   standings = standings_for(ranking, members, rules)
   verdicts = selection.decide(standings, rules)
   selection.moves_have_true_reasons(verdicts, standings, rules)
@@ -261,7 +257,6 @@ proof fn deferrals_have_true_reasons<Id: Owned + Key>(
     if enters(id, members, outcome) { has_room_for(at + 1, ranking, members, rules) }
   }
 
-  unfold is_outcome(outcome, ranking, members, rules)
   standings = standings_for(ranking, members, rules)
   verdicts = selection.decide(standings, rules)
   selection.deferrals_have_true_reasons(verdicts, standings, rules)

@@ -55,13 +55,10 @@ pub proof fn moves_follow_ranks(verdicts: [Verdict], standings: [Standing], rule
     }
   }
 
-  unfold follows_plan(verdicts, standings, rules)
   tallies_add_up(standings)
   tallies_add_up(standings[..min(rules.size, standings.size)])
   tally_grows(standings, min(rules.size, standings.size), standings.size, :outsider)
-  turns_follow_ranks(standings, rules.entry_rank)
   turns_follow_ranks(standings, rules.size)
-  turns_follow_ranks(standings, rules.exit_rank)
   turns_are_in_order(standings)
 }
 
@@ -76,13 +73,6 @@ pub proof fn stays_are_served(verdicts: [Verdict], standings: [Standing], rules:
     }
   }
 
-  unfold follows_plan(verdicts, standings, rules)
-  tallies_add_up(standings)
-  tallies_add_up(standings[..min(rules.size, standings.size)])
-  tally_grows(standings, min(rules.size, standings.size), standings.size, :outsider)
-  turns_follow_ranks(standings, rules.entry_rank)
-  turns_follow_ranks(standings, rules.size)
-  turns_follow_ranks(standings, rules.exit_rank)
   turns_are_in_order(standings)
 }
 
@@ -230,8 +220,6 @@ proof fn turns_are_in_order(standings: [Standing]) {
     every j in i + 1..standings.size {
       if standings[j] == standing { turn(standings, i) < turn(standings, j) }
     }
-  } by {
-    tally_grows(standings, i + 1, j, standing)
   }
 }
 

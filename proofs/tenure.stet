@@ -68,13 +68,6 @@ proof fn room_matches<Id: Owned + Key>(
 
   claim every rank in 1..=ranking.size {
     has_room_for(rank, ranking, members, rules) == selection.has_room_for(rank, standings, rules)
-  } by {
-    counts_match(
-      ranking,
-      standings,
-      id => is_protected(members, id, rules),
-      standing => standing == :protected,
-    )
   }
 }
 
