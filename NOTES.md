@@ -1,18 +1,7 @@
 # Notes
 
 ## Open questions about the spec
-1. **What settles the remaining places?** The group's size is exact, so the two ranks can't both be
-   absolute. We do as stock indexes do, and let either one start a replacement. An outsider at the
-   entry rank displaces the lowest member, even one who hasn't passed the exit rank. A member past
-   the exit rank gives way to the best outsider, even one who hasn't reached the entry rank.
-2. **What makes an item eligible?** Being in the ranking. So a caller who cuts the ranking short
-   makes the members below the cut ineligible.
-3. **Does replacing an ineligible member use up the turnover limit?** No: we read "other
-   replacements" as the only ones that count. Nor does filling an empty place, or shrinking.
-4. **What if the requested size is below the number of members?** The size wins over the turnover
-   limit. It wins over a minimum stay only when there are more such members than places.
-5. **Who pays for a minimum stay?** The outsider, who waits. It doesn't displace a member ranked
-   within the group's size instead, since that member would only be back when the stay had ended.
+None.
 
 ## Rules that must always hold
 1. The group has exactly the size that I asked for, or every eligible item if there are too few.
@@ -24,8 +13,22 @@
 6. Borderline members don't flicker: in every replacement, the outsider has reached the entry rank,
    or the member has fallen past the exit rank.
 7. Every entry, exit and deferral is reported once, with a reason that's true.
+8. I can add the package to a new program, on a machine that has never seen it, and the command
+   passes.
 
 ## Other rules
+- Either rank can start a replacement, since the group's size is exact. An outsider at the entry
+  rank displaces the lowest member, even one who hasn't passed the exit rank. A member past the exit
+  rank gives way to the best outsider, even one who hasn't reached the entry rank.
+- An item is eligible if it's in the ranking. So a caller who cuts the ranking short makes the
+  members below the cut ineligible.
+- Replacing an ineligible member doesn't use up the turnover limit. Nor does filling an empty place,
+  or shrinking.
+- If the requested size is below the number of members, the size wins over the turnover limit. It
+  wins over a minimum stay only when there are more such members than places. So a member within the
+  top `size` can leave a shrinking group, to let a worse one finish its minimum stay.
+- When a minimum stay blocks a replacement, the outsider waits. It doesn't displace a member ranked
+  within the group's size instead, since that member would only be back when the stay had ended.
 - The entry and exit ranks may both equal the size, which leaves no buffer between them.
 - An entry rank of 0 means that no outsider is ever due to enter, and a size of 0 empties the group.
 - The new members and each list of reports are best first. The exits end with the ineligible

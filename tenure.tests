@@ -190,6 +190,50 @@ test "two outsiders can be waiting for different reasons" {
     == ["a1 entry_over_limit", "b2 entry_behind_stay", "e5 exit_within_stay"]
 }
 
+const two = Rules {
+  size: 2,
+  entry_rank: 1,
+  exit_rank: 3,
+  turnover_limit: 0,
+  reserve_size: 1,
+  minimum_stay: 2,
+}
+
+test "a member within the size leaves a shrinking group, so that a worse one can finish its stay" {
+  expect update(letters("abcd"), serving("ab", 5) + serving("d", 1), two) == Outcome {
+    members: serving("a", 6) + serving("d", 2),
+    reserves: letters("b"),
+    entries: [],
+    exits: [Exit { id: "b", rank: 2, reason: :group_shrank }],
+    deferrals: [Deferral { id: "d", rank: 4, reason: :exit_within_stay }],
+  }
+}
+
+test "an ineligible member is replaced even under a limit of 0, and nothing is deferred" {
+  rules = Rules { ..two, minimum_stay: 0 }
+  expect update(letters("abc"), serving("c", 3) + serving("x", 1), rules) == Outcome {
+    members: serving("a", 1) + serving("c", 4),
+    reserves: letters("b"),
+    entries: [Entry { id: "a", rank: 1, reason: :vacancy }],
+    exits: [Exit { id: "x", rank: none, reason: :ineligible }],
+    deferrals: [],
+  }
+}
+
+test "the outsider waits for a minimum stay to end, though the limit has room" {
+  rules = Rules { ..two, turnover_limit: 1 }
+  expect update(letters("abcd"), serving("b", 5) + serving("d", 1), rules) == Outcome {
+    members: serving("b", 6) + serving("d", 2),
+    reserves: letters("a"),
+    entries: [],
+    exits: [],
+    deferrals: [
+      Deferral { id: "a", rank: 1, reason: :entry_behind_stay },
+      Deferral { id: "d", rank: 4, reason: :exit_within_stay },
+    ],
+  }
+}
+
 test "reasons and problems print as sentences" {
   expect "{EntryReason.vacancy}" == "a place was empty"
   expect "{ExitReason.ineligible}" == "it isn't eligible"
