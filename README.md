@@ -1,7 +1,7 @@
 # tenure
 Updates a top group, such as a weekly featured list, from a new ranking, without its last few members flickering in and out. Outsiders need a better rank to enter than members need to stay, a new member gets a minimum stay, and each update replaces only so many. You get the new members, a reserve list, and a reason for every entry, exit and deferral.
 
-Add it to a Stet program with `stet add PATH_TO_THIS_FOLDER local/tenure`.
+Add it to a Stet program with `stet add PATH_TO_THIS_FOLDER local/tenure`. That proves some of the package again on your machine, which takes about ten seconds. `stet prove deps` proves all of it.
 
 ```stet
 import local/tenure { Member, Rules }
@@ -92,3 +92,5 @@ These hold across calls (proved.stet):
 - Other kinds of id: tuples, variants, optionals, lists of bytes, u64 and a second record.
 
 The tests also compare whole outcomes with a slow model, on every mix of outsiders and members among up to five ranked items, and on random runs of larger updates.
+
+Two scripts, which `stet test --scripts` runs, start with no saved proof results. test/add.sh adds the package to a new program, releases and runs the example above, and proves the package there. test/short_proofs.sh fails if any proof takes a long search, which it does well before adding the package would. proofs/rules.stet says how to add a rule and keep the searches short.
