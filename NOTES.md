@@ -1,7 +1,10 @@
 # Notes
 
 ## Open questions about the spec
-None.
+1. **Should rules that can't stop flicker be refused?** If either rank equals the size, the other
+   holds nobody in or out. With size 3, entry rank 3 and exit rank 100, the items at 3 and 4 trade
+   places whenever they trade ranks. We accept such rules, since a caller may want only the minimum
+   stay or the turnover limit, and README.md warns of it. The alternative is to refuse them.
 
 ## Rules that must always hold
 1. The group has exactly the size that I asked for, or every eligible item if there are too few.
@@ -29,7 +32,6 @@ None.
   top `size` can leave a shrinking group, to let a worse one finish its minimum stay.
 - When a minimum stay blocks a replacement, the outsider waits. It doesn't displace a member ranked
   within the group's size instead, since that member would only be back when the stay had ended.
-- The entry and exit ranks may both equal the size, which leaves no buffer between them.
 - An entry rank of 0 means that no outsider is ever due to enter, and a size of 0 empties the group.
 - The new members and each list of reports are best first. The exits end with the ineligible
   members, which have no rank, in the order that they were passed.

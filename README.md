@@ -46,6 +46,8 @@ Keep `outcome.members`, and pass it to the next update. The first time, pass an 
 | `reserve_size` | The most items that the reserve list may have. |
 | `minimum_stay` | A member is protected while `served` is below this. It's 0 if you leave it out. |
 
+**Set both ranks apart from `size`.** Either rank can start a replacement, so the *margin* that stops flicker is the smaller of `size - entry_rank` and `exit_rank - size`. A group of 10 with ranks of 8 and 15 has a margin of 2. With ranks of 10 and 15 it has none: the items at 10 and 11 trade places whenever they trade ranks, unless a minimum stay or the turnover limit stops them.
+
 `update` fails with a `Problem` if `size` isn't between the two ranks, an id is repeated in either list, or a `served` is negative or the largest Int.
 
 ## How an update goes
@@ -68,7 +70,7 @@ These hold for every call of `update`:
 - A member within the top `size` is never replaced. It leaves only if the group has to shrink, and then nobody enters.
 - An eligible member who is protected stays, unless there are more such members than places.
 - A new member comes back with a `served` of 1, and one who stays with one more than before.
-- Borderline members don't flicker. Take any outsider who enters and any eligible member who leaves: at least one of the two was due to. If nobody is due and there's room, every eligible member stays.
+- Take any outsider who enters and any eligible member who leaves: at least one of the two was due to, and their ranks differ by more than the margin. If nobody is due and there's room, every eligible member stays.
 - A replacement that step 4 calls for is put off only once the turnover limit is used up.
 - The reserves are the best items outside the new group, in order, up to `reserve_size`. So they're eligible, and none is a member or is there twice.
 - Every entry, exit and deferral is reported exactly once, and nothing else is. Each list is best first, and each report gives the item's rank, or none if it's ineligible.

@@ -9,7 +9,8 @@ import ./selection { Standing, Verdict }
 
 part proofs/rules, proofs/tenure
 
-// Ranks count from 1, and have to satisfy entry_rank <= size <= exit_rank.
+// Ranks count from 1, and have to satisfy entry_rank <= size <= exit_rank. They only stop flicker
+// if neither of them equals `size`.
 pub data Rules {
   // How many members the group should have.
   size: Size,
@@ -193,6 +194,17 @@ pub fn update<Id: Owned + Key + Copy>(
     }
   } by {
     moves_are_due(result, ranking, members, rules)
+  }
+
+  // So a small difference never costs a member its place. The narrower side sets the margin.
+  claim if succeeds {
+    every i, leaver in ranking {
+      every j, entrant in ranking {
+        if leaves(leaver, members, result) and enters(entrant, members, result) {
+          i - j > min(rules.size - rules.entry_rank, rules.exit_rank - rules.size)
+        }
+      }
+    }
   }
 
   // The turnover limit is used up before a replacement is put off, if a member could make way.

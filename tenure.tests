@@ -84,6 +84,17 @@ test "a member past the exit rank gives way to the best outsider" {
   expect group_after("abcde", serving("abe"), three) == "abc"
 }
 
+test "neighbors who trade ranks don't trade places, if both ranks are clear of the size" {
+  expect group_after("abdc", serving("abc"), three) == "abc"
+}
+
+test "either rank at the size leaves no buffer, however far off the other is" {
+  (entry_rank, exit_rank) = each((3, 100), (0, 3))
+  rules = Rules { ..three, entry_rank, exit_rank }
+  expect group_after("abdc", serving("abc"), rules) == "abd"
+  expect group_after("abcd", serving("abd"), rules) == "abc"
+}
+
 test "one replacement settles both an entry and an exit that are due" {
   expect group_after("abcde", serving("ade"), three) == "abd"
 }
