@@ -29,7 +29,8 @@
   or shrinking.
 - If the requested size is below the number of members, the size wins over the turnover limit. It
   wins over a minimum stay only when there are more such members than places. So a member within the
-  top `size` can leave a shrinking group, to let a worse one finish its minimum stay.
+  top `size` can leave a shrinking group, to let a worse one finish its minimum stay. It may be back
+  when that stay ends, though the ranking hasn't changed, and that counts toward the turnover limit.
 - When a minimum stay blocks a replacement, the outsider waits. It doesn't displace a member ranked
   within the group's size instead, since that member would only be back when the stay had ended.
 - An entry rank of 0 means that no outsider is ever due to enter, and a size of 0 empties the group.

@@ -90,7 +90,7 @@ These hold across calls (proved.stet):
 - Which entrants get `vacancy`, when others enter by replacement in the same update, and likewise which leavers get `group_shrank`.
 - The order of the ineligible exits among themselves.
 - Which `Problem` and index a bad input gets, and the wording of the reasons and problems.
-- That while the ranking and the rules hold still, the group settles and no move is undone.
+- That while the ranking and the rules hold still, the group settles and no move is undone, except that a member within the top `size` who left a shrinking group may come back.
 - Other kinds of id: tuples, variants, optionals, lists of bytes, u64 and a second record.
 
 The tests also compare whole outcomes with a slow model, on every mix of outsiders and members among up to five ranked items, and on random runs of larger updates.

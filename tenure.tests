@@ -220,6 +220,13 @@ test "a member within the size leaves a shrinking group, so that a worse one can
   }
 }
 
+test "a member who left for a worse one's stay can come back, though the ranking holds still" {
+  rules = Rules { ..two, turnover_limit: 1 }
+  shrunk = update(letters("abcd"), serving("ab", 5) + serving("d", 1), rules).members
+  expect shrunk == serving("a", 6) + serving("d", 2)
+  expect update(letters("abcd"), shrunk, rules).members == serving("a", 7) + serving("b", 1)
+}
+
 test "an ineligible member is replaced even under a limit of 0, and nothing is deferred" {
   rules = Rules { ..two, minimum_stay: 0 }
   expect update(letters("abc"), serving("c", 3) + serving("x", 1), rules) == Outcome {

@@ -200,10 +200,13 @@ test "other kinds of id agree with the model" (seed: u64) {
 }
 
 // This is what the package is for, so it's tested without the model.
-test "while the ranking holds still, the group settles and nobody's move is undone" (seed: u64) {
+test "while the ranking holds still, the group settles and only a shrink is undone" (seed: u64) {
   var rng = random.new(seed)
   var week = random_week(edit rng, [])
-  week.members = week.outcome().members
+
+  // This may be too large or too small, with any mix of protected and ineligible members.
+  any_group = List.filled_by(rng.below(25), id => Member { id, served: rng.below(6) })
+  week.members = each(week.outcome().members, any_group)
   rng.shuffle(edit week.ranking)
   week.rules.turnover_limit += 1
 
@@ -213,6 +216,13 @@ test "while the ranking holds still, the group settles and nobody's move is undo
     for id in outcome.entries.map(entry => entry.id) + outcome.exits.map(exit => exit.id) {
       expect not moved.has(id)
       moved.add(id)
+    }
+
+    // One who left from within the size, to let a worse one finish its stay, may come back.
+    for exit in outcome.exits {
+      if exit.reason == :group_shrank and week.rank(exit.id) <= week.rules.size {
+        _ = moved.swap_remove(exit.id)
+      }
     }
 
     week.members = outcome.members
