@@ -80,6 +80,7 @@ These hold across calls (proved.stet):
 - If you start with no members and pass each update's members to the next, they're never refused.
 - In a run of updates, a new member is chosen until it has served its minimum stay, as long as it's eligible and `size` isn't cut. The rankings and the other rules may change.
 - A move that's put down to the turnover limit would have been made with a limit of `size`. An entry that's put down to a minimum stay wouldn't.
+- While the ranking and the rules hold still, no move is undone. The one exception is a member within the top `size` who left a shrinking group, and may come back.
 
 ### Where the proofs stop
 - Stet proves a generic function one type at a time. `update` is proved for Int ids, Text ids and one record, which holds an Int, a Text and an optional. The laws across calls are proved for Int ids.
@@ -90,7 +91,7 @@ These hold across calls (proved.stet):
 - Which entrants get `vacancy`, when others enter by replacement in the same update, and likewise which leavers get `group_shrank`.
 - The order of the ineligible exits among themselves.
 - Which `Problem` and index a bad input gets, and the wording of the reasons and problems.
-- That while the ranking and the rules hold still, the group settles and no move is undone, except that a member within the top `size` who left a shrinking group may come back.
+- That while the ranking and the rules hold still, and the turnover limit isn't 0, the group settles with nobody left waiting.
 - Other kinds of id: tuples, variants, optionals, lists of bytes, u64 and a second record.
 
 The tests also compare whole outcomes with a slow model, on every mix of outsiders and members among up to five ranked items, and on random runs of larger updates.

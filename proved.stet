@@ -120,6 +120,65 @@ pub fn serves_its_stay(id: Int, members: [Member<Int>], first: Week, later: [Wee
   true
 }
 
+// While the ranking and the rules hold still, no later update undoes a move. The one exception is a
+// member within the top `size` who left a shrinking group. `members` is any group, so the first
+// update here may be any one in a longer run.
+pub fn move_is_kept(
+  id: Int,
+  ranking: [Int],
+  members: [Member<Int>],
+  rules: Rules,
+  later_updates: Size,
+) -> Bool {
+  claim if succeeds { result }
+
+  var group = tenure.update(ranking, members, rules).members
+  was_in = members.any(member => member.id == id)
+  has_moved = group.any(member => member.id == id) != was_in
+  has_shrunk = ranking.count(other => members.any(member => member.id == other)) > rules.size
+  may_return = was_in and has_shrunk and ranking.first_items(rules.size).has(id)
+  if not has_moved or may_return { return true }
+
+  // The move put it on the side of the size where it ranks, and nothing moves it from there.
+  prove every at, other in ranking {
+    if other == id { was_in == (at + 1 > rules.size) }
+  }
+
+  for _ in 0..later_updates {
+    invariant group.size <= rules.size
+    invariant is_in(group, id) != was_in
+
+    group = next_group(ranking, group, rules)
+    if group.any(member => member.id == id) == was_in { return false }
+  }
+
+  true
+}
+
+// Unless the group has to shrink, no member within the size leaves, and no outsider past it enters.
+fn next_group(ranking: [Int], members: [Member<Int>], rules: Rules) -> List<Member<Int>> {
+  claim if succeeds and members.size <= rules.size {
+    every at, id in ranking {
+      if is_in(members, id) == (at + 1 <= rules.size) { is_in(result, id) == is_in(members, id) }
+    }
+  }
+
+  claim if succeeds {
+    result.size <= rules.size and every member in result { ranking.has(member.id) }
+  }
+
+  proof members_fit(ranking, members)
+  tenure.update(ranking, members, rules).members
+}
+
+proof fn members_fit(ranking: [Int], members: [Member<Int>]) {
+  claim if is_valid_ranking(ranking) { ranking.count(id => is_in(members, id)) <= members.size }
+
+  if is_valid_ranking(ranking) {
+    pigeonhole(ranking.filter(id => is_in(members, id)), id => id, members.map(member => member.id))
+  }
+}
+
 proof fn protected_fit(ranking: [Int], members: [Member<Int>], rules: Rules) {
   claim if is_valid_ranking(ranking) {
     ranking.count(id => is_protected(members, id, rules)) <= members.size

@@ -23,3 +23,11 @@ test "the law about the minimum stay covers an entrant who falls to last place" 
   expect update_weekly([first, fallen, fallen]).has(Member { id: 9, served: 3 })
   expect update_weekly([first, fallen, fallen, fallen]).map(member => member.id) == [1, 2, 3]
 }
+
+test "the law about kept moves covers an entrant and a leaver, while others go on moving" {
+  ranking = [1, 2, 3, 4, 5, 6]
+  members = [Member { id: 4, served: 3 }, Member { id: 5, served: 1 }, Member { id: 6, served: 3 }]
+  one_a_week = Rules { ..rules, turnover_limit: 1 }
+  expect update_numbers(ranking, members, one_a_week).members.map(member => member.id) == [1, 4, 5]
+  expect move_is_kept(each(1, 6), ranking, members, one_a_week, 4)
+}
