@@ -62,6 +62,7 @@ Time and memory grow in step with the two lists. Five million Text ids take abou
 
 ## What's proved
 These hold for every call of `update`:
+- It comes to an end, and never panics.
 - It fails for the inputs listed above, and for no others.
 - The group has exactly `size` members, or every eligible item if there are fewer. All of them are eligible, none is there twice, and they're listed best first.
 - No more eligible members leave than the turnover limit, plus any that a smaller `size` has no room for.
@@ -84,7 +85,7 @@ These hold across calls (proved.stet):
 
 ### Where the proofs stop
 - Stet proves a generic function one type at a time. `update` is proved for Int ids, Text ids and one record, which holds an Int, a Text and an optional. The laws across calls are proved for Int ids.
-- They cover calls that return, so not one that runs out of memory. Time and memory aren't proved.
+- They don't cover a call that runs out of memory. Time and memory aren't proved.
 - They take the ranking and the `served` counts as you pass them. `update` checks at run time only for the `Problem`s above.
 
 ### What's only tested

@@ -83,6 +83,10 @@ pub fn update<Id: Owned + Key + Copy>(
   spec vacancies = max(min(rules.size, ranking.size) - ranking.count(id => is_in(members, id)), 0)
   spec is_at_limit = leavers == rules.turnover_limit + surplus
 
+  // The other claims say nothing of a call that panics or never ends.
+  claim never panics
+  claim terminates
+
   claim succeeds
     == (rules.entry_rank <= rules.size <= rules.exit_rank
       and is_valid_ranking(ranking)
