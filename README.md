@@ -63,7 +63,7 @@ Time and memory grow in step with the two lists. Five million Text ids take abou
 ## What's proved
 These hold for every call of `update`:
 - It comes to an end, and never panics.
-- It fails for the inputs listed above, and for no others.
+- It fails for the inputs listed above, and for no others. The `Problem` names the first fault and its index: in the rules, or else the ranking, or else the members.
 - The group has exactly `size` members, or every eligible item if there are fewer. All of them are eligible, none is there twice, and they're listed best first.
 - No more eligible members leave than the turnover limit, plus any that a smaller `size` has no room for.
 - Everyone who enters ranks above every eligible member who leaves.
@@ -91,7 +91,7 @@ These hold across calls (proved.stet):
 ### What's only tested
 - Which entrants get `vacancy`, when others enter by replacement in the same update, and likewise which leavers get `group_shrank`.
 - The order of the ineligible exits among themselves.
-- Which `Problem` and index a bad input gets, and the wording of the reasons and problems.
+- The wording of the reasons and problems.
 - That while the ranking and the rules hold still, and the turnover limit isn't 0, the group settles with nobody left waiting.
 - Other kinds of id: tuples, variants, optionals, lists of bytes, u64 and a second record.
 

@@ -92,6 +92,21 @@ pub fn update<Id: Owned + Key + Copy>(
       and is_valid_ranking(ranking)
       and is_valid_group(members))
 
+  // A problem names the first fault: in the rules, or else the ranking, or else the members.
+  claim (fails :ranks_out_of_order) == not (rules.entry_rank <= rules.size <= rules.exit_rank)
+  claim if fails :repeated_in_ranking(at) { is_first_repeat(at, ranking) }
+  claim if fails :repeated_in_members(at) {
+    is_valid_ranking(ranking)
+      and is_first_fault(at, members)
+      and is_in(members[..at], members[at].id)
+  }
+
+  claim if fails :served_out_of_range(at) {
+    is_valid_ranking(ranking)
+      and is_first_fault(at, members)
+      and not is_in(members[..at], members[at].id)
+  }
+
   // The group is as full as it can be, of different items that are all eligible.
   claim if succeeds { result.members.size == min(rules.size, ranking.size) }
   claim if succeeds { has_no_repeats(result.members) }
@@ -499,6 +514,10 @@ fn standing_of(served: Served?, rules: Rules) -> Standing {
 // An id that's listed twice has two ranks, and could take two places.
 fn eligible_ids<Id: Owned + Key + Copy>(ranking: [Id]) -> Set<Id> fails Problem {
   claim succeeds == is_valid_ranking(ranking)
+  claim if fails {
+    fails :repeated_in_ranking(at) and is_first_repeat(at, ranking)
+  }
+
   claim if succeeds {
     every id: Id { result.has(id) == ranking.has(id) }
   }
@@ -516,6 +535,16 @@ fn eligible_ids<Id: Owned + Key + Copy>(ranking: [Id]) -> Set<Id> fails Problem 
 
 fn served_by_id<Id: Owned + Key + Copy>(members: [Member<Id>]) -> Map<Id, Served> fails Problem {
   claim succeeds == is_valid_group(members)
+  claim if fails problem {
+    match problem {
+      :repeated_in_members(at) =>
+        is_first_fault(at, members) and is_in(members[..at], members[at].id)
+      :served_out_of_range(at) =>
+        is_first_fault(at, members) and not is_in(members[..at], members[at].id)
+      else => false
+    }
+  }
+
   claim if succeeds {
     every id: Id { result.has(id) == is_in(members, id) }
   }
@@ -590,6 +619,14 @@ internal spec fn is_valid_ranking<Id: Owned + Key>(ranking: [Id]) -> Bool {
   every i in 0..ranking.size {
     every j in 0..i { ranking[i] != ranking[j] }
   }
+}
+
+spec fn is_first_repeat<Id: Owned + Key>(at: Int, ranking: [Id]) -> Bool {
+  0 <= at < ranking.size and is_valid_ranking(ranking[..at]) and ranking[..at].has(ranking[at])
+}
+
+spec fn is_first_fault<Id: Owned + Key>(at: Int, members: [Member<Id>]) -> Bool {
+  0 <= at < members.size and is_valid_group(members[..at]) and not is_valid_group(members[..at + 1])
 }
 
 spec fn has_rank<Id: Owned + Key>(id: Id, rank: Int, ranking: [Id]) -> Bool {

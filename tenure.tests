@@ -72,6 +72,14 @@ test "a length of service that can't be counted on from is refused" {
   expect group_after("abc", members, three) fails :served_out_of_range(1)
 }
 
+test "of several faults, the first is reported" {
+  members = serving("a") + serving("b", -1) + serving("ac")
+  expect group_after("abab", members, Rules { ..three, size: 9 }) fails :ranks_out_of_order
+  expect group_after("abab", members, three) fails :repeated_in_ranking(2)
+  expect group_after("ab", members, three) fails :served_out_of_range(1)
+  expect group_after("ab", serving("a") + members, three) fails :repeated_in_members(1)
+}
+
 test "a member at the exit rank keeps its place from an outsider just short of the entry rank" {
   expect group_after("abcde", serving("abd"), three) == "abd"
 }
