@@ -75,7 +75,7 @@ These hold for every call of `update`:
 - A replacement that step 4 calls for is put off only once the turnover limit is used up.
 - The reserves are the best items outside the new group, in order, up to `reserve_size`. So they're eligible, and none is a member or is there twice.
 - Every entry, exit and deferral is reported exactly once, and nothing else is. Each list is best first, and each report gives the item's rank, or none if it's ineligible.
-- Each report's reason is true. There are as many `vacancy` entries as there were empty places to fill, and as many `group_shrank` exits as eligible members without room.
+- Each report's reason is true. There are as many `vacancy` entries as there were empty places to fill, and as many `group_shrank` exits as eligible members without room. Those go to the best entrants and the lowest leavers.
 
 These hold across calls (proved.stet):
 - If you start with no members and pass each update's members to the next, they're never refused.
@@ -89,7 +89,6 @@ These hold across calls (proved.stet):
 - They take the ranking and the `served` counts as you pass them. `update` checks at run time only for the `Problem`s above.
 
 ### What's only tested
-- Which entrants get `vacancy`, when others enter by replacement in the same update, and likewise which leavers get `group_shrank`.
 - The order of the ineligible exits among themselves.
 - The wording of the reasons and problems.
 - That while the ranking and the rules hold still, and the turnover limit isn't 0, the group settles with nobody left waiting.

@@ -344,6 +344,27 @@ pub fn update<Id: Owned + Key + Copy>(
     result.exits.count(exit => exit.reason == :group_shrank) == surplus
   }
 
+  // The best entrants take the empty places, and the lowest leavers are the ones without room.
+  claim if succeeds {
+    every filler in result.entries {
+      every entry in result.entries {
+        if filler.reason == :vacancy and entry.reason != :vacancy { filler.rank < entry.rank }
+      }
+    }
+  } by {
+    replacements_come_last(result, ranking, members, rules)
+  }
+
+  claim if succeeds {
+    every cut in result.exits {
+      every exit in result.exits {
+        if cut.reason == :group_shrank and exit.reason is :past_exit_rank | :displaced {
+          cut.rank is some(lower) and exit.rank is some(rank) and rank < lower
+        }
+      }
+    }
+  }
+
   // The reason for each deferral is true. A limit of `size` never holds anyone up.
   claim if succeeds {
     every deferral in result.deferrals {

@@ -194,6 +194,13 @@ test "each entry and exit has its reason" {
     == ["-d4 group_shrank", "-y ineligible", "-x ineligible"]
 }
 
+test "a replacement comes after the empty places are filled, or the group has shrunk" {
+  expect reasons_for("abcde", serving("be"), three)
+    == ["+a1 vacancy", "+c3 best_outsider", "-e5 past_exit_rank"]
+  expect reasons_for("abcde", serving("bcde"), three)
+    == ["+a1 reached_entry_rank", "-d4 displaced", "-e5 group_shrank"]
+}
+
 test "the turnover limit defers both sides of a replacement" {
   expect reasons_for("abcde", serving("ace"), frozen)
     == ["b2 entry_over_limit", "e5 exit_over_limit"]

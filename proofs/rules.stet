@@ -222,6 +222,33 @@ proof fn moves_have_true_reasons<Id: Owned + Key>(
   selection.moves_follow_ranks(verdicts, standings, rules)
 }
 
+proof fn replacements_come_last<Id: Owned + Key>(
+  outcome: Outcome<Id>,
+  ranking: [Id],
+  members: [Member<Id>],
+  rules: Rules,
+) {
+  require is_outcome(outcome, ranking, members, rules)
+
+  claim every filler in outcome.entries {
+    every entry in outcome.entries {
+      if filler.reason == :vacancy and entry.reason != :vacancy { filler.rank < entry.rank }
+    }
+  }
+
+  claim every cut in outcome.exits {
+    every exit in outcome.exits {
+      if cut.reason == :group_shrank and exit.reason is :past_exit_rank | :displaced {
+        cut.rank is some(lower) and exit.rank is some(rank) and rank < lower
+      }
+    }
+  }
+
+  standings = standings_for(ranking, members, rules)
+  verdicts = selection.decide(standings, rules)
+  selection.replacements_come_last(verdicts, standings, rules)
+}
+
 proof fn deferrals_have_true_reasons<Id: Owned + Key>(
   outcome: Outcome<Id>,
   ranking: [Id],

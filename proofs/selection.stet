@@ -17,7 +17,7 @@ pub spec fn follows_plan(verdicts: [Verdict], standings: [Standing], rules: Rule
     and verdicts.count(verdict => verdict is :leaves(_)) == surplus + plan.replacements
 }
 
-// These five are update's claims in terms of positions, and they're explained there. Each lemma
+// These six are update's claims in terms of positions, and they're explained there. Each lemma
 // gets a search of its own. As claims of `decide`, they'd share one that's too long for `stet add`.
 
 pub proof fn moves_follow_ranks(verdicts: [Verdict], standings: [Standing], rules: Rules) {
@@ -142,6 +142,27 @@ pub proof fn moves_have_true_reasons(verdicts: [Verdict], standings: [Standing],
   turns_follow_ranks(standings, rules.entry_rank)
   turns_follow_ranks(standings, rules.size)
   turns_follow_ranks(standings, rules.exit_rank)
+  turns_are_in_order(standings)
+}
+
+pub proof fn replacements_come_last(verdicts: [Verdict], standings: [Standing], rules: Rules) {
+  require follows_plan(verdicts, standings, rules)
+
+  claim every i, filler in verdicts {
+    every j, entry in verdicts {
+      if filler is :enters(:vacancy) and entry is :enters(:reached_entry_rank | :best_outsider) {
+        i < j
+      }
+    }
+  }
+
+  claim every i, cut in verdicts {
+    every j, exit in verdicts {
+      if cut is :leaves(:group_shrank) and exit is :leaves(:past_exit_rank | :displaced) { j < i }
+    }
+  }
+
+  unfold follows_plan(verdicts, standings, rules)
   turns_are_in_order(standings)
 }
 
