@@ -74,7 +74,7 @@ These hold for every call of `update`:
 - Take any outsider who enters and any eligible member who leaves: at least one of the two was due to, and their ranks differ by more than the margin. If nobody is due and there's room, every eligible member stays.
 - A replacement that step 4 calls for is put off only once the turnover limit is used up.
 - The reserves are the best items outside the new group, in order, up to `reserve_size`. So they're eligible, and none is a member or is there twice.
-- Every entry, exit and deferral is reported exactly once, and nothing else is. Each list is best first, and each report gives the item's rank, or none if it's ineligible.
+- Every entry, exit and deferral is reported exactly once, and nothing else is. Each list is best first, and each report gives the item's rank, or none if it's ineligible. The ineligible exits come last, in the order that you passed them.
 - Each report's reason is true. There are as many `vacancy` entries as there were empty places to fill, and as many `group_shrank` exits as eligible members without room. Those go to the best entrants and the lowest leavers.
 
 These hold across calls (proved.stet):
@@ -89,7 +89,6 @@ These hold across calls (proved.stet):
 - They take the ranking and the `served` counts as you pass them. `update` checks at run time only for the `Problem`s above.
 
 ### What's only tested
-- The order of the ineligible exits among themselves.
 - The wording of the reasons and problems.
 - That while the ranking and the rules hold still, and the turnover limit isn't 0, the group settles with nobody left waiting.
 - Other kinds of id: tuples, variants, optionals, lists of bytes, u64 and a second record.

@@ -40,23 +40,50 @@ pub fn with_and_without_limit(
     every deferral in result.0.deferrals { blames_fairly(deferral, result.1) }
   }
 
-  no_limit = Rules { ..rules, turnover_limit: rules.size }
   limited = tenure.update(ranking, members, rules)
-  unlimited = tenure.update(ranking, members, no_limit)
-
-  prove every deferral in limited.deferrals { blames_fairly(deferral, unlimited) } by {
-    room_ignores_limit(deferral.rank, ranking, members, rules, no_limit)
+  prove every deferral in limited.deferrals {
+    is_due(is_in(members, deferral.id), deferral.rank, rules)
+  } by {
     prove limited.deferrals.count(other => other.id == deferral.id) > 0
-    prove if is_in(members, deferral.id) == is_in(unlimited.members, deferral.id) {
-      unlimited.deferrals.count(other => other.id == deferral.id) > 0
-    }
+  }
 
-    prove if is_in(members, deferral.id) == is_in(unlimited.members, deferral.id) {
-      any again in unlimited.deferrals { again.id == deferral.id and again.rank == deferral.rank }
+  (limited, without_limit(ranking, members, rules))
+}
+
+// With a limit of `size`, only a minimum stay holds up a move that's due.
+fn without_limit(ranking: [Int], members: [Member<Int>], rules: Rules) -> Outcome<Int> {
+  claim if tenure.update(ranking, members, rules) succeeds { succeeds }
+  claim if succeeds {
+    every at, id in ranking {
+      if is_due(is_in(members, id), at + 1, rules) {
+        if is_in(members, id) {
+          is_protected(members, id, rules) or not is_in(result.members, id)
+        } else {
+          is_in(result.members, id) == has_room_for(at + 1, ranking, members, rules)
+        }
+      }
     }
   }
 
-  (limited, unlimited)
+  no_limit = Rules { ..rules, turnover_limit: rules.size }
+  outcome = tenure.update(ranking, members, no_limit)
+
+  prove every rank in 1..=ranking.size {
+    has_room_for(rank, ranking, members, rules) == has_room_for(rank, ranking, members, no_limit)
+  } by {
+    room_ignores_limit(rank, ranking, members, rules, no_limit)
+  }
+
+  prove every at, id in ranking {
+    if is_in(members, id) == is_in(outcome.members, id)
+        and is_due(is_in(members, id), at + 1, rules) {
+      any deferral in outcome.deferrals { deferral.id == id and deferral.rank == at + 1 }
+    }
+  } by {
+    prove outcome.deferrals.count(deferral => deferral.id == id) > 0
+  }
+
+  outcome
 }
 
 spec fn blames_fairly(deferral: Deferral<Int>, unlimited: Outcome<Int>) -> Bool {

@@ -306,6 +306,12 @@ pub fn update<Id: Owned + Key + Copy>(
 
   claim if succeeds { is_best_first(result) }
 
+  // The exits end with the ineligible members, in the order given.
+  claim if succeeds {
+    ineligible = members.filter(member => not ranking.has(member.id)).map(member => member.id)
+    result.exits.last_items(ineligible.size).map(exit => exit.id) == ineligible
+  }
+
   // The reason for each entry and exit is true, as its explanation words it.
   claim if succeeds {
     every entry in result.entries {
@@ -406,6 +412,11 @@ pub fn update<Id: Owned + Key + Copy>(
   var outcome = outcome_of(ranking, verdicts, served, rules.reserve_size)
   outcome.exits.append(ineligible_exits(members, eligible))
 
+  proof filter_same(
+    members,
+    member => not eligible.has(member.id),
+    member => not ranking.has(member.id),
+  )
   prove every at, id in ranking { is_in(members, id) == (standings[at] != :outsider) }
   prove every at, id in ranking {
     is_protected(members, id, rules) == (standings[at] == :protected)
@@ -510,6 +521,8 @@ fn ineligible_exits<Id: Owned + Key + Copy>(
     result.count(exit => exit.id == id) == Int(is_in(members, id) and not eligible.has(id))
   }
 
+  claim result.map(exit => exit.id)
+    == members.filter(member => not eligible.has(member.id)).map(member => member.id)
   claim every exit in result {
     exit.rank is none and exit.reason == :ineligible and not eligible.has(exit.id)
   }
