@@ -5,6 +5,12 @@
    holds nobody in or out. With size 3, entry rank 3 and exit rank 100, the items at 3 and 4 trade
    places whenever they trade ranks. We accept such rules, since a caller may want only the minimum
    stay or the turnover limit, and README.md warns of it. The alternative is to refuse them.
+2. **Should a caller be able to write a whole outcome as JSON?** Today the members and the rules can
+   be, but the compiler refuses anything that holds a reason, so the caller stores its `name`. The
+   alternative is to give the reasons a JSON form, which the package would then have to keep.
+3. **Should `served` stop counting at its limit?** A member passed with one less than the largest
+   Int comes back with the largest, which the next update refuses. Only a made-up count gets there.
+   The alternative is to accept the largest Int, and return it unchanged.
 
 ## Rules that must always hold
 1. The group has exactly the size that I asked for, or every eligible item if there are too few.

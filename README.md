@@ -32,6 +32,8 @@ Reserves: cedar, elm
 ```
 Keep `outcome.members`, and pass it to the next update. The first time, pass an empty list. demo/main.stet does that for five weeks.
 
+To save the members or the rules, put them in a record of your own that `is Json`. A reason has no JSON form, so store its `name`, such as `"vacancy"`.
+
 ## What you pass
 - **The ranking** lists every eligible item, best first, with any ties already broken. The first has rank 1. Don't cut it short, since a member that isn't in it is ineligible. An id is a Text, an Int or any other key of a Map that owns its data, such as a record, a tuple or a variant. A Str is borrowed, so copy it to a Text.
 - **The members** may be in any order. `served` counts the updates in a row that have chosen a member: a new one comes back with 1, and each update adds 1.

@@ -315,6 +315,7 @@ test "the largest rules and length of service are accepted" {
 
   outcome = update([7], [Member { id: 7, served: Int.max_value() - 1 }], rules)
   expect outcome.members == [Member { id: 7, served: Int.max_value() }]
+  expect update([7], outcome.members, rules) fails :served_out_of_range(0)
 }
 
 test "the example in README.md gives what it says" {
