@@ -70,8 +70,6 @@ fn without_limit(ranking: [Int], members: [Member<Int>], rules: Rules) -> Outcom
 
   prove every rank in 1..=ranking.size {
     has_room_for(rank, ranking, members, rules) == has_room_for(rank, ranking, members, no_limit)
-  } by {
-    room_ignores_limit(rank, ranking, members, rules, no_limit)
   }
 
   prove every at, id in ranking {
@@ -93,11 +91,6 @@ spec fn blames_fairly(deferral: Deferral<Int>, unlimited: Outcome<Int>) -> Bool 
     // Update itself claims that this member is protected, whatever the limit.
     :exit_within_stay => true
   }
-}
-
-proof fn room_ignores_limit(rank: Int, ranking: [Int], members: [Member<Int>], a: Rules, b: Rules) {
-  require a.size == b.size, a.minimum_stay == b.minimum_stay
-  claim has_room_for(rank, ranking, members, a) == has_room_for(rank, ranking, members, b)
 }
 
 // These are laws about several updates in a row, each of which is passed the last one's members.

@@ -412,11 +412,6 @@ pub fn update<Id: Owned + Key + Copy>(
   var outcome = outcome_of(ranking, verdicts, served, rules.reserve_size)
   outcome.exits.append(ineligible_exits(members, eligible))
 
-  proof filter_same(
-    members,
-    member => not eligible.has(member.id),
-    member => not ranking.has(member.id),
-  )
   prove every at, id in ranking { is_in(members, id) == (standings[at] != :outsider) }
   prove every at, id in ranking {
     is_protected(members, id, rules) == (standings[at] == :protected)
@@ -589,6 +584,7 @@ fn served_by_id<Id: Owned + Key + Copy>(members: [Member<Id>]) -> Map<Id, Served
 
   var served = Map<Id, Served>()
   for at, member in members {
+    // The map holds just the members before this one.
     invariant every id: Id { served.has(id) == is_in(members[..at], id) }
 
     if served.has(member.id) { fail :repeated_in_members(at) }

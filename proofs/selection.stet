@@ -162,7 +162,6 @@ pub proof fn replacements_come_last(verdicts: [Verdict], standings: [Standing], 
     }
   }
 
-  unfold follows_plan(verdicts, standings, rules)
   turns_are_in_order(standings)
 }
 
