@@ -1,7 +1,7 @@
 # tenure
 Updates a top group, such as a weekly featured list, from a new ranking, without its last few members flickering in and out. Outsiders need a better rank to enter than members need to stay, a new member gets a minimum stay, and each update replaces only so many. You get the new members, a reserve list, and a reason for every entry, exit and deferral.
 
-Add it to a Stet program with `stet add PATH_TO_THIS_FOLDER local/tenure`. That proves some of the package again on your machine, which takes about ten seconds. `stet prove deps` proves all of it.
+Add it to a Stet program with `stet add PATH_TO_THIS_FOLDER local/tenure`. That proves some of the package again on your machine, which takes ten to thirty seconds. `stet prove deps` proves all of it.
 
 ```stet
 import local/tenure { Member, Rules }
