@@ -1,16 +1,10 @@
 # Notes
 
 ## Open questions about the spec
-1. **Should rules that can't stop flicker be refused?** If either rank equals the size, the other
-   holds nobody in or out. With size 3, entry rank 3 and exit rank 100, the items at 3 and 4 trade
-   places whenever they trade ranks. We accept such rules, since a caller may want only the minimum
-   stay or the turnover limit, and README.md warns of it. The alternative is to refuse them.
-2. **Should a caller be able to write a whole outcome as JSON?** Today the members and the rules can
-   be, but the compiler refuses anything that holds a reason, so the caller stores its `name`. The
-   alternative is to give the reasons a JSON form, which the package would then have to keep.
-3. **Should `served` stop counting at its limit?** A member passed with one less than the largest
-   Int comes back with the largest, which the next update refuses. Only a made-up count gets there.
-   The alternative is to accept the largest Int, and return it unchanged.
+1. **With caps, is a member who has just left an outsider?** We take it that it isn't one until the
+   next update, since it can't move again in this one. So if the only item outside whose category
+   has room has just left a shrinking group, an outsider can still replace a member of its own
+   category, though that's over its cap. The alternative is to make that outsider wait an update.
 
 ## Rules that must always hold
 1. The group has exactly the size that I asked for, or every eligible item if there are too few.
@@ -24,11 +18,20 @@
 7. Every entry, exit and deferral is reported once, with a reason that's true.
 8. I can add the package to a new program, on a machine that has never seen it, and the command
    passes.
+9. Nobody enters a category that ends over its cap, unless no outsider is left whose category has
+   room.
+10. With caps too, the size is exact, ineligible members leave, the turnover limit and minimum stays
+    are kept, and whoever replaces a member ranks above it.
+11. If every cap is above the size, the members, reserves and reasons are the same as without caps.
 
 ## Other rules
+- Rules with either rank at the size are accepted, though they stop no flicker.
+- A reason has no JSON form, so neither has a whole outcome. A caller stores the reason's `name`.
+- `served` doesn't stop counting. A member passed with one less than the largest Int comes back with
+  the largest, which the next update refuses.
 - Either rank can start a replacement, since the group's size is exact. An outsider at the entry
-  rank displaces the lowest member, even one who hasn't passed the exit rank. A member past the exit
-  rank gives way to the best outsider, even one who hasn't reached the entry rank.
+  rank can displace a member who hasn't passed the exit rank. A member past the exit rank can give
+  way to an outsider who hasn't reached the entry rank.
 - An item is eligible if it's in the ranking. So a caller who cuts the ranking short makes the
   members below the cut ineligible.
 - Replacing an ineligible member doesn't use up the turnover limit. Nor does filling an empty place,
@@ -39,7 +42,15 @@
   when that stay ends, though the ranking hasn't changed, and that counts toward the turnover limit.
 - When a minimum stay blocks a replacement, the outsider waits. It doesn't displace a member ranked
   within the group's size instead, since that member would only be back when the stay had ended.
+  With caps it can, if that member has at least as many items of its category above it as the cap.
 - An entry rank of 0 means that no outsider is ever due to enter, and a size of 0 empties the group.
 - The new members and each list of reports are best first. The exits end with the ineligible
   members, which have no rank, in the order that they were passed.
 - A member who has just left can be a reserve. If it comes back, its service starts again at 1.
+- A shrinking group takes no notice of caps, so it can keep a category that's over its cap whole.
+- The items of its category above a member are counted in the ranking, members or not.
+- Whoever has moved in an update isn't deferred in it, even an entrant that's past the exit rank.
+- A named cap takes the place of the cap for all categories, whether it's higher or lower. A cap for
+  a category that no ranked item has is ignored, and so is the category of an id that isn't ranked.
+- Who replaced whom lists just the replacements that count toward the turnover limit. An outsider
+  who takes an ineligible member's place fills a vacancy.
