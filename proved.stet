@@ -90,6 +90,7 @@ spec fn blames_fairly(deferral: Deferral<Int>, unlimited: Outcome<Int>) -> Bool 
     :exit_over_limit | :entry_behind_stay => not is_in(unlimited.members, deferral.id)
     // Update itself claims that this member is protected, whatever the limit.
     :exit_within_stay => true
+    :entry_category_full | :exit_no_replacement => false
   }
 }
 

@@ -16,12 +16,14 @@ pub table ExitReason | explanation: Str {
 }
 
 // An entry or an exit is only put down to the turnover limit if a higher limit would have let it
-// happen.
+// happen. The last two reasons are only given with caps.
 pub table DeferralReason | explanation: Str {
   entry_over_limit       | "it's due to enter, but the turnover limit is used up"
   entry_behind_stay      | "it's due to enter, but its place is held by a member's minimum stay"
   exit_over_limit        | "it's due to leave, but the turnover limit is used up"
   exit_within_stay       | "it's due to leave, but hasn't served its minimum stay"
+  entry_category_full    | "it's due to enter, but its category's cap leaves no place for it"
+  exit_no_replacement    | "it's due to leave, but no outsider may replace it"
 }
 
 pub EntryReason is Shown {

@@ -7,7 +7,7 @@ must only panic explicitly
 import ./reasons
 import ./selection { Standing, Verdict }
 
-part proofs/rules, proofs/tenure
+part caps, proofs/rules, proofs/tenure
 
 // Ranks count from 1, and have to satisfy entry_rank <= size <= exit_rank. They only stop flicker
 // if neither of them equals `size`.
@@ -389,6 +389,7 @@ pub fn update<Id: Owned + Key + Copy>(
           and is_at_limit
           and rules.turnover_limit < rules.size
         :exit_within_stay => is_protected(members, deferral.id, rules)
+        :entry_category_full | :exit_no_replacement => false
       }
     }
   } by {

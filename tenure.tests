@@ -276,6 +276,10 @@ test "reasons and problems print as sentences" {
     == "it's due to enter, but its place is held by a member's minimum stay"
   expect "{DeferralReason.exit_within_stay}"
     == "it's due to leave, but hasn't served its minimum stay"
+  expect "{DeferralReason.entry_category_full}"
+    == "it's due to enter, but its category's cap leaves no place for it"
+  expect "{DeferralReason.exit_no_replacement}"
+    == "it's due to leave, but no outsider may replace it"
   expect "{Problem.repeated_in_ranking(3)}" == "ranking[3] repeats an earlier id"
   expect "{Problem.repeated_in_members(2)}" == "members[2] repeats an earlier id"
   expect "{Problem.served_out_of_range(1)}"

@@ -277,6 +277,7 @@ proof fn deferrals_have_true_reasons<Id: Owned + Key>(
         and is_at_limit
         and rules.turnover_limit < rules.size
       :exit_within_stay => is_protected(members, deferral.id, rules)
+      :entry_category_full | :exit_no_replacement => false
     }
   }
 

@@ -1,0 +1,101 @@
+// Updates a top group in which no one category may hold too many places.
+part of tenure
+
+import ./capped_selection { Decision }
+
+// The most places that each category may hold. A category that neither field covers has no cap.
+pub data Caps<Category: Owned + Key> {
+  // The cap of every category that isn't named.
+  all: Size? = none,
+  named: Map<Category, Size> = Map(),
+}
+
+pub data CappedOutcome<Id: Owned, Category: Owned> {
+  // Its reserves skip the items whose category has no room in the new group.
+  outcome: Outcome<Id>,
+  // The categories that end over their caps, in the order of their best members.
+  over_cap: List<OverCap<Category>>,
+}
+
+// `count` is how many of the category's items the new group holds.
+pub data OverCap<Category: Owned> { category: Category, count: Int, cap: Int }
+
+// Chooses the next group as `update` does, but under caps. An id that isn't in `categories` has no
+// category, and so no cap.
+pub fn update_with_caps<Id: Owned + Key + Copy, Category: Owned + Key + Copy>(
+  ranking: [Id],
+  members: [Member<Id>],
+  rules: Rules,
+  categories: Map<Id, Category>,
+  caps: Caps<Category>,
+) -> CappedOutcome<Id, Category> fails Problem {
+  if not (rules.entry_rank <= rules.size <= rules.exit_rank) { fail :ranks_out_of_order }
+
+  eligible = eligible_ids(ranking)
+  served = served_by_id(members)
+  standings = ranking.map(id => standing_of(served.get(id), rules))
+  (names, numbers) = number_categories(ranking, categories)
+  decision = capped_selection.decide(standings, numbers, names.map(name => caps.of(name)), rules)
+  var outcome = outcome_of(ranking, decision.verdicts, served, 0)
+  outcome.exits.append(ineligible_exits(members, eligible))
+  outcome.reserves = reserves_with_room(ranking, numbers, decision, rules.reserve_size)
+
+  CappedOutcome { outcome, over_cap: categories_over_cap(names, numbers, decision) }
+}
+
+fn Caps.of(self, category: Category?) -> Size? { @named.get(try category) else @all }
+
+// Returns each category once, and for each rank, the index of its category in that list. The items
+// that have no category share an index.
+fn number_categories<Id: Owned + Key + Copy, Category: Owned + Key + Copy>(
+  ranking: [Id],
+  categories: Map<Id, Category>,
+) -> (List<Category?>, List<Size>) {
+  var names = List<Category?>(), numbers = List<Size>(), known = Map<Category?, Size>()
+  for id in ranking {
+    name: Category? = categories.get(id)
+    if known.get(name) is some(number) {
+      numbers.push(number)
+    } else {
+      known[name] = names.size
+      numbers.push(names.size)
+      names.push(name)
+    }
+  }
+
+  (names, numbers)
+}
+
+fn reserves_with_room<Id: Owned + Key + Copy>(
+  ranking: [Id],
+  numbers: [Size],
+  decision: Decision,
+  reserve_size: Size,
+) -> List<Id> {
+  var reserves = List<Id>()
+  for at, id in ranking {
+    may_enter = not decision.verdicts[at].is_in_group() and decision.quotas[numbers[at]].has_room()
+    if may_enter and reserves.size < reserve_size { reserves.push(id) }
+  }
+
+  reserves
+}
+
+fn categories_over_cap<Category: Owned + Key + Copy>(
+  names: [Category?],
+  numbers: [Size],
+  decision: Decision,
+) -> List<OverCap<Category>> {
+  var over_cap = List<OverCap<Category>>(), is_listed = List.filled(names.size, false)
+  for at, number in numbers {
+    if is_listed[number] or not decision.verdicts[at].is_in_group() { continue }
+
+    quota = decision.quotas[number]
+    if names[number] is some(category) and quota.cap is some(cap) and quota.members > cap {
+      over_cap.push(OverCap { category, count: quota.members, cap })
+      is_listed[number] = true
+    }
+  }
+
+  over_cap
+}

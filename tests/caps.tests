@@ -1,0 +1,105 @@
+// In these tests an item's letter is its category, except that an x has none.
+import tenure { CappedOutcome, Caps, Member, Rules }
+
+const four = Rules {
+  size: 4,
+  entry_rank: 3,
+  exit_rank: 6,
+  turnover_limit: 1,
+  reserve_size: 2,
+  minimum_stay: 2,
+}
+
+const two_each = Caps<Text> { all: 2 }
+
+fn serving(ids: Str, served: Int = 5) -> List<Member<Text>> {
+  ids.words().map(id => Member<Text> { id, served })
+}
+
+fn capped(
+  ranking: Str,
+  members: [Member<Text>],
+  rules: Rules = four,
+  caps: Caps<Text> = two_each,
+) -> CappedOutcome<Text, Text> {
+  ids = ranking.words().map(id => copy id)
+  categories = Map.of(ids.filter(id => not id.starts_with("x")), id => (id, copy id[..1]))
+  tenure.update_with_caps(ids, members, rules, categories, caps)
+}
+
+// Gives a line for each list in the outcome that isn't empty. A member's number is its `served`.
+fn report(update: CappedOutcome<Text, Text>) -> List<Text> {
+  outcome = update.outcome
+  lists: List<(Text, List<Text>)> = [
+    ("group", outcome.members.map(member => "{member.id} ({member.served})")),
+    ("entries", outcome.entries.map(entry => "{entry.id} {entry.reason.name}")),
+    ("exits", outcome.exits.map(exit => "{exit.id} {exit.reason.name}")),
+    ("deferrals", outcome.deferrals.map(put_off => "{put_off.id} {put_off.reason.name}")),
+    ("reserves", outcome.reserves),
+    ("over cap", update.over_cap.map(over => "{over.category} {over.count}/{over.cap}")),
+  ]
+
+  lists.filter(list => not list.1.is_empty()).map(((title, items)) => "{title}: {items.join(", ")}")
+}
+
+test "the first fill passes over a full category" {
+  expect report(capped("a1 a2 a3 b1 b2 b3 c1", [])) == [
+    "group: a1 (1), a2 (1), b1 (1), b2 (1)",
+    "entries: a1 vacancy, a2 vacancy, b1 vacancy, b2 vacancy",
+    "deferrals: a3 entry_category_full",
+    "reserves: c1",
+  ]
+}
+
+test "the size wins over a cap" {
+  expect report(capped("a1 a2 a3 a4 b1", [])) == [
+    "group: a1 (1), a2 (1), a3 (1), b1 (1)",
+    "entries: a1 vacancy, a2 vacancy, a3 vacancy, b1 vacancy",
+    "over cap: a 3/2",
+  ]
+}
+
+test "a named cap is used in place of the one for all, and items with no category have neither" {
+  caps = Caps<Text> { all: 1, named: Map.of_pairs([("a", 2), ("c", 0)]) }
+  expect report(capped("c1 a1 a2 a3 x1 x2 b1 b2 x3", serving("z1"), four, caps)) == [
+    "group: a1 (1), a2 (1), x1 (1), x2 (1)",
+    "entries: a1 vacancy, a2 vacancy, x1 vacancy, x2 vacancy",
+    "exits: z1 ineligible",
+    "deferrals: c1 entry_category_full",
+    "reserves: b1, b2",
+  ]
+}
+
+test "without a cap for all, only the named categories have one" {
+  caps = Caps<Text> { named: Map.of_pairs([("a", 1), ("q", 0)]) }
+  expect capped("a1 a2 b1 b2 b3 b4", [], four, caps).outcome.members == serving("a1 b1 b2 b3", 1)
+}
+
+test "categories over their caps are in the order of their best members, not their best items" {
+  update = capped("a1 b1 a2 a3 b2", serving("a3 a2 b2 b1", 1), four, Caps { all: 1 })
+  expect report(update).last() == "over cap: b 2/1, a 2/1"
+}
+
+test "a shrinking group takes no notice of caps, and nobody who leaves it is deferred" {
+  expect report(capped("a1 a2 a3 a4 b1", serving("a1 a2 a3 a4 b1"))) == [
+    "group: a1 (6), a2 (6), a3 (6), a4 (6)",
+    "exits: b1 group_shrank",
+    "reserves: b1",
+    "over cap: a 4/2",
+  ]
+}
+
+test "an entrant that's past the exit rank isn't deferred" {
+  expect report(capped("a1 a2 b1 a3 a4 a5 c1", [])) == [
+    "group: a1 (1), a2 (1), b1 (1), c1 (1)",
+    "entries: a1 vacancy, a2 vacancy, b1 vacancy, c1 vacancy",
+  ]
+}
+
+test "with caps, the first fault in the input is reported as it is without them" {
+  members = serving("a1") + serving("b1", -1) + serving("a1")
+  expect capped("a1 a1", members, Rules { ..four, size: 9 }) fails :ranks_out_of_order
+  expect capped("a1 b1 a1", members) fails :repeated_in_ranking(2)
+  expect capped("a1 b1", members) fails :served_out_of_range(1)
+  expect capped("a1 b1", serving("a1") + members) fails :repeated_in_members(1)
+}
