@@ -3,7 +3,7 @@
 //
 // Each move changes which categories have room, so the moves are made one at a time.
 
-import ./reasons { DeferralReason }
+import ./reasons { DeferralReason, EntryReason, ExitReason }
 import ./selection { Standing, Verdict }
 import ./tenure { Rules }
 
@@ -14,8 +14,11 @@ pub fn Quota.has_room(self) -> Bool {
   if @cap is some(cap) { @members < cap } else { true }
 }
 
-// A verdict for each rank, and each category's quota in the new group.
-pub data Decision { verdicts: List<Verdict>, quotas: List<Quota> }
+// The positions in the ranking of an outsider and the member that it replaced.
+pub data Swap { entrant: Size, leaver: Size }
+
+// A verdict for each rank, the swaps in order, and each category's quota in the new group.
+pub data Decision { verdicts: List<Verdict>, swaps: List<Swap>, quotas: List<Quota> }
 
 // `standings` and `categories` are in the ranking's order. Each category is an index into `caps`.
 pub fn decide(standings: [Standing], categories: [Size], caps: [Size?], rules: Rules) -> Decision {
@@ -24,8 +27,13 @@ pub fn decide(standings: [Standing], categories: [Size], caps: [Size?], rules: R
   var group = Group.after_shrinking(standings, categories, caps, rules)
   group.fill(rules)
 
-  verdicts = List.filled_by(standings.size, at => group.final_verdict(at, rules))
-  Decision { verdicts, quotas: group.quotas }
+  // A deferral's reason depends on what would have happened with no limit.
+  var unlimited = copy group
+  _ = unlimited.make_swaps(Rules { ..rules, turnover_limit: rules.size })
+  swaps = group.make_swaps(rules)
+
+  verdicts = List.filled_by(standings.size, at => group.final_verdict(at, unlimited, rules))
+  Decision { verdicts, swaps, quotas: group.quotas }
 }
 
 // The verdict is where the item is so far. It has no deferral until all the moves have been made.
@@ -67,37 +75,117 @@ fn Group.quota_at(self, at: Size) -> Quota { @quotas[@items[at].category] }
 // Nobody moves twice, so a member who has left isn't an outsider until the next update.
 fn Group.is_outsider(self, at: Size) -> Bool { @items[at].verdict is :stays_out(_) }
 
-fn Group.fill_place(edit self, at: Size) {
-  @items[at].verdict = :enters(:vacancy)
+fn Group.has_moved(self, at: Size) -> Bool { @items[at].verdict is :enters(_) | :leaves(_) }
+
+fn Group.enter(edit self, at: Size, reason: EntryReason) {
+  @items[at].verdict = :enters(reason)
   @quotas[@items[at].category].members += 1
   @size += 1
+}
+
+fn Group.leave(edit self, at: Size, reason: ExitReason) {
+  @items[at].verdict = :leaves(reason)
+  @quotas[@items[at].category].members -= 1
+  @size -= 1
 }
 
 fn Group.fill(edit self, rules: Rules) {
   // Filling a place never makes room, so an outsider who's passed over stays passed over.
   for at in 0..@items.size {
-    if @size < rules.size and @is_outsider(at) and @quota_at(at).has_room() { @fill_place(at) }
+    if @size < rules.size and @is_outsider(at) and @quota_at(at).has_room() { @enter(at, :vacancy) }
   }
 
   // The size wins over the caps.
   for at in 0..@items.size {
-    if @size < rules.size and @is_outsider(at) { @fill_place(at) }
+    if @size < rules.size and @is_outsider(at) { @enter(at, :vacancy) }
   }
 }
 
+// Has the best outsider that may replace someone do so, up to the turnover limit.
+//
+// An outsider only needs one turn. The lowest replaceable member only gets better, overall and in
+// each category. A category only gains room when the lowest of all was its own, so an outsider who
+// couldn't replace that member can't replace the next lowest either.
+fn Group.make_swaps(edit self, rules: Rules) -> List<Swap> {
+  var swaps = List<Swap>(), line = @outsiders_best_last(), replaceable = @replaceable_members(rules)
+  while swaps.size < rules.turnover_limit {
+    entrant = line.pop() else break
+    lowest = if @quota_at(entrant).has_room() {
+      @last_unmoved(edit replaceable.all)
+    } else {
+      @last_unmoved(edit replaceable.by_category[@items[entrant].category])
+    }
+
+    leaver = lowest else continue
+    if not may_replace(entrant + 1, leaver + 1, rules) { continue }
+
+    @leave(leaver, if leaver + 1 > rules.exit_rank { :past_exit_rank } else { :displaced })
+    @enter(
+      entrant,
+      if entrant + 1 <= rules.entry_rank { :reached_entry_rank } else { :best_outsider },
+    )
+    swaps.push(Swap { entrant, leaver })
+  }
+
+  swaps
+}
+
+fn may_replace(outsider_rank: Int, member_rank: Int, rules: Rules) -> Bool {
+  margin = min(rules.size - rules.entry_rank, rules.exit_rank - rules.size)
+  is_either_due = outsider_rank <= rules.entry_rank or member_rank > rules.exit_rank
+  is_either_due and member_rank - outsider_rank > margin
+}
+
+fn Group.outsiders_best_last(self) -> List<Size> {
+  var outsiders = List<Size>()
+  for at in reverse 0..@items.size {
+    if @is_outsider(at) { outsiders.push(at) }
+  }
+
+  outsiders
+}
+
+// The positions of the members who may be replaced, with the lowest last in each list.
+data Replaceable { all: List<Size>, by_category: List<List<Size>> }
+
+fn Group.replaceable_members(self, rules: Rules) -> Replaceable {
+  var all = List<Size>(), by_category = List.filled(@quotas.size, List<Size>())
+  var items_above = List.filled(@quotas.size, 0)
+  for at, item in @items {
+    is_beyond_cap = @quotas[item.category].cap is some(cap) and items_above[item.category] >= cap
+    if item.standing == :replaceable and (at + 1 > rules.size or is_beyond_cap) {
+      all.push(at)
+      by_category[item.category].push(at)
+    }
+
+    items_above[item.category] += 1
+  }
+
+  Replaceable { all, by_category }
+}
+
+// Drops the items that have moved from the end of the list, and returns the last one that's left.
+fn Group.last_unmoved(self, edit positions: List<Size>) -> Size? {
+  while positions.last() is some(at) and @has_moved(at) { _ = positions.pop() }
+
+  positions.last()
+}
+
 // Adds a deferral to the item's verdict, if it's still due to move.
-fn Group.final_verdict(self, at: Size, rules: Rules) -> Verdict {
+fn Group.final_verdict(self, at: Size, unlimited: Group, rules: Rules) -> Verdict {
   match @items[at].verdict {
-    :stays_out(_) if at + 1 <= rules.entry_rank => :stays_out(@why_not_in(at))
-    :stays_in(_) if at + 1 > rules.exit_rank => :stays_in(@why_not_out(at))
+    :stays_out(_) if at + 1 <= rules.entry_rank => :stays_out(why_not_in(at, unlimited))
+    :stays_in(_) if at + 1 > rules.exit_rank => :stays_in(why_not_out(at, unlimited))
     else => @items[at].verdict
   }
 }
 
-fn Group.why_not_in(self, at: Size) -> DeferralReason {
-  if @quota_at(at).has_room() { :entry_behind_stay } else { :entry_category_full }
+fn why_not_in(at: Size, unlimited: Group) -> DeferralReason {
+  if unlimited.has_moved(at) { return :entry_over_limit }
+  if unlimited.quota_at(at).has_room() { :entry_behind_stay } else { :entry_category_full }
 }
 
-fn Group.why_not_out(self, at: Size) -> DeferralReason {
-  if @items[at].standing == :protected { :exit_within_stay } else { :exit_no_replacement }
+fn why_not_out(at: Size, unlimited: Group) -> DeferralReason {
+  if unlimited.has_moved(at) { return :exit_over_limit }
+  if unlimited.items[at].standing == :protected { :exit_within_stay } else { :exit_no_replacement }
 }

@@ -13,9 +13,13 @@ pub data Caps<Category: Owned + Key> {
 pub data CappedOutcome<Id: Owned, Category: Owned> {
   // Its reserves skip the items whose category has no room in the new group.
   outcome: Outcome<Id>,
+  // Who replaced whom, in the order that it happened. Filling an empty place isn't a replacement.
+  replacements: List<Replacement<Id>>,
   // The categories that end over their caps, in the order of their best members.
   over_cap: List<OverCap<Category>>,
 }
+
+pub data Replacement<Id: Owned> { entrant: Id, leaver: Id }
 
 // `count` is how many of the category's items the new group holds.
 pub data OverCap<Category: Owned> { category: Category, count: Int, cap: Int }
@@ -40,7 +44,11 @@ pub fn update_with_caps<Id: Owned + Key + Copy, Category: Owned + Key + Copy>(
   outcome.exits.append(ineligible_exits(members, eligible))
   outcome.reserves = reserves_with_room(ranking, numbers, decision, rules.reserve_size)
 
-  CappedOutcome { outcome, over_cap: categories_over_cap(names, numbers, decision) }
+  replacements = decision.swaps.map(swap => {
+    Replacement { entrant: ranking[swap.entrant], leaver: ranking[swap.leaver] }
+  })
+
+  CappedOutcome { outcome, replacements, over_cap: categories_over_cap(names, numbers, decision) }
 }
 
 fn Caps.of(self, category: Category?) -> Size? { @named.get(try category) else @all }

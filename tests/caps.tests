@@ -34,6 +34,7 @@ fn report(update: CappedOutcome<Text, Text>) -> List<Text> {
     ("group", outcome.members.map(member => "{member.id} ({member.served})")),
     ("entries", outcome.entries.map(entry => "{entry.id} {entry.reason.name}")),
     ("exits", outcome.exits.map(exit => "{exit.id} {exit.reason.name}")),
+    ("replacements", update.replacements.map(pair => "{pair.entrant} for {pair.leaver}")),
     ("deferrals", outcome.deferrals.map(put_off => "{put_off.id} {put_off.reason.name}")),
     ("reserves", outcome.reserves),
     ("over cap", update.over_cap.map(over => "{over.category} {over.count}/{over.cap}")),
@@ -102,4 +103,51 @@ test "with caps, the first fault in the input is reported as it is without them"
   expect capped("a1 b1 a1", members) fails :repeated_in_ranking(2)
   expect capped("a1 b1", members) fails :served_out_of_range(1)
   expect capped("a1 b1", serving("a1") + members) fails :repeated_in_members(1)
+}
+
+test "an outsider replaces within its full category, and one with room replaces the lowest of all" {
+  rules = Rules { ..four, turnover_limit: 2 }
+  expect report(capped("a1 a2 a3 b1 a4 c1 d1 b2", serving("a3 a4 b1 b2"), rules)) == [
+    "group: a1 (1), a3 (6), b1 (6), c1 (1)",
+    "entries: a1 reached_entry_rank, c1 best_outsider",
+    "exits: a4 displaced, b2 past_exit_rank",
+    "replacements: a1 for a4, c1 for b2",
+    "deferrals: a2 entry_category_full",
+    "reserves: d1, b2",
+  ]
+}
+
+test "a member within the size can be replaced if its category's cap is filled above it" {
+  expect report(capped("a1 a2 b1 a3 c1 b2 c2", serving("a2 b1 a3 b2"))) == [
+    "group: a1 (1), a2 (6), b1 (6), b2 (6)",
+    "entries: a1 reached_entry_rank",
+    "exits: a3 displaced",
+    "replacements: a1 for a3",
+    "reserves: c1, c2",
+  ]
+}
+
+test "nobody moves unless an outsider is ahead by more than the margin" {
+  expect report(capped("a1 a2 a3 a4 a5 b1 c1 c2 d1", serving("a1 a3 b1 c2"))) == [
+    "group: a1 (6), a3 (6), b1 (6), c2 (6)",
+    "deferrals: a2 entry_category_full, c2 exit_no_replacement",
+    "reserves: c1, d1",
+  ]
+}
+
+test "an outsider's category is judged full as it would have ended with no limit" {
+  frozen = Rules { ..four, turnover_limit: 0 }
+  expect report(capped("a1 a2 a3 b1 c1 d1 e1", serving("a1 c1 d1 e1"), frozen)) == [
+    "group: a1 (6), c1 (6), d1 (6), e1 (6)",
+    "deferrals: a2 entry_over_limit, a3 entry_category_full, e1 exit_over_limit",
+    "reserves: a2, a3",
+  ]
+}
+
+test "with caps, a minimum stay defers both sides of a replacement" {
+  expect report(capped("a1 b1 c1 d1 e1 f1 g1", serving("b1 c1 d1") + serving("g1", 1))) == [
+    "group: b1 (6), c1 (6), d1 (6), g1 (2)",
+    "deferrals: a1 entry_behind_stay, g1 exit_within_stay",
+    "reserves: a1, e1",
+  ]
 }
