@@ -7,12 +7,17 @@ import ./reasons { DeferralReason, EntryReason, ExitReason }
 import ./selection { Standing, Verdict }
 import ./tenure { Rules }
 
-// A category's cap, if it has one, and how many of its items the group holds.
-pub data Quota { cap: Size?, members: Size = 0 }
+// A category's cap, if it has one, how many of its items the group holds, and how many of them are
+// outsiders.
+pub data Quota { cap: Size?, members: Size = 0, outsiders: Size = 0 }
 
 pub fn Quota.has_room(self) -> Bool {
   if @cap is some(cap) { @members < cap } else { true }
 }
+
+fn Quota.is_over(self) -> Bool { @cap is some(cap) and @members > cap }
+
+fn Quota.is_open(self) -> Bool { @has_room() and @outsiders > 0 }
 
 // The positions in the ranking of an outsider and the member that it replaced.
 pub data Swap { entrant: Size, leaver: Size }
@@ -40,7 +45,13 @@ pub fn decide(standings: [Standing], categories: [Size], caps: [Size?], rules: R
 data Item { standing: Standing, category: Size, verdict: Verdict }
 
 // The group as it stands. It has an item for each rank, and a quota for each category.
-type Group { items: List<Item>, quotas: List<Quota>, size: Size }
+type Group {
+  items: List<Item>,
+  quotas: List<Quota>,
+  size: Size,
+  // How many categories have both room and an outsider.
+  open_categories: Size,
+}
 
 fn Group.after_shrinking(
   standings: [Standing],
@@ -64,10 +75,13 @@ fn Group.after_shrinking(
     if verdict.is_in_group() {
       quotas[category].members += 1
       size += 1
+    } else if verdict is :stays_out(_) {
+      quotas[category].outsiders += 1
     }
   }
 
-  Group { items, quotas, size }
+  open_categories = quotas.count(quota => quota.is_open())
+  Group { items, quotas, size, open_categories }
 }
 
 fn Group.quota_at(self, at: Size) -> Quota { @quotas[@items[at].category] }
@@ -79,14 +93,23 @@ fn Group.has_moved(self, at: Size) -> Bool { @items[at].verdict is :enters(_) | 
 
 fn Group.enter(edit self, at: Size, reason: EntryReason) {
   @items[at].verdict = :enters(reason)
-  @quotas[@items[at].category].members += 1
   @size += 1
+
+  edit quota = @quotas[@items[at].category]
+  was_open = quota.is_open()
+  quota.members += 1
+  quota.outsiders -= 1
+  if was_open and not quota.is_open() { @open_categories -= 1 }
 }
 
 fn Group.leave(edit self, at: Size, reason: ExitReason) {
   @items[at].verdict = :leaves(reason)
-  @quotas[@items[at].category].members -= 1
   @size -= 1
+
+  edit quota = @quotas[@items[at].category]
+  was_open = quota.is_open()
+  quota.members -= 1
+  if quota.is_open() and not was_open { @open_categories += 1 }
 }
 
 fn Group.fill(edit self, rules: Rules) {
@@ -107,9 +130,9 @@ fn Group.fill(edit self, rules: Rules) {
 // each category. A category only gains room when the lowest of all was its own, so an outsider who
 // couldn't replace that member can't replace the next lowest either.
 fn Group.make_swaps(edit self, rules: Rules) -> List<Swap> {
-  var swaps = List<Swap>(), line = @outsiders_best_last(), replaceable = @replaceable_members(rules)
+  var swaps = List<Swap>(), line = Line.of(self), replaceable = @replaceable_members(rules)
   while swaps.size < rules.turnover_limit {
-    entrant = line.pop() else break
+    entrant = line.next(self) else break
     lowest = if @quota_at(entrant).has_room() {
       @last_unmoved(edit replaceable.all)
     } else {
@@ -119,15 +142,25 @@ fn Group.make_swaps(edit self, rules: Rules) -> List<Swap> {
     leaver = lowest else continue
     if not may_replace(entrant + 1, leaver + 1, rules) { continue }
 
-    @leave(leaver, if leaver + 1 > rules.exit_rank { :past_exit_rank } else { :displaced })
-    @enter(
-      entrant,
-      if entrant + 1 <= rules.entry_rank { :reached_entry_rank } else { :best_outsider },
-    )
+    was_any_open = @open_categories > 0
     swaps.push(Swap { entrant, leaver })
+    @swap(entrant, leaver, rules)
+
+    // Once no outsider has room, every swap is within a category, so the line restarts only once.
+    if was_any_open and @open_categories == 0 {
+      line = Line.of(self)
+    } else if not @quota_at(leaver).is_over() {
+      line.release(@items[leaver].category)
+    }
   }
 
   swaps
+}
+
+fn Group.swap(edit self, entrant: Size, leaver: Size, rules: Rules) {
+  has_reached = entrant + 1 <= rules.entry_rank
+  @leave(leaver, if leaver + 1 > rules.exit_rank { :past_exit_rank } else { :displaced })
+  @enter(entrant, if has_reached { :reached_entry_rank } else { :best_outsider })
 }
 
 fn may_replace(outsider_rank: Int, member_rank: Int, rules: Rules) -> Bool {
@@ -136,13 +169,36 @@ fn may_replace(outsider_rank: Int, member_rank: Int, rules: Rules) -> Bool {
   is_either_due and member_rank - outsider_rank > margin
 }
 
-fn Group.outsiders_best_last(self) -> List<Size> {
-  var outsiders = List<Size>()
-  for at in reverse 0..@items.size {
-    if @is_outsider(at) { outsiders.push(at) }
+// The positions of the outsiders who haven't had their turn.
+type Line {
+  // The best is last.
+  waiting: List<Size>,
+  // For each category, those who were passed over because it was over its cap. The best is first.
+  held_back: List<List<Size>>,
+}
+
+fn Line.of(group: Group) -> Line {
+  var waiting = List<Size>()
+  for at in reverse 0..group.items.size {
+    if group.is_outsider(at) { waiting.push(at) }
   }
 
-  outsiders
+  Line { waiting, held_back: List.filled(group.quotas.size, List<Size>()) }
+}
+
+// A category that's over its cap gets no turn while any outsider's category has room.
+fn Line.next(edit self, group: Group) -> Size? {
+  while @waiting.pop() is some(at) {
+    if group.open_categories == 0 or not group.quota_at(at).is_over() { return at }
+    @held_back[group.items[at].category].push(at)
+  }
+
+  none
+}
+
+// Those who were held back rank above everyone who's still waiting, so they go next.
+fn Line.release(edit self, category: Size) {
+  while @held_back[category].pop() is some(at) { @waiting.push(at) }
 }
 
 // The positions of the members who may be replaced, with the lowest last in each list.
