@@ -1,6 +1,6 @@
 // Compares the package with a slow model, which moves one item at a time as README.md describes.
 import random
-import tenure { Deferral, DeferralReason, Entry, Exit, Member, Outcome, Rules }
+import tenure { Caps, Deferral, DeferralReason, Entry, Exit, Member, Outcome, Rules }
 
 data Week { ranking: List<Int>, members: List<Member<Int>>, rules: Rules }
 
@@ -120,6 +120,16 @@ fn small_weeks(items: Size) -> List<Week> {
 test "every update of up to five items agrees with the model" {
   set_time_limit(120s)
   for week in small_weeks(each(0..=5)) { expect week.outcome() == week.expected() }
+}
+
+test "every update of up to five items is the same under a cap that's just above the size" {
+  set_time_limit(120s)
+  for week in small_weeks(each(0..=5)) {
+    categories = Map.of(week.ranking, id => (id, 0))
+    caps = Caps<Int> { all: week.rules.size + 1 }
+    capped = tenure.update_with_caps(week.ranking, week.members, week.rules, categories, caps)
+    expect capped.outcome == week.outcome()
+  }
 }
 
 // Draws a ranking of most of 30 items, and rules that suit it.

@@ -1,0 +1,258 @@
+// Compares updates under caps with a slow model, which follows the numbered steps in README.md and
+// searches the whole ranking again for every move.
+import random
+import tenure {
+  CappedOutcome, Caps, Deferral, DeferralReason, Entry, Exit, Member, Outcome, OverCap, Replacement,
+  Rules,
+}
+
+data Week {
+  ranking: List<Int>,
+  members: List<Member<Int>>,
+  rules: Rules,
+  categories: Map<Int, Int>,
+  caps: Caps<Int>,
+}
+
+fn Week.update(self) -> CappedOutcome<Int, Int> {
+  tenure.update_with_caps(@ranking, @members, @rules, @categories, @caps)
+}
+
+fn Week.rank(self, id: Int) -> Int { (@ranking.find(id) else panic("it's eligible")) + 1 }
+
+fn Week.served(self, id: Int) -> Int {
+  @members.first_where(member => member.id == id)?.served else 0
+}
+
+fn Week.was_member(self, id: Int) -> Bool { @members.any(member => member.id == id) }
+
+fn Week.is_protected(self, id: Int) -> Bool {
+  @was_member(id) and @served(id) < @rules.minimum_stay
+}
+
+fn Week.cap(self, id: Int) -> Size? {
+  category = try @categories.get(id)
+  if @caps.named.has(category) { @caps.named[category] } else { @caps.all }
+}
+
+// The items in the list that have the same category as this one.
+fn Week.alike(self, id: Int, ids: [Int]) -> List<Int> {
+  ids.filter(other => @categories.get(other) == @categories.get(id))
+}
+
+fn Week.has_room(self, id: Int, group: [Int]) -> Bool {
+  cap = @cap(id) else return true
+  @alike(id, group).size < cap
+}
+
+fn Week.is_over(self, id: Int, group: [Int]) -> Bool {
+  @cap(id) is some(cap) and @alike(id, group).size > cap
+}
+
+fn Week.outsiders(self, group: [Int]) -> List<Int> {
+  @ranking.filter(id => not @was_member(id) and not group.has(id))
+}
+
+fn Week.is_replaceable(self, id: Int) -> Bool {
+  above = @alike(id, @ranking[..@rank(id) - 1]).size
+  @was_member(id)
+    and not @is_protected(id)
+    and (@rank(id) > @rules.size or (@cap(id) is some(cap) and above >= cap))
+}
+
+fn Week.would_replace(self, outsider: Int, group: [Int]) -> Int? {
+  if @is_over(outsider, group) and @outsiders(group).any(id => @has_room(id, group)) { return none }
+
+  replaceable = @ranking.filter(id => group.has(id) and @is_replaceable(id))
+  choices = if @has_room(outsider, group) { replaceable } else { @alike(outsider, replaceable) }
+  member = try choices.last()
+  margin = min(@rules.size - @rules.entry_rank, @rules.exit_rank - @rules.size)
+  is_due = @rank(outsider) <= @rules.entry_rank or @rank(member) > @rules.exit_rank
+  if is_due and @rank(member) - @rank(outsider) > margin { member } else { none }
+}
+
+data Moves {
+  group: List<Int>,
+  entries: List<Entry<Int>> = [],
+  exits: List<Exit<Int>> = [],
+  replacements: List<Replacement<Int>> = [],
+}
+
+fn Week.moves(self, turnover_limit: Int) -> Moves {
+  var moves = Moves { group: @ranking.filter(id => @was_member(id)) }
+  while moves.group.size > @rules.size {
+    last = moves.group.find_last_where(id => not @is_protected(id)) else (moves.group.size - 1)
+    id = moves.group.remove(last)
+    moves.exits.push(Exit { id, rank: @rank(id), reason: :group_shrank })
+  }
+
+  while moves.group.size < min(@rules.size, @ranking.size) {
+    outsiders = @outsiders(moves.group)
+    id = outsiders.first_where(other => @has_room(other, moves.group)) else outsiders[0]
+    moves.group.push(id)
+    moves.entries.push(Entry { id, rank: @rank(id), reason: :vacancy })
+  }
+
+  for _ in 0..turnover_limit {
+    possible =
+      @outsiders(moves.group).filter_map(id => { some((id, try @would_replace(id, moves.group))) })
+
+    (entrant, leaver) = possible.first() else break
+    moves.group.retain(id => id != leaver)
+    moves.group.push(entrant)
+    moves.replacements.push(Replacement { entrant, leaver })
+    has_reached = @rank(entrant) <= @rules.entry_rank
+    moves.entries.push(Entry {
+      id: entrant,
+      rank: @rank(entrant),
+      reason: if has_reached { :reached_entry_rank } else { :best_outsider },
+    })
+
+    moves.exits.push(Exit {
+      id: leaver,
+      rank: @rank(leaver),
+      reason: if @rank(leaver) > @rules.exit_rank { :past_exit_rank } else { :displaced },
+    })
+  }
+
+  moves
+}
+
+fn Week.deferral(self, id: Int, group: [Int], unlimited: [Int]) -> DeferralReason? {
+  if @was_member(id) and group.has(id) and @rank(id) > @rules.exit_rank {
+    if not unlimited.has(id) { return :exit_over_limit }
+    if @is_protected(id) { :exit_within_stay } else { :exit_no_replacement }
+  } else if not @was_member(id) and not group.has(id) and @rank(id) <= @rules.entry_rank {
+    if unlimited.has(id) { return :entry_over_limit }
+    if @has_room(id, unlimited) { :entry_behind_stay } else { :entry_category_full }
+  } else {
+    none
+  }
+}
+
+fn Week.expected(self) -> CappedOutcome<Int, Int> {
+  moves = @moves(@rules.turnover_limit)
+  group = @ranking.filter(id => moves.group.has(id))
+  unlimited = @moves(@ranking.size).group
+  ineligible = @members.filter(member => not @ranking.has(member.id))
+  outcome = Outcome<Int> {
+    members: group.map(id => Member { id, served: @served(id) + 1 }),
+    reserves: @ranking
+      .filter(id => not group.has(id) and @has_room(id, group))
+      .first_items(@rules.reserve_size),
+    entries: moves.entries.sorted_by(entry => entry.rank),
+    exits: moves.exits.sorted_by(exit => @rank(exit.id))
+      + ineligible.map(member => Exit<Int> { id: member.id, rank: none, reason: :ineligible }),
+    deferrals: @ranking.filter_map(id => {
+      some(Deferral { id, rank: @rank(id), reason: try @deferral(id, group, unlimited) })
+    }),
+  }
+
+  over_cap = group
+    .filter(id => @is_over(id, group) and @alike(id, group)[0] == id)
+    .map(id => OverCap<Int> {
+      category: @categories[id],
+      count: @alike(id, group).size,
+      cap: @cap(id) else panic("it's over one"),
+    })
+
+  CappedOutcome { outcome, replacements: moves.replacements, over_cap }
+}
+
+// Few categories make it likely that none has room, and a random group is often over its caps.
+fn random_week(edit rng: random.Rng, most_items: Size) -> Week {
+  items = 1 + rng.below(most_items)
+  var ranking = List.filled_by(items, id => id)
+  rng.shuffle(edit ranking)
+  ranking.truncate(items - rng.below(2))
+
+  size = rng.below(items * 2 / 3 + 2)
+  rules = Rules {
+    size,
+    entry_rank: size - rng.below(size / 2 + 1),
+    exit_rank: size + rng.below(size / 2 + 2),
+    turnover_limit: rng.below(size + 1),
+    reserve_size: rng.below(items),
+    minimum_stay: rng.below(3),
+  }
+
+  kinds = 1 + rng.below(5)
+  all_have_one = rng.below(3) > 0
+  var categories = Map<Int, Int>(), caps = Caps<Int> {}
+  for id in 0..items {
+    if all_have_one or rng.below(5) > 0 { categories[id] = rng.below(kinds) }
+  }
+
+  if rng.below(5) > 0 { caps.all = rng.below(size / kinds + 2) }
+  for category in 0..kinds {
+    if rng.below(3) == 0 { caps.named[category] = rng.below(size + 1) }
+  }
+
+  group_size = min(if rng.below(2) == 0 { size } else { rng.below(size + 3) }, items)
+  members = List.filled_by(group_size, id => Member { id, served: rng.below(6) })
+  Week { ranking, members, rules, categories, caps }
+}
+
+test "updates under caps agree with the model" (seed: u64) {
+  set_time_limit(120s)
+  var rng = random.new(seed)
+  for most_items in [6, 12, 24] {
+    for _ in 0..40 {
+      week = random_week(edit rng, most_items)
+      expect week.update() == week.expected()
+    }
+  }
+}
+
+// The rest don't use the model's moves.
+
+test "nobody enters a category that ends over its cap while an outsider has room" (seed: u64) {
+  var rng = random.new(seed)
+  for _ in 0..100 {
+    week = random_week(edit rng, 16)
+    outcome = week.update().outcome
+    group = outcome.members.map(member => member.id)
+    if week.outsiders(group).any(id => week.has_room(id, group)) {
+      expect outcome.entries.all(entry => not week.is_over(entry.id, group))
+    }
+  }
+}
+
+// This reason is what's left when no other fits, so it could be given where it isn't true.
+test "an outsider is only said to be behind a stay if one holds a place" (seed: u64) {
+  var rng = random.new(seed)
+  for _ in 0..100 {
+    week = random_week(edit rng, 16)
+    outcome = week.update().outcome
+    if outcome.deferrals.any(deferral => deferral.reason == :entry_behind_stay) {
+      expect outcome.members.any(member => {
+        week.is_protected(member.id) and week.rank(member.id) > week.rules.size
+      })
+    }
+  }
+}
+
+test "caps that are all above the size change nothing" (seed: u64) {
+  var rng = random.new(seed)
+  for _ in 0..100 {
+    var week = random_week(edit rng, 24)
+    week.caps.all = week.caps.all.map(cap => cap + week.rules.size + 1)
+    for category in week.caps.named.keys() { week.caps.named[category] += week.rules.size + 1 }
+
+    update = week.update()
+    expect update.outcome == tenure.update(week.ranking, week.members, week.rules)
+    expect update.over_cap.is_empty()
+  }
+}
+
+// Each replacement lowers the sum of the members' ranks, which bounds how many there can be.
+test "while the ranking holds still, a group with caps stops changing" (seed: u64) {
+  var rng = random.new(seed)
+  var week = random_week(edit rng, 24)
+  for _ in 0..week.rules.minimum_stay + week.ranking.size * week.rules.size + 1 {
+    week.members = week.update().outcome.members
+  }
+
+  last = week.update().outcome
+  expect last.entries.is_empty() and last.exits.is_empty()
+}
