@@ -22,11 +22,22 @@ fn Quota.is_open(self) -> Bool { @has_room() and @outsiders > 0 }
 // The positions in the ranking of an outsider and the member that it replaced.
 pub data Swap { entrant: Size, leaver: Size }
 
-// A verdict for each rank, the swaps in order, and each category's quota in the new group.
-pub data Decision { verdicts: List<Verdict>, swaps: List<Swap>, quotas: List<Quota> }
+// The verdict is where the item is so far. It has no deferral until all the moves have been made.
+pub data Item { standing: Standing, category: Size, verdict: Verdict }
+
+// The group as it stands. It has an item for each rank, and a quota for each category.
+pub type Group {
+  pub readonly items: List<Item>,
+  pub readonly quotas: List<Quota>,
+  // These are in the order that they were made.
+  pub readonly swaps: List<Swap> = [],
+  size: Size,
+  // How many categories have both room and an outsider.
+  open_categories: Size,
+}
 
 // `standings` and `categories` are in the ranking's order. Each category is an index into `caps`.
-pub fn decide(standings: [Standing], categories: [Size], caps: [Size?], rules: Rules) -> Decision {
+pub fn decide(standings: [Standing], categories: [Size], caps: [Size?], rules: Rules) -> Group {
   proved require rules.entry_rank <= rules.size <= rules.exit_rank
 
   var group = Group.after_shrinking(standings, categories, caps, rules)
@@ -34,23 +45,10 @@ pub fn decide(standings: [Standing], categories: [Size], caps: [Size?], rules: R
 
   // A deferral's reason depends on what would have happened with no limit.
   var unlimited = copy group
-  _ = unlimited.make_swaps(Rules { ..rules, turnover_limit: rules.size })
-  swaps = group.make_swaps(rules)
-
-  verdicts = List.filled_by(standings.size, at => group.final_verdict(at, unlimited, rules))
-  Decision { verdicts, swaps, quotas: group.quotas }
-}
-
-// The verdict is where the item is so far. It has no deferral until all the moves have been made.
-data Item { standing: Standing, category: Size, verdict: Verdict }
-
-// The group as it stands. It has an item for each rank, and a quota for each category.
-type Group {
-  items: List<Item>,
-  quotas: List<Quota>,
-  size: Size,
-  // How many categories have both room and an outsider.
-  open_categories: Size,
+  unlimited.make_swaps(Rules { ..rules, turnover_limit: rules.size })
+  group.make_swaps(rules)
+  group.add_deferrals(unlimited, rules)
+  group
 }
 
 fn Group.after_shrinking(
@@ -84,7 +82,7 @@ fn Group.after_shrinking(
   Group { items, quotas, size, open_categories }
 }
 
-fn Group.quota_at(self, at: Size) -> Quota { @quotas[@items[at].category] }
+pub fn Group.quota_at(self, at: Size) -> Quota { @quotas[@items[at].category] }
 
 // Nobody moves twice, so a member who has left isn't an outsider until the next update.
 fn Group.is_outsider(self, at: Size) -> Bool { @items[at].verdict is :stays_out(_) }
@@ -129,9 +127,9 @@ fn Group.fill(edit self, rules: Rules) {
 // An outsider only needs one turn. The lowest replaceable member only gets better, overall and in
 // each category. A category only gains room when the lowest of all was its own, so an outsider who
 // couldn't replace that member can't replace the next lowest either.
-fn Group.make_swaps(edit self, rules: Rules) -> List<Swap> {
-  var swaps = List<Swap>(), line = Line.of(self), replaceable = @replaceable_members(rules)
-  while swaps.size < rules.turnover_limit {
+fn Group.make_swaps(edit self, rules: Rules) {
+  var line = Line.of(self), replaceable = @replaceable_members(rules)
+  while @swaps.size < rules.turnover_limit {
     entrant = line.next(self) else break
     lowest = if @quota_at(entrant).has_room() {
       @last_unmoved(edit replaceable.all)
@@ -143,7 +141,6 @@ fn Group.make_swaps(edit self, rules: Rules) -> List<Swap> {
     if not may_replace(entrant + 1, leaver + 1, rules) { continue }
 
     was_any_open = @open_categories > 0
-    swaps.push(Swap { entrant, leaver })
     @swap(entrant, leaver, rules)
 
     // Once no outsider has room, every swap is within a category, so the line restarts only once.
@@ -153,14 +150,13 @@ fn Group.make_swaps(edit self, rules: Rules) -> List<Swap> {
       line.release(@items[leaver].category)
     }
   }
-
-  swaps
 }
 
 fn Group.swap(edit self, entrant: Size, leaver: Size, rules: Rules) {
   has_reached = entrant + 1 <= rules.entry_rank
   @leave(leaver, if leaver + 1 > rules.exit_rank { :past_exit_rank } else { :displaced })
   @enter(entrant, if has_reached { :reached_entry_rank } else { :best_outsider })
+  @swaps.push(Swap { entrant, leaver })
 }
 
 fn may_replace(outsider_rank: Int, member_rank: Int, rules: Rules) -> Bool {
@@ -227,12 +223,14 @@ fn Group.last_unmoved(self, edit positions: List<Size>) -> Size? {
   positions.last()
 }
 
-// Adds a deferral to the item's verdict, if it's still due to move.
-fn Group.final_verdict(self, at: Size, unlimited: Group, rules: Rules) -> Verdict {
-  match @items[at].verdict {
-    :stays_out(_) if at + 1 <= rules.entry_rank => :stays_out(why_not_in(at, unlimited))
-    :stays_in(_) if at + 1 > rules.exit_rank => :stays_in(why_not_out(at, unlimited))
-    else => @items[at].verdict
+// Gives a reason to each item that's still due to move.
+fn Group.add_deferrals(edit self, unlimited: Group, rules: Rules) {
+  for at in 0..@items.size {
+    if @is_outsider(at) and at + 1 <= rules.entry_rank {
+      @items[at].verdict = :stays_out(why_not_in(at, unlimited))
+    } else if @items[at].verdict is :stays_in(_) and at + 1 > rules.exit_rank {
+      @items[at].verdict = :stays_in(why_not_out(at, unlimited))
+    }
   }
 }
 

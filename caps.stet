@@ -1,7 +1,7 @@
 // Updates a top group in which no one category may hold too many places.
 part of tenure
 
-import ./capped_selection { Decision }
+import ./capped_selection { Group }
 
 // The most places that each category may hold. A category that neither field covers has no cap.
 pub data Caps<Category: Owned + Key> {
@@ -39,16 +39,16 @@ pub fn update_with_caps<Id: Owned + Key + Copy, Category: Owned + Key + Copy>(
   served = served_by_id(members)
   standings = ranking.map(id => standing_of(served.get(id), rules))
   (names, numbers) = number_categories(ranking, categories)
-  decision = capped_selection.decide(standings, numbers, names.map(name => caps.of(name)), rules)
-  var outcome = outcome_of(ranking, decision.verdicts, served, 0)
+  group = capped_selection.decide(standings, numbers, names.map(name => caps.of(name)), rules)
+  var outcome = outcome_of(ranking, group.items.map(item => item.verdict), served, 0)
   outcome.exits.append(ineligible_exits(members, eligible))
-  outcome.reserves = reserves_with_room(ranking, numbers, decision, rules.reserve_size)
+  outcome.reserves = reserves_with_room(ranking, group, rules.reserve_size)
 
-  replacements = decision.swaps.map(swap => {
+  replacements = group.swaps.map(swap => {
     Replacement { entrant: ranking[swap.entrant], leaver: ranking[swap.leaver] }
   })
 
-  CappedOutcome { outcome, replacements, over_cap: categories_over_cap(names, numbers, decision) }
+  CappedOutcome { outcome, replacements, over_cap: categories_over_cap(names, group) }
 }
 
 fn Caps.of(self, category: Category?) -> Size? { @named.get(try category) else @all }
@@ -76,13 +76,12 @@ fn number_categories<Id: Owned + Key + Copy, Category: Owned + Key + Copy>(
 
 fn reserves_with_room<Id: Owned + Key + Copy>(
   ranking: [Id],
-  numbers: [Size],
-  decision: Decision,
+  group: Group,
   reserve_size: Size,
 ) -> List<Id> {
   var reserves = List<Id>()
   for at, id in ranking {
-    may_enter = not decision.verdicts[at].is_in_group() and decision.quotas[numbers[at]].has_room()
+    may_enter = not group.items[at].verdict.is_in_group() and group.quota_at(at).has_room()
     if may_enter and reserves.size < reserve_size { reserves.push(id) }
   }
 
@@ -91,17 +90,16 @@ fn reserves_with_room<Id: Owned + Key + Copy>(
 
 fn categories_over_cap<Category: Owned + Key + Copy>(
   names: [Category?],
-  numbers: [Size],
-  decision: Decision,
+  group: Group,
 ) -> List<OverCap<Category>> {
   var over_cap = List<OverCap<Category>>(), is_listed = List.filled(names.size, false)
-  for at, number in numbers {
-    if is_listed[number] or not decision.verdicts[at].is_in_group() { continue }
+  for item in group.items {
+    if is_listed[item.category] or not item.verdict.is_in_group() { continue }
 
-    quota = decision.quotas[number]
-    if names[number] is some(category) and quota.cap is some(cap) and quota.members > cap {
+    quota = group.quotas[item.category]
+    if names[item.category] is some(category) and quota.cap is some(cap) and quota.members > cap {
       over_cap.push(OverCap { category, count: quota.members, cap })
-      is_listed[number] = true
+      is_listed[item.category] = true
     }
   }
 
