@@ -7,6 +7,8 @@ import ./reasons { DeferralReason, EntryReason, ExitReason }
 import ./selection { Standing, Verdict }
 import ./tenure { Rules }
 
+part proofs/capped_selection
+
 // A category's cap, if it has one, how many of its items the group holds, and how many of them are
 // outsiders.
 pub data Quota { cap: Size?, members: Size = 0, outsiders: Size = 0 }
@@ -15,7 +17,7 @@ pub fn Quota.has_room(self) -> Bool {
   if @cap is some(cap) { @members < cap } else { true }
 }
 
-fn Quota.is_over(self) -> Bool { @cap is some(cap) and @members > cap }
+pub fn Quota.is_over(self) -> Bool { @cap is some(cap) and @members > cap }
 
 fn Quota.is_open(self) -> Bool { @has_room() and @outsiders > 0 }
 
@@ -35,10 +37,46 @@ pub type Group {
   // How many categories have both room and an outsider.
   open_categories: Size,
 }
+  claim every item in @items {
+    item.category < @quotas.size
+      and (item.standing == :outsider) == (item.verdict is :enters(_) | :stays_out(_))
+  }
+  claim every category, quota in @quotas {
+    quota.members == @items.count(item => item.category == category and item.verdict.is_in_group())
+  }
+  claim every category, quota in @quotas {
+    quota.outsiders
+      == @items.count(item => item.category == category and item.verdict is :stays_out(_))
+  }
+  claim @size == @items.count(item => item.verdict.is_in_group())
+  claim @open_categories == @quotas.count(quota => quota.is_open())
 
 // `standings` and `categories` are in the ranking's order. Each category is an index into `caps`.
 pub fn decide(standings: [Standing], categories: [Size], caps: [Size?], rules: Rules) -> Group {
   proved require rules.entry_rank <= rules.size <= rules.exit_rank
+  proved require categories.size == standings.size
+  proved require every category in categories { category < caps.size }
+
+  // These are update_with_caps's claims in terms of positions. They're explained there.
+  spec surplus = max(standings.count(standing => standing != :outsider) - rules.size, 0)
+
+  claim result.is_for(standings, categories, caps)
+  claim result.items.count(item => item.verdict.is_in_group()) == min(rules.size, standings.size)
+  claim result.swaps.size <= rules.turnover_limit
+  claim result.leavers() == result.swaps.size + surplus
+  claim if standings.count(standing => standing == :protected) <= rules.size {
+    result.keeps_protected()
+  }
+
+  claim result.swaps_are_fair(rules)
+  claim result.respects_caps()
+  claim every at, item in result.items {
+    match item.verdict {
+      :stays_in(reason) => (reason is not none) == (at + 1 > rules.exit_rank)
+      :stays_out(reason) => (reason is not none) == (at + 1 <= rules.entry_rank)
+      else => true
+    }
+  }
 
   var group = Group.after_shrinking(standings, categories, caps, rules)
   group.fill(rules)
@@ -58,17 +96,47 @@ fn Group.after_shrinking(
   rules: Rules,
 ) -> Group {
   proved require rules.entry_rank <= rules.size <= rules.exit_rank
+  proved require categories.size == standings.size
+  proved require every category in categories { category < caps.size }
+
+  spec surplus = max(standings.count(standing => standing != :outsider) - rules.size, 0)
+
+  claim result.is_for(standings, categories, caps)
+  claim result.is_before_swaps() and every item in result.items { item.verdict is not :enters(_) }
+  claim result.leavers() == surplus
+  claim result.size == standings.count(standing => standing != :outsider) - surplus
+  claim if standings.count(standing => standing == :protected) <= rules.size {
+    result.keeps_protected()
+  }
 
   // Caps play no part in shrinking, and with a limit of 0 nobody leaves for any other reason.
   uncapped = selection.decide(standings, Rules { ..rules, turnover_limit: 0 })
+  proof selection.stays_are_served(uncapped, standings, Rules { ..rules, turnover_limit: 0 })
+  prove uncapped.count(verdict => verdict is :leaves(_)) == surplus
   var items = List<Item>(), quotas = caps.map(cap => Quota { cap }), size = 0
   for at, category in categories {
-    verdict: Verdict = match uncapped[at] {
-      :leaves(_) => :leaves(:group_shrank)
-      :stays_in(_) => :stays_in(none)
-      :enters(_) | :stays_out(_) => :stays_out(none)
+    invariant items.size == at and quotas.size == caps.size
+    invariant every i, item in items {
+      item.standing == standings[i]
+        and item.category == categories[i]
+        and item.verdict == before_filling(uncapped[i])
     }
 
+    invariant every number, quota in quotas {
+      quota.cap == caps[number]
+        and quota.members
+          == items.count(item => item.category == number and item.verdict.is_in_group())
+        and quota.outsiders
+          == items.count(item => item.category == number and item.verdict is :stays_out(_))
+    }
+
+    invariant size == items.count(item => item.verdict.is_in_group())
+    invariant items.count(item => item.verdict is :leaves(_))
+      == uncapped[..at].count(verdict => verdict is :leaves(_))
+    invariant size + items.count(item => item.verdict is :leaves(_))
+      == standings[..at].count(standing => standing != :outsider)
+
+    verdict = before_filling(uncapped[at])
     items.push(Item { standing: standings[at], category, verdict })
     if verdict.is_in_group() {
       quotas[category].members += 1
@@ -82,14 +150,36 @@ fn Group.after_shrinking(
   Group { items, quotas, size, open_categories }
 }
 
-pub fn Group.quota_at(self, at: Size) -> Quota { @quotas[@items[at].category] }
+fn before_filling(uncapped: Verdict) -> Verdict {
+  match uncapped {
+    :leaves(_) => :leaves(:group_shrank)
+    :stays_in(_) => :stays_in(none)
+    :enters(_) | :stays_out(_) => :stays_out(none)
+  }
+}
+
+pub fn Group.quota_at(self, at: Size) -> Quota {
+  require at < @items.size
+
+  @quotas[@items[at].category]
+}
 
 // Nobody moves twice, so a member who has left isn't an outsider until the next update.
-fn Group.is_outsider(self, at: Size) -> Bool { @items[at].verdict is :stays_out(_) }
+fn Group.is_outsider(self, at: Size) -> Bool {
+  require at < @items.size
 
-fn Group.has_moved(self, at: Size) -> Bool { @items[at].verdict is :enters(_) | :leaves(_) }
+  @items[at].verdict is :stays_out(_)
+}
+
+fn Group.has_moved(self, at: Size) -> Bool {
+  require at < @items.size
+
+  @items[at].verdict is :enters(_) | :leaves(_)
+}
 
 fn Group.enter(edit self, at: Size, reason: EntryReason) {
+  proved require at < @items.size and @is_outsider(at)
+
   @items[at].verdict = :enters(reason)
   @size += 1
 
@@ -101,6 +191,8 @@ fn Group.enter(edit self, at: Size, reason: EntryReason) {
 }
 
 fn Group.leave(edit self, at: Size, reason: ExitReason) {
+  proved require at < @items.size and @items[at].verdict is :stays_in(_)
+
   @items[at].verdict = :leaves(reason)
   @size -= 1
 
@@ -111,15 +203,41 @@ fn Group.leave(edit self, at: Size, reason: ExitReason) {
 }
 
 fn Group.fill(edit self, rules: Rules) {
+  proved require @is_before_swaps() and @no_entrant_is_over()
+
+  claim @is_like(old self) and @is_before_swaps() and @respects_caps()
+  claim @leavers() == (old self).leavers()
+  claim if (old self).keeps_protected() { @keeps_protected() }
+  claim if old @size <= rules.size { @size == min(rules.size, @items.size - @leavers()) }
+
   // Filling a place never makes room, so an outsider who's passed over stays passed over.
   for at in 0..@items.size {
+    invariant @is_like(old self) and @is_before_swaps() and @no_entrant_is_over()
+    invariant @leavers() == (old self).leavers()
+    invariant if (old self).keeps_protected() { @keeps_protected() }
+    invariant old @size <= @size <= max(old @size, rules.size)
+    invariant @size >= rules.size or every i, item in @items {
+      if i < at and item.verdict is :stays_out(_) { not @quotas[item.category].has_room() }
+    }
+
     if @size < rules.size and @is_outsider(at) and @quota_at(at).has_room() { @enter(at, :vacancy) }
   }
 
   // The size wins over the caps.
   for at in 0..@items.size {
+    invariant @is_like(old self) and @is_before_swaps()
+    invariant @no_outsider_has_room() or (@size >= rules.size and @no_entrant_is_over())
+    invariant @leavers() == (old self).leavers()
+    invariant if (old self).keeps_protected() { @keeps_protected() }
+    invariant old @size <= @size <= max(old @size, rules.size)
+    invariant @size >= rules.size or every i, item in @items {
+      if i < at { item.verdict is not :stays_out(_) }
+    }
+
     if @size < rules.size and @is_outsider(at) { @enter(at, :vacancy) }
   }
+
+  proof verdicts_add_up(@items)
 }
 
 // Has the best outsider that may replace someone do so, up to the turnover limit.
@@ -128,8 +246,17 @@ fn Group.fill(edit self, rules: Rules) {
 // each category. A category only gains room when the lowest of all was its own, so an outsider who
 // couldn't replace that member can't replace the next lowest either.
 fn Group.make_swaps(edit self, rules: Rules) {
+  proved require rules.entry_rank <= rules.size <= rules.exit_rank
+  proved require @is_before_swaps() and @respects_caps()
+
+  claim @comes_from(old self, rules) and @swaps.size <= rules.turnover_limit
+
   var line = Line.of(self), replaceable = @replaceable_members(rules)
   while @swaps.size < rules.turnover_limit {
+    invariant @comes_from(old self, rules) and @swaps.size <= rules.turnover_limit
+    invariant line.suits(self) and replaceable.suits(self)
+    decreases (rules.turnover_limit - @swaps.size, line.waiting.size)
+
     entrant = line.next(self) else break
     lowest = if @quota_at(entrant).has_room() {
       @last_unmoved(edit replaceable.all)
@@ -138,7 +265,7 @@ fn Group.make_swaps(edit self, rules: Rules) {
     }
 
     leaver = lowest else continue
-    if not may_replace(entrant + 1, leaver + 1, rules) { continue }
+    if not may_replace(entrant, leaver, rules) { continue }
 
     was_any_open = @open_categories > 0
     @swap(entrant, leaver, rules)
@@ -147,22 +274,49 @@ fn Group.make_swaps(edit self, rules: Rules) {
     if was_any_open and @open_categories == 0 {
       line = Line.of(self)
     } else if not @quota_at(leaver).is_over() {
-      line.release(@items[leaver].category)
+      line.release(self, @items[leaver].category)
     }
   }
 }
 
 fn Group.swap(edit self, entrant: Size, leaver: Size, rules: Rules) {
+  proved require rules.entry_rank <= rules.size <= rules.exit_rank
+  proved require entrant < @items.size and @is_outsider(entrant)
+  proved require leaver < @items.size and @items[leaver].verdict is :stays_in(_)
+  proved require @items[leaver].standing == :replaceable
+  proved require @quota_at(entrant).has_room()
+    or @items[entrant].category == @items[leaver].category
+  proved require @open_categories == 0 or not @quota_at(entrant).is_over()
+  proved require may_replace(entrant, leaver, rules)
+
+  claim @is_like(old self) and @size == old @size and @swaps.size == old @swaps.size + 1
+  claim @leavers() == (old self).leavers() + 1
+  claim every at, item in @items {
+    item.verdict
+      == if at == entrant {
+        :enters(if at < rules.entry_rank { :reached_entry_rank } else { :best_outsider })
+      } else if at == leaver {
+        :leaves(if at >= rules.exit_rank { :past_exit_rank } else { :displaced })
+      } else {
+        (old @items)[at].verdict
+      }
+  }
+
+  claim if (old self).swaps_are_fair(rules) { @swaps_are_fair(rules) }
+  claim if (old self).respects_caps() { @respects_caps() }
+
+  proof open_means_room(self)
   has_reached = entrant + 1 <= rules.entry_rank
   @leave(leaver, if leaver + 1 > rules.exit_rank { :past_exit_rank } else { :displaced })
   @enter(entrant, if has_reached { :reached_entry_rank } else { :best_outsider })
   @swaps.push(Swap { entrant, leaver })
 }
 
-fn may_replace(outsider_rank: Int, member_rank: Int, rules: Rules) -> Bool {
+// Takes the two items' positions, each of which is one less than its rank.
+fn may_replace(outsider: Size, member: Size, rules: Rules) -> Bool {
   margin = min(rules.size - rules.entry_rank, rules.exit_rank - rules.size)
-  is_either_due = outsider_rank <= rules.entry_rank or member_rank > rules.exit_rank
-  is_either_due and member_rank - outsider_rank > margin
+  is_either_due = outsider + 1 <= rules.entry_rank or member + 1 > rules.exit_rank
+  is_either_due and member - outsider > margin
 }
 
 // The positions of the outsiders who haven't had their turn.
@@ -174,8 +328,15 @@ type Line {
 }
 
 fn Line.of(group: Group) -> Line {
+  claim result.suits(group)
+
   var waiting = List<Size>()
   for at in reverse 0..group.items.size {
+    invariant every i in waiting { at <= i < group.items.size }
+    invariant every i, item in group.items {
+      waiting.count(other => other == i) == Int(i >= at and item.verdict is :stays_out(_))
+    }
+
     if group.is_outsider(at) { waiting.push(at) }
   }
 
@@ -184,7 +345,20 @@ fn Line.of(group: Group) -> Line {
 
 // A category that's over its cap gets no turn while any outsider's category has room.
 fn Line.next(edit self, group: Group) -> Size? {
+  proved require @suits(group)
+
+  claim @suits(group)
+  claim if result is some(at) {
+    at < group.items.size
+      and group.is_outsider(at)
+      and @turns(at, group.items[at].category) == 0
+      and (group.open_categories == 0 or not group.quota_at(at).is_over())
+      and @waiting.size < old @waiting.size
+  }
+
   while @waiting.pop() is some(at) {
+    invariant @suits(group) and @waiting.size <= old @waiting.size
+
     if group.open_categories == 0 or not group.quota_at(at).is_over() { return at }
     @held_back[group.items[at].category].push(at)
   }
@@ -193,17 +367,30 @@ fn Line.next(edit self, group: Group) -> Size? {
 }
 
 // Those who were held back rank above everyone who's still waiting, so they go next.
-fn Line.release(edit self, category: Size) {
-  while @held_back[category].pop() is some(at) { @waiting.push(at) }
+fn Line.release(edit self, group: Group, category: Size) {
+  proved require @suits(group) and category < group.quotas.size
+
+  claim @suits(group)
+
+  while @held_back[category].pop() is some(at) {
+    invariant @suits(group)
+
+    @waiting.push(at)
+  }
 }
 
 // The positions of the members who may be replaced, with the lowest last in each list.
 data Replaceable { all: List<Size>, by_category: List<List<Size>> }
 
 fn Group.replaceable_members(self, rules: Rules) -> Replaceable {
+  claim result.suits(self)
+
   var all = List<Size>(), by_category = List.filled(@quotas.size, List<Size>())
   var items_above = List.filled(@quotas.size, 0)
   for at, item in @items {
+    invariant Replaceable { all, by_category }.suits(self)
+    invariant items_above.size == @quotas.size and every count in items_above { 0 <= count <= at }
+
     is_beyond_cap = @quotas[item.category].cap is some(cap) and items_above[item.category] >= cap
     if item.standing == :replaceable and (at + 1 > rules.size or is_beyond_cap) {
       all.push(at)
@@ -218,6 +405,11 @@ fn Group.replaceable_members(self, rules: Rules) -> Replaceable {
 
 // Drops the items that have moved from the end of the list, and returns the last one that's left.
 fn Group.last_unmoved(self, edit positions: List<Size>) -> Size? {
+  proved require every at in positions { at < @items.size }
+
+  claim positions.is_prefix_of(old positions) and result == positions.last()
+  claim if result is some(at) { not @has_moved(at) }
+
   while positions.last() is some(at) and @has_moved(at) { _ = positions.pop() }
 
   positions.last()
@@ -225,21 +417,46 @@ fn Group.last_unmoved(self, edit positions: List<Size>) -> Size? {
 
 // Gives a reason to each item that's still due to move.
 fn Group.add_deferrals(edit self, unlimited: Group, rules: Rules) {
+  proved require unlimited.items.size == @items.size and @has_no_deferrals()
+
+  claim @is_like(old self) and @quotas == old @quotas and @swaps == old @swaps
+  claim @size == old @size and @leavers() == (old self).leavers()
+  claim every at, item in @items {
+    item.verdict == with_deferral((old @items)[at].verdict, at, unlimited, rules)
+  }
+
   for at in 0..@items.size {
-    if @is_outsider(at) and at + 1 <= rules.entry_rank {
-      @items[at].verdict = :stays_out(why_not_in(at, unlimited))
-    } else if @items[at].verdict is :stays_in(_) and at + 1 > rules.exit_rank {
-      @items[at].verdict = :stays_in(why_not_out(at, unlimited))
+    invariant @is_like(old self) and @quotas == old @quotas and @swaps == old @swaps
+    invariant @size == old @size and @leavers() == (old self).leavers()
+    invariant every i, item in @items {
+      before = (old @items)[i].verdict
+      item.verdict == if i < at { with_deferral(before, i, unlimited, rules) } else { before }
     }
+
+    @items[at].verdict = with_deferral(@items[at].verdict, at, unlimited, rules)
+  }
+}
+
+fn with_deferral(verdict: Verdict, at: Size, unlimited: Group, rules: Rules) -> Verdict {
+  require at < unlimited.items.size
+
+  match verdict {
+    :stays_out(_) if at + 1 <= rules.entry_rank => :stays_out(why_not_in(at, unlimited))
+    :stays_in(_) if at + 1 > rules.exit_rank => :stays_in(why_not_out(at, unlimited))
+    else => verdict
   }
 }
 
 fn why_not_in(at: Size, unlimited: Group) -> DeferralReason {
+  require at < unlimited.items.size
+
   if unlimited.has_moved(at) { return :entry_over_limit }
   if unlimited.quota_at(at).has_room() { :entry_behind_stay } else { :entry_category_full }
 }
 
 fn why_not_out(at: Size, unlimited: Group) -> DeferralReason {
+  require at < unlimited.items.size
+
   if unlimited.has_moved(at) { return :exit_over_limit }
   if unlimited.items[at].standing == :protected { :exit_within_stay } else { :exit_no_replacement }
 }

@@ -33,6 +33,59 @@ pub fn update_with_caps<Id: Owned + Key + Copy, Category: Owned + Key + Copy>(
   categories: Map<Id, Category>,
   caps: Caps<Category>,
 ) -> CappedOutcome<Id, Category> fails Problem {
+  // How many eligible members leave, and how many there's no room for.
+  spec leavers = ranking.count(id => leaves(id, members, result.outcome))
+  spec surplus = max(ranking.count(id => is_in(members, id)) - rules.size, 0)
+
+  claim never panics
+  claim terminates
+
+  // Bad input is refused as it is without caps.
+  claim succeeds
+    == (rules.entry_rank <= rules.size <= rules.exit_rank
+      and is_valid_ranking(ranking)
+      and is_valid_group(members))
+  claim if fails problem { is_first_problem(problem, ranking, members, rules) }
+
+  // The group is as full as it can be, of different items that are all eligible, best first.
+  claim if succeeds { result.outcome.members.size == min(rules.size, ranking.size) }
+  claim if succeeds { has_no_repeats(result.outcome.members) }
+  claim if succeeds {
+    every member in result.outcome.members { ranking.has(member.id) }
+  }
+
+  claim if succeeds {
+    result.outcome.members.map(member => member.id)
+      == ranking.filter(id => is_in(result.outcome.members, id))
+  }
+
+  claim if succeeds { leavers <= rules.turnover_limit + surplus }
+
+  // An eligible member serves its minimum stay, if there's room for all such members.
+  claim if succeeds and ranking.count(id => is_protected(members, id, rules)) <= rules.size {
+    every id in ranking {
+      if is_protected(members, id, rules) { is_in(result.outcome.members, id) }
+    }
+  }
+
+  // A new member comes back with 1 served, and one who stays with one more than before.
+  claim if succeeds {
+    every member in result.outcome.members {
+      (is_in(members, member.id) or member.served == 1) and every earlier in members {
+        if earlier.id == member.id { member.served == earlier.served + 1 }
+      }
+    }
+  }
+
+  // Every eligible member who leaves is in a replacement, except for those there's no room for.
+  claim if succeeds { result.replacements.size == leavers - surplus }
+  claim if succeeds { shares_nobody(result.replacements) }
+
+  // Whoever replaces a member ranks above it by more than the margin, and one of the two is due.
+  claim if succeeds {
+    every pair in result.replacements { is_fair(pair, result.outcome, ranking, members, rules) }
+  }
+
   if not (rules.entry_rank <= rules.size <= rules.exit_rank) { fail :ranks_out_of_order }
 
   eligible = eligible_ids(ranking)
@@ -48,6 +101,25 @@ pub fn update_with_caps<Id: Owned + Key + Copy, Category: Owned + Key + Copy>(
     Replacement { entrant: ranking[swap.entrant], leaver: ranking[swap.leaver] }
   })
 
+  prove matches_group(outcome, ranking, members, rules, group)
+  proof counts_match(
+    ranking,
+    standings,
+    id => is_in(members, id),
+    standing => standing != :outsider,
+  )
+  proof counts_match(
+    ranking,
+    standings,
+    id => is_protected(members, id, rules),
+    standing => standing == :protected,
+  )
+  proof counts_match(
+    ranking,
+    group.items,
+    id => leaves(id, members, outcome),
+    item => item.verdict is :leaves(_),
+  )
   CappedOutcome { outcome, replacements, over_cap: categories_over_cap(names, group) }
 }
 
@@ -59,8 +131,18 @@ fn number_categories<Id: Owned + Key + Copy, Category: Owned + Key + Copy>(
   ranking: [Id],
   categories: Map<Id, Category>,
 ) -> (List<Category?>, List<Size>) {
+  claim result.1.size == ranking.size
+  claim every at, number in result.1 {
+    number < result.0.size and result.0[number] == categories.get(ranking[at])
+  }
+
+  claim result.0.all_distinct(name => name)
+
   var names = List<Category?>(), numbers = List<Size>(), known = Map<Category?, Size>()
   for id in ranking {
+    invariant every number, name in names { known.get(name) == number }
+    invariant every name, number in known { number < names.size and names[number] == name }
+
     name: Category? = categories.get(id)
     if known.get(name) is some(number) {
       numbers.push(number)
@@ -79,6 +161,8 @@ fn reserves_with_room<Id: Owned + Key + Copy>(
   group: Group,
   reserve_size: Size,
 ) -> List<Id> {
+  proved require group.items.size == ranking.size
+
   var reserves = List<Id>()
   for at, id in ranking {
     may_enter = not group.items[at].verdict.is_in_group() and group.quota_at(at).has_room()
@@ -92,6 +176,8 @@ fn categories_over_cap<Category: Owned + Key + Copy>(
   names: [Category?],
   group: Group,
 ) -> List<OverCap<Category>> {
+  proved require group.quotas.size == names.size
+
   var over_cap = List<OverCap<Category>>(), is_listed = List.filled(names.size, false)
   for item in group.items {
     if is_listed[item.category] or not item.verdict.is_in_group() { continue }
@@ -104,4 +190,59 @@ fn categories_over_cap<Category: Owned + Key + Copy>(
   }
 
   over_cap
+}
+
+// The rest are the terms that update_with_caps's claims use.
+
+// The problem names the first fault: in the rules, or else the ranking, or else the members.
+spec fn is_first_problem<Id: Owned + Key>(
+  problem: Problem,
+  ranking: [Id],
+  members: [Member<Id>],
+  rules: Rules,
+) -> Bool {
+  if not (rules.entry_rank <= rules.size <= rules.exit_rank) {
+    return problem == :ranks_out_of_order
+  }
+
+  match problem {
+    :ranks_out_of_order => false
+    :repeated_in_ranking(at) => is_first_repeat(at, ranking)
+    :repeated_in_members(at) => is_valid_ranking(ranking)
+      and is_first_fault(at, members)
+      and is_in(members[..at], members[at].id)
+    :served_out_of_range(at) => is_valid_ranking(ranking)
+      and is_first_fault(at, members)
+      and not is_in(members[..at], members[at].id)
+  }
+}
+
+spec fn shares_nobody<Id: Owned + Key>(pairs: [Replacement<Id>]) -> Bool {
+  every i, pair in pairs {
+    every j in 0..i {
+      pairs[j].entrant != pair.entrant and pairs[j].leaver != pair.leaver
+    }
+  }
+}
+
+spec fn is_fair<Id: Owned + Key>(
+  pair: Replacement<Id>,
+  outcome: Outcome<Id>,
+  ranking: [Id],
+  members: [Member<Id>],
+  rules: Rules,
+) -> Bool {
+  margin = min(rules.size - rules.entry_rank, rules.exit_rank - rules.size)
+  enters(pair.entrant, members, outcome)
+    and leaves(pair.leaver, members, outcome)
+    and not is_protected(members, pair.leaver, rules)
+    and ranking.has(pair.entrant)
+    and ranking.has(pair.leaver)
+    and every i, leaver in ranking {
+      every j, entrant in ranking {
+        if leaver == pair.leaver and entrant == pair.entrant {
+          j < i and i - j > margin and (is_due(true, i + 1, rules) or is_due(false, j + 1, rules))
+        }
+      }
+    }
 }

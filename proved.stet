@@ -1,7 +1,7 @@
 // This file is only here for its proofs, and the package's users can't import it.
 import ./tenure {
-  Deferral, Member, Outcome, Rules, has_no_repeats, has_room_for, is_due, is_in, is_protected,
-  is_valid_ranking,
+  CappedOutcome, Caps, Deferral, Member, Outcome, Rules, has_no_repeats, has_room_for, is_due,
+  is_in, is_protected, is_valid_ranking,
 }
 
 // A generic function is only proved for the types that the package calls it with. These calls have
@@ -23,6 +23,28 @@ pub fn update_records(
   rules: Rules,
 ) -> Outcome<Product> {
   tenure.update(ranking, members, rules)
+}
+
+// These do the same for update_with_caps, with a category of the same type as the id.
+
+pub fn cap_numbers(
+  ranking: [Int],
+  members: [Member<Int>],
+  rules: Rules,
+  categories: Map<Int, Int>,
+  caps: Caps<Int>,
+) -> CappedOutcome<Int, Int> {
+  tenure.update_with_caps(ranking, members, rules, categories, caps)
+}
+
+pub fn cap_names(
+  ranking: [Text],
+  members: [Member<Text>],
+  rules: Rules,
+  categories: Map<Text, Text>,
+  caps: Caps<Text>,
+) -> CappedOutcome<Text, Text> {
+  tenure.update_with_caps(ranking, members, rules, categories, caps)
 }
 
 // A move is put down to the turnover limit only if it would have been made without one, and an

@@ -1,0 +1,135 @@
+// The terms and lemmas for the claims about a group with caps.
+part of capped_selection
+
+// The group is for these inputs.
+pub spec fn Group.is_for(self, standings: [Standing], categories: [Size], caps: [Size?]) -> Bool {
+  @items.size == standings.size == categories.size
+    and @quotas.size == caps.size
+    and (every at, item in @items {
+      item.standing == standings[at] and item.category == categories[at]
+    })
+    and every category, quota in @quotas { quota.cap == caps[category] }
+}
+
+// The two groups are for the same inputs.
+spec fn Group.is_like(self, other: Group) -> Bool {
+  @items.size == other.items.size
+    and @quotas.size == other.quotas.size
+    and (every at, item in @items {
+      item.standing == other.items[at].standing and item.category == other.items[at].category
+    })
+    and every category, quota in @quotas { quota.cap == other.quotas[category].cap }
+}
+
+pub spec fn Group.leavers(self) -> Int { @items.count(item => item.verdict is :leaves(_)) }
+
+pub spec fn Group.keeps_protected(self) -> Bool {
+  every item in @items {
+    if item.standing == :protected { item.verdict is :stays_in(_) }
+  }
+}
+
+pub spec fn Group.no_outsider_has_room(self) -> Bool {
+  every item in @items {
+    if item.verdict is :stays_out(_) { not @quotas[item.category].has_room() }
+  }
+}
+
+pub spec fn Group.no_entrant_is_over(self) -> Bool {
+  every item in @items {
+    if item.verdict is :enters(_) { not @quotas[item.category].is_over() }
+  }
+}
+
+pub spec fn Group.respects_caps(self) -> Bool { @no_entrant_is_over() or @no_outsider_has_room() }
+
+// Each swap is allowed and has been made, nobody is in two, and nobody else has been replaced.
+pub spec fn Group.swaps_are_fair(self, rules: Rules) -> Bool {
+  (every swap in @swaps {
+    swap.entrant < swap.leaver < @items.size
+      and swap.leaver - swap.entrant
+        > min(rules.size - rules.entry_rank, rules.exit_rank - rules.size)
+      and (swap.entrant < rules.entry_rank or swap.leaver >= rules.exit_rank)
+      and @items[swap.entrant].verdict is :enters(:reached_entry_rank | :best_outsider)
+      and @items[swap.leaver].verdict is :leaves(:past_exit_rank | :displaced)
+      and @items[swap.leaver].standing == :replaceable
+  })
+    and (every i, swap in @swaps {
+      every j in 0..i {
+        @swaps[j].entrant != swap.entrant and @swaps[j].leaver != swap.leaver
+      }
+    })
+    and every at, item in @items {
+      if item.verdict is :leaves(reason) and reason != :group_shrank {
+        any swap in @swaps { swap.leaver == at }
+      }
+    }
+}
+
+// The only moves so far are those that have no limit, and nobody has been deferred.
+spec fn Group.is_before_swaps(self) -> Bool {
+  @swaps.is_empty() and every item in @items {
+    item.verdict is :enters(:vacancy) | :leaves(:group_shrank) | :stays_in(none) | :stays_out(none)
+  }
+}
+
+spec fn Group.has_no_deferrals(self) -> Bool {
+  every item in @items { item.verdict is not :stays_in(some(_)) | :stays_out(some(_)) }
+}
+
+// Nothing but fair swaps has changed the group since it was filled.
+spec fn Group.comes_from(self, filled: Group, rules: Rules) -> Bool {
+  @is_like(filled)
+    and @size == filled.size
+    and @leavers() == filled.leavers() + @swaps.size
+    and (not filled.keeps_protected() or @keeps_protected())
+    and @has_no_deferrals()
+    and @swaps_are_fair(rules)
+    and @respects_caps()
+}
+
+// Everyone in the line is an outsider, and is there once.
+spec fn Line.suits(self, group: Group) -> Bool {
+  @held_back.size == group.quotas.size
+    and (every at in @waiting { at < group.items.size })
+    and (every category, held in @held_back {
+      every at in held {
+        at < group.items.size and group.items[at].category == category
+      }
+    })
+    and every at, item in group.items {
+      @turns(at, item.category) <= Int(item.verdict is :stays_out(_))
+    }
+}
+
+// How many times a position is in the line, given its category.
+spec fn Line.turns(self, at: Int, category: Int) -> Int {
+  require 0 <= category < @held_back.size
+
+  @waiting.count(other => other == at) + @held_back[category].count(other => other == at)
+}
+
+spec fn Replaceable.suits(self, group: Group) -> Bool {
+  @by_category.size == group.quotas.size
+    and (every at in @all {
+      at < group.items.size and group.items[at].standing == :replaceable
+    })
+    and every category, members in @by_category {
+      every at in members {
+        at < group.items.size
+          and group.items[at].standing == :replaceable
+          and group.items[at].category == category
+      }
+    }
+}
+
+proof fn open_means_room(group: Group) {
+  claim (group.open_categories == 0) == group.no_outsider_has_room()
+}
+
+proof fn verdicts_add_up(items: [Item]) {
+  claim items.size
+    == items.count(item => item.verdict.is_in_group())
+      + items.count(item => item.verdict is :leaves(_))
+      + items.count(item => item.verdict is :stays_out(_))
+}
