@@ -1,7 +1,7 @@
 // Updates a top group in which no one category may hold too many places.
 part of tenure
 
-import ./capped_selection { Group }
+import ./capped_selection { Group, Quota }
 
 // The most places that each category may hold. A category that neither field covers has no cap.
 pub data Caps<Category: Owned + Key> {
@@ -86,6 +86,49 @@ pub fn update_with_caps<Id: Owned + Key + Copy, Category: Owned + Key + Copy>(
     every pair in result.replacements { is_fair(pair, result.outcome, ranking, members, rules) }
   }
 
+  // Nobody enters a category that ends over its cap, unless no outsider is left who has room.
+  claim if succeeds {
+    every entrant in ranking {
+      every outsider in ranking {
+        if enters(entrant, members, result.outcome)
+            and not is_in(members, outsider)
+            and not is_in(result.outcome.members, outsider)
+            and has_room(categories.get(outsider), result.outcome.members, categories, caps) {
+          not is_over(categories.get(entrant), result.outcome.members, categories, caps)
+        }
+      }
+    }
+  }
+
+  // The reserves are the best items outside the new group whose categories have room in it.
+  claim if succeeds {
+    result.outcome.reserves
+      == ranking
+        .filter(id => {
+          not is_in(result.outcome.members, id)
+            and has_room(categories.get(id), result.outcome.members, categories, caps)
+        })
+        .first_items(rules.reserve_size)
+  }
+
+  // Just the categories that end over their caps are listed, once each, with the right numbers.
+  claim if succeeds {
+    every over in result.over_cap {
+      over.count == places_held(over.category, result.outcome.members, categories)
+        and cap_for(over.category, caps) == over.cap
+        and over.count > over.cap
+    }
+  }
+
+  claim if succeeds { result.over_cap.all_distinct(over => over.category) }
+  claim if succeeds {
+    every member in result.outcome.members {
+      if is_over(categories.get(member.id), result.outcome.members, categories, caps) {
+        any over in result.over_cap { categories.get(member.id) == over.category }
+      }
+    }
+  }
+
   if not (rules.entry_rank <= rules.size <= rules.exit_rank) { fail :ranks_out_of_order }
 
   eligible = eligible_ids(ranking)
@@ -120,6 +163,8 @@ pub fn update_with_caps<Id: Owned + Key + Copy, Category: Owned + Key + Copy>(
     id => leaves(id, members, outcome),
     item => item.verdict is :leaves(_),
   )
+  proof quotas_match(outcome.members, ranking, categories, caps, names, group)
+  proof reserves_match(outcome.members, ranking, categories, caps, names, group)
   CappedOutcome { outcome, replacements, over_cap: categories_over_cap(names, group) }
 }
 
@@ -163,8 +208,18 @@ fn reserves_with_room<Id: Owned + Key + Copy>(
 ) -> List<Id> {
   proved require group.items.size == ranking.size
 
+  claim if is_valid_ranking(ranking) {
+    result == ranking.filter(id => may_be_reserve(id, ranking, group)).first_items(reserve_size)
+  }
+
   var reserves = List<Id>()
   for at, id in ranking {
+    invariant if is_valid_ranking(ranking) {
+      reserves == ranking[..at]
+        .filter(other => may_be_reserve(other, ranking, group))
+        .first_items(reserve_size)
+    }
+
     may_enter = not group.items[at].verdict.is_in_group() and group.quota_at(at).has_room()
     if may_enter and reserves.size < reserve_size { reserves.push(id) }
   }
@@ -176,10 +231,45 @@ fn categories_over_cap<Category: Owned + Key + Copy>(
   names: [Category?],
   group: Group,
 ) -> List<OverCap<Category>> {
-  proved require group.quotas.size == names.size
+  proved require group.quotas.size == names.size and names.all_distinct(name => name)
+
+  claim every over in result {
+    any number, name in names {
+      name == over.category and describes(over, group.quotas[number])
+    }
+  }
+
+  claim result.all_distinct(over => over.category)
+  claim every item in group.items {
+    if item.verdict.is_in_group()
+        and group.quotas[item.category].is_over()
+        and names[item.category] is not none {
+      any over in result { names[item.category] == over.category }
+    }
+  }
 
   var over_cap = List<OverCap<Category>>(), is_listed = List.filled(names.size, false)
-  for item in group.items {
+  for at, item in group.items {
+    invariant is_listed.size == names.size
+    invariant every number, name in names {
+      is_listed[number] == any over in over_cap { name == over.category }
+    }
+
+    invariant every over in over_cap {
+      any number, name in names {
+        name == over.category and describes(over, group.quotas[number])
+      }
+    }
+
+    invariant over_cap.all_distinct(over => over.category)
+    invariant every done in group.items[..at] {
+      if done.verdict.is_in_group()
+          and group.quotas[done.category].is_over()
+          and names[done.category] is not none {
+        is_listed[done.category]
+      }
+    }
+
     if is_listed[item.category] or not item.verdict.is_in_group() { continue }
 
     quota = group.quotas[item.category]
@@ -193,6 +283,38 @@ fn categories_over_cap<Category: Owned + Key + Copy>(
 }
 
 // The rest are the terms that update_with_caps's claims use.
+
+spec fn cap_for<Category: Owned + Key>(category: Category?, caps: Caps<Category>) -> Size? {
+  name = category else return none
+  if caps.named.has(name) { caps.named.get(name) } else { caps.all }
+}
+
+spec fn places_held<Id: Owned + Key, Category: Owned + Key>(
+  category: Category?,
+  group: [Member<Id>],
+  categories: Map<Id, Category>,
+) -> Int {
+  group.count(member => categories.get(member.id) == category)
+}
+
+spec fn has_room<Id: Owned + Key, Category: Owned + Key>(
+  category: Category?,
+  group: [Member<Id>],
+  categories: Map<Id, Category>,
+  caps: Caps<Category>,
+) -> Bool {
+  cap = cap_for(category, caps) else return true
+  places_held(category, group, categories) < cap
+}
+
+spec fn is_over<Id: Owned + Key, Category: Owned + Key>(
+  category: Category?,
+  group: [Member<Id>],
+  categories: Map<Id, Category>,
+  caps: Caps<Category>,
+) -> Bool {
+  cap_for(category, caps) is some(cap) and places_held(category, group, categories) > cap
+}
 
 // The problem names the first fault: in the rules, or else the ranking, or else the members.
 spec fn is_first_problem<Id: Owned + Key>(
