@@ -48,6 +48,7 @@ pub type Group {
     quota.outsiders
       == @items.count(item => item.category == category and item.verdict is :stays_out(_))
   }
+  claim every swap in @swaps { swap.entrant < @items.size and swap.leaver < @items.size }
   claim @size == @items.count(item => item.verdict.is_in_group())
   claim @open_categories == @quotas.count(quota => quota.is_open())
 
@@ -57,26 +58,12 @@ pub fn decide(standings: [Standing], categories: [Size], caps: [Size?], rules: R
   proved require categories.size == standings.size
   proved require every category in categories { category < caps.size }
 
-  // These are update_with_caps's claims in terms of positions. They're explained there.
-  spec surplus = max(standings.count(standing => standing != :outsider) - rules.size, 0)
-
+  // These are update_with_caps's claims in terms of positions.
   claim result.is_for(standings, categories, caps)
-  claim result.items.count(item => item.verdict.is_in_group()) == min(rules.size, standings.size)
-  claim result.swaps.size <= rules.turnover_limit
-  claim result.leavers() == result.swaps.size + surplus
-  claim if standings.count(standing => standing == :protected) <= rules.size {
-    result.keeps_protected()
-  }
-
+  claim result.keeps_rules(standings, rules)
   claim result.swaps_are_fair(rules)
   claim result.respects_caps()
-  claim every at, item in result.items {
-    match item.verdict {
-      :stays_in(reason) => (reason is not none) == (at + 1 > rules.exit_rank)
-      :stays_out(reason) => (reason is not none) == (at + 1 <= rules.entry_rank)
-      else => true
-    }
-  }
+  claim result.defers_who_is_due(rules)
 
   var group = Group.after_shrinking(standings, categories, caps, rules)
   group.fill(rules)

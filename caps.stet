@@ -88,16 +88,7 @@ pub fn update_with_caps<Id: Owned + Key + Copy, Category: Owned + Key + Copy>(
 
   // Nobody enters a category that ends over its cap, unless no outsider is left who has room.
   claim if succeeds {
-    every entrant in ranking {
-      every outsider in ranking {
-        if enters(entrant, members, result.outcome)
-            and not is_in(members, outsider)
-            and not is_in(result.outcome.members, outsider)
-            and has_room(categories.get(outsider), result.outcome.members, categories, caps) {
-          not is_over(categories.get(entrant), result.outcome.members, categories, caps)
-        }
-      }
-    }
+    respects_caps(result.outcome, ranking, members, categories, caps)
   }
 
   // The reserves are the best items outside the new group whose categories have room in it.
@@ -113,59 +104,56 @@ pub fn update_with_caps<Id: Owned + Key + Copy, Category: Owned + Key + Copy>(
 
   // Just the categories that end over their caps are listed, once each, with the right numbers.
   claim if succeeds {
-    every over in result.over_cap {
-      over.count == places_held(over.category, result.outcome.members, categories)
-        and cap_for(over.category, caps) == over.cap
-        and over.count > over.cap
-    }
+    lists_over_cap(result.over_cap, result.outcome.members, categories, caps)
   }
 
-  claim if succeeds { result.over_cap.all_distinct(over => over.category) }
-  claim if succeeds {
-    every member in result.outcome.members {
-      if is_over(categories.get(member.id), result.outcome.members, categories, caps) {
-        any over in result.over_cap { categories.get(member.id) == over.category }
-      }
-    }
-  }
+  claim if succeeds { reports_each_once(result.outcome, ranking, members, rules) }
+  claim if succeeds { reports_give_ranks(result.outcome, ranking) }
+  claim if succeeds { is_best_first(result.outcome) }
 
   if not (rules.entry_rank <= rules.size <= rules.exit_rank) { fail :ranks_out_of_order }
 
   eligible = eligible_ids(ranking)
   served = served_by_id(members)
   standings = ranking.map(id => standing_of(served.get(id), rules))
+  (names, group) = group_for(ranking, standings, rules, categories, caps)
+  var outcome = reports_of(group, ranking, members, eligible, served, rules)
+  outcome.reserves = reserves_with_room(ranking, group, rules.reserve_size)
+  replacements = replacements_of(group, ranking)
+  over_cap = categories_over_cap(names, group)
+
+  // The lemmas in proofs/caps.stet restate what's known of the group in terms of ids.
+  prove matches_group(outcome, ranking, members, rules, group)
+  proof rules_carry_over(outcome, ranking, members, rules, group, standings)
+  proof swaps_carry_over(outcome, replacements, ranking, members, rules, group)
+  proof caps_carry_over(outcome, ranking, members, rules, categories, caps, names, group)
+  proof over_cap_carries_over(over_cap, outcome.members, ranking, categories, caps, names, group)
+  proof reserves_carry_over(outcome.members, ranking, categories, caps, names, group)
+  CappedOutcome { outcome, replacements, over_cap }
+}
+
+// Returns the new group, and the category that each of its numbers stands for.
+fn group_for<Id: Owned + Key + Copy, Category: Owned + Key + Copy>(
+  ranking: [Id],
+  standings: [Standing],
+  rules: Rules,
+  categories: Map<Id, Category>,
+  caps: Caps<Category>,
+) -> (List<Category?>, Group) {
+  proved require rules.entry_rank <= rules.size <= rules.exit_rank
+    and standings.size == ranking.size
+
+  claim numbers_match(ranking, categories, caps, result.0, result.1)
+  claim result.1.items.size == ranking.size and result.1.quotas.size == result.0.size
+  claim result.0.all_distinct(name => name)
+  claim every at, item in result.1.items { item.standing == standings[at] }
+  claim result.1.keeps_rules(standings, rules)
+  claim result.1.swaps_are_fair(rules) and result.1.respects_caps()
+  claim result.1.defers_who_is_due(rules)
+
   (names, numbers) = number_categories(ranking, categories)
   group = capped_selection.decide(standings, numbers, names.map(name => caps.of(name)), rules)
-  var outcome = outcome_of(ranking, group.items.map(item => item.verdict), served, 0)
-  outcome.exits.append(ineligible_exits(members, eligible))
-  outcome.reserves = reserves_with_room(ranking, group, rules.reserve_size)
-
-  replacements = group.swaps.map(swap => {
-    Replacement { entrant: ranking[swap.entrant], leaver: ranking[swap.leaver] }
-  })
-
-  prove matches_group(outcome, ranking, members, rules, group)
-  proof counts_match(
-    ranking,
-    standings,
-    id => is_in(members, id),
-    standing => standing != :outsider,
-  )
-  proof counts_match(
-    ranking,
-    standings,
-    id => is_protected(members, id, rules),
-    standing => standing == :protected,
-  )
-  proof counts_match(
-    ranking,
-    group.items,
-    id => leaves(id, members, outcome),
-    item => item.verdict is :leaves(_),
-  )
-  proof quotas_match(outcome.members, ranking, categories, caps, names, group)
-  proof reserves_match(outcome.members, ranking, categories, caps, names, group)
-  CappedOutcome { outcome, replacements, over_cap: categories_over_cap(names, group) }
+  (names, group)
 }
 
 fn Caps.of(self, category: Category?) -> Size? { @named.get(try category) else @all }
@@ -201,6 +189,48 @@ fn number_categories<Id: Owned + Key + Copy, Category: Owned + Key + Copy>(
   (names, numbers)
 }
 
+// Puts the ids back on the group's verdicts. The reserves take no notice of caps.
+fn reports_of<Id: Owned + Key + Copy>(
+  group: Group,
+  ranking: [Id],
+  members: [Member<Id>],
+  eligible: Set<Id>,
+  served: Map<Id, Served>,
+  rules: Rules,
+) -> Outcome<Id> {
+  proved require is_valid_ranking(ranking) and has_no_repeats(members)
+  proved require every id: Id { eligible.has(id) == ranking.has(id) }
+  proved require group.items.size == ranking.size and group.defers_who_is_due(rules)
+  proved require every at, id in ranking {
+    is_in(members, id) == (group.items[at].standing != :outsider)
+  }
+
+  claim reports_each_once(result, ranking, members, rules)
+  claim reports_give_ranks(result, ranking)
+  claim is_best_first(result)
+  claim holds_just(result.members, ranking, group)
+  claim result.members.size == group.items.count(item => item.verdict.is_in_group())
+  claim has_no_repeats(result.members)
+  claim every member in result.members { ranking.has(member.id) }
+  claim every member in result.members { member.served == (served.get(member.id) else 0) + 1 }
+
+  var outcome =
+    outcome_of(ranking, group.items.map(item => item.verdict), served, rules.reserve_size)
+  outcome.exits.append(ineligible_exits(members, eligible))
+  outcome
+}
+
+fn replacements_of<Id: Owned + Key + Copy>(group: Group, ranking: [Id]) -> List<Replacement<Id>> {
+  proved require group.items.size == ranking.size
+
+  claim names_swaps(result, ranking, group)
+
+  group.swaps.map(swap => Replacement {
+    entrant: ranking[swap.entrant],
+    leaver: ranking[swap.leaver],
+  })
+}
+
 fn reserves_with_room<Id: Owned + Key + Copy>(
   ranking: [Id],
   group: Group,
@@ -233,20 +263,7 @@ fn categories_over_cap<Category: Owned + Key + Copy>(
 ) -> List<OverCap<Category>> {
   proved require group.quotas.size == names.size and names.all_distinct(name => name)
 
-  claim every over in result {
-    any number, name in names {
-      name == over.category and describes(over, group.quotas[number])
-    }
-  }
-
-  claim result.all_distinct(over => over.category)
-  claim every item in group.items {
-    if item.verdict.is_in_group()
-        and group.quotas[item.category].is_over()
-        and names[item.category] is not none {
-      any over in result { names[item.category] == over.category }
-    }
-  }
+  claim names_over_cap(result, names, group)
 
   var over_cap = List<OverCap<Category>>(), is_listed = List.filled(names.size, false)
   for at, item in group.items {
@@ -316,6 +333,48 @@ spec fn is_over<Id: Owned + Key, Category: Owned + Key>(
   cap_for(category, caps) is some(cap) and places_held(category, group, categories) > cap
 }
 
+spec fn respects_caps<Id: Owned + Key, Category: Owned + Key>(
+  outcome: Outcome<Id>,
+  ranking: [Id],
+  members: [Member<Id>],
+  categories: Map<Id, Category>,
+  caps: Caps<Category>,
+) -> Bool {
+  opaque
+
+  every entrant in ranking {
+    every outsider in ranking {
+      if enters(entrant, members, outcome)
+          and not is_in(members, outsider)
+          and not is_in(outcome.members, outsider)
+          and has_room(categories.get(outsider), outcome.members, categories, caps) {
+        not is_over(categories.get(entrant), outcome.members, categories, caps)
+      }
+    }
+  }
+}
+
+spec fn lists_over_cap<Id: Owned + Key, Category: Owned + Key>(
+  over_cap: [OverCap<Category>],
+  group: [Member<Id>],
+  categories: Map<Id, Category>,
+  caps: Caps<Category>,
+) -> Bool {
+  opaque
+
+  over_cap.all_distinct(over => over.category)
+    and (every over in over_cap {
+      over.count == places_held(over.category, group, categories)
+        and cap_for(over.category, caps) == over.cap
+        and over.count > over.cap
+    })
+    and every member in group {
+      if is_over(categories.get(member.id), group, categories, caps) {
+        any over in over_cap { categories.get(member.id) == over.category }
+      }
+    }
+}
+
 // The problem names the first fault: in the rules, or else the ranking, or else the members.
 spec fn is_first_problem<Id: Owned + Key>(
   problem: Problem,
@@ -340,6 +399,8 @@ spec fn is_first_problem<Id: Owned + Key>(
 }
 
 spec fn shares_nobody<Id: Owned + Key>(pairs: [Replacement<Id>]) -> Bool {
+  opaque
+
   every i, pair in pairs {
     every j in 0..i {
       pairs[j].entrant != pair.entrant and pairs[j].leaver != pair.leaver
@@ -354,6 +415,8 @@ spec fn is_fair<Id: Owned + Key>(
   members: [Member<Id>],
   rules: Rules,
 ) -> Bool {
+  opaque
+
   margin = min(rules.size - rules.entry_rank, rules.exit_rank - rules.size)
   enters(pair.entrant, members, outcome)
     and leaves(pair.leaver, members, outcome)
@@ -367,4 +430,42 @@ spec fn is_fair<Id: Owned + Key>(
         }
       }
     }
+}
+
+// Each entry, exit and deferral is reported once, and nothing else is.
+spec fn reports_each_once<Id: Owned + Key>(
+  outcome: Outcome<Id>,
+  ranking: [Id],
+  members: [Member<Id>],
+  rules: Rules,
+) -> Bool {
+  opaque
+
+  (every id: Id {
+    outcome.entries.count(entry => entry.id == id) == Int(enters(id, members, outcome))
+  })
+    and (every id: Id {
+      outcome.exits.count(exit => exit.id == id) == Int(leaves(id, members, outcome))
+    })
+    and (every deferral in outcome.deferrals { ranking.has(deferral.id) })
+    and every at, id in ranking {
+      outcome.deferrals.count(deferral => deferral.id == id) == Int(
+        is_in(members, id) == is_in(outcome.members, id)
+          and is_due(is_in(members, id), at + 1, rules)
+      )
+    }
+}
+
+spec fn reports_give_ranks<Id: Owned + Key>(outcome: Outcome<Id>, ranking: [Id]) -> Bool {
+  opaque
+
+  (every entry in outcome.entries { has_rank(entry.id, entry.rank, ranking) })
+    and (every exit in outcome.exits {
+      if exit.rank is some(rank) {
+        has_rank(exit.id, rank, ranking)
+      } else {
+        not ranking.has(exit.id)
+      }
+    })
+    and every deferral in outcome.deferrals { has_rank(deferral.id, deferral.rank, ranking) }
 }

@@ -29,6 +29,18 @@ pub spec fn Group.keeps_protected(self) -> Bool {
   }
 }
 
+// The size is exact, and the turnover limit and the minimum stays are kept.
+pub spec fn Group.keeps_rules(self, standings: [Standing], rules: Rules) -> Bool {
+  opaque
+
+  surplus = max(standings.count(standing => standing != :outsider) - rules.size, 0)
+  protected = standings.count(standing => standing == :protected)
+  @size == min(rules.size, standings.size)
+    and @swaps.size <= rules.turnover_limit
+    and @leavers() == @swaps.size + surplus
+    and (protected > rules.size or @keeps_protected())
+}
+
 pub spec fn Group.no_outsider_has_room(self) -> Bool {
   every item in @items {
     if item.verdict is :stays_out(_) { not @quotas[item.category].has_room() }
@@ -45,6 +57,8 @@ pub spec fn Group.respects_caps(self) -> Bool { @no_entrant_is_over() or @no_out
 
 // Each swap is allowed and has been made, nobody is in two, and nobody else has been replaced.
 pub spec fn Group.swaps_are_fair(self, rules: Rules) -> Bool {
+  opaque
+
   (every swap in @swaps {
     swap.entrant < swap.leaver < @items.size
       and swap.leaver - swap.entrant
@@ -64,6 +78,16 @@ pub spec fn Group.swaps_are_fair(self, rules: Rules) -> Bool {
         any swap in @swaps { swap.leaver == at }
       }
     }
+}
+
+pub spec fn Group.defers_who_is_due(self, rules: Rules) -> Bool {
+  every at, item in @items {
+    match item.verdict {
+      :stays_in(reason) => (reason is not none) == (at + 1 > rules.exit_rank)
+      :stays_out(reason) => (reason is not none) == (at + 1 <= rules.entry_rank)
+      else => true
+    }
+  }
 }
 
 // The only moves so far are those that have no limit, and nobody has been deferred.

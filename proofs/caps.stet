@@ -19,22 +19,91 @@ spec fn matches_group<Id: Owned + Key>(
   }
 }
 
-// The group holds just these members, and its numbers stand for these categories.
+proof fn rules_carry_over<Id: Owned + Key>(
+  outcome: Outcome<Id>,
+  ranking: [Id],
+  members: [Member<Id>],
+  rules: Rules,
+  group: Group,
+  standings: [Standing],
+) {
+  require matches_group(outcome, ranking, members, rules, group)
+  require standings.size == group.items.size and group.keeps_rules(standings, rules)
+  require every at, item in group.items { item.standing == standings[at] }
+
+  spec surplus = max(ranking.count(id => is_in(members, id)) - rules.size, 0)
+
+  claim group.items.count(item => item.verdict.is_in_group()) == min(rules.size, ranking.size)
+  claim group.swaps.size <= rules.turnover_limit
+  claim ranking.count(id => leaves(id, members, outcome)) == group.swaps.size + surplus
+  claim if ranking.count(id => is_protected(members, id, rules)) <= rules.size {
+    every id in ranking {
+      if is_protected(members, id, rules) { is_in(outcome.members, id) }
+    }
+  }
+
+  counts_match(ranking, standings, id => is_in(members, id), standing => standing != :outsider)
+  counts_match(
+    ranking,
+    standings,
+    id => is_protected(members, id, rules),
+    standing => standing == :protected,
+  )
+  counts_match(
+    ranking,
+    group.items,
+    id => leaves(id, members, outcome),
+    item => item.verdict is :leaves(_),
+  )
+}
+
+spec fn names_swaps<Id: Owned + Key>(
+  pairs: [Replacement<Id>],
+  ranking: [Id],
+  group: Group,
+) -> Bool {
+  pairs.size == group.swaps.size and every i, swap in group.swaps {
+    ranking.get(swap.entrant) == pairs[i].entrant and ranking.get(swap.leaver) == pairs[i].leaver
+  }
+}
+
+proof fn swaps_carry_over<Id: Owned + Key>(
+  outcome: Outcome<Id>,
+  pairs: [Replacement<Id>],
+  ranking: [Id],
+  members: [Member<Id>],
+  rules: Rules,
+  group: Group,
+) {
+  require matches_group(outcome, ranking, members, rules, group) and group.swaps_are_fair(rules)
+  require names_swaps(pairs, ranking, group)
+
+  claim shares_nobody(pairs)
+  claim every pair in pairs { is_fair(pair, outcome, ranking, members, rules) }
+}
+
+// The group holds just these members, and they're best first.
+spec fn holds_just<Id: Owned + Key>(chosen: [Member<Id>], ranking: [Id], group: Group) -> Bool {
+  group.items.size == ranking.size
+    and chosen.map(member => member.id) == ranking.filter(id => is_in(chosen, id))
+    and every at, id in ranking { is_in(chosen, id) == group.items[at].verdict.is_in_group() }
+}
+
+// The group's numbers stand for these categories, and it has their caps.
 spec fn numbers_match<Id: Owned + Key, Category: Owned + Key>(
-  chosen: [Member<Id>],
   ranking: [Id],
   categories: Map<Id, Category>,
   caps: Caps<Category>,
   names: [Category?],
   group: Group,
 ) -> Bool {
+  opaque
+
   group.items.size == ranking.size
     and group.quotas.size == names.size
     and names.all_distinct(name => name)
-    and chosen.map(member => member.id) == ranking.filter(id => is_in(chosen, id))
     and (every at, id in ranking {
-      is_in(chosen, id) == group.items[at].verdict.is_in_group()
-        and names.get(group.items[at].category) == some(categories.get(id))
+      names.get(group.items[at].category) == some(categories.get(id))
     })
     and every number, name in names { group.quotas[number].cap == cap_for(name, caps) }
 }
@@ -47,7 +116,8 @@ proof fn quotas_match<Id: Owned + Key, Category: Owned + Key>(
   names: [Category?],
   group: Group,
 ) {
-  require numbers_match(chosen, ranking, categories, caps, names, group)
+  require holds_just(chosen, ranking, group)
+  require numbers_match(ranking, categories, caps, names, group)
 
   claim every number, name in names {
     group.quotas[number].members == places_held(name, chosen, categories)
@@ -74,7 +144,51 @@ proof fn quotas_match<Id: Owned + Key, Category: Owned + Key>(
   }
 }
 
-proof fn reserves_match<Id: Owned + Key, Category: Owned + Key>(
+proof fn caps_carry_over<Id: Owned + Key, Category: Owned + Key>(
+  outcome: Outcome<Id>,
+  ranking: [Id],
+  members: [Member<Id>],
+  rules: Rules,
+  categories: Map<Id, Category>,
+  caps: Caps<Category>,
+  names: [Category?],
+  group: Group,
+) {
+  require matches_group(outcome, ranking, members, rules, group) and group.respects_caps()
+  require holds_just(outcome.members, ranking, group)
+  require numbers_match(ranking, categories, caps, names, group)
+
+  claim respects_caps(outcome, ranking, members, categories, caps)
+
+  quotas_match(outcome.members, ranking, categories, caps, names, group)
+}
+
+// The list has each named category whose quota is over its cap, once.
+spec fn names_over_cap<Category: Owned + Key>(
+  over_cap: [OverCap<Category>],
+  names: [Category?],
+  group: Group,
+) -> Bool {
+  opaque
+
+  group.quotas.size == names.size
+    and over_cap.all_distinct(over => over.category)
+    and (every over in over_cap {
+      any number, name in names {
+        name == over.category and describes(over, group.quotas[number])
+      }
+    })
+    and every item in group.items {
+      if item.verdict.is_in_group()
+          and group.quotas[item.category].is_over()
+          and names[item.category] is not none {
+        any over in over_cap { names[item.category] == over.category }
+      }
+    }
+}
+
+proof fn over_cap_carries_over<Id: Owned + Key, Category: Owned + Key>(
+  over_cap: [OverCap<Category>],
   chosen: [Member<Id>],
   ranking: [Id],
   categories: Map<Id, Category>,
@@ -82,7 +196,25 @@ proof fn reserves_match<Id: Owned + Key, Category: Owned + Key>(
   names: [Category?],
   group: Group,
 ) {
-  require numbers_match(chosen, ranking, categories, caps, names, group)
+  require holds_just(chosen, ranking, group) and every member in chosen { ranking.has(member.id) }
+  require numbers_match(ranking, categories, caps, names, group)
+  require names_over_cap(over_cap, names, group)
+
+  claim lists_over_cap(over_cap, chosen, categories, caps)
+
+  quotas_match(chosen, ranking, categories, caps, names, group)
+}
+
+proof fn reserves_carry_over<Id: Owned + Key, Category: Owned + Key>(
+  chosen: [Member<Id>],
+  ranking: [Id],
+  categories: Map<Id, Category>,
+  caps: Caps<Category>,
+  names: [Category?],
+  group: Group,
+) {
+  require holds_just(chosen, ranking, group)
+  require numbers_match(ranking, categories, caps, names, group)
 
   claim ranking.filter(id => may_be_reserve(id, ranking, group)) == ranking.filter(id => {
     not is_in(chosen, id) and has_room(categories.get(id), chosen, categories, caps)
