@@ -6,7 +6,7 @@
 import ./reasons { DeferralReason, EntryReason, ExitReason }
 import ./tenure { Rules }
 
-part proofs/selection
+part proofs/selection, proofs/stages
 
 // What an eligible item is before the update. A member is protected during its minimum stay.
 pub type Standing = outsider | protected | replaceable

@@ -202,7 +202,7 @@ pub proof fn deferrals_have_true_reasons(verdicts: [Verdict], standings: [Standi
 }
 
 // This is 1 for the best item of each standing, 2 for the next, and so on.
-spec fn turn(standings: [Standing], at: Int) -> Int {
+pub spec fn turn(standings: [Standing], at: Int) -> Int {
   require 0 <= at < standings.size
 
   tally(standings[..at], standings[at]) + 1
