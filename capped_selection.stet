@@ -7,7 +7,7 @@ import ./reasons { DeferralReason, EntryReason, ExitReason }
 import ./selection { Standing, Verdict }
 import ./tenure { Rules }
 
-part proofs/capped_selection
+part proofs/capped_selection, proofs/loose_caps
 
 // A category's cap, if it has one, how many of its items the group holds, and how many of them are
 // outsiders.
@@ -64,15 +64,25 @@ pub fn decide(standings: [Standing], categories: [Size], caps: [Size?], rules: R
   claim result.swaps_are_fair(rules)
   claim result.respects_caps()
   claim result.defers_who_is_due(rules)
+  claim if result.has_loose_caps(rules) { result.is_as_uncapped(standings, rules) }
 
   var group = Group.after_shrinking(standings, categories, caps, rules)
+  spec shrunk = group
   group.fill(rules)
+  spec filled = group
 
   // A deferral's reason depends on what would have happened with no limit.
   var unlimited = copy group
-  unlimited.make_swaps(Rules { ..rules, turnover_limit: rules.size })
-  group.make_swaps(rules)
+  unlimited.make_swaps(rules.size, rules)
+  group.make_swaps(rules.turnover_limit, rules)
+  spec limited = group
   group.add_deferrals(unlimited, rules)
+
+  prove if group.has_loose_caps(rules) { group.is_as_uncapped(standings, rules) } by {
+    filling_is_first_stage(filled, shrunk, standings, rules)
+    deferrals_are_the_same(group, limited, unlimited, filled, rules)
+  }
+
   group
 }
 
@@ -90,7 +100,7 @@ fn Group.after_shrinking(
 
   claim result.is_for(standings, categories, caps)
   claim result.is_before_swaps() and every item in result.items { item.verdict is not :enters(_) }
-  claim result.leavers() == surplus
+  claim result.leavers() == surplus and result.has_shrunk(standings, rules)
   claim result.size == standings.count(standing => standing != :outsider) - surplus
   claim if standings.count(standing => standing == :protected) <= rules.size {
     result.keeps_protected()
@@ -192,7 +202,12 @@ fn Group.leave(edit self, at: Size, reason: ExitReason) {
 fn Group.fill(edit self, rules: Rules) {
   proved require @is_before_swaps() and @no_entrant_is_over()
 
+  spec is_loose = (old self).has_loose_caps(rules)
+    and old @size <= rules.size
+    and every item in old @items { item.verdict is not :enters(_) }
+
   claim @is_like(old self) and @is_before_swaps() and @respects_caps()
+  claim if is_loose { @is_filled_to(@items.size, old self, rules) }
   claim @leavers() == (old self).leavers()
   claim if (old self).keeps_protected() { @keeps_protected() }
   claim if old @size <= rules.size { @size == min(rules.size, @items.size - @leavers()) }
@@ -207,10 +222,15 @@ fn Group.fill(edit self, rules: Rules) {
       if i < at and item.verdict is :stays_out(_) { not @quotas[item.category].has_room() }
     }
 
+    invariant if is_loose { @is_filled_to(at, old self, rules) }
+
+    proof loose_caps_have_room(self, rules)
     if @size < rules.size and @is_outsider(at) and @quota_at(at).has_room() { @enter(at, :vacancy) }
   }
 
   // The size wins over the caps.
+  proof loose_caps_have_room(self, rules)
+  spec within_caps = self
   for at in 0..@items.size {
     invariant @is_like(old self) and @is_before_swaps()
     invariant @no_outsider_has_room() or (@size >= rules.size and @no_entrant_is_over())
@@ -220,6 +240,8 @@ fn Group.fill(edit self, rules: Rules) {
     invariant @size >= rules.size or every i, item in @items {
       if i < at { item.verdict is not :stays_out(_) }
     }
+
+    invariant if is_loose { identical(self, within_caps) }
 
     if @size < rules.size and @is_outsider(at) { @enter(at, :vacancy) }
   }
@@ -232,30 +254,40 @@ fn Group.fill(edit self, rules: Rules) {
 // An outsider only needs one turn. The lowest replaceable member only gets better, overall and in
 // each category. A category only gains room when the lowest of all was its own, so an outsider who
 // couldn't replace that member can't replace the next lowest either.
-fn Group.make_swaps(edit self, rules: Rules) {
+fn Group.make_swaps(edit self, limit: Size, rules: Rules) {
   proved require rules.entry_rank <= rules.size <= rules.exit_rank
   proved require @is_before_swaps() and @respects_caps()
 
-  claim @comes_from(old self, rules) and @swaps.size <= rules.turnover_limit
+  spec is_loose = (old self).is_at_stage(rules)
+  spec due = (old self).swaps_due(rules)
+
+  claim @comes_from(old self, rules) and @swaps.size <= limit
+  claim if is_loose { @is_at_stage(rules) and @swaps.size == min(due, limit) }
 
   var line = Line.of(self), replaceable = @replaceable_members(rules)
-  while @swaps.size < rules.turnover_limit {
-    invariant @comes_from(old self, rules) and @swaps.size <= rules.turnover_limit
+  while @swaps.size < limit {
+    invariant @comes_from(old self, rules) and @swaps.size <= limit
     invariant line.suits(self) and replaceable.suits(self)
-    decreases (rules.turnover_limit - @swaps.size, line.waiting.size)
-
-    entrant = line.next(self) else break
-    lowest = if @quota_at(entrant).has_room() {
-      @last_unmoved(edit replaceable.all)
-    } else {
-      @last_unmoved(edit replaceable.by_category[@items[entrant].category])
+    invariant if is_loose {
+      @is_at_stage(rules)
+        and @swaps_due(rules) == due
+        and replaceable.is_complete(self, rules)
+        and (@swaps.size == due or line.lists_from(0, self))
     }
 
+    decreases (limit - @swaps.size, line.waiting.size)
+
+    proof if is_loose { swap_is_due(self, none, none, rules) }
+    entrant = line.next(self) else break
+    lowest = replaceable.lowest_for(entrant, self, rules)
+    proof if is_loose { swap_is_due(self, entrant, lowest, rules) }
     leaver = lowest else continue
     if not may_replace(entrant, leaver, rules) { continue }
 
     was_any_open = @open_categories > 0
+    spec before = self
     @swap(entrant, leaver, rules)
+    proof if is_loose { swap_ends_stage(self, before, entrant, leaver, rules) }
 
     // Once no outsider has room, every swap is within a category, so the line restarts only once.
     if was_any_open and @open_categories == 0 {
@@ -264,6 +296,8 @@ fn Group.make_swaps(edit self, rules: Rules) {
       line.release(self, @items[leaver].category)
     }
   }
+
+  proof if is_loose { swap_is_due(self, none, none, rules) }
 }
 
 fn Group.swap(edit self, entrant: Size, leaver: Size, rules: Rules) {
@@ -276,19 +310,8 @@ fn Group.swap(edit self, entrant: Size, leaver: Size, rules: Rules) {
   proved require @open_categories == 0 or not @quota_at(entrant).is_over()
   proved require may_replace(entrant, leaver, rules)
 
-  claim @is_like(old self) and @size == old @size and @swaps.size == old @swaps.size + 1
+  claim @has_swapped(old self, entrant, leaver, rules)
   claim @leavers() == (old self).leavers() + 1
-  claim every at, item in @items {
-    item.verdict
-      == if at == entrant {
-        :enters(if at < rules.entry_rank { :reached_entry_rank } else { :best_outsider })
-      } else if at == leaver {
-        :leaves(if at >= rules.exit_rank { :past_exit_rank } else { :displaced })
-      } else {
-        (old @items)[at].verdict
-      }
-  }
-
   claim if (old self).swaps_are_fair(rules) { @swaps_are_fair(rules) }
   claim if (old self).respects_caps() { @respects_caps() }
 
@@ -315,11 +338,12 @@ type Line {
 }
 
 fn Line.of(group: Group) -> Line {
-  claim result.suits(group)
+  claim result.suits(group) and result.lists_from(0, group)
 
   var waiting = List<Size>()
   for at in reverse 0..group.items.size {
     invariant every i in waiting { at <= i < group.items.size }
+    invariant Line { waiting, held_back: [] }.lists_from(at, group)
     invariant every i, item in group.items {
       waiting.count(other => other == i) == Int(i >= at and item.verdict is :stays_out(_))
     }
@@ -343,7 +367,12 @@ fn Line.next(edit self, group: Group) -> Size? {
       and @waiting.size < old @waiting.size
   }
 
+  claim if group.has_room_everywhere() and (old self).lists_from(0, group) {
+    group.is_best(result) and if result is some(at) { @lists_from(at + 1, group) } else { true }
+  }
+
   while @waiting.pop() is some(at) {
+    invariant if group.has_room_everywhere() { identical(self, old self) }
     invariant @suits(group) and @waiting.size <= old @waiting.size
 
     if group.open_categories == 0 or not group.quota_at(at).is_over() { return at }
@@ -358,8 +387,10 @@ fn Line.release(edit self, group: Group, category: Size) {
   proved require @suits(group) and category < group.quotas.size
 
   claim @suits(group)
+  claim if (old self).lists_from(0, group) { @lists_from(0, group) }
 
   while @held_back[category].pop() is some(at) {
+    invariant if (old self).lists_from(0, group) { @lists_from(0, group) }
     invariant @suits(group)
 
     @waiting.push(at)
@@ -371,11 +402,24 @@ data Replaceable { all: List<Size>, by_category: List<List<Size>> }
 
 fn Group.replaceable_members(self, rules: Rules) -> Replaceable {
   claim result.suits(self)
+  claim if @has_loose_caps(rules) { result.is_complete(self, rules) }
 
   var all = List<Size>(), by_category = List.filled(@quotas.size, List<Size>())
   var items_above = List.filled(@quotas.size, 0)
   for at, item in @items {
     invariant Replaceable { all, by_category }.suits(self)
+    invariant every i, member in all {
+      member < at and every j in 0..i { all[j] < member }
+    }
+
+    invariant every i in 0..at {
+      if @may_make_way(i, rules) { all.has(i) }
+    }
+
+    invariant if @has_loose_caps(rules) {
+      every member in all { member >= rules.size }
+    }
+
     invariant items_above.size == @quotas.size and every count in items_above { 0 <= count <= at }
 
     is_beyond_cap = @quotas[item.category].cap is some(cap) and items_above[item.category] >= cap
@@ -390,12 +434,37 @@ fn Group.replaceable_members(self, rules: Rules) -> Replaceable {
   Replaceable { all, by_category }
 }
 
+// Returns the only member that this outsider could replace.
+fn Replaceable.lowest_for(edit self, outsider: Size, group: Group, rules: Rules) -> Size? {
+  proved require @suits(group) and outsider < group.items.size
+
+  claim @suits(group)
+  claim if result is some(at) {
+    at < group.items.size
+      and group.items[at].standing == :replaceable
+      and not group.has_moved(at)
+      and (group.quota_at(outsider).has_room()
+        or group.items[at].category == group.items[outsider].category)
+  }
+
+  claim if group.has_room_everywhere() and (old self).is_complete(group, rules) {
+    @is_complete(group, rules) and group.is_lowest(result, rules)
+  }
+
+  if group.quota_at(outsider).has_room() {
+    group.last_unmoved(edit @all)
+  } else {
+    group.last_unmoved(edit @by_category[group.items[outsider].category])
+  }
+}
+
 // Drops the items that have moved from the end of the list, and returns the last one that's left.
 fn Group.last_unmoved(self, edit positions: List<Size>) -> Size? {
   proved require every at in positions { at < @items.size }
 
   claim positions.is_prefix_of(old positions) and result == positions.last()
   claim if result is some(at) { not @has_moved(at) }
+  claim every i in positions.size..old positions.size { @has_moved((old positions)[i]) }
 
   while positions.last() is some(at) and @has_moved(at) { _ = positions.pop() }
 

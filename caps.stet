@@ -107,6 +107,11 @@ pub fn update_with_caps<Id: Owned + Key + Copy, Category: Owned + Key + Copy>(
     lists_over_cap(result.over_cap, result.outcome.members, categories, caps)
   }
 
+  // Caps that are all above the size change nothing.
+  claim if succeeds and are_above(rules.size, caps) {
+    is_uncapped(result.outcome, ranking, members, rules)
+  }
+
   claim if succeeds { reports_each_once(result.outcome, ranking, members, rules) }
   claim if succeeds { reports_give_ranks(result.outcome, ranking) }
   claim if succeeds { is_best_first(result.outcome) }
@@ -118,6 +123,7 @@ pub fn update_with_caps<Id: Owned + Key + Copy, Category: Owned + Key + Copy>(
   standings = ranking.map(id => standing_of(served.get(id), rules))
   (names, group) = group_for(ranking, standings, rules, categories, caps)
   var outcome = reports_of(group, ranking, members, eligible, served, rules)
+  spec reports = outcome
   outcome.reserves = reserves_with_room(ranking, group, rules.reserve_size)
   replacements = replacements_of(group, ranking)
   over_cap = categories_over_cap(names, group)
@@ -129,6 +135,9 @@ pub fn update_with_caps<Id: Owned + Key + Copy, Category: Owned + Key + Copy>(
   proof caps_carry_over(outcome, ranking, members, rules, categories, caps, names, group)
   proof over_cap_carries_over(over_cap, outcome.members, ranking, categories, caps, names, group)
   proof reserves_carry_over(outcome.members, ranking, categories, caps, names, group)
+  proof reserves_are_the_same(outcome.members, ranking, group)
+  prove standings == standings_for(ranking, members, rules)
+  prove if are_above(rules.size, caps) { is_uncapped(reports, ranking, members, rules) }
   CappedOutcome { outcome, replacements, over_cap }
 }
 
@@ -150,6 +159,9 @@ fn group_for<Id: Owned + Key + Copy, Category: Owned + Key + Copy>(
   claim result.1.keeps_rules(standings, rules)
   claim result.1.swaps_are_fair(rules) and result.1.respects_caps()
   claim result.1.defers_who_is_due(rules)
+  claim if are_above(rules.size, caps) {
+    result.1.is_as_uncapped(standings, rules) and result.1.has_room_everywhere()
+  }
 
   (names, numbers) = number_categories(ranking, categories)
   group = capped_selection.decide(standings, numbers, names.map(name => caps.of(name)), rules)
@@ -208,6 +220,12 @@ fn reports_of<Id: Owned + Key + Copy>(
   claim reports_each_once(result, ranking, members, rules)
   claim reports_give_ranks(result, ranking)
   claim is_best_first(result)
+  claim if is_parsed(eligible, served, ranking, members) {
+    is_report_of(group.verdicts(), result, ranking, members, rules)
+  }
+
+  claim result.reserves
+    == ranking.filter(id => not is_in(result.members, id)).first_items(rules.reserve_size)
   claim holds_just(result.members, ranking, group)
   claim result.members.size == group.items.count(item => item.verdict.is_in_group())
   claim has_no_repeats(result.members)
@@ -304,6 +322,11 @@ fn categories_over_cap<Category: Owned + Key + Copy>(
 spec fn cap_for<Category: Owned + Key>(category: Category?, caps: Caps<Category>) -> Size? {
   name = category else return none
   if caps.named.has(name) { caps.named.get(name) } else { caps.all }
+}
+
+internal spec fn are_above<Category: Owned + Key>(size: Size, caps: Caps<Category>) -> Bool {
+  (caps.all is none or (caps.all is some(all) and all > size))
+    and every _, cap in caps.named { cap > size }
 }
 
 spec fn places_held<Id: Owned + Key, Category: Owned + Key>(

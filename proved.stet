@@ -1,7 +1,7 @@
 // This file is only here for its proofs, and the package's users can't import it.
 import ./tenure {
-  CappedOutcome, Caps, Deferral, Member, Outcome, Rules, has_no_repeats, has_room_for, is_due,
-  is_in, is_protected, is_valid_ranking,
+  CappedOutcome, Caps, Deferral, Member, Outcome, Rules, are_above, is_uncapped, has_no_repeats,
+  has_room_for, is_due, is_in, is_protected, is_valid_ranking,
 }
 
 // A generic function is only proved for the types that the package calls it with. These calls have
@@ -45,6 +45,23 @@ pub fn cap_names(
   caps: Caps<Text>,
 ) -> CappedOutcome<Text, Text> {
   tenure.update_with_caps(ranking, members, rules, categories, caps)
+}
+
+// If every cap is above the size, the members, the reserves and the reports are as without caps.
+pub fn with_and_without_caps(
+  ranking: [Int],
+  members: [Member<Int>],
+  rules: Rules,
+  categories: Map<Int, Int>,
+  caps: Caps<Int>,
+) -> (Outcome<Int>, Outcome<Int>) {
+  claim if succeeds and are_above(rules.size, caps) { result.0 == result.1 }
+
+  capped = tenure.update_with_caps(ranking, members, rules, categories, caps)
+  uncapped = tenure.update(ranking, members, rules)
+  proof unfold is_uncapped(capped.outcome, ranking, members, rules)
+  proof unfold is_uncapped(uncapped, ranking, members, rules)
+  (capped.outcome, uncapped)
 }
 
 // A move is put down to the turnover limit only if it would have been made without one, and an

@@ -31,3 +31,14 @@ test "the law about kept moves covers an entrant and a leaver, while others go o
   expect update_numbers(ranking, members, one_a_week).members.map(member => member.id) == [1, 4, 5]
   expect move_is_kept(each(1, 6), ranking, members, one_a_week, 4)
 }
+
+test "the law about loose caps covers a replacement in a group of one category" {
+  ranking = [1, 2, 3, 4, 5]
+  members = [3, 4, 5].map(id => Member { id, served: 3 })
+  one_a_week = Rules { ..rules, turnover_limit: 1 }
+  categories = Map.of(ranking, id => (id, 0))
+  (capped, uncapped) =
+    with_and_without_caps(ranking, members, one_a_week, categories, Caps { all: 4 })
+  expect capped == uncapped
+  expect capped.members.map(member => member.id) == [1, 3, 4]
+}

@@ -403,6 +403,9 @@ pub fn update<Id: Owned + Key + Copy>(
     }
   }
 
+  // This lets update_with_caps be compared with update.
+  claim if succeeds { is_uncapped(result, ranking, members, rules) }
+
   // Otherwise, even a group that's just the top of the ranking would have changes due.
   if not (rules.entry_rank <= rules.size <= rules.exit_rank) { fail :ranks_out_of_order }
 

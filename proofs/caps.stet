@@ -243,3 +243,76 @@ spec fn describes<Category: Owned>(over: OverCap<Category>, quota: Quota) -> Boo
 proof fn count_of_picks<T: Exact>(items: [T], is_picked: fn(T) -> Bool, f: fn(T) -> Bool) {
   claim items.filter(is_picked).count(f) == items.count(item => is_picked(item) and f(item))
 }
+
+proof fn reserves_are_the_same<Id: Owned + Key>(chosen: [Member<Id>], ranking: [Id], group: Group) {
+  require holds_just(chosen, ranking, group)
+
+  claim if group.has_room_everywhere() {
+    ranking.filter(id => may_be_reserve(id, ranking, group))
+      == ranking.filter(id => not is_in(chosen, id))
+  } by {
+    filter_same(ranking, id => may_be_reserve(id, ranking, group), id => not is_in(chosen, id))
+  }
+}
+
+spec fn is_parsed<Id: Owned + Key + Copy>(
+  eligible: Set<Id>,
+  served: Map<Id, Served>,
+  ranking: [Id],
+  members: [Member<Id>],
+) -> Bool {
+  opaque
+
+  eligible_ids(ranking) returns ids
+    and identical(ids, eligible)
+    and served_by_id(members) returns counts
+    and identical(counts, served)
+}
+
+spec fn is_report_of<Id: Owned + Key + Copy>(
+  verdicts: [Verdict],
+  outcome: Outcome<Id>,
+  ranking: [Id],
+  members: [Member<Id>],
+  rules: Rules,
+) -> Bool {
+  opaque
+
+  if not (verdicts.size == ranking.size <= 1 << 48 and members.size <= 1 << 48) { return false }
+  if not (is_valid_ranking(ranking) and has_no_repeats(members)) { return false }
+
+  eligible_ids(ranking) returns eligible
+    and served_by_id(members) returns served
+    and is_joined(
+      outcome,
+      outcome_of(ranking, verdicts, served, rules.reserve_size),
+      ineligible_exits(members, eligible),
+    )
+}
+
+spec fn is_joined<Id: Owned + Key>(
+  outcome: Outcome<Id>,
+  ranked: Outcome<Id>,
+  ineligible: [Exit<Id>],
+) -> Bool {
+  outcome.members == ranked.members
+    and outcome.reserves == ranked.reserves
+    and outcome.entries == ranked.entries
+    and outcome.exits == ranked.exits + ineligible
+    and outcome.deferrals == ranked.deferrals
+}
+
+internal spec fn is_uncapped<Id: Owned + Key + Copy>(
+  outcome: Outcome<Id>,
+  ranking: [Id],
+  members: [Member<Id>],
+  rules: Rules,
+) -> Bool {
+  opaque
+
+  standings = standings_for(ranking, members, rules)
+  if not (rules.entry_rank <= rules.size <= rules.exit_rank) { return false }
+  if not (standings.size == ranking.size <= 1 << 48) { return false }
+
+  is_report_of(selection.decide(standings, rules), outcome, ranking, members, rules)
+}

@@ -1,0 +1,237 @@
+// Terms and lemmas for the claim that caps above the size change nothing. Under such caps, the
+// group goes through the stages of proofs/stages.stet.
+part of capped_selection
+
+pub spec fn Group.verdicts(self) -> [Verdict] { @items.map(item => item.verdict) }
+
+spec fn Group.standings(self) -> [Standing] { @items.map(item => item.standing) }
+
+pub spec fn Group.has_loose_caps(self, rules: Rules) -> Bool {
+  every quota in @quotas {
+    if quota.cap is some(cap) { cap > rules.size }
+  }
+}
+
+pub spec fn Group.has_room_everywhere(self) -> Bool {
+  every quota in @quotas { quota.has_room() }
+}
+
+spec fn Group.is_at_stage(self, rules: Rules) -> Bool {
+  opaque
+
+  @has_loose_caps(rules)
+    and @size <= rules.size
+    and selection.is_stage(@verdicts(), @swaps.size, @standings(), rules)
+}
+
+spec fn Group.swaps_due(self, rules: Rules) -> Int { selection.swaps_due(@standings(), rules) }
+
+spec fn Group.may_make_way(self, at: Int, rules: Rules) -> Bool {
+  rules.size <= at < @items.size
+    and @items[at].standing == :replaceable
+    and @items[at].verdict is :stays_in(_)
+}
+
+// It's the best outsider, or none if there isn't one.
+spec fn Group.is_best(self, outsider: Size?) -> Bool {
+  every at, item in @items {
+    if item.verdict is :stays_out(_) { outsider is some(best) and best <= at }
+  }
+}
+
+// It's the lowest member who may make way, or none if there isn't one.
+spec fn Group.is_lowest(self, member: Size?, rules: Rules) -> Bool {
+  (if member is some(lowest) { @may_make_way(lowest, rules) } else { true })
+    and every at in 0..@items.size {
+      if @may_make_way(at, rules) { member is some(lowest) and lowest >= at }
+    }
+}
+
+// The outsiders above position `done` have taken the places that were empty, as far as those go.
+spec fn Group.is_filled_to(self, done: Int, before: Group, rules: Rules) -> Bool {
+  opaque
+
+  standings = before.standings()
+  0 <= done <= @items.size == before.items.size
+    and @size
+      == min(rules.size, before.size + standings[..done].count(standing => standing == :outsider))
+    and every at, item in @items {
+      is_due = at < done
+        and standings[at] == :outsider
+        and selection.turn(standings, at) + before.size <= rules.size
+      item.verdict == if is_due { :enters(:vacancy) } else { before.items[at].verdict }
+    }
+}
+
+// Nobody is held back, and every outsider from position `first` on is waiting, in order.
+spec fn Line.lists_from(self, first: Int, group: Group) -> Bool {
+  (every held in @held_back { held.is_empty() })
+    and (every i, at in @waiting {
+      every j in 0..i { @waiting[j] > at }
+    })
+    and every at, item in group.items {
+      if at >= first and item.verdict is :stays_out(_) { @waiting.has(at) }
+    }
+}
+
+// Every member who may make way is listed, in order, and nobody within the size is.
+spec fn Replaceable.is_complete(self, group: Group, rules: Rules) -> Bool {
+  (every i, at in @all {
+    at >= rules.size and every j in 0..i { @all[j] < at }
+  })
+    and every at in 0..group.items.size {
+      if group.may_make_way(at, rules) { @all.has(at) }
+    }
+}
+
+pub proof fn loose_caps_have_room(group: Group, rules: Rules) {
+  claim if group.has_loose_caps(rules) and group.size <= rules.size { group.has_room_everywhere() }
+}
+
+proof fn same_standings(group: Group, other: Group) {
+  claim if group.is_like(other) { group.standings() == other.standings() }
+}
+
+// While a swap is due, the best outsider may replace the lowest member. Once none is, nobody may.
+proof fn swap_is_due(group: Group, outsider: Size?, member: Size?, rules: Rules) {
+  require group.is_at_stage(rules)
+  require if outsider is some(at) { at < group.items.size and group.is_outsider(at) }
+
+  spec is_due = group.swaps.size < group.swaps_due(rules)
+  spec may_swap =
+    outsider is some(entrant) and member is some(leaver) and may_replace(entrant, leaver, rules)
+
+  claim group.has_room_everywhere() and group.swaps.size <= group.swaps_due(rules) <= rules.size
+  claim if is_due and group.is_best(outsider) { outsider is not none }
+  claim if group.is_lowest(member, rules) and may_swap { is_due }
+  claim if is_due and group.is_best(outsider) and group.is_lowest(member, rules) { may_swap }
+
+  loose_caps_have_room(group, rules)
+  selection.stage_has_pair(group.verdicts(), group.swaps.size, group.standings(), rules)
+  prove every at in 0..group.items.size {
+    group.may_make_way(at, rules)
+      == selection.may_make_way(at, group.verdicts(), group.standings(), rules)
+  }
+
+  if is_due
+      and outsider is some(entrant)
+      and member is some(leaver)
+      and group.is_best(outsider)
+      and group.is_lowest(member, rules) {
+    selection.next_stage(
+      group.verdicts(),
+      group.swaps.size,
+      entrant,
+      leaver,
+      group.standings(),
+      rules,
+    )
+  }
+}
+
+// The one swap has been made, and nothing else has changed.
+spec fn Group.has_swapped(self, before: Group, entrant: Size, leaver: Size, rules: Rules) -> Bool {
+  @is_like(before)
+    and @size == before.size
+    and @swaps.size == before.swaps.size + 1
+    and every at, item in @items {
+      item.verdict
+        == if at == entrant {
+          :enters(if at < rules.entry_rank { :reached_entry_rank } else { :best_outsider })
+        } else if at == leaver {
+          :leaves(if at >= rules.exit_rank { :past_exit_rank } else { :displaced })
+        } else {
+          before.items[at].verdict
+        }
+    }
+}
+
+proof fn swap_ends_stage(group: Group, before: Group, entrant: Size, leaver: Size, rules: Rules) {
+  require before.is_at_stage(rules) and before.swaps.size < before.swaps_due(rules)
+  require entrant < before.items.size and before.is_outsider(entrant)
+  require before.is_best(entrant) and before.is_lowest(leaver, rules)
+  require group.has_swapped(before, entrant, leaver, rules)
+
+  claim group.is_at_stage(rules) and group.swaps_due(rules) == before.swaps_due(rules)
+
+  same_standings(group, before)
+  selection.next_stage(
+    before.verdicts(),
+    before.swaps.size,
+    entrant,
+    leaver,
+    before.standings(),
+    rules,
+  )
+  prove group.verdicts()
+    == before.verdicts()
+      .with_item_at(leaver, group.items[leaver].verdict)
+      .with_item_at(entrant, group.items[entrant].verdict)
+}
+
+// The group holds the members that it would under a limit of 0 with no caps, and nobody else.
+spec fn Group.has_shrunk(self, standings: [Standing], rules: Rules) -> Bool {
+  opaque
+
+  if not (rules.entry_rank <= rules.size <= rules.exit_rank) { return false }
+  if not (@items.size == standings.size <= 1 << 48) { return false }
+
+  frozen = selection.decide(standings, Rules { ..rules, turnover_limit: 0 })
+  @size == min(standings.count(standing => standing != :outsider), rules.size)
+    and every at, item in @items {
+      item.standing == standings[at] and item.verdict == before_filling(frozen[at])
+    }
+}
+
+proof fn filling_is_first_stage(group: Group, shrunk: Group, standings: [Standing], rules: Rules) {
+  require shrunk.has_shrunk(standings, rules) and shrunk.has_loose_caps(rules)
+  require group.is_like(shrunk) and group.swaps.is_empty()
+  require group.is_filled_to(group.items.size, shrunk, rules)
+
+  claim group.is_at_stage(rules) and group.standings() == standings
+
+  unfold shrunk.has_shrunk(standings, rules)
+  prove shrunk.standings() == standings
+  same_standings(group, shrunk)
+  frozen = selection.decide(standings, Rules { ..rules, turnover_limit: 0 })
+  selection.first_stage(group.verdicts(), frozen, standings, rules)
+}
+
+// The verdicts are the ones that there would be with no caps.
+pub spec fn Group.is_as_uncapped(self, standings: [Standing], rules: Rules) -> Bool {
+  opaque
+
+  if not (rules.entry_rank <= rules.size <= rules.exit_rank) { return false }
+  if not (standings.size <= 1 << 48) { return false }
+
+  @has_room_everywhere() and @verdicts() == selection.decide(standings, rules)
+}
+
+proof fn deferrals_are_the_same(
+  group: Group,
+  limited: Group,
+  unlimited: Group,
+  filled: Group,
+  rules: Rules,
+) {
+  require group.is_like(limited) and limited.is_like(filled) and unlimited.is_like(filled)
+  require limited.is_at_stage(rules) and unlimited.is_at_stage(rules)
+  require limited.swaps.size == min(filled.swaps_due(rules), rules.turnover_limit)
+  require unlimited.swaps.size == min(filled.swaps_due(rules), rules.size)
+  require group.quotas == limited.quotas and every at, item in group.items {
+    item.verdict == with_deferral(limited.items[at].verdict, at, unlimited, rules)
+  }
+
+  claim group.is_as_uncapped(filled.standings(), rules)
+
+  standings = filled.standings()
+  same_standings(limited, filled)
+  same_standings(unlimited, filled)
+  swap_is_due(limited, none, none, rules)
+  swap_is_due(unlimited, none, none, rules)
+  unfold limited.is_at_stage(rules)
+  unfold selection.is_stage(limited.verdicts(), limited.swaps.size, standings, rules)
+  decided = selection.decide(standings, rules)
+  selection.last_stage(decided, limited.verdicts(), unlimited.verdicts(), standings, rules)
+  prove every at, item in group.items { item.verdict == decided[at] }
+}
