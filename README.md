@@ -1,5 +1,5 @@
 # tenure
-Updates a top group, such as a weekly featured list, from a new ranking, without its last few members flickering in and out. Outsiders need a better rank to enter than members need to stay, a new member gets a minimum stay, and each update replaces only so many. You get the new members, a reserve list, and a reason for every entry, exit and deferral.
+Updates a top group, such as a weekly featured list, from a new ranking, without its last few members flickering in and out. Outsiders need a better rank to enter than members need to stay, a new member gets a minimum stay, and each update replaces only so many. You get the new members, a reserve list, and a reason for every entry, exit and deferral. You can also [cap](#caps) the places that one brand or author may hold.
 
 Add it to a Stet program with `stet add PATH_TO_THIS_FOLDER local/tenure`. That proves some of the package again on your machine, which takes ten to thirty seconds. `stet prove deps` proves all of it.
 
@@ -62,6 +62,56 @@ To save the members or the rules, put them in a record of your own that `is Json
 
 Time and memory grow in step with the two lists. Five million Text ids take about three seconds.
 
+## Caps
+`update_with_caps` limits the places that one category may hold. It takes what `update` does, and then each item's category and the caps.
+
+```stet
+import local/tenure { Caps, Member, Rules }
+
+fn main() {
+  rules = Rules { size: 4, entry_rank: 3, exit_rank: 6, turnover_limit: 1, reserve_size: 2 }
+  ranking: List<Text> = ["kettle", "toaster", "lamp", "mixer", "grill", "clock", "iron", "radio"]
+  members = ["kettle", "toaster", "mixer", "iron"].map(id => Member<Text> { id, served: 5 })
+
+  // The clock has no brand.
+  var brands = Map<Text, Text>.of_pairs([("lamp", "Brio"), ("radio", "Coda")])
+  for id in ["kettle", "toaster", "mixer", "grill", "iron"] { brands[id] = "Acme" }
+  caps = Caps<Text> { all: 2, named: Map.of_pairs([("Coda", 1)]) }
+
+  capped = tenure.update_with_caps(ranking, members, rules, brands, caps)
+  Console.print(capped.outcome.members.map(member => member.id).join(", "))
+  for pair in capped.replacements { Console.print("{pair.entrant} replaces {pair.leaver}") }
+  for over in capped.over_cap { Console.print("{over.category} has {over.count}, with a cap of {over.cap}") }
+  Console.print("Reserves: {capped.outcome.reserves.join(", ")}")
+}
+```
+```text
+kettle, toaster, lamp, mixer
+lamp replaces iron
+Acme has 3, with a cap of 2
+Reserves: clock, radio
+```
+**A new cap can take many updates to be met, and may never be.** It forces nobody out. A member only gives way to an outsider who ranks above it, when one of them is due, within the turnover limit and after its minimum stay. Above, Acme keeps three places for as long as no other item overtakes the mixer. Watch `over_cap`.
+
+- **The categories** are a Map from id to category, and may change between updates. An id that isn't in it has no category. A category can be of any type that an id can.
+- **The caps** are `all`, for every category, and `named`, for those that have their own. You can leave either out, and a cap may be 0.
+- **The result** has the usual `outcome`. Its `replacements` say who replaced whom, in the order that it happened. `over_cap` lists the categories that end over their caps, in the order of their best members.
+
+A category *has room* while the group, as it stands, holds fewer of its items than its cap. Uncapped categories, and items with none, always have room. Ranks are still positions in the whole ranking, and bad input is refused as it is by `update`.
+
+1. Ineligible members leave, and the group shrinks, as without caps. Nobody moves twice in one update, so a member who has just left isn't an outsider.
+2. Each empty place goes to the best outsider whose category has room. If there's none, the size wins, and the best outsider takes it.
+3. A member is *replaceable* if it isn't protected, and either ranks below the top `size`, or has at least as many items of its category above it as the cap.
+4. An outsider whose category has room may replace only the lowest replaceable member. Any other may replace only the lowest replaceable member of its own category. One of the two must be due, and the outsider's rank must be better by more than the margin.
+5. The outsiders of a category that's over its cap replace nobody while any outsider's category has room.
+6. The best outsider that may replace someone does so, with the same reasons as without caps. That repeats up to the turnover limit.
+7. Whoever hasn't moved and is still due is deferred: by the limit if a higher one would have moved them. Otherwise an outsider gets `entry_category_full` if, with no limit, its category would have ended without room, or else `entry_behind_stay`. A member gets `exit_within_stay` if it's protected, or else `exit_no_replacement`.
+8. The reserves skip items whose category has no room in the new group, so any one of them can take any place. Two of them together may not fit.
+
+`update` never gives `entry_category_full` or `exit_no_replacement`, but a `match` on a deferral's reason has to cover them.
+
+Time and memory still grow in step with the lists, whatever the size and the limit. A million Text ids in 100,000 categories take under a second.
+
 ## What's proved
 These hold for every call of `update`:
 - It comes to an end, and never panics.
@@ -79,22 +129,50 @@ These hold for every call of `update`:
 - Every entry, exit and deferral is reported exactly once, and nothing else is. Each list is best first, and each report gives the item's rank, or none if it's ineligible. The ineligible exits come last, in the order that you passed them.
 - Each report's reason is true. There are as many `vacancy` entries as there were empty places to fill, and as many `group_shrank` exits as eligible members without room. Those go to the best entrants and the lowest leavers.
 
-These hold across calls (proved.stet):
+These hold across calls of `update` (proved.stet):
 - If you start with no members and pass each update's members to the next, they're never refused.
 - In a run of updates, a new member is chosen until it has served its minimum stay, as long as it's eligible and `size` isn't cut. The rankings and the other rules may change.
 - A move that's put down to the turnover limit would have been made with a limit of `size`. An entry that's put down to a minimum stay wouldn't.
 - While the ranking and the rules hold still, no move is undone. The one exception is a member within the top `size` who left a shrinking group, and may come back.
 
+### With caps
+These promises carry over, and are proved for every call of `update_with_caps`:
+- It comes to an end, and never panics. It fails for the same inputs, with the same `Problem`.
+- The group has exactly `size` members, or every eligible item if there are fewer. All of them are eligible, none is there twice, and they're listed best first.
+- No more eligible members leave than the turnover limit, plus any that a smaller `size` has no room for.
+- An eligible member who is protected stays, unless there are more such members than places. `served` is counted in the same way.
+- Whoever replaces a member ranks above it by more than the margin, and one of the two was due. There's one replacement for each eligible member who leaves, less those there's no room for, and nobody is in two.
+- Every entry, exit and deferral is reported exactly once, and nothing else is. Each list is best first, and each report gives the item's rank, or none if it's ineligible.
+
+These are new, and proved too:
+- Nobody enters a category that ends over its cap, unless no outsider is left whose category has room.
+- The reserves are the best items outside the new group whose categories have room in it, in order, up to `reserve_size`.
+- `over_cap` lists just the categories that end over their caps, once each, with the right count and cap.
+- If every cap is above the size, the `outcome` is exactly what `update` returns.
+
+These promises don't hold with caps:
+- That every entrant ranks above every leaver, by the margin and with one of them due. That's only so within each replacement.
+- That the best outsiders enter, from within the top `size`, and the lowest members leave.
+- That a member within the top `size` is never replaced, and that a replacement is put off only by the limit or a minimum stay.
+- That the reserves are the best items outside the group.
+- That while the ranking holds still, no move is undone and nobody is left waiting.
+
+The rest hold with caps, but aren't proved for them. They're under "What's only tested".
+
 ### Where the proofs stop
-- Stet proves a generic function one type at a time. `update` is proved for Int ids, Text ids and one record, which holds an Int, a Text and an optional. The laws across calls are proved for Int ids.
-- They don't cover a call that runs out of memory. Time and memory aren't proved.
-- They take the ranking and the `served` counts as you pass them. `update` checks at run time only for the `Problem`s above.
+- Stet proves a generic function one type at a time. `update` is proved for Int ids, Text ids and one record, which holds an Int, a Text and an optional. `update_with_caps` is proved for Int ids with Int categories, and Text ids with Text categories. The laws across calls, and the comparison with and without caps, are proved for Int.
+- `stet add` counts a few guards and calls of `panic` in the code for caps. The proofs show that none of them is reached.
+- The proofs don't cover a call that runs out of memory. Time and memory aren't proved.
+- They take the ranking and the `served` counts as you pass them. Both functions check at run time only for the `Problem`s above.
 
 ### What's only tested
 - The wording of the reasons and problems.
 - That while the ranking and the rules hold still, and the turnover limit isn't 0, the group settles with nobody left waiting.
 - Other kinds of id: tuples, variants, optionals, lists of bytes, u64 and a second record.
+- With caps, that the moves are just the ones that the steps call for: who leaves a shrinking group, who fills a place, who replaces whom and in what order, and that nobody is replaced if nobody is due.
+- With caps, that each reason is true, and the order of `over_cap` and of the ineligible exits.
+- With caps, over a run of updates: that the members are never refused, that a new member serves its whole minimum stay, and that the group stops changing while the ranking holds still.
 
-The tests also compare whole outcomes with a slow model, on every mix of outsiders and members among up to five ranked items, and on random runs of larger updates.
+The tests also compare whole outcomes with a slow model, on every mix of outsiders and members among up to five ranked items, and on random runs of larger updates. A second model follows the steps for caps, on random updates of up to 24 items.
 
-Two scripts, which `stet test --scripts` runs, start with no saved proof results. test/add.sh adds the package to a new program, releases and runs the example above, and proves the package there. test/short_proofs.sh fails if any proof takes a long search, which it does well before adding the package would. proofs/rules.stet says how to add a rule and keep the searches short.
+Two scripts, which `stet test --scripts` runs, start with no saved proof results. test/add.sh adds the package to a new program, releases and runs the examples above, and proves the package there. test/short_proofs.sh fails if any proof takes a long search, which it does well before adding the package would. proofs/rules.stet says how to add a rule and keep the searches short. A third script, test/large.stet, times a million items with caps.

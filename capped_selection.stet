@@ -161,6 +161,18 @@ pub fn Group.quota_at(self, at: Size) -> Quota {
   @quotas[@items[at].category]
 }
 
+pub fn Group.verdict_at(self, at: Size) -> Verdict {
+  proved require at < @items.size
+
+  @items[at].verdict
+}
+
+pub fn Group.may_be_reserve(self, at: Size) -> Bool {
+  proved require at < @items.size
+
+  not @items[at].verdict.is_in_group() and @quota_at(at).has_room()
+}
+
 // Nobody moves twice, so a member who has left isn't an outsider until the next update.
 fn Group.is_outsider(self, at: Size) -> Bool {
   require at < @items.size
@@ -310,6 +322,7 @@ fn Group.swap(edit self, entrant: Size, leaver: Size, rules: Rules) {
   proved require @open_categories == 0 or not @quota_at(entrant).is_over()
   proved require may_replace(entrant, leaver, rules)
 
+  claim @swaps.size == old @swaps.size + 1
   claim @has_swapped(old self, entrant, leaver, rules)
   claim @leavers() == (old self).leavers() + 1
   claim if (old self).swaps_are_fair(rules) { @swaps_are_fair(rules) }
@@ -364,8 +377,9 @@ fn Line.next(edit self, group: Group) -> Size? {
       and group.is_outsider(at)
       and @turns(at, group.items[at].category) == 0
       and (group.open_categories == 0 or not group.quota_at(at).is_over())
-      and @waiting.size < old @waiting.size
   }
+
+  claim result is none or @waiting.size < old @waiting.size
 
   claim if group.has_room_everywhere() and (old self).lists_from(0, group) {
     group.is_best(result) and if result is some(at) { @lists_from(at + 1, group) } else { true }
@@ -373,7 +387,8 @@ fn Line.next(edit self, group: Group) -> Size? {
 
   while @waiting.pop() is some(at) {
     invariant if group.has_room_everywhere() { identical(self, old self) }
-    invariant @suits(group) and @waiting.size <= old @waiting.size
+    invariant @suits(group)
+    invariant @waiting.size <= old @waiting.size
 
     if group.open_categories == 0 or not group.quota_at(at).is_over() { return at }
     @held_back[group.items[at].category].push(at)

@@ -232,8 +232,9 @@ fn reports_of<Id: Owned + Key + Copy>(
   claim every member in result.members { ranking.has(member.id) }
   claim every member in result.members { member.served == (served.get(member.id) else 0) + 1 }
 
-  var outcome =
-    outcome_of(ranking, group.items.map(item => item.verdict), served, rules.reserve_size)
+  verdicts = List.filled_by(ranking.size, at => group.verdict_at(at))
+  prove verdicts == group.verdicts()
+  var outcome = outcome_of(ranking, verdicts, served, rules.reserve_size)
   outcome.exits.append(ineligible_exits(members, eligible))
   outcome
 }
@@ -244,8 +245,8 @@ fn replacements_of<Id: Owned + Key + Copy>(group: Group, ranking: [Id]) -> List<
   claim names_swaps(result, ranking, group)
 
   group.swaps.map(swap => Replacement {
-    entrant: ranking[swap.entrant],
-    leaver: ranking[swap.leaver],
+    entrant: ranking.get(swap.entrant) else panic("the group has an item for each rank"),
+    leaver: ranking.get(swap.leaver) else panic("the group has an item for each rank"),
   })
 }
 
@@ -268,8 +269,7 @@ fn reserves_with_room<Id: Owned + Key + Copy>(
         .first_items(reserve_size)
     }
 
-    may_enter = not group.items[at].verdict.is_in_group() and group.quota_at(at).has_room()
-    if may_enter and reserves.size < reserve_size { reserves.push(id) }
+    if group.may_be_reserve(at) and reserves.size < reserve_size { reserves.push(id) }
   }
 
   reserves
@@ -283,11 +283,10 @@ fn categories_over_cap<Category: Owned + Key + Copy>(
 
   claim names_over_cap(result, names, group)
 
-  var over_cap = List<OverCap<Category>>(), is_listed = List.filled(names.size, false)
+  var over_cap = List<OverCap<Category>>(), listed = Set<Size>()
   for at, item in group.items {
-    invariant is_listed.size == names.size
     invariant every number, name in names {
-      is_listed[number] == any over in over_cap { name == over.category }
+      listed.has(number) == any over in over_cap { name == over.category }
     }
 
     invariant every over in over_cap {
@@ -301,16 +300,17 @@ fn categories_over_cap<Category: Owned + Key + Copy>(
       if done.verdict.is_in_group()
           and group.quotas[done.category].is_over()
           and names[done.category] is not none {
-        is_listed[done.category]
+        listed.has(done.category)
       }
     }
 
-    if is_listed[item.category] or not item.verdict.is_in_group() { continue }
+    if not item.verdict.is_in_group() or listed.has(item.category) { continue }
 
-    quota = group.quotas[item.category]
-    if names[item.category] is some(category) and quota.cap is some(cap) and quota.members > cap {
+    quota = group.quota_at(at)
+    name = names.get(item.category) else panic("each of the group's categories has a name")
+    if name is some(category) and quota.cap is some(cap) and quota.members > cap {
       over_cap.push(OverCap { category, count: quota.members, cap })
-      is_listed[item.category] = true
+      listed.add(item.category)
     }
   }
 

@@ -443,6 +443,8 @@ fn outcome_of<Id: Owned + Key + Copy>(
   served: Map<Id, Served>,
   reserve_size: Size,
 ) -> Outcome<Id> {
+  // Without the plain one, a program that calls update_with_caps can't be released.
+  require verdicts.size == ranking.size
   proved require verdicts.size == ranking.size and is_valid_ranking(ranking)
 
   claim result.members.size == verdicts.count(verdict => verdict.is_in_group())

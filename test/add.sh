@@ -1,6 +1,7 @@
 #!/bin/sh
 # Does what a new user does: adds the package to a program that holds README.md's example, on a
-# machine with no saved proof results, and then releases and runs that program.
+# machine with no saved proof results, and then releases and runs that program. It then does the
+# same with the example of caps.
 set -eu
 
 package=$PWD
@@ -8,9 +9,13 @@ work=$(mktemp -d)
 trap 'rm -rf "$work"' EXIT
 export STET_CACHE="$work/cache"
 
-# Prints README.md's code block in the given language.
+# Prints README.md's code block in the given language: the first if $2 is 1, and so on.
 readme_block() {
-  sed -n '/^```'"$1"'$/,/^```$/p' "$package/README.md" | sed '1d;$d'
+  awk -v fence='```'"$1" -v wanted="$2" '
+    $0 == "```" { inside = 0 }
+    inside && seen == wanted { print }
+    $0 == fence { inside = 1; seen++ }
+  ' "$package/README.md"
 }
 
 # Runs a command, which has to exit with 0 and report nothing as unproved.
@@ -27,12 +32,15 @@ passes() {
 cd "$work"
 passes stet new program tool empty
 cd program
-readme_block stet > src/main.stet
+readme_block stet 1 > src/main.stet
 passes stet add "$package" local/tenure
 
-passes stet release
-out/main > "$work/printed"
-readme_block text | diff - "$work/printed"
+for example in 1 2; do
+  readme_block stet "$example" > src/main.stet
+  passes stet release
+  out/main > "$work/printed"
+  readme_block text "$example" | diff - "$work/printed"
+done
 
 passes stet prove deps
 grep 'local/tenure: [1-9][0-9]* claims are proved' "$work/log"

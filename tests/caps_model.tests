@@ -245,6 +245,24 @@ test "caps that are all above the size change nothing" (seed: u64) {
   }
 }
 
+test "with caps, a new member serves its minimum stay while ranks and categories change" (
+  seed: u64,
+) {
+  var rng = random.new(seed)
+  var week = random_week(edit rng, 24)
+  week.rules.minimum_stay = 3
+  for _ in 0..10 {
+    outcome = week.update().outcome
+    week.members = outcome.members
+    for _ in 1..week.rules.minimum_stay {
+      rng.shuffle(edit week.ranking)
+      for id in week.ranking { week.categories[id] = rng.below(3) }
+      week.members = week.update().outcome.members
+      expect outcome.entries.all(entry => week.was_member(entry.id))
+    }
+  }
+}
+
 // Each replacement lowers the sum of the members' ranks, which bounds how many there can be.
 test "while the ranking holds still, a group with caps stops changing" (seed: u64) {
   var rng = random.new(seed)
