@@ -113,19 +113,6 @@ fn Group.after_shrinking(
   var items = List<Item>(), quotas = caps.map(cap => Quota { cap }), size = 0
   for at, category in categories {
     invariant items.size == at and quotas.size == caps.size
-    invariant every i, item in items {
-      item.standing == standings[i]
-        and item.category == categories[i]
-        and item.verdict == before_filling(uncapped[i])
-    }
-
-    invariant every number, quota in quotas {
-      quota.cap == caps[number]
-        and quota.members
-          == items.count(item => item.category == number and item.verdict.is_in_group())
-        and quota.outsiders
-          == items.count(item => item.category == number and item.verdict is :stays_out(_))
-    }
 
     invariant size == items.count(item => item.verdict.is_in_group())
     invariant items.count(item => item.verdict is :leaves(_))
@@ -279,6 +266,8 @@ fn Group.make_swaps(edit self, limit: Size, rules: Rules) {
   var line = Line.of(self), replaceable = @replaceable_members(rules)
   while @swaps.size < limit {
     invariant @comes_from(old self, rules) and @swaps.size <= limit
+
+    // The two lists only ever offer an outsider and a member who may be swapped.
     invariant line.suits(self) and replaceable.suits(self)
     invariant if is_loose {
       @is_at_stage(rules)
@@ -356,7 +345,6 @@ fn Line.of(group: Group) -> Line {
   var waiting = List<Size>()
   for at in reverse 0..group.items.size {
     invariant every i in waiting { at <= i < group.items.size }
-    invariant Line { waiting, held_back: [] }.lists_from(at, group)
     invariant every i, item in group.items {
       waiting.count(other => other == i) == Int(i >= at and item.verdict is :stays_out(_))
     }
@@ -388,7 +376,6 @@ fn Line.next(edit self, group: Group) -> Size? {
   while @waiting.pop() is some(at) {
     invariant if group.has_room_everywhere() { identical(self, old self) }
     invariant @suits(group)
-    invariant @waiting.size <= old @waiting.size
 
     if group.open_categories == 0 or not group.quota_at(at).is_over() { return at }
     @held_back[group.items[at].category].push(at)
@@ -405,7 +392,6 @@ fn Line.release(edit self, group: Group, category: Size) {
   claim if (old self).lists_from(0, group) { @lists_from(0, group) }
 
   while @held_back[category].pop() is some(at) {
-    invariant if (old self).lists_from(0, group) { @lists_from(0, group) }
     invariant @suits(group)
 
     @waiting.push(at)
@@ -422,17 +408,8 @@ fn Group.replaceable_members(self, rules: Rules) -> Replaceable {
   var all = List<Size>(), by_category = List.filled(@quotas.size, List<Size>())
   var items_above = List.filled(@quotas.size, 0)
   for at, item in @items {
-    invariant Replaceable { all, by_category }.suits(self)
     invariant every i, member in all {
       member < at and every j in 0..i { all[j] < member }
-    }
-
-    invariant every i in 0..at {
-      if @may_make_way(i, rules) { all.has(i) }
-    }
-
-    invariant if @has_loose_caps(rules) {
-      every member in all { member >= rules.size }
     }
 
     invariant items_above.size == @quotas.size and every count in items_above { 0 <= count <= at }
@@ -497,8 +474,6 @@ fn Group.add_deferrals(edit self, unlimited: Group, rules: Rules) {
   }
 
   for at in 0..@items.size {
-    invariant @is_like(old self) and @quotas == old @quotas and @swaps == old @swaps
-    invariant @size == old @size and @leavers() == (old self).leavers()
     invariant every i, item in @items {
       before = (old @items)[i].verdict
       item.verdict == if i < at { with_deferral(before, i, unlimited, rules) } else { before }

@@ -59,8 +59,6 @@ pub fn with_and_without_caps(
 
   capped = tenure.update_with_caps(ranking, members, rules, categories, caps)
   uncapped = tenure.update(ranking, members, rules)
-  proof unfold is_uncapped(capped.outcome, ranking, members, rules)
-  proof unfold is_uncapped(uncapped, ranking, members, rules)
   (capped.outcome, uncapped)
 }
 

@@ -49,12 +49,6 @@ proof fn rules_carry_over<Id: Owned + Key>(
     id => is_protected(members, id, rules),
     standing => standing == :protected,
   )
-  counts_match(
-    ranking,
-    group.items,
-    id => leaves(id, members, outcome),
-    item => item.verdict is :leaves(_),
-  )
 }
 
 spec fn names_swaps<Id: Owned + Key>(
@@ -128,7 +122,6 @@ proof fn quotas_match<Id: Owned + Key, Category: Owned + Key>(
       id => is_in(chosen, id) and categories.get(id) == name,
       item => item.category == number and item.verdict.is_in_group(),
     )
-    count_of_picks(ranking, id => is_in(chosen, id), id => categories.get(id) == name)
     counts_match(
       chosen,
       ranking.filter(id => is_in(chosen, id)),
@@ -238,10 +231,6 @@ spec fn may_be_reserve<Id: Owned + Key>(id: Id, ranking: [Id], group: Group) -> 
 
 spec fn describes<Category: Owned>(over: OverCap<Category>, quota: Quota) -> Bool {
   over.count == quota.members and quota.cap == over.cap and over.count > over.cap
-}
-
-proof fn count_of_picks<T: Exact>(items: [T], is_picked: fn(T) -> Bool, f: fn(T) -> Bool) {
-  claim items.filter(is_picked).count(f) == items.count(item => is_picked(item) and f(item))
 }
 
 proof fn reserves_are_the_same<Id: Owned + Key>(chosen: [Member<Id>], ranking: [Id], group: Group) {

@@ -106,12 +106,7 @@ proof fn swap_is_due(group: Group, outsider: Size?, member: Size?, rules: Rules)
   claim if group.is_lowest(member, rules) and may_swap { is_due }
   claim if is_due and group.is_best(outsider) and group.is_lowest(member, rules) { may_swap }
 
-  loose_caps_have_room(group, rules)
   selection.stage_has_pair(group.verdicts(), group.swaps.size, group.standings(), rules)
-  prove every at in 0..group.items.size {
-    group.may_make_way(at, rules)
-      == selection.may_make_way(at, group.verdicts(), group.standings(), rules)
-  }
 
   if is_due
       and outsider is some(entrant)
@@ -190,8 +185,8 @@ proof fn filling_is_first_stage(group: Group, shrunk: Group, standings: [Standin
 
   claim group.is_at_stage(rules) and group.standings() == standings
 
-  unfold shrunk.has_shrunk(standings, rules)
   prove shrunk.standings() == standings
+
   same_standings(group, shrunk)
   frozen = selection.decide(standings, Rules { ..rules, turnover_limit: 0 })
   selection.first_stage(group.verdicts(), frozen, standings, rules)
@@ -226,11 +221,8 @@ proof fn deferrals_are_the_same(
 
   standings = filled.standings()
   same_standings(limited, filled)
-  same_standings(unlimited, filled)
   swap_is_due(limited, none, none, rules)
   swap_is_due(unlimited, none, none, rules)
-  unfold limited.is_at_stage(rules)
-  unfold selection.is_stage(limited.verdicts(), limited.swaps.size, standings, rules)
   decided = selection.decide(standings, rules)
   selection.last_stage(decided, limited.verdicts(), unlimited.verdicts(), standings, rules)
   prove every at, item in group.items { item.verdict == decided[at] }

@@ -81,7 +81,6 @@ pub proof fn first_stage(
 
   claim is_stage(verdicts, 0, standings, rules)
 
-  unfold follows_plan(frozen, standings, Rules { ..rules, turnover_limit: 0 })
   tallies_add_up(standings)
   turns_are_in_order(standings)
 }
@@ -108,12 +107,9 @@ pub proof fn stage_has_pair(verdicts: [Verdict], swaps: Int, standings: [Standin
   }
 
   unfold is_stage(verdicts, swaps, standings, rules)
-  unfold swaps_due(standings, rules)
   plan = plan_for(standings, rules)
-  tallies_add_up(standings)
   tallies_add_up(standings[..min(rules.size, standings.size)])
   tally_grows(standings, min(rules.size, standings.size), standings.size, :outsider)
-  tally_grows(standings, min(rules.size, standings.size), standings.size, :protected)
   turns_follow_ranks(standings, rules.entry_rank)
   turns_follow_ranks(standings, rules.size)
   turns_follow_ranks(standings, rules.exit_rank)
@@ -150,7 +146,6 @@ pub proof fn next_stage(
   )
 
   unfold is_stage(verdicts, swaps, standings, rules)
-  unfold swaps_due(standings, rules)
   plan = plan_for(standings, rules)
   tallies_add_up(standings)
   tallies_add_up(standings[..min(rules.size, standings.size)])
@@ -201,13 +196,5 @@ pub proof fn last_stage(
     }
   }
 
-  unfold follows_plan(decided, standings, rules)
-  unfold swaps_due(standings, rules)
-  tally_grows(
-    standings,
-    min(rules.size, standings.size),
-    min(rules.exit_rank, standings.size),
-    :replaceable,
-  )
   turns_follow_ranks(standings, rules.exit_rank)
 }
