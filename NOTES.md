@@ -47,9 +47,7 @@
 - The new members and each list of reports are best first. The exits end with the ineligible
   members, which have no rank, in the order that they were passed.
 - A member who has just left can be a reserve. If it comes back, its service starts again at 1.
-- A shrinking group takes no notice of caps, so it can keep a category that's over its cap whole.
 - The items of its category above a member are counted in the ranking, members or not.
-- Whoever has moved in an update isn't deferred in it, even an entrant that's past the exit rank.
 - A named cap takes the place of the cap for all categories, whether it's higher or lower. A cap for
   a category that no ranked item has is ignored, and so is the category of an id that isn't ranked.
 - Who replaced whom lists just the replacements that count toward the turnover limit. An outsider

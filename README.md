@@ -154,7 +154,7 @@ These promises don't hold with caps:
 - That every entrant ranks above every leaver, by the margin and with one of them due. That's only so within each replacement.
 - That the best outsiders enter, from within the top `size`, and the lowest members leave.
 - That a member within the top `size` is never replaced, and that a replacement is put off only by the limit or a minimum stay.
-- That the reserves are the best items outside the group.
+- That the entrants who fill vacancies are the best ones, and that the reserves are the best items outside the group.
 - That while the ranking holds still, no move is undone and nobody is left waiting.
 
 The rest hold with caps, but aren't proved for them. They're under "What's only tested".
@@ -170,6 +170,7 @@ The rest hold with caps, but aren't proved for them. They're under "What's only 
 - That while the ranking and the rules hold still, and the turnover limit isn't 0, the group settles with nobody left waiting.
 - Other kinds of id: tuples, variants, optionals, lists of bytes, u64 and a second record.
 - With caps, that the moves are just the ones that the steps call for: who leaves a shrinking group, who fills a place, who replaces whom and in what order, and that nobody is replaced if nobody is due.
+- With caps, a record as an id, and an optional as a category.
 - With caps, that each reason is true, and the order of `over_cap` and of the ineligible exits.
 - With caps, over a run of updates: that the members are never refused, that a new member serves its whole minimum stay, and that the group stops changing while the ranking holds still.
 

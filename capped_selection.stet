@@ -113,7 +113,6 @@ fn Group.after_shrinking(
   var items = List<Item>(), quotas = caps.map(cap => Quota { cap }), size = 0
   for at, category in categories {
     invariant items.size == at and quotas.size == caps.size
-
     invariant size == items.count(item => item.verdict.is_in_group())
     invariant items.count(item => item.verdict is :leaves(_))
       == uncapped[..at].count(verdict => verdict is :leaves(_))
@@ -384,7 +383,8 @@ fn Line.next(edit self, group: Group) -> Size? {
   none
 }
 
-// Those who were held back rank above everyone who's still waiting, so they go next.
+// Those who were held back rank above everyone who's still waiting, so they go next. `group` is
+// just for the claims.
 fn Line.release(edit self, group: Group, category: Size) {
   proved require @suits(group) and category < group.quotas.size
 
@@ -426,7 +426,7 @@ fn Group.replaceable_members(self, rules: Rules) -> Replaceable {
   Replaceable { all, by_category }
 }
 
-// Returns the only member that this outsider could replace.
+// Returns the only member that this outsider could replace. `rules` is just for the claims.
 fn Replaceable.lowest_for(edit self, outsider: Size, group: Group, rules: Rules) -> Size? {
   proved require @suits(group) and outsider < group.items.size
 

@@ -227,3 +227,19 @@ test "with caps, a move can be undone though the ranking holds still" {
   second = capped("a1 a2 b1 c1", first.outcome.members, rules, one_each)
   expect report(second).has("replacements: b1 for c1")
 }
+
+test "an empty place can go to a worse outsider than a replacement does" {
+  expect report(capped("a1 a2 a3 a4 b1 c1", serving("a3 a4")))
+    .has("entries: a1 reached_entry_rank, b1 vacancy, c1 vacancy")
+}
+
+data Product { shop: Int, name: Text }
+
+test "a category whose value is none is still a category" {
+  ranking = List.filled_by(6, shop => Product { shop, name: "kettle" })
+  var categories = Map<Product, Int?>()
+  for product in ranking[..3] { categories[product] = none }
+
+  update = tenure.update_with_caps(ranking, [], four, categories, Caps<Int?> { all: 1 })
+  expect update.outcome.members.map(member => member.id.shop) == [0, 3, 4, 5]
+}
