@@ -1,10 +1,12 @@
 # Notes
 
 ## Open questions about the spec
-1. **With caps, is a member who has just left an outsider?** We take it that it isn't one until the
-   next update, since it can't move again in this one. So if the only item outside whose category
-   has room has just left a shrinking group, an outsider can still replace a member of its own
-   category, though that's over its cap. The alternative is to make that outsider wait an update.
+1. **May rebalancing replace a member with an outsider who ranks below it?** The ticket's step doesn't
+   compare their ranks, and in all of its cases the outsider is the better one. SPEC.md and rules 4
+   and 10 below forbid it, and the ticket doesn't lift them, so we take it that it may not. With a
+   ranking of a1, a2, a3, b1, c1, members a1, a2, a3 and b1, and a cap of 2, c1 doesn't replace a3.
+   So even with the switch on, a cap isn't met while its category's members outrank every outsider
+   with room. The alternative meets such caps, and needs an exception in SPEC.md and those two rules.
 
 ## Rules that must always hold
 1. The group has exactly the size that I asked for, or every eligible item if there are too few.
@@ -14,7 +16,7 @@
 4. No member is displaced by an outsider who ranks below it.
 5. An eligible member serves its minimum stay, unless I shrink the group until there's no room.
 6. Borderline members don't flicker: in every replacement, the outsider has reached the entry rank,
-   or the member has fallen past the exit rank.
+   or the member has fallen past the exit rank. Only rebalancing, if I switch it on, is exempt.
 7. Every entry, exit and deferral is reported once, with a reason that's true.
 8. I can add the package to a new program, on a machine that has never seen it, and the command
    passes.
@@ -23,6 +25,10 @@
 10. With caps too, the size is exact, ineligible members leave, the turnover limit and minimum stays
     are kept, and whoever replaces a member ranks above it.
 11. If every cap is above the size, the members, reserves and reasons are the same as without caps.
+12. Rebalancing takes places only from categories that are over their caps, and puts no other
+    category over its cap.
+13. Rebalancing keeps the turnover limit and minimum stays.
+14. If no category would end over its cap without rebalancing, the switch changes nothing.
 
 ## Other rules
 - Rules with either rank at the size are accepted, though they stop no flicker.
@@ -43,12 +49,16 @@
 - When a minimum stay blocks a replacement, the outsider waits. It doesn't displace a member ranked
   within the group's size instead, since that member would only be back when the stay had ended.
   With caps it can, if that member has at least as many items of its category above it as the cap.
+  So can rebalancing, if that member's category is over its cap.
 - An entry rank of 0 means that no outsider is ever due to enter, and a size of 0 empties the group.
 - The new members and each list of reports are best first. The exits end with the ineligible
   members, which have no rank, in the order that they were passed.
+- A member who has just left isn't an outsider until the next update. So it can't come back in by
+  rebalancing, and it doesn't hold up the outsiders of a category that's over its cap.
 - A member who has just left can be a reserve. If it comes back, its service starts again at 1.
 - The items of its category above a member are counted in the ranking, members or not.
 - A named cap takes the place of the cap for all categories, whether it's higher or lower. A cap for
   a category that no ranked item has is ignored, and so is the category of an id that isn't ranked.
 - Who replaced whom lists just the replacements that count toward the turnover limit. An outsider
   who takes an ineligible member's place fills a vacancy.
+- Rebalancing stops once the best outsider with room ranks below the member that it would replace.
