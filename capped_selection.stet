@@ -53,7 +53,13 @@ pub type Group {
   claim @open_categories == @quotas.count(quota => quota.is_open())
 
 // `standings` and `categories` are in the ranking's order. Each category is an index into `caps`.
-pub fn decide(standings: [Standing], categories: [Size], caps: [Size?], rules: Rules) -> Group {
+pub fn decide(
+  standings: [Standing],
+  categories: [Size],
+  caps: [Size?],
+  rules: Rules,
+  rebalance: Bool,
+) -> Group {
   proved require rules.entry_rank <= rules.size <= rules.exit_rank
   proved require categories.size == standings.size
   proved require every category in categories { category < caps.size }
@@ -75,6 +81,13 @@ pub fn decide(standings: [Standing], categories: [Size], caps: [Size?], rules: R
   var unlimited = copy group
   unlimited.make_swaps(rules.size, rules)
   group.make_swaps(rules.turnover_limit, rules)
+
+  // A swap puts no category over its cap, so if none is over now, none would be with no limit.
+  if rebalance and group.quotas.any(quota => quota.is_over()) {
+    unlimited.rebalance(rules.size)
+    group.rebalance(rules.turnover_limit)
+  }
+
   spec limited = group
   group.add_deferrals(unlimited, rules)
 
@@ -461,6 +474,35 @@ fn Group.last_unmoved(self, edit positions: List<Size>) -> Size? {
   while positions.last() is some(at) and @has_moved(at) { _ = positions.pop() }
 
   positions.last()
+}
+
+// Has the best outsider with room replace the lowest unprotected member of any category that's over
+// its cap, until there are `limit` swaps in all. Nobody gives way to an outsider who ranks below
+// it.
+//
+// This gives no category room, and puts none over its cap, so whoever is passed over stays so.
+fn Group.rebalance(edit self, limit: Size) {
+  // Only the positions in entrant..end are still to be looked at.
+  var entrant = 0, end = @items.size
+  while @swaps.size < limit and entrant < end {
+    leaver = end - 1
+    if not (@is_outsider(entrant) and @quota_at(entrant).has_room()) {
+      entrant += 1
+    } else if not @is_spare(leaver) {
+      end -= 1
+    } else {
+      @leave(leaver, :category_over_cap)
+      @enter(entrant, :rebalanced)
+      @swaps.push(Swap { entrant, leaver })
+    }
+  }
+}
+
+// It's an unprotected member who hasn't moved, and whose category is over its cap.
+fn Group.is_spare(self, at: Size) -> Bool {
+  require at < @items.size
+
+  @items[at].standing == :replaceable and not @has_moved(at) and @quota_at(at).is_over()
 }
 
 // Gives a reason to each item that's still due to move.

@@ -8,6 +8,8 @@ pub data Caps<Category: Owned + Key> {
   // The cap of every category that isn't named.
   all: Size? = none,
   named: Map<Category, Size> = Map(),
+  // Whether to spend what's left of the turnover limit on bringing categories down to their caps.
+  rebalance: Bool = false,
 }
 
 pub data CappedOutcome<Id: Owned, Category: Owned> {
@@ -164,7 +166,8 @@ fn group_for<Id: Owned + Key + Copy, Category: Owned + Key + Copy>(
   }
 
   (names, numbers) = number_categories(ranking, categories)
-  group = capped_selection.decide(standings, numbers, names.map(name => caps.of(name)), rules)
+  numbered_caps = names.map(name => caps.of(name))
+  group = capped_selection.decide(standings, numbers, numbered_caps, rules, caps.rebalance)
   (names, group)
 }
 

@@ -320,6 +320,7 @@ pub fn update<Id: Owned + Key + Copy>(
         :reached_entry_rank => entry.rank <= rules.entry_rank
         :best_outsider => entry.rank > rules.entry_rank
           and any at, id in ranking { leaves(id, members, result) and at + 1 > rules.exit_rank }
+        :rebalanced => false
       }
     }
   } by {
@@ -337,6 +338,7 @@ pub fn update<Id: Owned + Key + Copy>(
           and any at, id in ranking {
             enters(id, members, result) and at + 1 <= rules.entry_rank and at + 1 < rank
           }
+        :category_over_cap => false
       }
     }
   }

@@ -269,6 +269,8 @@ test "the outsider waits for a minimum stay to end, though the limit has room" {
 
 test "reasons and problems print as sentences" {
   expect "{EntryReason.vacancy}" == "a place was empty"
+  expect "{EntryReason.rebalanced}" == "it took a place from a category that was over its cap"
+  expect "{ExitReason.category_over_cap}" == "its category was over its cap"
   expect "{ExitReason.ineligible}" == "it isn't eligible"
   expect "{ExitReason.group_shrank}" == "the group had more members than places"
   expect "{ExitReason.displaced}" == "a better outsider has reached the entry rank"

@@ -201,6 +201,7 @@ proof fn moves_have_true_reasons<Id: Owned + Key>(
       :reached_entry_rank => entry.rank <= rules.entry_rank
       :best_outsider => entry.rank > rules.entry_rank
         and any at, id in ranking { leaves(id, members, outcome) and at + 1 > rules.exit_rank }
+      :rebalanced => false
     }
   }
 
@@ -212,6 +213,7 @@ proof fn moves_have_true_reasons<Id: Owned + Key>(
       :displaced => exit.rank is some(rank) and rank <= rules.exit_rank and any at, id in ranking {
         enters(id, members, outcome) and at + 1 <= rules.entry_rank and at + 1 < rank
       }
+      :category_over_cap => false
     }
   }
 

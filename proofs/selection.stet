@@ -127,7 +127,7 @@ pub proof fn moves_have_true_reasons(verdicts: [Verdict], standings: [Standing],
       :enters(:reached_entry_rank) => at < rules.entry_rank
       :enters(:best_outsider) => at >= rules.entry_rank
         and any other in verdicts { other is :leaves(_) }
-      :leaves(:ineligible) => false
+      :enters(:rebalanced) | :leaves(:ineligible | :category_over_cap) => false
       :leaves(:group_shrank) => surplus > 0
       :leaves(:past_exit_rank) => at >= rules.exit_rank
       :leaves(:displaced) => at < rules.exit_rank and any other in verdicts { other is :enters(_) }

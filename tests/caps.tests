@@ -12,11 +12,11 @@ const four = Rules {
 
 const two_each = Caps<Text> { all: 2 }
 
-fn serving(ids: Str, served: Int = 5) -> List<Member<Text>> {
+pub fn serving(ids: Str, served: Int = 5) -> List<Member<Text>> {
   ids.words().map(id => Member<Text> { id, served })
 }
 
-fn capped(
+pub fn capped(
   ranking: Str,
   members: [Member<Text>],
   rules: Rules = four,
@@ -28,7 +28,7 @@ fn capped(
 }
 
 // Gives a line for each list in the outcome that isn't empty. A member's number is its `served`.
-fn report(update: CappedOutcome<Text, Text>) -> List<Text> {
+pub fn report(update: CappedOutcome<Text, Text>) -> List<Text> {
   outcome = update.outcome
   lists: List<(Text, List<Text>)> = [
     ("group", outcome.members.map(member => "{member.id} ({member.served})")),
