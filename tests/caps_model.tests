@@ -18,6 +18,8 @@ fn Week.update(self) -> CappedOutcome<Int, Int> {
   tenure.update_with_caps(@ranking, @members, @rules, @categories, @caps)
 }
 
+fn Week.switched_on(self) -> Week { Week { ..self, caps: Caps { ..@caps, rebalance: true } } }
+
 fn Week.rank(self, id: Int) -> Int { (@ranking.find(id) else panic("it's eligible")) + 1 }
 
 fn Week.served(self, id: Int) -> Int {
@@ -71,6 +73,15 @@ fn Week.would_replace(self, outsider: Int, group: [Int]) -> Int? {
   if is_due and @rank(member) - @rank(outsider) > margin { member } else { none }
 }
 
+fn Week.would_rebalance(self, group: [Int]) -> (Int, Int)? {
+  outsider = try @outsiders(group).first_where(id => @has_room(id, group))
+  member = try @ranking.last_where(id => {
+    group.has(id) and @was_member(id) and not @is_protected(id) and @is_over(id, group)
+  })
+
+  if @rank(outsider) < @rank(member) { (outsider, member) } else { none }
+}
+
 data Moves {
   group: List<Int>,
   entries: List<Entry<Int>> = [],
@@ -113,6 +124,15 @@ fn Week.moves(self, turnover_limit: Int) -> Moves {
       rank: @rank(leaver),
       reason: if @rank(leaver) > @rules.exit_rank { :past_exit_rank } else { :displaced },
     })
+  }
+
+  while @caps.rebalance and moves.replacements.size < turnover_limit {
+    (entrant, leaver) = @would_rebalance(moves.group) else break
+    moves.group.retain(id => id != leaver)
+    moves.group.push(entrant)
+    moves.replacements.push(Replacement { entrant, leaver })
+    moves.entries.push(Entry { id: entrant, rank: @rank(entrant), reason: :rebalanced })
+    moves.exits.push(Exit { id: leaver, rank: @rank(leaver), reason: :category_over_cap })
   }
 
   moves
@@ -200,16 +220,41 @@ test "updates under caps agree with the model" (seed: u64) {
     for _ in 0..40 {
       week = random_week(edit rng, most_items)
       expect week.update() == week.expected()
+      expect week.switched_on().update() == week.switched_on().expected()
     }
+  }
+}
+
+// A wide margin leaves most of the limit to rebalancing, and many categories leave some with room.
+fn week_to_rebalance(edit rng: random.Rng) -> Week {
+  var week = random_week(edit rng, 24)
+  week.rules.entry_rank = rng.below(week.rules.entry_rank / 2 + 1)
+  week.rules.exit_rank += rng.below(24)
+  week.caps.all = 1 + rng.below(2)
+  for id in week.ranking {
+    if not week.was_member(id) { week.categories[id] = rng.below(8) }
+  }
+
+  week
+}
+
+test "updates with much to rebalance agree with the model" (seed: u64) {
+  set_time_limit(120s)
+  var rng = random.new(seed)
+  for _ in 0..40 {
+    week = week_to_rebalance(edit rng).switched_on()
+    expect week.update() == week.expected()
   }
 }
 
 // The rest don't use the model's moves.
 
 test "nobody enters a category that ends over its cap while an outsider has room" (seed: u64) {
+  rebalance = each(false, true)
   var rng = random.new(seed)
   for _ in 0..100 {
-    week = random_week(edit rng, 16)
+    var week = random_week(edit rng, 16)
+    week.caps.rebalance = rebalance
     outcome = week.update().outcome
     group = outcome.members.map(member => member.id)
     if week.outsiders(group).any(id => week.has_room(id, group)) {
@@ -220,9 +265,11 @@ test "nobody enters a category that ends over its cap while an outsider has room
 
 // This reason is what's left when no other fits, so it could be given where it isn't true.
 test "an outsider is only said to be behind a stay if one holds a place" (seed: u64) {
+  rebalance = each(false, true)
   var rng = random.new(seed)
   for _ in 0..100 {
-    week = random_week(edit rng, 16)
+    var week = random_week(edit rng, 16)
+    week.caps.rebalance = rebalance
     outcome = week.update().outcome
     if outcome.deferrals.any(deferral => deferral.reason == :entry_behind_stay) {
       expect outcome.members.any(member => {
@@ -233,9 +280,11 @@ test "an outsider is only said to be behind a stay if one holds a place" (seed: 
 }
 
 test "caps that are all above the size change nothing" (seed: u64) {
+  rebalance = each(false, true)
   var rng = random.new(seed)
   for _ in 0..100 {
     var week = random_week(edit rng, 24)
+    week.caps.rebalance = rebalance
     week.caps.all = week.caps.all.map(cap => cap + week.rules.size + 1)
     for category in week.caps.named.keys() { week.caps.named[category] += week.rules.size + 1 }
 
@@ -250,6 +299,7 @@ test "with caps, a new member serves its minimum stay while ranks and categories
 ) {
   var rng = random.new(seed)
   var week = random_week(edit rng, 24)
+  week.caps.rebalance = each(false, true)
   week.rules.minimum_stay = 3
   for _ in 0..10 {
     outcome = week.update().outcome
@@ -267,10 +317,37 @@ test "with caps, a new member serves its minimum stay while ranks and categories
 test "while the ranking holds still, a group with caps stops changing" (seed: u64) {
   var rng = random.new(seed)
   var week = random_week(edit rng, 24)
+  week.caps.rebalance = each(false, true)
   for _ in 0..week.rules.minimum_stay + week.ranking.size * week.rules.size + 1 {
     week.members = week.update().outcome.members
   }
 
   last = week.update().outcome
   expect last.entries.is_empty() and last.exits.is_empty()
+}
+
+test "the switch only adds replacements, which move places to categories with room" (seed: u64) {
+  var rng = random.new(seed)
+  for _ in 0..100 {
+    week = week_to_rebalance(edit rng)
+    off = week.update()
+    on = week.switched_on().update()
+    if off.over_cap.is_empty() { expect on == off }
+
+    expect on.replacements.first_items(off.replacements.size) == off.replacements
+    expect on.replacements.size <= week.rules.turnover_limit
+    for pair in on.replacements {
+      expect week.rank(pair.entrant) < week.rank(pair.leaver) and not week.is_protected(pair.leaver)
+    }
+
+    before = off.outcome.members.map(member => member.id)
+    after = on.outcome.members.map(member => member.id)
+    for id in week.ranking {
+      if before.has(id) and not after.has(id) {
+        expect week.is_over(id, before) and not week.has_room(id, after)
+      }
+
+      if after.has(id) and not before.has(id) { expect not week.is_over(id, after) }
+    }
+  }
 }
