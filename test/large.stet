@@ -9,24 +9,39 @@ data WrongCount { replacements: Int }
 
 // The members are the lowest items, and there's no turnover limit, so all of them are replaced.
 fn run(title: Str, size: Size, cap: Size, category_of: fn(Int) -> Int) {
+  time_update(title, no_margin(size), Caps<Text> { all: cap }, size, category_of)
+}
+
+// Nobody is due, so every replacement is made by rebalancing.
+fn run_rebalancing(title: Str, cap: Size, expected: Int, category_of: fn(Int) -> Int) {
+  rules = Rules { ..no_margin(500_000), entry_rank: 0, exit_rank: items }
+  time_update(title, rules, Caps<Text> { all: cap, rebalance: true }, expected, category_of)
+}
+
+fn no_margin(size: Size) -> Rules {
+  Rules { size, entry_rank: size, exit_rank: size, turnover_limit: size, reserve_size: items }
+}
+
+fn time_update(
+  title: Str,
+  rules: Rules,
+  caps: Caps<Text>,
+  expected: Int,
+  category_of: fn(Int) -> Int,
+) {
   ranking = List.filled_by(items, at => "item {at}")
-  members = ranking.last_items(size).map(id => Member { id, served: 1 })
+  members = ranking.last_items(rules.size).map(id => Member { id, served: 1 })
   var categories = Map<Text, Text>()
   for at, id in ranking { categories[id] = "brand {category_of(at)}" }
-  rules = Rules {
-    size,
-    entry_rank: size,
-    exit_rank: size,
-    turnover_limit: size,
-    reserve_size: items,
-  }
 
   start = Clock.monotonic()
-  update = tenure.update_with_caps(ranking, members, rules, categories, Caps<Text> { all: cap })
+  update = tenure.update_with_caps(ranking, members, rules, categories, caps)
   took = Clock.monotonic() - start
   Console.print("{title}: {update.replacements.size} replacements in {took}")
 
-  if update.replacements.size != size { fail WrongCount { replacements: update.replacements.size } }
+  if update.replacements.size != expected {
+    fail WrongCount { replacements: update.replacements.size }
+  }
 
   // That's many times what it needs, since the machine may be slow or busy.
   if took > 30s { fail TooSlow { took } }
@@ -48,5 +63,10 @@ fn main() {
     } else {
       (at - 500_000) / 10
     }
+  })
+
+  run_rebalancing("rebalancing halves 50,000 categories", 5, 250_000, at => at / 10)
+  run_rebalancing("rebalancing empties most of one category", 10, 499_990, at => {
+    min(at / 10, 50_000)
   })
 }
