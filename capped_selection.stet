@@ -7,7 +7,7 @@ import ./reasons { DeferralReason, EntryReason, ExitReason }
 import ./selection { Standing, Verdict }
 import ./tenure { Rules }
 
-part proofs/capped_selection, proofs/loose_caps
+part proofs/capped_selection, proofs/loose_caps, proofs/rebalancing
 
 // A category's cap, if it has one, how many of its items the group holds, and how many of them are
 // outsiders.
@@ -67,7 +67,11 @@ pub fn decide(
   // These are update_with_caps's claims in terms of positions.
   claim result.is_for(standings, categories, caps)
   claim result.keeps_rules(standings, rules)
-  claim result.swaps_are_fair(rules)
+  claim result.swaps_are_allowed() and (rebalance or result.swaps_are_fair(rules))
+  claim if rebalance and result.swaps.size < rules.turnover_limit {
+    result.has_nothing_to_rebalance()
+  }
+
   claim result.respects_caps()
   claim result.defers_who_is_due(rules)
   claim if result.has_loose_caps(rules) { result.is_as_uncapped(standings, rules) }
@@ -83,13 +87,15 @@ pub fn decide(
   group.make_swaps(rules.turnover_limit, rules)
 
   // A swap puts no category over its cap, so if none is over now, none would be with no limit.
-  if rebalance and group.quotas.any(quota => quota.is_over()) {
+  proof loose_caps_have_room(group, rules)
+  if rebalance and group.is_over_a_cap() {
     unlimited.rebalance(rules.size)
     group.rebalance(rules.turnover_limit)
   }
 
   spec limited = group
   group.add_deferrals(unlimited, rules)
+  proof deferrals_move_nobody(group, limited, unlimited, rules)
 
   prove if group.has_loose_caps(rules) { group.is_as_uncapped(standings, rules) } by {
     filling_is_first_stage(filled, shrunk, standings, rules)
@@ -171,6 +177,8 @@ pub fn Group.may_be_reserve(self, at: Size) -> Bool {
 
   not @items[at].verdict.is_in_group() and @quota_at(at).has_room()
 }
+
+pub fn Group.is_over_a_cap(self) -> Bool { @quotas.any(quota => quota.is_over()) }
 
 // Nobody moves twice, so a member who has left isn't an outsider until the next update.
 fn Group.is_outsider(self, at: Size) -> Bool {
@@ -482,9 +490,24 @@ fn Group.last_unmoved(self, edit positions: List<Size>) -> Size? {
 //
 // This gives no category room, and puts none over its cap, so whoever is passed over stays so.
 fn Group.rebalance(edit self, limit: Size) {
+  proved require @swaps.size <= limit and @swaps_are_allowed()
+
+  claim @is_rebalanced(old self) and @swaps_are_allowed()
+  claim @size == old @size and @swaps.size <= limit and (old @swaps).is_prefix_of(@swaps)
+  claim @leavers() - @swaps.size == (old self).leavers() - old @swaps.size
+  claim @swaps.size == limit or @has_nothing_to_rebalance()
+
   // Only the positions in entrant..end are still to be looked at.
   var entrant = 0, end = @items.size
   while @swaps.size < limit and entrant < end {
+    invariant 0 <= entrant <= end <= @items.size
+    invariant @is_rebalanced(old self) and @swaps_are_allowed()
+    invariant @size == old @size and @swaps.size <= limit and (old @swaps).is_prefix_of(@swaps)
+    invariant @leavers() - @swaps.size == (old self).leavers() - old @swaps.size
+    invariant every at in 0..entrant { not (@is_outsider(at) and @quota_at(at).has_room()) }
+    invariant every at in end..@items.size { not @is_spare(at) }
+    decreases (limit - @swaps.size, end - entrant)
+
     leaver = end - 1
     if not (@is_outsider(entrant) and @quota_at(entrant).has_room()) {
       entrant += 1

@@ -83,9 +83,19 @@ pub fn update_with_caps<Id: Owned + Key + Copy, Category: Owned + Key + Copy>(
   claim if succeeds { result.replacements.size == leavers - surplus }
   claim if succeeds { shares_nobody(result.replacements) }
 
-  // Whoever replaces a member ranks above it by more than the margin, and one of the two is due.
+  // Whoever replaces a member ranks above it, and that member isn't protected.
   claim if succeeds {
+    every pair in result.replacements { is_allowed(pair, result.outcome, ranking, members, rules) }
+  }
+
+  // Without rebalancing, it's ahead by more than the margin, and one of the two is due.
+  claim if succeeds and not caps.rebalance {
     every pair in result.replacements { is_fair(pair, result.outcome, ranking, members, rules) }
+  }
+
+  // Rebalancing only leaves some of the limit unused if it has no replacement left to make.
+  claim if succeeds and caps.rebalance and result.replacements.size < rules.turnover_limit {
+    has_nothing_to_rebalance(result.outcome, ranking, members, rules, categories, caps)
   }
 
   // Nobody enters a category that ends over its cap, unless no outsider is left who has room.
@@ -159,7 +169,12 @@ fn group_for<Id: Owned + Key + Copy, Category: Owned + Key + Copy>(
   claim result.0.all_distinct(name => name)
   claim every at, item in result.1.items { item.standing == standings[at] }
   claim result.1.keeps_rules(standings, rules)
-  claim result.1.swaps_are_fair(rules) and result.1.respects_caps()
+  claim result.1.swaps_are_allowed() and result.1.respects_caps()
+  claim caps.rebalance or result.1.swaps_are_fair(rules)
+  claim if caps.rebalance and result.1.swaps.size < rules.turnover_limit {
+    result.1.has_nothing_to_rebalance()
+  }
+
   claim result.1.defers_who_is_due(rules)
   claim if are_above(rules.size, caps) {
     result.1.is_as_uncapped(standings, rules) and result.1.has_room_everywhere()
@@ -380,6 +395,32 @@ spec fn respects_caps<Id: Owned + Key, Category: Owned + Key>(
   }
 }
 
+// No outsider with room ranks above an unprotected member whose category is over its cap.
+spec fn has_nothing_to_rebalance<Id: Owned + Key, Category: Owned + Key>(
+  outcome: Outcome<Id>,
+  ranking: [Id],
+  members: [Member<Id>],
+  rules: Rules,
+  categories: Map<Id, Category>,
+  caps: Caps<Category>,
+) -> Bool {
+  opaque
+
+  every i, member in ranking {
+    every j, outsider in ranking {
+      if is_in(members, member)
+          and is_in(outcome.members, member)
+          and not is_protected(members, member, rules)
+          and is_over(categories.get(member), outcome.members, categories, caps)
+          and not is_in(members, outsider)
+          and not is_in(outcome.members, outsider)
+          and has_room(categories.get(outsider), outcome.members, categories, caps) {
+        i < j
+      }
+    }
+  }
+}
+
 spec fn lists_over_cap<Id: Owned + Key, Category: Owned + Key>(
   over_cap: [OverCap<Category>],
   group: [Member<Id>],
@@ -432,6 +473,21 @@ spec fn shares_nobody<Id: Owned + Key>(pairs: [Replacement<Id>]) -> Bool {
       pairs[j].entrant != pair.entrant and pairs[j].leaver != pair.leaver
     }
   }
+}
+
+spec fn is_allowed<Id: Owned + Key>(
+  pair: Replacement<Id>,
+  outcome: Outcome<Id>,
+  ranking: [Id],
+  members: [Member<Id>],
+  rules: Rules,
+) -> Bool {
+  opaque
+
+  enters(pair.entrant, members, outcome)
+    and leaves(pair.leaver, members, outcome)
+    and not is_protected(members, pair.leaver, rules)
+    and any i, leaver in ranking { leaver == pair.leaver and ranking[..i].has(pair.entrant) }
 }
 
 spec fn is_fair<Id: Owned + Key>(

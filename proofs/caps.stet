@@ -69,11 +69,14 @@ proof fn swaps_carry_over<Id: Owned + Key>(
   rules: Rules,
   group: Group,
 ) {
-  require matches_group(outcome, ranking, members, rules, group) and group.swaps_are_fair(rules)
+  require matches_group(outcome, ranking, members, rules, group) and group.swaps_are_allowed()
   require names_swaps(pairs, ranking, group)
 
   claim shares_nobody(pairs)
-  claim every pair in pairs { is_fair(pair, outcome, ranking, members, rules) }
+  claim every pair in pairs { is_allowed(pair, outcome, ranking, members, rules) }
+  claim if group.swaps_are_fair(rules) {
+    every pair in pairs { is_fair(pair, outcome, ranking, members, rules) }
+  }
 }
 
 // The group holds just these members, and they're best first.
@@ -152,6 +155,9 @@ proof fn caps_carry_over<Id: Owned + Key, Category: Owned + Key>(
   require numbers_match(ranking, categories, caps, names, group)
 
   claim respects_caps(outcome, ranking, members, categories, caps)
+  claim if group.has_nothing_to_rebalance() {
+    has_nothing_to_rebalance(outcome, ranking, members, rules, categories, caps)
+  }
 
   quotas_match(outcome.members, ranking, categories, caps, names, group)
 }
