@@ -75,6 +75,7 @@ pub fn decide(
   claim result.respects_caps()
   claim result.defers_who_is_due(rules)
   claim if result.has_loose_caps(rules) { result.is_as_uncapped(standings, rules) }
+  claim result.is_decided(standings, categories, caps, rules, rebalance)
 
   var group = Group.after_shrinking(standings, categories, caps, rules)
   spec shrunk = group
@@ -85,6 +86,9 @@ pub fn decide(
   var unlimited = copy group
   unlimited.make_swaps(rules.size, rules)
   group.make_swaps(rules.turnover_limit, rules)
+  spec swapped = group
+  prove identical(group, after_swaps(standings, categories, caps, rules.turnover_limit, rules))
+  prove identical(unlimited, after_swaps(standings, categories, caps, rules.size, rules))
 
   // A swap puts no category over its cap, so if none is over now, none would be with no limit.
   proof loose_caps_have_room(group, rules)
@@ -96,6 +100,9 @@ pub fn decide(
   spec limited = group
   group.add_deferrals(unlimited, rules)
   proof deferrals_move_nobody(group, limited, unlimited, rules)
+  proof if rebalance and swapped.is_over_a_cap() {
+    rebalancing_relieves(group, limited, unlimited, swapped, rules)
+  }
 
   prove if group.has_loose_caps(rules) { group.is_as_uncapped(standings, rules) } by {
     filling_is_first_stage(filled, shrunk, standings, rules)

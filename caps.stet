@@ -128,6 +128,9 @@ pub fn update_with_caps<Id: Owned + Key + Copy, Category: Owned + Key + Copy>(
   claim if succeeds { reports_give_ranks(result.outcome, ranking) }
   claim if succeeds { is_best_first(result.outcome) }
 
+  // This lets a call that rebalances be compared with one that doesn't.
+  claim if succeeds { is_capped(result, ranking, members, rules, categories, caps) }
+
   if not (rules.entry_rank <= rules.size <= rules.exit_rank) { fail :ranks_out_of_order }
 
   eligible = eligible_ids(ranking)
@@ -150,7 +153,9 @@ pub fn update_with_caps<Id: Owned + Key + Copy, Category: Owned + Key + Copy>(
   proof reserves_are_the_same(outcome.members, ranking, group)
   prove standings == standings_for(ranking, members, rules)
   prove if are_above(rules.size, caps) { is_uncapped(reports, ranking, members, rules) }
-  CappedOutcome { outcome, replacements, over_cap }
+  capped = CappedOutcome { outcome, replacements, over_cap }
+  prove tells_of(capped, group, ranking, members, rules)
+  capped
 }
 
 // Returns the new group, and the category that each of its numbers stands for.
@@ -176,6 +181,7 @@ fn group_for<Id: Owned + Key + Copy, Category: Owned + Key + Copy>(
   }
 
   claim result.1.defers_who_is_due(rules)
+  claim is_group_for(result.1, ranking, standings, rules, categories, caps)
   claim if are_above(rules.size, caps) {
     result.1.is_as_uncapped(standings, rules) and result.1.has_room_everywhere()
   }
@@ -418,6 +424,28 @@ spec fn has_nothing_to_rebalance<Id: Owned + Key, Category: Owned + Key>(
         i < j
       }
     }
+  }
+}
+
+// Whoever loses a place to the switch is of a category that would end over its cap without it, and
+// isn't taken below that cap. Whoever gains one is of a category that had room, and isn't put over.
+internal spec fn only_relieves(
+  on: [Member<Int>],
+  off: [Member<Int>],
+  ranking: [Int],
+  categories: Map<Int, Int>,
+  caps: Caps<Int>,
+) -> Bool {
+  opaque
+
+  every id in ranking {
+    category: Int? = categories.get(id)
+    (if is_in(off, id) and not is_in(on, id) {
+      is_over(category, off, categories, caps) and not has_room(category, on, categories, caps)
+    })
+      and (if is_in(on, id) and not is_in(off, id) {
+        has_room(category, off, categories, caps) and not is_over(category, on, categories, caps)
+      })
   }
 }
 

@@ -1,7 +1,7 @@
 // This file is only here for its proofs, and the package's users can't import it.
 import ./tenure {
   CappedOutcome, Caps, Deferral, Member, Outcome, Rules, are_above, is_uncapped, has_no_repeats,
-  has_room_for, is_due, is_in, is_protected, is_valid_ranking,
+  has_room_for, is_due, is_in, is_protected, is_valid_ranking, only_relieves,
 }
 
 // A generic function is only proved for the types that the package calls it with. These calls have
@@ -60,6 +60,36 @@ pub fn with_and_without_caps(
   capped = tenure.update_with_caps(ranking, members, rules, categories, caps)
   uncapped = tenure.update(ranking, members, rules)
   (capped.outcome, uncapped)
+}
+
+// The switch only adds replacements, at the cost of categories that would end over their caps. If
+// there are none, it changes nothing.
+pub fn without_and_with_rebalancing(
+  ranking: [Int],
+  members: [Member<Int>],
+  rules: Rules,
+  categories: Map<Int, Int>,
+  caps: Caps<Int>,
+) -> (CappedOutcome<Int, Int>, CappedOutcome<Int, Int>) {
+  claim if succeeds { result.0.replacements.is_prefix_of(result.1.replacements) }
+  claim if succeeds {
+    only_relieves(result.1.outcome.members, result.0.outcome.members, ranking, categories, caps)
+  }
+
+  claim if succeeds and result.0.over_cap.is_empty() { result.1 == result.0 }
+
+  off = tenure.update_with_caps(ranking, members, rules, categories, Caps {
+    ..caps,
+    rebalance: false,
+  })
+
+  on = tenure.update_with_caps(ranking, members, rules, categories, Caps {
+    ..caps,
+    rebalance: true,
+  })
+
+  proof tenure.switch_only_relieves(on, off, ranking, members, rules, categories, caps)
+  (off, on)
 }
 
 // A move is put down to the turnover limit only if it would have been made without one, and an

@@ -42,3 +42,18 @@ test "the law about loose caps covers a replacement in a group of one category" 
   expect capped == uncapped
   expect capped.members.map(member => member.id) == [1, 3, 4]
 }
+
+test "the law about the switch covers a category that's over its cap, and one that isn't" {
+  ranking = [1, 2, 3, 4, 5]
+  members = [1, 3, 4].map(id => Member { id, served: 3 })
+  one_a_week = Rules { ..rules, entry_rank: 1, turnover_limit: 1 }
+  categories = Map.of([1, 3, 4], id => (id, 0))
+  (off, on) =
+    without_and_with_rebalancing(ranking, members, one_a_week, categories, Caps { all: 2 })
+  expect off.outcome.members.map(member => member.id) == [1, 3, 4]
+  expect on.outcome.members.map(member => member.id) == [1, 2, 3]
+
+  (within, same) =
+    without_and_with_rebalancing(ranking, members, one_a_week, categories, Caps { all: 3 })
+  expect within.over_cap.is_empty() and same == within
+}

@@ -7,7 +7,7 @@ must only panic explicitly
 import ./reasons
 import ./selection { Standing, Verdict }
 
-part caps, proofs/caps, proofs/rules, proofs/tenure
+part caps, proofs/caps, proofs/rules, proofs/switch, proofs/tenure
 
 // Ranks count from 1, and have to satisfy entry_rank <= size <= exit_rank. They only stop flicker
 // if neither of them equals `size`.

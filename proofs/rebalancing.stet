@@ -57,11 +57,7 @@ pub spec fn Group.has_nothing_to_rebalance(self) -> Bool {
 }
 
 proof fn deferrals_move_nobody(group: Group, limited: Group, unlimited: Group, rules: Rules) {
-  require group.is_like(limited) and unlimited.items.size == limited.items.size
-  require group.quotas == limited.quotas and group.swaps == limited.swaps
-  require every at, item in group.items {
-    item.verdict == with_deferral(limited.items[at].verdict, at, unlimited, rules)
-  }
+  require group.is_deferred(limited, unlimited, rules)
 
   claim if limited.has_nothing_to_rebalance() or not limited.is_over_a_cap() {
     group.has_nothing_to_rebalance()
@@ -69,4 +65,118 @@ proof fn deferrals_move_nobody(group: Group, limited: Group, unlimited: Group, r
 
   claim if limited.swaps_are_allowed() { group.swaps_are_allowed() }
   claim if limited.swaps_are_fair(rules) { group.swaps_are_fair(rules) }
+}
+
+// The rest compare a group that's decided with rebalancing to the one that's decided without. Both
+// start from this one. Only the proofs call it, and `decide` is proved to agree with it.
+fn after_swaps(
+  standings: [Standing],
+  categories: [Size],
+  caps: [Size?],
+  limit: Size,
+  rules: Rules,
+) -> Group {
+  proved require rules.entry_rank <= rules.size <= rules.exit_rank
+  proved require categories.size == standings.size
+  proved require every category in categories { category < caps.size }
+
+  var group = Group.after_shrinking(standings, categories, caps, rules)
+  group.fill(rules)
+  group.make_swaps(limit, rules)
+  group
+}
+
+pub spec fn Group.is_decided(
+  self,
+  standings: [Standing],
+  categories: [Size],
+  caps: [Size?],
+  rules: Rules,
+  rebalance: Bool,
+) -> Bool {
+  opaque
+
+  if not (rules.entry_rank <= rules.size <= rules.exit_rank) { return false }
+  if not (categories.size == standings.size <= 1 << 48 and caps.size <= 1 << 48) { return false }
+  if not (every category in categories { category < caps.size }) { return false }
+
+  if not (after_swaps(standings, categories, caps, rules.turnover_limit, rules) returns _) {
+    return false
+  }
+
+  if not (after_swaps(standings, categories, caps, rules.size, rules) returns _) { return false }
+
+  limited = after_swaps(standings, categories, caps, rules.turnover_limit, rules)
+  if rebalance and limited.is_over_a_cap() { return @only_relieves(limited) }
+  @is_deferred(limited, after_swaps(standings, categories, caps, rules.size, rules), rules)
+}
+
+// Deferrals have been added to the limited group, and nothing else has changed.
+spec fn Group.is_deferred(self, limited: Group, unlimited: Group, rules: Rules) -> Bool {
+  opaque
+
+  @is_like(limited)
+    and unlimited.items.size == limited.items.size
+    and @quotas == limited.quotas
+    and @swaps == limited.swaps
+    and every at, item in @items {
+      item.verdict == with_deferral(limited.items[at].verdict, at, unlimited, rules)
+    }
+}
+
+// This group has the other's swaps, and any more are at the cost of categories that were over their
+// caps. Reasons are left out, so that either group may have its deferrals.
+pub spec fn Group.only_relieves(self, other: Group) -> Bool {
+  opaque
+
+  @is_like(other) and other.swaps.is_prefix_of(@swaps) and every at, item in @items {
+    quota = @quotas[item.category]
+    earlier = other.quotas[item.category]
+    was_in = other.items[at].verdict.is_in_group()
+    is_in = item.verdict.is_in_group()
+    (if was_in and not is_in { earlier.is_over() and not quota.has_room() })
+      and (if is_in and not was_in { earlier.has_room() and not quota.is_over() })
+  }
+}
+
+proof fn rebalancing_relieves(
+  group: Group,
+  limited: Group,
+  unlimited: Group,
+  swapped: Group,
+  rules: Rules,
+) {
+  require group.is_deferred(limited, unlimited, rules)
+  require limited.is_rebalanced(swapped) and swapped.swaps.is_prefix_of(limited.swaps)
+
+  claim group.only_relieves(swapped)
+}
+
+pub proof fn switch_only_relieves(
+  on: Group,
+  off: Group,
+  standings: [Standing],
+  categories: [Size],
+  caps: [Size?],
+  rules: Rules,
+) {
+  require on.is_decided(standings, categories, caps, rules, true)
+  require off.is_decided(standings, categories, caps, rules, false)
+
+  claim on.only_relieves(off)
+  claim off.is_over_a_cap() or (on.verdicts() == off.verdicts() and on.swaps == off.swaps)
+
+  limited = after_swaps(standings, categories, caps, rules.turnover_limit, rules)
+  unlimited = after_swaps(standings, categories, caps, rules.size, rules)
+  deferrals_compare(on, off, limited, unlimited, rules)
+}
+
+proof fn deferrals_compare(on: Group, off: Group, limited: Group, unlimited: Group, rules: Rules) {
+  require off.is_deferred(limited, unlimited, rules)
+
+  claim off.is_over_a_cap() == limited.is_over_a_cap()
+  claim if on.only_relieves(limited) { on.only_relieves(off) }
+  claim if on.is_deferred(limited, unlimited, rules) {
+    on.only_relieves(off) and on.verdicts() == off.verdicts() and on.swaps == off.swaps
+  }
 }
