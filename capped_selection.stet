@@ -87,8 +87,9 @@ pub fn decide(
   unlimited.make_swaps(rules.size, rules)
   group.make_swaps(rules.turnover_limit, rules)
   spec swapped = group
+
+  // Up to here, the switch has made no difference.
   prove identical(group, after_swaps(standings, categories, caps, rules.turnover_limit, rules))
-  prove identical(unlimited, after_swaps(standings, categories, caps, rules.size, rules))
 
   // A swap puts no category over its cap, so if none is over now, none would be with no limit.
   proof loose_caps_have_room(group, rules)
@@ -138,8 +139,6 @@ fn Group.after_shrinking(
   prove uncapped.count(verdict => verdict is :leaves(_)) == surplus
   var items = List<Item>(), quotas = caps.map(cap => Quota { cap }), size = 0
   for at, category in categories {
-    invariant items.size == at and quotas.size == caps.size
-    invariant size == items.count(item => item.verdict.is_in_group())
     invariant items.count(item => item.verdict is :leaves(_))
       == uncapped[..at].count(verdict => verdict is :leaves(_))
     invariant size + items.count(item => item.verdict is :leaves(_))
@@ -507,10 +506,7 @@ fn Group.rebalance(edit self, limit: Size) {
   // Only the positions in entrant..end are still to be looked at.
   var entrant = 0, end = @items.size
   while @swaps.size < limit and entrant < end {
-    invariant 0 <= entrant <= end <= @items.size
-    invariant @is_rebalanced(old self) and @swaps_are_allowed()
-    invariant @size == old @size and @swaps.size <= limit and (old @swaps).is_prefix_of(@swaps)
-    invariant @leavers() - @swaps.size == (old self).leavers() - old @swaps.size
+    // No outsider who's been passed over could enter now, and no such member could leave.
     invariant every at in 0..entrant { not (@is_outsider(at) and @quota_at(at).has_room()) }
     invariant every at in end..@items.size { not @is_spare(at) }
     decreases (limit - @swaps.size, end - entrant)

@@ -109,11 +109,9 @@ pub proof fn stage_has_pair(verdicts: [Verdict], swaps: Int, standings: [Standin
   unfold is_stage(verdicts, swaps, standings, rules)
   plan = plan_for(standings, rules)
   tallies_add_up(standings[..min(rules.size, standings.size)])
-  tally_grows(standings, min(rules.size, standings.size), standings.size, :outsider)
   turns_follow_ranks(standings, rules.entry_rank)
   turns_follow_ranks(standings, rules.size)
   turns_follow_ranks(standings, rules.exit_rank)
-  turns_are_in_order(standings)
   turn_is_taken(standings, :outsider, plan.vacancies + swaps + 1)
   turn_is_taken(standings, :replaceable, plan.replaceable_with_room - swaps)
 }
@@ -147,7 +145,6 @@ pub proof fn next_stage(
 
   unfold is_stage(verdicts, swaps, standings, rules)
   plan = plan_for(standings, rules)
-  tallies_add_up(standings)
   tallies_add_up(standings[..min(rules.size, standings.size)])
   tally_grows(standings, min(rules.size, standings.size), standings.size, :outsider)
   tally_grows(standings, min(rules.size, standings.size), standings.size, :protected)
