@@ -7,6 +7,8 @@
    ranking of a1, a2, a3, b1, c1, members a1, a2, a3 and b1, and a cap of 2, c1 doesn't replace a3.
    So even with the switch on, a cap isn't met while its category's members outrank every outsider
    with room. The alternative meets such caps, and needs an exception in SPEC.md and those two rules.
+   It matters: in a rough simulation of lists of 20 with one strong brand, a cap of 4 took a median
+   of 26 weeks with the switch off, 24 with it on, and 16 with the alternative.
 
 ## Rules that must always hold
 1. The group has exactly the size that I asked for, or every eligible item if there are too few.

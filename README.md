@@ -91,10 +91,12 @@ lamp replaces iron
 Acme has 3, with a cap of 2
 Reserves: clock, radio
 ```
-**A new cap can take many updates to be met, and may never be.** It forces nobody out. A member only gives way to an outsider who ranks above it, when one of them is due, within the turnover limit and after its minimum stay. Above, Acme keeps three places for as long as no other item overtakes the mixer. Watch `over_cap`.
+**A new cap can take many updates to be met, and may never be.** By default it forces nobody out. A member only gives way to an outsider who ranks above it, when one of them is due, within the turnover limit and after its minimum stay. Above, Acme keeps three places for as long as no other item overtakes the mixer. Watch `over_cap`.
+
+**To meet a cap sooner, set `rebalance`,** as in `Caps<Text> { all: 2, rebalance: true }`. Whatever is left of the turnover limit after the usual replacements then goes to bringing categories down to their caps (step 7 below). Neither item has to be due, and the margin doesn't apply, but the limit and minimum stays do. **The outsider still has to rank above the member,** so even then a cap isn't met while its category's unprotected members outrank every outsider with room. For a strong brand, the switch may gain you little. Above, it would take Acme's third place only in an update that has turnover to spare, and in which the clock or the radio has overtaken the mixer.
 
 - **The categories** are a Map from id to category, and may change between updates. An id that isn't in it has no category. A category can be of any type that an id can.
-- **The caps** are `all`, for every category, and `named`, for those that have their own. You can leave either out, and a cap may be 0.
+- **The caps** are `all`, for every category, and `named`, for those that have their own. You can leave either out, and a cap may be 0. `rebalance` is off unless you set it.
 - **The result** has the usual `outcome`. Its `replacements` say who replaced whom, in the order that it happened. `over_cap` lists the categories that end over their caps, in the order of their best members.
 
 A category *has room* while the group, as it stands, holds fewer of its items than its cap. Uncapped categories, and items with none, always have room. Ranks are still positions in the whole ranking, and bad input is refused as it is by `update`.
@@ -105,12 +107,13 @@ A category *has room* while the group, as it stands, holds fewer of its items th
 4. An outsider whose category has room may replace only the lowest replaceable member. Any other may replace only the lowest replaceable member of its own category. One of the two must be due, and the outsider's rank must be better by more than the margin.
 5. The outsiders of a category that's over its cap replace nobody while any outsider's category has room.
 6. The best outsider that may replace someone does so, with the same reasons as without caps. That repeats up to the turnover limit.
-7. Whoever hasn't moved and is still due is deferred: by the limit if a higher one would have moved them. Otherwise an outsider gets `entry_category_full` if, with no limit, its category would have ended without room, or else `entry_behind_stay`. A member gets `exit_within_stay` if it's protected, or else `exit_no_replacement`.
-8. The reserves skip items whose category has no room in the new group, so any one of them can take any place. Two of them together may not fit.
+7. With `rebalance`, the best outsider whose category has room (`rebalanced`) then replaces the lowest unprotected member of all the categories that are over their caps (`category_over_cap`). That repeats until the turnover limit is used up, there's no such outsider or member, or the outsider ranks below the member. Step 6 doesn't start again.
+8. Whoever hasn't moved and is still due is deferred: by the limit if a higher one would have moved them, in step 6 or 7. Otherwise an outsider gets `entry_category_full` if, with no limit, its category would have ended without room, or else `entry_behind_stay`. A member gets `exit_within_stay` if it's protected, or else `exit_no_replacement`.
+9. The reserves skip items whose category has no room in the new group, so any one of them can take any place. Two of them together may not fit.
 
-`update` never gives `entry_category_full` or `exit_no_replacement`, but a `match` on a deferral's reason has to cover them.
+`update` never gives `rebalanced`, `category_over_cap`, `entry_category_full` or `exit_no_replacement`, but a `match` on a reason has to cover them.
 
-Time and memory still grow in step with the lists, whatever the size and the limit. A million Text ids in 100,000 categories take under a second.
+Time and memory still grow in step with the lists, whatever the size and the limit. A million Text ids in 100,000 categories take under a second, with or without `rebalance`.
 
 ## What's proved
 These hold for every call of `update`:
@@ -136,12 +139,12 @@ These hold across calls of `update` (proved.stet):
 - While the ranking and the rules hold still, no move is undone. The one exception is a member within the top `size` who left a shrinking group, and may come back.
 
 ### With caps
-These promises carry over, and are proved for every call of `update_with_caps`:
+These promises carry over, and are proved for every call of `update_with_caps`, with or without `rebalance`:
 - It comes to an end, and never panics. It fails for the same inputs, with the same `Problem`.
 - The group has exactly `size` members, or every eligible item if there are fewer. All of them are eligible, none is there twice, and they're listed best first.
 - No more eligible members leave than the turnover limit, plus any that a smaller `size` has no room for.
 - An eligible member who is protected stays, unless there are more such members than places. `served` is counted in the same way.
-- Whoever replaces a member ranks above it by more than the margin, and one of the two was due. There's one replacement for each eligible member who leaves, less those there's no room for, and nobody is in two.
+- Whoever replaces a member ranks above it. Without `rebalance`, it's by more than the margin, and one of the two was due. There's one replacement for each eligible member who leaves, less those there's no room for, and nobody is in two.
 - Every entry, exit and deferral is reported exactly once, and nothing else is. Each list is best first, and each report gives the item's rank, or none if it's ineligible.
 
 These are new, and proved too:
@@ -150,8 +153,14 @@ These are new, and proved too:
 - `over_cap` lists just the categories that end over their caps, once each, with the right count and cap.
 - If every cap is above the size, the `outcome` is exactly what `update` returns.
 
+These are proved of `rebalance`. The first three compare a call that sets it with the same call that doesn't:
+- The replacements start with the same ones, in the same order. So only those after them can be within the margin, or have neither item due.
+- An item only loses its place to the switch if its category would have ended over its cap, and that category doesn't end below its cap. An item only gains a place if its category would have had room, and that category doesn't end over its cap.
+- If no category would have ended over its cap, the whole result is the same.
+- If some of the turnover limit is left, no outsider with room ranks above an unprotected member who has stayed and whose category is over its cap.
+
 These promises don't hold with caps:
-- That every entrant ranks above every leaver, by the margin and with one of them due. That's only so within each replacement.
+- That every entrant ranks above every leaver, by the margin and with one of them due. That's only so within each replacement, and one that rebalances needs only the better rank.
 - That the best outsiders enter, from within the top `size`, and the lowest members leave.
 - That a member within the top `size` is never replaced, and that a replacement is put off only by the limit or a minimum stay.
 - That the entrants who fill vacancies are the best ones, and that the reserves are the best items outside the group.
@@ -160,7 +169,7 @@ These promises don't hold with caps:
 The rest hold with caps, but aren't proved for them. They're under "What's only tested".
 
 ### Where the proofs stop
-- Stet proves a generic function one type at a time. `update` is proved for Int ids, Text ids and one record, which holds an Int, a Text and an optional. `update_with_caps` is proved for Int ids with Int categories, and Text ids with Text categories. The laws across calls, and the comparison with and without caps, are proved for Int.
+- Stet proves a generic function one type at a time. `update` is proved for Int ids, Text ids and one record, which holds an Int, a Text and an optional. `update_with_caps` is proved for Int ids with Int categories, and Text ids with Text categories. The laws across calls, and the comparisons with and without caps or `rebalance`, are proved for Int.
 - `stet add` counts a few guards and calls of `panic` in the code for caps. The proofs show that none of them is reached.
 - The proofs don't cover a call that runs out of memory. Time and memory aren't proved.
 - They take the ranking and the `served` counts as you pass them. Both functions check at run time only for the `Problem`s above.
@@ -169,11 +178,11 @@ The rest hold with caps, but aren't proved for them. They're under "What's only 
 - The wording of the reasons and problems.
 - That while the ranking and the rules hold still, and the turnover limit isn't 0, the group settles with nobody left waiting.
 - Other kinds of id: tuples, variants, optionals, lists of bytes, u64 and a second record.
-- With caps, that the moves are just the ones that the steps call for: who leaves a shrinking group, who fills a place, who replaces whom and in what order, and that nobody is replaced if nobody is due.
+- With caps, that the moves are just the ones that the steps call for: who leaves a shrinking group, who fills a place, who replaces whom and in what order, and that without `rebalance`, nobody is replaced if nobody is due.
 - With caps, a record as an id, and an optional as a category.
 - With caps, that each reason is true, and the order of `over_cap` and of the ineligible exits.
 - With caps, over a run of updates: that the members are never refused, that a new member serves its whole minimum stay, and that the group stops changing while the ranking holds still.
 
-The tests also compare whole outcomes with a slow model, on every mix of outsiders and members among up to five ranked items, and on random runs of larger updates. A second model follows the steps for caps, on random updates of up to 24 items.
+The tests also compare whole outcomes with a slow model, on every mix of outsiders and members among up to five ranked items, and on random runs of larger updates. A second model follows the steps for caps, with and without `rebalance`, on random updates of up to 24 items.
 
-Two scripts, which `stet test --scripts` runs, start with no saved proof results. test/add.sh adds the package to a new program, releases and runs the examples above, and proves the package there. test/short_proofs.sh fails if any proof takes a long search, which it does well before adding the package would. proofs/rules.stet says how to add a rule and keep the searches short. A third script, test/large.stet, times a million items with caps.
+Two scripts, which `stet test --scripts` runs, start with no saved proof results. test/add.sh adds the package to a new program, releases and runs the examples above, and proves the package there. test/short_proofs.sh fails if any proof takes a long search, which it does well before adding the package would. proofs/rules.stet says how to add a rule and keep the searches short. A third script, test/large.stet, times a million items with caps, and with rebalancing.

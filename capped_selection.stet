@@ -491,8 +491,8 @@ fn Group.last_unmoved(self, edit positions: List<Size>) -> Size? {
 }
 
 // Has the best outsider with room replace the lowest unprotected member of any category that's over
-// its cap, until there are `limit` swaps in all. Nobody gives way to an outsider who ranks below
-// it.
+// its cap, until there are `limit` swaps in all. It stops where the two ranks cross, since no
+// member may be displaced by an outsider who ranks below it.
 //
 // This gives no category room, and puts none over its cap, so whoever is passed over stays so.
 fn Group.rebalance(edit self, limit: Size) {
@@ -506,7 +506,7 @@ fn Group.rebalance(edit self, limit: Size) {
   // Only the positions in entrant..end are still to be looked at.
   var entrant = 0, end = @items.size
   while @swaps.size < limit and entrant < end {
-    // No outsider who's been passed over could enter now, and no such member could leave.
+    // Nobody who has been passed over could move now.
     invariant every at in 0..entrant { not (@is_outsider(at) and @quota_at(at).has_room()) }
     invariant every at in end..@items.size { not @is_spare(at) }
     decreases (limit - @swaps.size, end - entrant)
