@@ -77,19 +77,9 @@ pub fn decide(
   claim if result.has_loose_caps(rules) { result.is_as_uncapped(standings, rules) }
   claim result.is_decided(standings, categories, caps, rules, rebalance)
 
-  var group = Group.after_shrinking(standings, categories, caps, rules)
-  spec shrunk = group
-  group.fill(rules)
-  spec filled = group
-
   // A deferral's reason depends on what would have happened with no limit.
-  var unlimited = copy group
-  unlimited.make_swaps(rules.size, rules)
-  group.make_swaps(rules.turnover_limit, rules)
+  var (group, unlimited) = after_swaps(standings, categories, caps, rules)
   spec swapped = group
-
-  // Up to here, the switch has made no difference.
-  prove identical(group, after_swaps(standings, categories, caps, rules.turnover_limit, rules))
 
   // A swap puts no category over its cap, so if none is over now, none would be with no limit.
   proof loose_caps_have_room(group, rules)
@@ -106,11 +96,41 @@ pub fn decide(
   }
 
   prove if group.has_loose_caps(rules) { group.is_as_uncapped(standings, rules) } by {
-    filling_is_first_stage(filled, shrunk, standings, rules)
-    deferrals_are_the_same(group, limited, unlimited, filled, rules)
+    deferrals_are_the_same(group, limited, unlimited, standings, rules)
   }
 
   group
+}
+
+// Returns the group before any rebalancing, under the turnover limit and with no limit.
+fn after_swaps(
+  standings: [Standing],
+  categories: [Size],
+  caps: [Size?],
+  rules: Rules,
+) -> (Group, Group) {
+  proved require rules.entry_rank <= rules.size <= rules.exit_rank
+  proved require categories.size == standings.size
+  proved require every category in categories { category < caps.size }
+
+  claim result.0.is_for(standings, categories, caps) and result.0.keeps_rules(standings, rules)
+  claim result.0.swaps_are_fair(rules) and result.0.respects_caps() and result.0.has_no_deferrals()
+  claim result.1.is_like(result.0) and result.1.swaps_are_fair(rules)
+  claim result.1.swaps.size <= rules.size
+  claim if result.0.has_loose_caps(rules) {
+    result.0.is_at_last_stage(rules.turnover_limit, standings, rules)
+      and result.1.is_at_last_stage(rules.size, standings, rules)
+  }
+
+  var group = Group.after_shrinking(standings, categories, caps, rules)
+  spec shrunk = group
+  group.fill(rules)
+  proof if shrunk.has_loose_caps(rules) { filling_is_first_stage(group, shrunk, standings, rules) }
+
+  var unlimited = copy group
+  unlimited.make_swaps(rules.size, rules)
+  group.make_swaps(rules.turnover_limit, rules)
+  (group, unlimited)
 }
 
 fn Group.after_shrinking(

@@ -26,6 +26,11 @@ spec fn Group.is_at_stage(self, rules: Rules) -> Bool {
 
 spec fn Group.swaps_due(self, rules: Rules) -> Int { selection.swaps_due(@standings(), rules) }
 
+// Every swap that's due has been made, up to the limit.
+spec fn Group.is_at_last_stage(self, limit: Size, standings: [Standing], rules: Rules) -> Bool {
+  @is_at_stage(rules) and @swaps.size == min(selection.swaps_due(standings, rules), limit)
+}
+
 spec fn Group.may_make_way(self, at: Int, rules: Rules) -> Bool {
   rules.size <= at < @items.size
     and @items[at].standing == :replaceable
@@ -206,21 +211,19 @@ proof fn deferrals_are_the_same(
   group: Group,
   limited: Group,
   unlimited: Group,
-  filled: Group,
+  standings: [Standing],
   rules: Rules,
 ) {
-  require group.is_like(limited) and limited.is_like(filled) and unlimited.is_like(filled)
-  require limited.is_at_stage(rules) and unlimited.is_at_stage(rules)
-  require limited.swaps.size == min(filled.swaps_due(rules), rules.turnover_limit)
-  require unlimited.swaps.size == min(filled.swaps_due(rules), rules.size)
+  require group.is_like(limited) and unlimited.is_like(limited) and limited.standings() == standings
+  require limited.is_at_last_stage(rules.turnover_limit, standings, rules)
+  require unlimited.is_at_last_stage(rules.size, standings, rules)
   require group.quotas == limited.quotas and every at, item in group.items {
     item.verdict == with_deferral(limited.items[at].verdict, at, unlimited, rules)
   }
 
-  claim group.is_as_uncapped(filled.standings(), rules)
+  claim group.is_as_uncapped(standings, rules)
 
-  standings = filled.standings()
-  same_standings(limited, filled)
+  same_standings(unlimited, limited)
   swap_is_due(limited, none, none, rules)
   swap_is_due(unlimited, none, none, rules)
   decided = selection.decide(standings, rules)

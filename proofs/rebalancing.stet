@@ -67,24 +67,7 @@ proof fn deferrals_move_nobody(group: Group, limited: Group, unlimited: Group, r
   claim if limited.swaps_are_fair(rules) { group.swaps_are_fair(rules) }
 }
 
-// The rest compare a group that's decided with rebalancing to the one that's decided without. Both
-// start from this one. Only the proofs call it, and `decide` is proved to agree with it.
-fn after_swaps(
-  standings: [Standing],
-  categories: [Size],
-  caps: [Size?],
-  limit: Size,
-  rules: Rules,
-) -> Group {
-  proved require rules.entry_rank <= rules.size <= rules.exit_rank
-  proved require categories.size == standings.size
-  proved require every category in categories { category < caps.size }
-
-  var group = Group.after_shrinking(standings, categories, caps, rules)
-  group.fill(rules)
-  group.make_swaps(limit, rules)
-  group
-}
+// The rest compare a group that's decided with rebalancing to the one that's decided without.
 
 pub spec fn Group.is_decided(
   self,
@@ -100,15 +83,11 @@ pub spec fn Group.is_decided(
   if not (categories.size == standings.size <= 1 << 48 and caps.size <= 1 << 48) { return false }
   if not (every category in categories { category < caps.size }) { return false }
 
-  if not (after_swaps(standings, categories, caps, rules.turnover_limit, rules) returns _) {
-    return false
-  }
+  if not (after_swaps(standings, categories, caps, rules) returns _) { return false }
 
-  if not (after_swaps(standings, categories, caps, rules.size, rules) returns _) { return false }
-
-  limited = after_swaps(standings, categories, caps, rules.turnover_limit, rules)
+  (limited, unlimited) = after_swaps(standings, categories, caps, rules)
   if rebalance and limited.is_over_a_cap() { return @only_relieves(limited) }
-  @is_deferred(limited, after_swaps(standings, categories, caps, rules.size, rules), rules)
+  @is_deferred(limited, unlimited, rules)
 }
 
 // Deferrals have been added to the limited group, and nothing else has changed.
@@ -166,8 +145,7 @@ pub proof fn switch_only_relieves(
   claim on.only_relieves(off)
   claim off.is_over_a_cap() or (on.verdicts() == off.verdicts() and on.swaps == off.swaps)
 
-  limited = after_swaps(standings, categories, caps, rules.turnover_limit, rules)
-  unlimited = after_swaps(standings, categories, caps, rules.size, rules)
+  (limited, unlimited) = after_swaps(standings, categories, caps, rules)
   deferrals_compare(on, off, limited, unlimited, rules)
 }
 
