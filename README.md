@@ -185,4 +185,4 @@ The rest hold with caps, but aren't proved for them. They're under "What's only 
 
 The tests also compare whole outcomes with a slow model, on every mix of outsiders and members among up to five ranked items, and on random runs of larger updates. A second model follows the steps for caps, with and without `rebalance`, on random updates of up to 24 items.
 
-Two scripts, which `stet test --scripts` runs, start with no saved proof results. test/add.sh adds the package to a new program, releases and runs the examples above, and proves the package there. test/short_proofs.sh fails if any proof takes a long search, which it does well before adding the package would. proofs/rules.stet says how to add a rule and keep the searches short. A third script, test/large.stet, times a million items with caps, and with rebalancing.
+Three scripts, which `stet test --scripts` runs, start with no saved proof results. test/add.sh adds the package to a new program, and releases and runs the examples above. test/prove_deps.sh proves the whole package in such a program. test/short_proofs.sh fails if any proof takes a long search, which it does well before adding the package would. proofs/rules.stet says how to add a rule and keep the searches short. A fourth script, test/large.stet, times a million items with caps, and with rebalancing.

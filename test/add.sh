@@ -41,6 +41,3 @@ for example in 1 2; do
   out/main > "$work/printed"
   readme_block text "$example" | diff - "$work/printed"
 done
-
-passes stet prove deps
-grep 'local/tenure: [1-9][0-9]* claims are proved' "$work/log"
