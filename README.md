@@ -116,6 +116,8 @@ A category *has room* while the group, as it stands, holds fewer of its items th
 Time and memory still grow in step with the lists, whatever the size and the limit. A million Text ids in 100,000 categories take under a second, with or without `rebalance`.
 
 ## What's proved
+The proofs cover Int and Text ids, but not every type of id or category. [Where the proofs stop](#where-the-proofs-stop) has the list.
+
 These hold for every call of `update`:
 - It comes to an end, and never panics.
 - It fails for the inputs listed above, and for no others. The `Problem` names the first fault and its index: in the rules, or else the ranking, or else the members.
@@ -148,29 +150,32 @@ These promises carry over, and are proved for every call of `update_with_caps`, 
 - Every entry, exit and deferral is reported exactly once, and nothing else is. Each list is best first, and each report gives the item's rank, or none if it's ineligible.
 
 These are new, and proved too:
-- Nobody enters a category that ends over its cap, unless no outsider is left whose category has room.
+- Nobody enters a category that ends over its cap, unless no outsider is left whose category has room. A member who has just left doesn't count as one.
 - The reserves are the best items outside the new group whose categories have room in it, in order, up to `reserve_size`.
 - `over_cap` lists just the categories that end over their caps, once each, with the right count and cap.
 - If every cap is above the size, the `outcome` is exactly what `update` returns.
 
 These are proved of `rebalance`. The first three compare a call that sets it with the same call that doesn't:
-- The replacements start with the same ones, in the same order. So only those after them can be within the margin, or have neither item due.
-- An item only loses its place to the switch if its category would have ended over its cap, and that category doesn't end below its cap. An item only gains a place if its category would have had room, and that category doesn't end over its cap.
+- The usual replacements still come first, in the same order. Only the extra ones can be within the margin, or have neither item due.
+- The switch only takes places from categories that would have ended over their caps, and takes none of them below its cap. It only gives places to categories that would have had room, and puts none of them over.
 - If no category would have ended over its cap, the whole result is the same.
 - If some of the turnover limit is left, no outsider with room ranks above an unprotected member who has stayed and whose category is over its cap.
 
+**None of this says that a cap is ever met.** Even with `rebalance`, a category can stay over its cap for good, and that includes a cap of 0.
+
 These promises don't hold with caps:
 - That every entrant ranks above every leaver, by the margin and with one of them due. That's only so within each replacement, and one that rebalances needs only the better rank.
+- With `rebalance`, that every eligible member stays if nobody is due.
 - That the best outsiders enter, from within the top `size`, and the lowest members leave.
 - That a member within the top `size` is never replaced, and that a replacement is put off only by the limit or a minimum stay.
 - That the entrants who fill vacancies are the best ones, and that the reserves are the best items outside the group.
-- That while the ranking holds still, no move is undone and nobody is left waiting.
+- That while the ranking holds still, no move is undone and nobody is left waiting. A member can stay past the exit rank for good. One outsider with room, who ranks too low to enter, is enough to hold up all the outsiders of a category that's over its cap.
 
 The rest hold with caps, but aren't proved for them. They're under "What's only tested".
 
 ### Where the proofs stop
-- Stet proves a generic function one type at a time. `update` is proved for Int ids, Text ids and one record, which holds an Int, a Text and an optional. `update_with_caps` is proved for Int ids with Int categories, and Text ids with Text categories. The laws across calls, and the comparisons with and without caps or `rebalance`, are proved for Int.
-- `stet add` counts a few guards and calls of `panic` in the code for caps. The proofs show that none of them is reached.
+- Stet proves a generic function one type at a time. `update` is proved for Int ids, Text ids and one record, which holds an Int, a Text and an optional. `update_with_caps` is proved for Int ids with Int categories, and Text ids with Text categories, but not for a mix, such as Int ids with Text categories. The promises across calls, and those that compare a call with and without caps or `rebalance`, are proved only for Int.
+- `stet add` counts a few guards and calls of `panic` in the code for caps. The proofs show that none of them is reached. Even so, a program that says `must not panic` can only be released with `update`, and not with `update_with_caps`.
 - The proofs don't cover a call that runs out of memory. Time and memory aren't proved.
 - They take the ranking and the `served` counts as you pass them. Both functions check at run time only for the `Problem`s above.
 
@@ -178,9 +183,10 @@ The rest hold with caps, but aren't proved for them. They're under "What's only 
 - The wording of the reasons and problems.
 - That while the ranking and the rules hold still, and the turnover limit isn't 0, the group settles with nobody left waiting.
 - Other kinds of id: tuples, variants, optionals, lists of bytes, u64 and a second record.
-- With caps, that the moves are just the ones that the steps call for: who leaves a shrinking group, who fills a place, who replaces whom and in what order, and that without `rebalance`, nobody is replaced if nobody is due.
+- With caps, that the moves are just the ones that the steps call for: who leaves a shrinking group, who fills a place, and who replaces whom, in what order. That includes making the replacements that step 6 calls for at all, and, without `rebalance`, making none if nobody is due.
 - With caps, a record as an id, and an optional as a category.
-- With caps, that each reason is true, and the order of `over_cap` and of the ineligible exits.
+- With caps, that each reason is the one that the steps give. An outsider who gets `entry_behind_stay` may still find its category full when the stay ends.
+- With caps, the order of `over_cap` and of the ineligible exits.
 - With caps, over a run of updates: that the members are never refused, that a new member serves its whole minimum stay, and that the group stops changing while the ranking holds still.
 
 The tests also compare whole outcomes with a slow model, on every mix of outsiders and members among up to five ranked items, and on random runs of larger updates. A second model follows the steps for caps, with and without `rebalance`, on random updates of up to 24 items.
