@@ -10,6 +10,8 @@ const four = Rules {
   minimum_stay: 2,
 }
 
+pub const three = Rules { ..four, size: 3, entry_rank: 2, exit_rank: 4, turnover_limit: 3 }
+
 const two_each = Caps<Text> { all: 2 }
 
 pub fn serving(ids: Str, served: Int = 5) -> List<Member<Text>> {
@@ -41,6 +43,18 @@ pub fn report(update: CappedOutcome<Text, Text>) -> List<Text> {
   ]
 
   lists.filter(list => not list.1.is_empty()).map(((title, items)) => "{title}: {items.join(", ")}")
+}
+
+// Reports on an update that has to be the same with `rebalance` off and on.
+pub fn either_way(
+  ranking: Str,
+  members: [Member<Text>],
+  rules: Rules = three,
+  cap: Size = 2,
+) -> List<Text> {
+  off = capped(ranking, members, rules, Caps { all: cap })
+  expect capped(ranking, members, rules, Caps { all: cap, rebalance: true }) == off
+  report(off)
 }
 
 test "the first fill passes over a full category" {

@@ -1,0 +1,67 @@
+// When the outsiders of a category that's over its cap are held up by one with room, and when they
+// aren't. As in caps.tests, an item's letter is its category.
+import tenure { Caps, Rules }
+
+import ./caps { capped, either_way, report, serving, three }
+
+test "an outsider with room doesn't hold up a due pair who both rank above it" {
+  ranking = "a1 a2 a3 a4 a5 a6 a7 a8 a9 b1"
+  expect either_way(ranking, serving("a7 a8 a9")) == [
+    "group: a1 (1), a2 (1), a7 (6)",
+    "entries: a1 reached_entry_rank, a2 reached_entry_rank",
+    "exits: a8 past_exit_rank, a9 past_exit_rank",
+    "replacements: a1 for a9, a2 for a8",
+    "deferrals: a7 exit_no_replacement",
+    "reserves: b1",
+    "over cap: a 3/2",
+  ]
+
+  expect either_way(ranking, serving("a7 a8 a9"), Rules { ..three, turnover_limit: 1 }) == [
+    "group: a1 (1), a7 (6), a8 (6)",
+    "entries: a1 reached_entry_rank",
+    "exits: a9 past_exit_rank",
+    "replacements: a1 for a9",
+    "deferrals: a2 entry_over_limit, a7 exit_no_replacement, a8 exit_over_limit",
+    "reserves: b1",
+    "over cap: a 3/2",
+  ]
+}
+
+test "an outsider is still held up if the member isn't due" {
+  expect either_way("a1 a2 a3 a4 b1 a5", serving("a2 a3 a4")) == [
+    "group: a2 (6), a3 (6), a4 (6)",
+    "deferrals: a1 entry_category_full",
+    "reserves: b1",
+    "over cap: a 3/2",
+  ]
+}
+
+test "an outsider is still held up if one with room ranks above the member" {
+  ranking = "a1 a2 a3 a4 b1 a5"
+  expect report(capped(ranking, serving("a2 a3 a5"), three)) == [
+    "group: a2 (6), a3 (6), a5 (6)",
+    "deferrals: a1 entry_category_full, a5 exit_no_replacement",
+    "reserves: b1",
+    "over cap: a 3/2",
+  ]
+
+  expect report(capped(ranking, serving("a2 a3 a5"), three, Caps { all: 2, rebalance: true })) == [
+    "group: a2 (6), a3 (6), b1 (1)",
+    "entries: b1 rebalanced",
+    "exits: a5 category_over_cap",
+    "replacements: b1 for a5",
+    "deferrals: a1 entry_category_full",
+  ]
+}
+
+test "an outsider stops being held up once those with room above the member have entered" {
+  rules = Rules { ..three, size: 4, entry_rank: 3, exit_rank: 5 }
+  expect either_way("a1 b1 a2 a3 a4 a5 c1 d1", serving("a2 a3 a5 d1"), rules) == [
+    "group: a1 (1), b1 (1), a2 (6), a3 (6)",
+    "entries: a1 reached_entry_rank, b1 reached_entry_rank",
+    "exits: a5 past_exit_rank, d1 past_exit_rank",
+    "replacements: b1 for d1, a1 for a5",
+    "reserves: c1, d1",
+    "over cap: a 3/2",
+  ]
+}
