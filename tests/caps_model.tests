@@ -62,12 +62,24 @@ fn Week.is_replaceable(self, id: Int) -> Bool {
     and (@rank(id) > @rules.size or (@cap(id) is some(cap) and above >= cap))
 }
 
-fn Week.would_replace(self, outsider: Int, group: [Int]) -> Int? {
-  if @is_over(outsider, group) and @outsiders(group).any(id => @has_room(id, group)) { return none }
+fn Week.with_room(self, group: [Int]) -> List<Int> {
+  @outsiders(group).filter(id => @has_room(id, group))
+}
 
+// Both are due, and the member ranks above every outsider with room.
+fn Week.is_exception(self, outsider: Int, member: Int, group: [Int]) -> Bool {
+  @rank(outsider) <= @rules.entry_rank
+    and @rank(member) > @rules.exit_rank
+    and @with_room(group).all(id => @rank(member) < @rank(id))
+}
+
+fn Week.would_replace(self, outsider: Int, group: [Int]) -> Int? {
   replaceable = @ranking.filter(id => group.has(id) and @is_replaceable(id))
   choices = if @has_room(outsider, group) { replaceable } else { @alike(outsider, replaceable) }
   member = try choices.last()
+  is_held_up = @is_over(outsider, group) and not @with_room(group).is_empty()
+  if is_held_up and not @is_exception(outsider, member, group) { return none }
+
   margin = min(@rules.size - @rules.entry_rank, @rules.exit_rank - @rules.size)
   is_due = @rank(outsider) <= @rules.entry_rank or @rank(member) > @rules.exit_rank
   if is_due and @rank(member) - @rank(outsider) > margin { member } else { none }
@@ -247,18 +259,87 @@ test "updates with much to rebalance agree with the model" (seed: u64) {
   }
 }
 
+// A few categories are over their caps, and their members have fallen. The outsiders with room are
+// few, and tend to rank low.
+fn week_to_hold_up(edit rng: random.Rng) -> Week {
+  size = 4 + rng.below(7)
+  ranking = List.filled_by(size * 3, id => id)
+  rules = Rules {
+    size,
+    entry_rank: size - rng.below(3),
+    exit_rank: size + rng.below(4),
+    turnover_limit: if rng.below(2) == 0 { size } else { rng.below(size) },
+    reserve_size: 3,
+    minimum_stay: rng.below(2),
+  }
+
+  var fallen = copy ranking[rng.below(size + 1)..]
+  rng.shuffle(edit fallen)
+  members = fallen.first_items(size - rng.below(2)).map(id => Member { id, served: rng.below(6) })
+
+  kinds = 1 + rng.below(3)
+  var categories = Map<Int, Int>()
+  for id in ranking {
+    is_rare = rng.below(size * 8) < id + 2
+    categories[id] = if is_rare { kinds + rng.below(3) } else { rng.below(kinds) }
+  }
+
+  Week { ranking, members, rules, categories, caps: Caps { all: 1 + rng.below(2) } }
+}
+
+test "updates in which outsiders are held up agree with the model" (seed: u64) {
+  set_time_limit(120s)
+  var rng = random.new(seed)
+  for _ in 0..40 {
+    week = week_to_hold_up(edit rng)
+    expect week.update() == week.expected()
+    expect week.switched_on().update() == week.switched_on().expected()
+  }
+}
+
 // The rest don't use the model's moves.
 
-test "nobody enters a category that ends over its cap while an outsider has room" (seed: u64) {
+test "a category keeps a due member from a due outsider only if one with room is ahead of it" (
+  seed: u64,
+) {
+  var rng = random.new(seed)
+  for _ in 0..50 {
+    for week in [random_week(edit rng, 16), week_to_hold_up(edit rng)] {
+      update = week.update()
+      if update.replacements.size == week.rules.turnover_limit { continue }
+
+      group = update.outcome.members.map(member => member.id)
+      overdue = group.filter(id => {
+        week.was_member(id) and not week.is_protected(id) and week.rank(id) > week.rules.exit_rank
+      })
+
+      for outsider in week.outsiders(group).filter(id => week.rank(id) <= week.rules.entry_rank) {
+        lowest = week.alike(outsider, overdue).last() else continue
+        expect week.with_room(group).any(id => week.rank(id) < week.rank(lowest))
+      }
+    }
+  }
+}
+
+test "while an outsider has room, a category that ends over its cap only trades a due pair" (
+  seed: u64,
+) {
   rebalance = each(false, true)
   var rng = random.new(seed)
   for _ in 0..100 {
-    var week = random_week(edit rng, 16)
-    week.caps.rebalance = rebalance
-    outcome = week.update().outcome
-    group = outcome.members.map(member => member.id)
-    if week.outsiders(group).any(id => week.has_room(id, group)) {
-      expect outcome.entries.all(entry => not week.is_over(entry.id, group))
+    for drawn in [random_week(edit rng, 16), week_to_hold_up(edit rng)] {
+      week = if rebalance { drawn.switched_on() } else { drawn }
+      update = week.update()
+      group = update.outcome.members.map(member => member.id)
+      best_with_room = week.with_room(group).first() else continue
+      for entry in update.outcome.entries.filter(entry => week.is_over(entry.id, group)) {
+        expect update.replacements.any(pair => {
+          pair.entrant == entry.id
+            and week.categories.get(pair.leaver) == week.categories.get(entry.id)
+            and entry.rank <= week.rules.entry_rank
+            and week.rules.exit_rank < week.rank(pair.leaver) < week.rank(best_with_room)
+        })
+      }
     }
   }
 }
