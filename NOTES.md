@@ -1,14 +1,7 @@
 # Notes
 
 ## Open questions about the spec
-1. **May rebalancing replace a member with an outsider who ranks below it?** The ticket's step doesn't
-   compare their ranks, and in all of its cases the outsider is the better one. SPEC.md and rules 4
-   and 10 below forbid it, and the ticket doesn't lift them, so we take it that it may not. With a
-   ranking of a1, a2, a3, b1, c1, members a1, a2, a3 and b1, and a cap of 2, c1 doesn't replace a3.
-   So even with the switch on, a cap isn't met while its category's members outrank every outsider
-   with room. The alternative meets such caps, and needs an exception in SPEC.md and those two rules.
-   It matters: in a rough simulation of lists of 20 with one strong brand, a cap of 4 took a median
-   of 26 weeks with the switch off, 24 with it on, and 16 with the alternative.
+None.
 
 ## Rules that must always hold
 1. The group has exactly the size that I asked for, or every eligible item if there are too few.
@@ -22,8 +15,8 @@
 7. Every entry, exit and deferral is reported once, with a reason that's true.
 8. I can add the package to a new program, on a machine that has never seen it, and the command
    passes.
-9. Nobody enters a category that ends over its cap, unless no outsider is left whose category has
-   room.
+9. While an outsider with room is left, nobody enters a category that ends over its cap, except in
+   place of a member of that category who ranks above every such outsider, with both of them due.
 10. With caps too, the size is exact, ineligible members leave, the turnover limit and minimum stays
     are kept, and whoever replaces a member ranks above it.
 11. If every cap is above the size, the members, reserves and reasons are the same as without caps.
@@ -31,6 +24,7 @@
     category over its cap.
 13. Rebalancing keeps the turnover limit and minimum stays.
 14. If no category would end over its cap without rebalancing, the switch changes nothing.
+15. Rebalancing never replaces a member with an outsider who ranks below it.
 
 ## Other rules
 - Rules with either rank at the size are accepted, though they stop no flicker.

@@ -105,7 +105,7 @@ A category *has room* while the group, as it stands, holds fewer of its items th
 2. Each empty place goes to the best outsider whose category has room. If there's none, the size wins, and the best outsider takes it.
 3. A member is *replaceable* if it isn't protected, and either ranks below the top `size`, or has at least as many items of its category above it as the cap.
 4. An outsider whose category has room may replace only the lowest replaceable member. Any other may replace only the lowest replaceable member of its own category. One of the two must be due, and the outsider's rank must be better by more than the margin.
-5. The outsiders of a category that's over its cap replace nobody while any outsider's category has room.
+5. The outsiders of a category that's over its cap replace nobody while any outsider's category has room. The one exception is an outsider who is due to enter, if the lowest replaceable member of its category is due to leave, and ranks above every outsider with room.
 6. The best outsider that may replace someone does so, with the same reasons as without caps. That repeats up to the turnover limit.
 7. With `rebalance`, the best outsider whose category has room (`rebalanced`) then replaces the lowest unprotected member of all the categories that are over their caps (`category_over_cap`). That repeats until the turnover limit is used up, there's no such outsider or member, or the outsider ranks below the member. Step 6 doesn't start again.
 8. Whoever hasn't moved and is still due is deferred: by the limit if a higher one would have moved them, in step 6 or 7. Otherwise an outsider gets `entry_category_full` if, with no limit, its category would have ended without room, or else `entry_behind_stay`. A member gets `exit_within_stay` if it's protected, or else `exit_no_replacement`.
@@ -150,7 +150,7 @@ These promises carry over, and are proved for every call of `update_with_caps`, 
 - Every entry, exit and deferral is reported exactly once, and nothing else is. Each list is best first, and each report gives the item's rank, or none if it's ineligible.
 
 These are new, and proved too:
-- Nobody enters a category that ends over its cap, unless no outsider is left whose category has room. A member who has just left doesn't count as one.
+- While an outsider with room is left, nobody enters a category that ends over its cap, except in place of a member of that category who ranks above every such outsider, with both of them due. A member who has just left doesn't count as an outsider.
 - The reserves are the best items outside the new group whose categories have room in it, in order, up to `reserve_size`.
 - `over_cap` lists just the categories that end over their caps, once each, with the right count and cap.
 - If every cap is above the size, the `outcome` is exactly what `update` returns.
@@ -169,7 +169,7 @@ These promises don't hold with caps:
 - That the best outsiders enter, from within the top `size`, and the lowest members leave.
 - That a member within the top `size` is never replaced, and that a replacement is put off only by the limit or a minimum stay.
 - That the entrants who fill vacancies are the best ones, and that the reserves are the best items outside the group.
-- That while the ranking holds still, no move is undone and nobody is left waiting. A member can stay past the exit rank for good. One outsider with room, who ranks too low to enter, is enough to hold up all the outsiders of a category that's over its cap.
+- That while the ranking holds still, no move is undone and nobody is left waiting. A member can stay past the exit rank for good. One outsider with room, who ranks too low to enter, can still hold up the outsiders of a category that's over its cap, if it ranks above that category's lowest replaceable member or either of the pair isn't due.
 
 The rest hold with caps, but aren't proved for them. They're under "What's only tested".
 

@@ -9,17 +9,14 @@ import ./tenure { Rules }
 
 part proofs/capped_selection, proofs/loose_caps, proofs/rebalancing
 
-// A category's cap, if it has one, how many of its items the group holds, and how many of them are
-// outsiders.
-pub data Quota { cap: Size?, members: Size = 0, outsiders: Size = 0 }
+// A category's cap, if it has one, and how many of its items the group holds.
+pub data Quota { cap: Size?, members: Size = 0 }
 
 pub fn Quota.has_room(self) -> Bool {
   if @cap is some(cap) { @members < cap } else { true }
 }
 
 pub fn Quota.is_over(self) -> Bool { @cap is some(cap) and @members > cap }
-
-fn Quota.is_open(self) -> Bool { @has_room() and @outsiders > 0 }
 
 // The positions in the ranking of an outsider and the member that it replaced.
 pub data Swap { entrant: Size, leaver: Size }
@@ -34,8 +31,6 @@ pub type Group {
   // These are in the order that they were made.
   pub readonly swaps: List<Swap> = [],
   size: Size,
-  // How many categories have both room and an outsider.
-  open_categories: Size,
 }
   claim every item in @items {
     item.category < @quotas.size
@@ -44,13 +39,8 @@ pub type Group {
   claim every category, quota in @quotas {
     quota.members == @items.count(item => item.category == category and item.verdict.is_in_group())
   }
-  claim every category, quota in @quotas {
-    quota.outsiders
-      == @items.count(item => item.category == category and item.verdict is :stays_out(_))
-  }
   claim every swap in @swaps { swap.entrant < @items.size and swap.leaver < @items.size }
   claim @size == @items.count(item => item.verdict.is_in_group())
-  claim @open_categories == @quotas.count(quota => quota.is_open())
 
 // `standings` and `categories` are in the ranking's order. Each category is an index into `caps`.
 pub fn decide(
@@ -72,7 +62,7 @@ pub fn decide(
     result.has_nothing_to_rebalance()
   }
 
-  claim result.respects_caps()
+  claim result.respects_caps(rules)
   claim result.defers_who_is_due(rules)
   claim if result.has_loose_caps(rules) { result.is_as_uncapped(standings, rules) }
   claim result.is_decided(standings, categories, caps, rules, rebalance)
@@ -114,7 +104,8 @@ fn after_swaps(
   proved require every category in categories { category < caps.size }
 
   claim result.0.is_for(standings, categories, caps) and result.0.keeps_rules(standings, rules)
-  claim result.0.swaps_are_fair(rules) and result.0.respects_caps() and result.0.has_no_deferrals()
+  claim result.0.swaps_are_fair(rules) and result.0.respects_caps(rules)
+  claim result.0.has_no_deferrals()
   claim result.1.is_like(result.0) and result.1.swaps_are_fair(rules)
   claim result.1.swaps.size <= rules.size
   claim if result.0.has_loose_caps(rules) {
@@ -169,13 +160,10 @@ fn Group.after_shrinking(
     if verdict.is_in_group() {
       quotas[category].members += 1
       size += 1
-    } else if verdict is :stays_out(_) {
-      quotas[category].outsiders += 1
     }
   }
 
-  open_categories = quotas.count(quota => quota.is_open())
-  Group { items, quotas, size, open_categories }
+  Group { items, quotas, size }
 }
 
 fn before_filling(uncapped: Verdict) -> Verdict {
@@ -224,12 +212,7 @@ fn Group.enter(edit self, at: Size, reason: EntryReason) {
 
   @items[at].verdict = :enters(reason)
   @size += 1
-
-  edit quota = @quotas[@items[at].category]
-  was_open = quota.is_open()
-  quota.members += 1
-  quota.outsiders -= 1
-  if was_open and not quota.is_open() { @open_categories -= 1 }
+  @quotas[@items[at].category].members += 1
 }
 
 fn Group.leave(edit self, at: Size, reason: ExitReason) {
@@ -237,11 +220,7 @@ fn Group.leave(edit self, at: Size, reason: ExitReason) {
 
   @items[at].verdict = :leaves(reason)
   @size -= 1
-
-  edit quota = @quotas[@items[at].category]
-  was_open = quota.is_open()
-  quota.members -= 1
-  if quota.is_open() and not was_open { @open_categories += 1 }
+  @quotas[@items[at].category].members -= 1
 }
 
 fn Group.fill(edit self, rules: Rules) {
@@ -251,7 +230,7 @@ fn Group.fill(edit self, rules: Rules) {
     and old @size <= rules.size
     and every item in old @items { item.verdict is not :enters(_) }
 
-  claim @is_like(old self) and @is_before_swaps() and @respects_caps()
+  claim @is_like(old self) and @is_before_swaps() and @respects_caps(rules)
   claim if is_loose { @is_filled_to(@items.size, old self, rules) }
   claim @leavers() == (old self).leavers()
   claim if (old self).keeps_protected() { @keeps_protected() }
@@ -296,12 +275,12 @@ fn Group.fill(edit self, rules: Rules) {
 
 // Has the best outsider that may replace someone do so, up to the turnover limit.
 //
-// An outsider only needs one turn. The lowest replaceable member only gets better, overall and in
-// each category. A category only gains room when the lowest of all was its own, so an outsider who
-// couldn't replace that member can't replace the next lowest either.
+// The lowest replaceable member only gets better, overall and in each category, so an outsider who
+// can't replace that member never will. The best outsider with room only gets worse, since a
+// category gains room by losing a member that its own better outsiders would have replaced first.
 fn Group.make_swaps(edit self, limit: Size, rules: Rules) {
   proved require rules.entry_rank <= rules.size <= rules.exit_rank
-  proved require @is_before_swaps() and @respects_caps()
+  proved require @is_before_swaps() and @respects_caps(rules)
 
   spec is_loose = (old self).is_at_stage(rules)
   spec due = (old self).swaps_due(rules)
@@ -310,41 +289,57 @@ fn Group.make_swaps(edit self, limit: Size, rules: Rules) {
   claim if is_loose { @is_at_stage(rules) and @swaps.size == min(due, limit) }
 
   var line = Line.of(self), replaceable = @replaceable_members(rules)
+  var best_with_room = @next_with_room(0)
   while @swaps.size < limit {
     invariant @comes_from(old self, rules) and @swaps.size <= limit
+    decreases (limit - @swaps.size, line.called.size)
 
-    // The two lists only ever offer an outsider and a member who may be swapped.
-    invariant line.suits(self) and replaceable.suits(self)
-    invariant if is_loose {
-      @is_at_stage(rules)
-        and @swaps_due(rules) == due
-        and replaceable.is_complete(self, rules)
-        and (@swaps.size == due or line.lists_from(0, self))
-    }
+    entrant = line.next() else break
+    if not @is_outsider(entrant) { continue }
 
-    decreases (limit - @swaps.size, line.waiting.size)
-
-    proof if is_loose { swap_is_due(self, none, none, rules) }
-    entrant = line.next(self) else break
-    lowest = replaceable.lowest_for(entrant, self, rules)
-    proof if is_loose { swap_is_due(self, entrant, lowest, rules) }
-    leaver = lowest else continue
+    leaver = replaceable.lowest_for(entrant, self, rules) else continue
     if not may_replace(entrant, leaver, rules) { continue }
+    if @is_held_up(entrant, leaver, best_with_room, rules) { continue }
 
-    was_any_open = @open_categories > 0
-    spec before = self
     @swap(entrant, leaver, rules)
-    proof if is_loose { swap_ends_stage(self, before, entrant, leaver, rules) }
+    line.call(entrant, self)
+    line.call(leaver, self)
 
-    // Once no outsider has room, every swap is within a category, so the line restarts only once.
-    if was_any_open and @open_categories == 0 {
-      line = Line.of(self)
-    } else if not @quota_at(leaver).is_over() {
-      line.release(self, @items[leaver].category)
+    // Once an outsider with room has entered, a category may no longer be held up: if it has a
+    // member above the next such outsider, or if there's no next one.
+    if entrant == best_with_room {
+      best_with_room = @next_with_room(entrant)
+      first = if best_with_room < @items.size { entrant } else { 0 }
+      for at in first..best_with_room { line.call(at, self) }
     }
   }
+}
 
-  proof if is_loose { swap_is_due(self, none, none, rules) }
+// Returns the position of the first outsider from `first` on whose category has room, or the number
+// of items if there's none.
+fn Group.next_with_room(self, first: Size) -> Size {
+  for at in first..@items.size {
+    if @is_outsider(at) and @quota_at(at).has_room() { return at }
+  }
+
+  @items.size
+}
+
+// A category that's over its cap leaves its places to the outsiders with room, while there are any.
+// The exception is for two items that are both due, if none of those outsiders is above the member.
+fn Group.is_held_up(
+  self,
+  outsider: Size,
+  member: Size,
+  best_with_room: Size,
+  rules: Rules,
+) -> Bool {
+  require outsider < @items.size
+
+  are_both_due = outsider + 1 <= rules.entry_rank and member + 1 > rules.exit_rank
+  @quota_at(outsider).is_over()
+    and best_with_room < @items.size
+    and not (are_both_due and member < best_with_room)
 }
 
 fn Group.swap(edit self, entrant: Size, leaver: Size, rules: Rules) {
@@ -354,16 +349,13 @@ fn Group.swap(edit self, entrant: Size, leaver: Size, rules: Rules) {
   proved require @items[leaver].standing == :replaceable
   proved require @quota_at(entrant).has_room()
     or @items[entrant].category == @items[leaver].category
-  proved require @open_categories == 0 or not @quota_at(entrant).is_over()
   proved require may_replace(entrant, leaver, rules)
 
   claim @swaps.size == old @swaps.size + 1
   claim @has_swapped(old self, entrant, leaver, rules)
   claim @leavers() == (old self).leavers() + 1
   claim if (old self).swaps_are_fair(rules) { @swaps_are_fair(rules) }
-  claim if (old self).respects_caps() { @respects_caps() }
 
-  proof open_means_room(self)
   has_reached = entrant + 1 <= rules.entry_rank
   @leave(leaver, if leaver + 1 > rules.exit_rank { :past_exit_rank } else { :displaced })
   @enter(entrant, if has_reached { :reached_entry_rank } else { :best_outsider })
@@ -377,73 +369,34 @@ fn may_replace(outsider: Size, member: Size, rules: Rules) -> Bool {
   is_either_due and member - outsider > margin
 }
 
-// The positions of the outsiders who haven't had their turn.
+// The positions of the outsiders. Only the best of each category needs a turn, since it may replace
+// someone if any of the others may.
 type Line {
-  // The best is last.
-  waiting: List<Size>,
-  // For each category, those who were passed over because it was over its cap. The best is first.
-  held_back: List<List<Size>>,
+  // The best is last in each list.
+  by_category: List<List<Size>>,
+  // Those who have a turn coming. One may be here twice, or have entered since it was called.
+  called: Heap<Size>,
 }
 
 fn Line.of(group: Group) -> Line {
-  claim result.suits(group) and result.lists_from(0, group)
-
-  var waiting = List<Size>()
-  for at in reverse 0..group.items.size {
-    invariant every i in waiting { at <= i < group.items.size }
-    invariant every i, item in group.items {
-      waiting.count(other => other == i) == Int(i >= at and item.verdict is :stays_out(_))
-    }
-
-    if group.is_outsider(at) { waiting.push(at) }
+  var by_category = List.filled(group.quotas.size, List<Size>())
+  for at, item in reverse group.items {
+    if item.verdict is :stays_out(_) { by_category[item.category].push(at) }
   }
 
-  Line { waiting, held_back: List.filled(group.quotas.size, List<Size>()) }
+  best = by_category.filter_map(outsiders => outsiders.last())
+  Line { by_category, called: Heap.of(best, ranks_above) }
 }
 
-// A category that's over its cap gets no turn while any outsider's category has room.
-fn Line.next(edit self, group: Group) -> Size? {
-  proved require @suits(group)
+fn Line.next(edit self) -> Size? { @called.pop(ranks_above) }
 
-  claim @suits(group)
-  claim if result is some(at) {
-    at < group.items.size
-      and group.is_outsider(at)
-      and @turns(at, group.items[at].category) == 0
-      and (group.open_categories == 0 or not group.quota_at(at).is_over())
-  }
-
-  claim result is none or @waiting.size < old @waiting.size
-
-  claim if group.has_room_everywhere() and (old self).lists_from(0, group) {
-    group.is_best(result) and if result is some(at) { @lists_from(at + 1, group) } else { true }
-  }
-
-  while @waiting.pop() is some(at) {
-    invariant if group.has_room_everywhere() { identical(self, old self) }
-    invariant @suits(group)
-
-    if group.open_categories == 0 or not group.quota_at(at).is_over() { return at }
-    @held_back[group.items[at].category].push(at)
-  }
-
-  none
+// Gives a turn to the best outsider that has the same category as the item at this position.
+fn Line.call(edit self, at: Size, group: Group) {
+  outsider = group.last_unmoved(edit @by_category[group.items[at].category]) else return
+  @called.push(outsider, ranks_above)
 }
 
-// Those who were held back rank above everyone who's still waiting, so they go next. `group` is
-// just for the claims.
-fn Line.release(edit self, group: Group, category: Size) {
-  proved require @suits(group) and category < group.quotas.size
-
-  claim @suits(group)
-  claim if (old self).lists_from(0, group) { @lists_from(0, group) }
-
-  while @held_back[category].pop() is some(at) {
-    invariant @suits(group)
-
-    @waiting.push(at)
-  }
-}
+fn ranks_above(at: Size, other: Size) -> Bool { at < other }
 
 // The positions of the members who may be replaced, with the lowest last in each list.
 data Replaceable { all: List<Size>, by_category: List<List<Size>> }

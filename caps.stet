@@ -98,9 +98,10 @@ pub fn update_with_caps<Id: Owned + Key + Copy, Category: Owned + Key + Copy>(
     has_nothing_to_rebalance(result.outcome, ranking, members, rules, categories, caps)
   }
 
-  // Nobody enters a category that ends over its cap, unless no outsider is left who has room.
+  // While an outsider with room is left, nobody enters a category that ends over its cap, except in
+  // place of a member of that category who ranks above every such outsider, with both of them due.
   claim if succeeds {
-    respects_caps(result.outcome, ranking, members, categories, caps)
+    respects_caps(result.outcome, result.replacements, ranking, members, rules, categories, caps)
   }
 
   // The reserves are the best items outside the new group whose categories have room in it.
@@ -147,7 +148,9 @@ pub fn update_with_caps<Id: Owned + Key + Copy, Category: Owned + Key + Copy>(
   prove matches_group(outcome, ranking, members, rules, group)
   proof rules_carry_over(outcome, ranking, members, rules, group, standings)
   proof swaps_carry_over(outcome, replacements, ranking, members, rules, group)
-  proof caps_carry_over(outcome, ranking, members, rules, categories, caps, names, group)
+  proof caps_carry_over(
+    outcome, replacements, ranking, members, rules, categories, caps, names, group,
+  )
   proof over_cap_carries_over(over_cap, outcome.members, ranking, categories, caps, names, group)
   proof reserves_carry_over(outcome.members, ranking, categories, caps, names, group)
   proof reserves_are_the_same(outcome.members, ranking, group)
@@ -174,7 +177,7 @@ fn group_for<Id: Owned + Key + Copy, Category: Owned + Key + Copy>(
   claim result.0.all_distinct(name => name)
   claim every at, item in result.1.items { item.standing == standings[at] }
   claim result.1.keeps_rules(standings, rules)
-  claim result.1.swaps_are_allowed() and result.1.respects_caps()
+  claim result.1.swaps_are_allowed() and result.1.respects_caps(rules)
   claim caps.rebalance or result.1.swaps_are_fair(rules)
   claim if caps.rebalance and result.1.swaps.size < rules.turnover_limit {
     result.1.has_nothing_to_rebalance()
@@ -382,20 +385,29 @@ spec fn is_over<Id: Owned + Key, Category: Owned + Key>(
 
 spec fn respects_caps<Id: Owned + Key, Category: Owned + Key>(
   outcome: Outcome<Id>,
+  pairs: [Replacement<Id>],
   ranking: [Id],
   members: [Member<Id>],
+  rules: Rules,
   categories: Map<Id, Category>,
   caps: Caps<Category>,
 ) -> Bool {
   opaque
 
-  every entrant in ranking {
-    every outsider in ranking {
+  every i, entrant in ranking {
+    every j, outsider in ranking {
       if enters(entrant, members, outcome)
+          and is_over(categories.get(entrant), outcome.members, categories, caps)
           and not is_in(members, outsider)
           and not is_in(outcome.members, outsider)
           and has_room(categories.get(outsider), outcome.members, categories, caps) {
-        not is_over(categories.get(entrant), outcome.members, categories, caps)
+        any at, leaver in ranking {
+          (any pair in pairs { pair.entrant == entrant and pair.leaver == leaver })
+            and categories.get(leaver) == categories.get(entrant)
+            and at < j
+            and is_due(false, i + 1, rules)
+            and is_due(true, at + 1, rules)
+        }
       }
     }
   }

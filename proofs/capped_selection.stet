@@ -53,7 +53,24 @@ pub spec fn Group.no_entrant_is_over(self) -> Bool {
   }
 }
 
-pub spec fn Group.respects_caps(self) -> Bool { @no_entrant_is_over() or @no_outsider_has_room() }
+// While an outsider has room, whoever enters a category that's over its cap does so in a due swap.
+pub spec fn Group.respects_caps(self, rules: Rules) -> Bool {
+  every i, entrant in @items {
+    every j, outsider in @items {
+      if entrant.verdict is :enters(_)
+          and @quotas[entrant.category].is_over()
+          and outsider.verdict is :stays_out(_)
+          and @quotas[outsider.category].has_room() {
+        any swap in @swaps {
+          swap.entrant == i
+            and i < rules.entry_rank
+            and rules.exit_rank <= swap.leaver < j
+            and @items[swap.leaver].category == entrant.category
+        }
+      }
+    }
+  }
+}
 
 // Each swap is allowed and has been made, nobody is in two, and nobody else has been replaced.
 pub spec fn Group.swaps_are_fair(self, rules: Rules) -> Bool {
@@ -109,28 +126,7 @@ spec fn Group.comes_from(self, filled: Group, rules: Rules) -> Bool {
     and (not filled.keeps_protected() or @keeps_protected())
     and @has_no_deferrals()
     and @swaps_are_fair(rules)
-    and @respects_caps()
-}
-
-// Everyone in the line is an outsider, and is there once.
-spec fn Line.suits(self, group: Group) -> Bool {
-  @held_back.size == group.quotas.size
-    and (every at in @waiting { at < group.items.size })
-    and (every category, held in @held_back {
-      every at in held {
-        at < group.items.size and group.items[at].category == category
-      }
-    })
-    and every at, item in group.items {
-      @turns(at, item.category) <= Int(item.verdict is :stays_out(_))
-    }
-}
-
-// How many times a position is in the line, given its category.
-spec fn Line.turns(self, at: Int, category: Int) -> Int {
-  require 0 <= category < @held_back.size
-
-  @waiting.count(other => other == at) + @held_back[category].count(other => other == at)
+    and @respects_caps(rules)
 }
 
 spec fn Replaceable.suits(self, group: Group) -> Bool {
@@ -145,10 +141,6 @@ spec fn Replaceable.suits(self, group: Group) -> Bool {
           and group.items[at].category == category
       }
     }
-}
-
-proof fn open_means_room(group: Group) {
-  claim (group.open_categories == 0) == group.no_outsider_has_room()
 }
 
 proof fn verdicts_add_up(items: [Item]) {

@@ -142,6 +142,7 @@ proof fn quotas_match<Id: Owned + Key, Category: Owned + Key>(
 
 proof fn caps_carry_over<Id: Owned + Key, Category: Owned + Key>(
   outcome: Outcome<Id>,
+  pairs: [Replacement<Id>],
   ranking: [Id],
   members: [Member<Id>],
   rules: Rules,
@@ -150,11 +151,11 @@ proof fn caps_carry_over<Id: Owned + Key, Category: Owned + Key>(
   names: [Category?],
   group: Group,
 ) {
-  require matches_group(outcome, ranking, members, rules, group) and group.respects_caps()
-  require holds_just(outcome.members, ranking, group)
+  require matches_group(outcome, ranking, members, rules, group) and group.respects_caps(rules)
+  require holds_just(outcome.members, ranking, group) and names_swaps(pairs, ranking, group)
   require numbers_match(ranking, categories, caps, names, group)
 
-  claim respects_caps(outcome, ranking, members, categories, caps)
+  claim respects_caps(outcome, pairs, ranking, members, rules, categories, caps)
   claim if group.has_nothing_to_rebalance() {
     has_nothing_to_rebalance(outcome, ranking, members, rules, categories, caps)
   }

@@ -68,17 +68,6 @@ spec fn Group.is_filled_to(self, done: Int, before: Group, rules: Rules) -> Bool
     }
 }
 
-// Nobody is held back, and every outsider from position `first` on is waiting, in order.
-spec fn Line.lists_from(self, first: Int, group: Group) -> Bool {
-  (every held in @held_back { held.is_empty() })
-    and (every i, at in @waiting {
-      every j in 0..i { @waiting[j] > at }
-    })
-    and every at, item in group.items {
-      if at >= first and item.verdict is :stays_out(_) { @waiting.has(at) }
-    }
-}
-
 // Every member who may make way is listed, in order, and nobody within the size is.
 spec fn Replaceable.is_complete(self, group: Group, rules: Rules) -> Bool {
   (every i, at in @all {

@@ -205,9 +205,19 @@ test "a category that's over its cap gets its turn once the last outsider with r
 }
 
 test "an outsider with room holds up a category that's over its cap, though it can't enter itself" {
-  expect report(capped("a1 a2 a3 a4 b1 a5 a6 c1", serving("a2 a3 b1 a6"))) == [
+  expect report(capped("a1 a2 a3 a4 b1 a5 c1 a6", serving("a2 a3 b1 a6"))) == [
     "group: a2 (6), a3 (6), b1 (6), a6 (6)",
     "deferrals: a1 entry_category_full, a6 exit_no_replacement",
+    "reserves: c1",
+    "over cap: a 3/2",
+  ]
+
+  // One rank lower, it's behind the member.
+  expect report(capped("a1 a2 a3 a4 b1 a5 a6 c1", serving("a2 a3 b1 a6"))) == [
+    "group: a1 (1), a2 (6), a3 (6), b1 (6)",
+    "entries: a1 reached_entry_rank",
+    "exits: a6 past_exit_rank",
+    "replacements: a1 for a6",
     "reserves: c1",
     "over cap: a 3/2",
   ]
