@@ -1,0 +1,32 @@
+// Whether an outsider is told that a minimum stay or a cap keeps it out. As in caps.tests, an
+// item's letter is its category.
+import tenure { Rules }
+
+import ./caps { either_way, serving, three }
+
+test "an outsider whose category is full is behind a stay, if it would enter without stays" {
+  rules = Rules { ..three, size: 4, entry_rank: 3, exit_rank: 5, turnover_limit: 1 }
+  ranking = "a1 a2 b1 c1 d1 e1 a3"
+  expect either_way(ranking, serving("a1 b1 c1") + serving("a3", 1), rules) == [
+    "group: a1 (6), b1 (6), c1 (6), a3 (2)",
+    "deferrals: a2 entry_behind_stay, a3 exit_within_stay",
+    "reserves: d1, e1",
+  ]
+
+  frozen = Rules { ..rules, turnover_limit: 0 }
+  expect either_way(ranking, serving("e1 b1 c1") + serving("a3", 1), frozen) == [
+    "group: b1 (6), c1 (6), e1 (6), a3 (2)",
+    "deferrals: a1 entry_over_limit, a2 entry_behind_stay, e1 exit_over_limit, a3 exit_within_stay",
+    "reserves: a1, a2",
+  ]
+}
+
+test "an outsider whose category has room is told that it's full, if it would be without stays" {
+  rules = Rules { ..three, size: 2, entry_rank: 2, exit_rank: 3 }
+  expect either_way("a1 a2 b1 c1 d1", serving("c1 d1", 1), rules, cap: 1) == [
+    "group: c1 (2), d1 (2)",
+    "deferrals: a1 entry_behind_stay, a2 entry_category_full, "
+      + "c1 exit_within_stay, d1 exit_within_stay",
+    "reserves: a1, a2",
+  ]
+}
