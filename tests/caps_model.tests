@@ -150,13 +150,19 @@ fn Week.moves(self, turnover_limit: Int) -> Moves {
   moves
 }
 
-fn Week.deferral(self, id: Int, group: [Int], unlimited: [Int]) -> DeferralReason? {
+fn Week.deferral(
+  self,
+  id: Int,
+  group: [Int],
+  unlimited: [Int],
+  no_stays: [Int],
+) -> DeferralReason? {
   if @was_member(id) and group.has(id) and @rank(id) > @rules.exit_rank {
     if not unlimited.has(id) { return :exit_over_limit }
     if @is_protected(id) { :exit_within_stay } else { :exit_no_replacement }
   } else if not @was_member(id) and not group.has(id) and @rank(id) <= @rules.entry_rank {
     if unlimited.has(id) { return :entry_over_limit }
-    if @has_room(id, unlimited) { :entry_behind_stay } else { :entry_category_full }
+    if no_stays.has(id) { :entry_behind_stay } else { :entry_category_full }
   } else {
     none
   }
@@ -166,6 +172,7 @@ fn Week.expected(self) -> CappedOutcome<Int, Int> {
   moves = @moves(@rules.turnover_limit)
   group = @ranking.filter(id => moves.group.has(id))
   unlimited = @moves(@ranking.size).group
+  no_stays = Week { ..self, rules: Rules { ..@rules, minimum_stay: 0 } }.moves(@ranking.size).group
   ineligible = @members.filter(member => not @ranking.has(member.id))
   outcome = Outcome<Int> {
     members: group.map(id => Member { id, served: @served(id) + 1 }),
@@ -176,7 +183,7 @@ fn Week.expected(self) -> CappedOutcome<Int, Int> {
     exits: moves.exits.sorted_by(exit => @rank(exit.id))
       + ineligible.map(member => Exit<Int> { id: member.id, rank: none, reason: :ineligible }),
     deferrals: @ranking.filter_map(id => {
-      some(Deferral { id, rank: @rank(id), reason: try @deferral(id, group, unlimited) })
+      some(Deferral { id, rank: @rank(id), reason: try @deferral(id, group, unlimited, no_stays) })
     }),
   }
 
@@ -344,18 +351,28 @@ test "while an outsider has room, a category that ends over its cap only trades 
   }
 }
 
-// This reason is what's left when no other fits, so it could be given where it isn't true.
-test "an outsider is only said to be behind a stay if one holds a place" (seed: u64) {
+// Each reason is tried by lifting what it blames, and making the same call again.
+test "an outsider is told that a stay or a cap keeps it out just when that's so" (seed: u64) {
   rebalance = each(false, true)
   var rng = random.new(seed)
-  for _ in 0..100 {
-    var week = random_week(edit rng, 16)
-    week.caps.rebalance = rebalance
-    outcome = week.update().outcome
-    if outcome.deferrals.any(deferral => deferral.reason == :entry_behind_stay) {
-      expect outcome.members.any(member => {
-        week.is_protected(member.id) and week.rank(member.id) > week.rules.size
-      })
+  for _ in 0..50 {
+    for drawn in [random_week(edit rng, 16), week_to_hold_up(edit rng)] {
+      week = if rebalance { drawn.switched_on() } else { drawn }
+      no_limit = Rules { ..week.rules, turnover_limit: week.ranking.size }
+      unlimited = Week { ..week, rules: no_limit }.update().outcome
+      no_stays = Week { ..week, rules: Rules { ..no_limit, minimum_stay: 0 } }.update().outcome
+      outcome = week.update().outcome
+      for deferral in outcome.deferrals.filter(deferral => not week.was_member(deferral.id)) {
+        if unlimited.entries.any(entry => entry.id == deferral.id) {
+          expect deferral.reason == :entry_over_limit
+        } else if no_stays.entries.any(entry => entry.id == deferral.id) {
+          expect deferral.reason == :entry_behind_stay
+          expect outcome.members.any(member => week.is_protected(member.id))
+        } else {
+          expect deferral.reason == :entry_category_full
+          expect not week.has_room(deferral.id, no_stays.members.map(member => member.id))
+        }
+      }
     }
   }
 }
