@@ -25,6 +25,8 @@ None.
 13. Rebalancing keeps the turnover limit and minimum stays.
 14. If no category would end over its cap without rebalancing, the switch changes nothing.
 15. Rebalancing never replaces a member with an outsider who ranks below it.
+16. An outsider is told that a minimum stay holds its place only if it would have entered with no
+    stays and no limit. It's told that its category is full only if it wouldn't.
 
 ## Other rules
 - Rules with either rank at the size are accepted, though they stop no flicker.

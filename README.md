@@ -108,7 +108,7 @@ A category *has room* while the group, as it stands, holds fewer of its items th
 5. The outsiders of a category that's over its cap replace nobody while any outsider's category has room. The one exception is an outsider who is due to enter, if the lowest replaceable member of its category is due to leave, and ranks above every outsider with room.
 6. The best outsider that may replace someone does so, with the same reasons as without caps. That repeats up to the turnover limit.
 7. With `rebalance`, the best outsider whose category has room (`rebalanced`) then replaces the lowest unprotected member of all the categories that are over their caps (`category_over_cap`). That repeats until the turnover limit is used up, there's no such outsider or member, or the outsider ranks below the member. Step 6 doesn't start again.
-8. Whoever hasn't moved and is still due is deferred: by the limit if a higher one would have moved them, in step 6 or 7. Otherwise an outsider gets `entry_category_full` if, with no limit, its category would have ended without room, or else `entry_behind_stay`. A member gets `exit_within_stay` if it's protected, or else `exit_no_replacement`.
+8. Whoever hasn't moved and is still due is deferred: by the limit if a higher one would have moved them, in step 6 or 7. Otherwise an outsider gets `entry_behind_stay` if the same call, with no turnover limit and a `minimum_stay` of 0, would have let it in, or else `entry_category_full`. A member gets `exit_within_stay` if it's protected, or else `exit_no_replacement`.
 9. The reserves skip items whose category has no room in the new group, so any one of them can take any place. Two of them together may not fit.
 
 `update` never gives `rebalanced`, `category_over_cap`, `entry_category_full` or `exit_no_replacement`, but a `match` on a reason has to cover them.
@@ -185,7 +185,7 @@ The rest hold with caps, but aren't proved for them. They're under "What's only 
 - Other kinds of id: tuples, variants, optionals, lists of bytes, u64 and a second record.
 - With caps, that the moves are just the ones that the steps call for: who leaves a shrinking group, who fills a place, and who replaces whom, in what order. That includes making the replacements that step 6 calls for at all, and, without `rebalance`, making none if nobody is due.
 - With caps, a record as an id, and an optional as a category.
-- With caps, that each reason is the one that the steps give. An outsider who gets `entry_behind_stay` may still find its category full when the stay ends.
+- With caps, that each reason is the one that the steps give. That includes which of `entry_behind_stay` and `entry_category_full` an outsider gets.
 - With caps, the order of `over_cap` and of the ineligible exits.
 - With caps, over a run of updates: that the members are never refused, that a new member serves its whole minimum stay, and that the group stops changing while the ranking holds still.
 

@@ -67,8 +67,10 @@ pub fn decide(
   claim if result.has_loose_caps(rules) { result.is_as_uncapped(standings, rules) }
   claim result.is_decided(standings, categories, caps, rules, rebalance)
 
-  // A deferral's reason depends on what would have happened with no limit.
+  // A deferral's reason depends on what would have happened with no limit, and with no stays
+  // either.
   var (group, unlimited) = after_swaps(standings, categories, caps, rules)
+  no_stays = without_stays(standings, categories, caps, rules)
   spec swapped = group
 
   // A swap puts no category over its cap, so if none is over now, none would be with no limit.
@@ -79,14 +81,14 @@ pub fn decide(
   }
 
   spec limited = group
-  group.add_deferrals(unlimited, rules)
-  proof deferrals_move_nobody(group, limited, unlimited, rules)
+  group.add_deferrals(unlimited, no_stays, rules)
+  proof deferrals_move_nobody(group, limited, unlimited, no_stays, rules)
   proof if rebalance and swapped.is_over_a_cap() {
-    rebalancing_relieves(group, limited, unlimited, swapped, rules)
+    rebalancing_relieves(group, limited, unlimited, no_stays, swapped, rules)
   }
 
   prove if group.has_loose_caps(rules) { group.is_as_uncapped(standings, rules) } by {
-    deferrals_are_the_same(group, limited, unlimited, standings, rules)
+    deferrals_are_the_same(group, limited, unlimited, no_stays, standings, rules)
   }
 
   group
@@ -122,6 +124,27 @@ fn after_swaps(
   unlimited.make_swaps(rules.size, rules)
   group.make_swaps(rules.turnover_limit, rules)
   (group, unlimited)
+}
+
+// Returns the group as it would be with no turnover limit, and no member protected.
+//
+// Rebalancing would let in nobody who's due. An outsider who is due and has room could still
+// replace a member below the size, so the swaps don't end while there is one.
+fn without_stays(standings: [Standing], categories: [Size], caps: [Size?], rules: Rules) -> Group {
+  proved require rules.entry_rank <= rules.size <= rules.exit_rank
+  proved require categories.size == standings.size
+  proved require every category in categories { category < caps.size }
+
+  claim result.items.size == standings.size
+
+  var group = Group.after_shrinking(standings.map(unprotected), categories, caps, rules)
+  group.fill(rules)
+  group.make_swaps(rules.size, rules)
+  group
+}
+
+fn unprotected(standing: Standing) -> Standing {
+  if standing == :protected { :replaceable } else { standing }
 }
 
 fn Group.after_shrinking(
@@ -505,40 +528,47 @@ fn Group.is_spare(self, at: Size) -> Bool {
 }
 
 // Gives a reason to each item that's still due to move.
-fn Group.add_deferrals(edit self, unlimited: Group, rules: Rules) {
-  proved require unlimited.items.size == @items.size and @has_no_deferrals()
+fn Group.add_deferrals(edit self, unlimited: Group, no_stays: Group, rules: Rules) {
+  proved require unlimited.items.size == no_stays.items.size == @items.size and @has_no_deferrals()
 
   claim @is_like(old self) and @quotas == old @quotas and @swaps == old @swaps
   claim @size == old @size and @leavers() == (old self).leavers()
   claim every at, item in @items {
-    item.verdict == with_deferral((old @items)[at].verdict, at, unlimited, rules)
+    item.verdict == with_deferral((old @items)[at].verdict, at, unlimited, no_stays, rules)
   }
 
   for at in 0..@items.size {
     invariant every i, item in @items {
       before = (old @items)[i].verdict
-      item.verdict == if i < at { with_deferral(before, i, unlimited, rules) } else { before }
+      item.verdict
+        == if i < at { with_deferral(before, i, unlimited, no_stays, rules) } else { before }
     }
 
-    @items[at].verdict = with_deferral(@items[at].verdict, at, unlimited, rules)
+    @items[at].verdict = with_deferral(@items[at].verdict, at, unlimited, no_stays, rules)
   }
 }
 
-fn with_deferral(verdict: Verdict, at: Size, unlimited: Group, rules: Rules) -> Verdict {
-  require at < unlimited.items.size
+fn with_deferral(
+  verdict: Verdict,
+  at: Size,
+  unlimited: Group,
+  no_stays: Group,
+  rules: Rules,
+) -> Verdict {
+  require at < unlimited.items.size and at < no_stays.items.size
 
   match verdict {
-    :stays_out(_) if at + 1 <= rules.entry_rank => :stays_out(why_not_in(at, unlimited))
+    :stays_out(_) if at + 1 <= rules.entry_rank => :stays_out(why_not_in(at, unlimited, no_stays))
     :stays_in(_) if at + 1 > rules.exit_rank => :stays_in(why_not_out(at, unlimited))
     else => verdict
   }
 }
 
-fn why_not_in(at: Size, unlimited: Group) -> DeferralReason {
-  require at < unlimited.items.size
+fn why_not_in(at: Size, unlimited: Group, no_stays: Group) -> DeferralReason {
+  require at < unlimited.items.size and at < no_stays.items.size
 
   if unlimited.has_moved(at) { return :entry_over_limit }
-  if unlimited.quota_at(at).has_room() { :entry_behind_stay } else { :entry_category_full }
+  if no_stays.has_moved(at) { :entry_behind_stay } else { :entry_category_full }
 }
 
 fn why_not_out(at: Size, unlimited: Group) -> DeferralReason {

@@ -200,6 +200,7 @@ proof fn deferrals_are_the_same(
   group: Group,
   limited: Group,
   unlimited: Group,
+  no_stays: Group,
   standings: [Standing],
   rules: Rules,
 ) {
@@ -207,7 +208,7 @@ proof fn deferrals_are_the_same(
   require limited.is_at_last_stage(rules.turnover_limit, standings, rules)
   require unlimited.is_at_last_stage(rules.size, standings, rules)
   require group.quotas == limited.quotas and every at, item in group.items {
-    item.verdict == with_deferral(limited.items[at].verdict, at, unlimited, rules)
+    item.verdict == with_deferral(limited.items[at].verdict, at, unlimited, no_stays, rules)
   }
 
   claim group.is_as_uncapped(standings, rules)

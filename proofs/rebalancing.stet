@@ -56,8 +56,14 @@ pub spec fn Group.has_nothing_to_rebalance(self) -> Bool {
   }
 }
 
-proof fn deferrals_move_nobody(group: Group, limited: Group, unlimited: Group, rules: Rules) {
-  require group.is_deferred(limited, unlimited, rules)
+proof fn deferrals_move_nobody(
+  group: Group,
+  limited: Group,
+  unlimited: Group,
+  no_stays: Group,
+  rules: Rules,
+) {
+  require group.is_deferred(limited, unlimited, no_stays, rules)
 
   claim if limited.has_nothing_to_rebalance() or not limited.is_over_a_cap() {
     group.has_nothing_to_rebalance()
@@ -84,22 +90,29 @@ pub spec fn Group.is_decided(
   if not (every category in categories { category < caps.size }) { return false }
 
   if not (after_swaps(standings, categories, caps, rules) returns _) { return false }
+  if not (without_stays(standings, categories, caps, rules) returns _) { return false }
 
   (limited, unlimited) = after_swaps(standings, categories, caps, rules)
   if rebalance and limited.is_over_a_cap() { return @only_relieves(limited) }
-  @is_deferred(limited, unlimited, rules)
+  @is_deferred(limited, unlimited, without_stays(standings, categories, caps, rules), rules)
 }
 
 // Deferrals have been added to the limited group, and nothing else has changed.
-spec fn Group.is_deferred(self, limited: Group, unlimited: Group, rules: Rules) -> Bool {
+spec fn Group.is_deferred(
+  self,
+  limited: Group,
+  unlimited: Group,
+  no_stays: Group,
+  rules: Rules,
+) -> Bool {
   opaque
 
   @is_like(limited)
-    and unlimited.items.size == limited.items.size
+    and unlimited.items.size == no_stays.items.size == limited.items.size
     and @quotas == limited.quotas
     and @swaps == limited.swaps
     and every at, item in @items {
-      item.verdict == with_deferral(limited.items[at].verdict, at, unlimited, rules)
+      item.verdict == with_deferral(limited.items[at].verdict, at, unlimited, no_stays, rules)
     }
 }
 
@@ -122,10 +135,11 @@ proof fn rebalancing_relieves(
   group: Group,
   limited: Group,
   unlimited: Group,
+  no_stays: Group,
   swapped: Group,
   rules: Rules,
 ) {
-  require group.is_deferred(limited, unlimited, rules)
+  require group.is_deferred(limited, unlimited, no_stays, rules)
   require limited.is_rebalanced(swapped) and swapped.swaps.is_prefix_of(limited.swaps)
 
   claim group.only_relieves(swapped)
@@ -146,15 +160,23 @@ pub proof fn switch_only_relieves(
   claim off.is_over_a_cap() or (on.verdicts() == off.verdicts() and on.swaps == off.swaps)
 
   (limited, unlimited) = after_swaps(standings, categories, caps, rules)
-  deferrals_compare(on, off, limited, unlimited, rules)
+  no_stays = without_stays(standings, categories, caps, rules)
+  deferrals_compare(on, off, limited, unlimited, no_stays, rules)
 }
 
-proof fn deferrals_compare(on: Group, off: Group, limited: Group, unlimited: Group, rules: Rules) {
-  require off.is_deferred(limited, unlimited, rules)
+proof fn deferrals_compare(
+  on: Group,
+  off: Group,
+  limited: Group,
+  unlimited: Group,
+  no_stays: Group,
+  rules: Rules,
+) {
+  require off.is_deferred(limited, unlimited, no_stays, rules)
 
   claim off.is_over_a_cap() == limited.is_over_a_cap()
   claim if on.only_relieves(limited) { on.only_relieves(off) }
-  claim if on.is_deferred(limited, unlimited, rules) {
+  claim if on.is_deferred(limited, unlimited, no_stays, rules) {
     on.only_relieves(off) and on.verdicts() == off.verdicts() and on.swaps == off.swaps
   }
 }
