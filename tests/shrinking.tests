@@ -1,0 +1,32 @@
+// Who leaves a group with caps that has more members than places. As in caps.tests, an item's
+// letter is its category.
+import tenure { Rules }
+
+import ./caps { either_way, serving, three }
+
+const ranking = "a1 a2 a3 b1 c1"
+
+test "a shrinking group first takes from a category that's over its cap" {
+  expect either_way(ranking, serving("a1 a2 a3 b1 c1"))
+    == ["group: a1 (6), a2 (6), b1 (6)", "exits: a3 group_shrank, c1 group_shrank", "reserves: c1"]
+
+  expect either_way(ranking, serving("a1 a2 b1 c1") + serving("a3", 1))
+    == ["group: a1 (6), a3 (2), b1 (6)", "exits: a2 group_shrank, c1 group_shrank", "reserves: c1"]
+}
+
+test "protected members still leave last, and then in the same order" {
+  expect either_way(ranking, serving("a1 a2 a3", 1) + serving("b1 c1")) == [
+    "group: a1 (2), a2 (2), a3 (2)",
+    "exits: b1 group_shrank, c1 group_shrank",
+    "reserves: b1, c1",
+    "over cap: a 3/2",
+  ]
+
+  expect either_way(ranking, serving("a1 a2 a3 b1", 1) + serving("c1"))
+    == ["group: a1 (2), a2 (2), b1 (2)", "exits: a3 group_shrank, c1 group_shrank", "reserves: c1"]
+}
+
+test "shrinking for a cap uses no turnover" {
+  expect either_way(ranking, serving("a1 a2 a3 b1 c1"), Rules { ..three, turnover_limit: 0 })
+    .has("exits: a3 group_shrank, c1 group_shrank")
+}
