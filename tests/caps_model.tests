@@ -94,6 +94,12 @@ fn Week.would_rebalance(self, group: [Int]) -> (Int, Int)? {
   if @rank(outsider) < @rank(member) { (outsider, member) } else { none }
 }
 
+fn Week.next_to_cut(self, group: [Int]) -> Int {
+  unprotected = group.filter(id => not @is_protected(id))
+  choices = if unprotected.is_empty() { copy group } else { unprotected }
+  choices.last_where(id => @is_over(id, group)) else choices[choices.size - 1]
+}
+
 data Moves {
   group: List<Int>,
   entries: List<Entry<Int>> = [],
@@ -104,8 +110,8 @@ data Moves {
 fn Week.moves(self, turnover_limit: Int) -> Moves {
   var moves = Moves { group: @ranking.filter(id => @was_member(id)) }
   while moves.group.size > @rules.size {
-    last = moves.group.find_last_where(id => not @is_protected(id)) else (moves.group.size - 1)
-    id = moves.group.remove(last)
+    id = @next_to_cut(moves.group)
+    moves.group.retain(other => other != id)
     moves.exits.push(Exit { id, rank: @rank(id), reason: :group_shrank })
   }
 
@@ -304,7 +310,43 @@ test "updates in which outsiders are held up agree with the model" (seed: u64) {
   }
 }
 
+// Most of the items are members, and anything from none to all of them are protected.
+fn week_to_shrink(edit rng: random.Rng) -> Week {
+  var week = random_week(edit rng, 24)
+  week.rules.minimum_stay = rng.below(7)
+  week.members = week.ranking.filter_map(id => {
+    if rng.below(5) > 0 { Member { id, served: rng.below(6) } } else { none }
+  })
+
+  week
+}
+
+test "updates that shrink the group agree with the model" (seed: u64) {
+  set_time_limit(120s)
+  var rng = random.new(seed)
+  for _ in 0..40 {
+    week = week_to_shrink(edit rng)
+    expect week.update() == week.expected()
+    expect week.switched_on().update() == week.switched_on().expected()
+  }
+}
+
 // The rest don't use the model's moves.
+
+test "shrinking takes no category below its cap while one that's over could give way" (seed: u64) {
+  var rng = random.new(seed)
+  for _ in 0..100 {
+    var week = week_to_shrink(edit rng)
+    week.rules.turnover_limit = 0
+    outcome = week.update().outcome
+    group = outcome.members.map(member => member.id)
+    for exit in outcome.exits.filter(exit => week.has_room(exit.id, group)) {
+      for kept in group.filter(id => week.is_over(id, group)) {
+        expect week.is_protected(kept) and not week.is_protected(exit.id)
+      }
+    }
+  }
+}
 
 test "a category keeps a due member from a due outsider only if one with room is ahead of it" (
   seed: u64,
@@ -378,10 +420,11 @@ test "an outsider is told that a stay or a cap keeps it out just when that's so"
 }
 
 test "caps that are all above the size change nothing" (seed: u64) {
+  shrinks = each(false, true)
   rebalance = each(false, true)
   var rng = random.new(seed)
   for _ in 0..100 {
-    var week = random_week(edit rng, 24)
+    var week = if shrinks { week_to_shrink(edit rng) } else { random_week(edit rng, 24) }
     week.caps.rebalance = rebalance
     week.caps.all = week.caps.all.map(cap => cap + week.rules.size + 1)
     for category in week.caps.named.keys() { week.caps.named[category] += week.rules.size + 1 }
