@@ -91,7 +91,7 @@ lamp replaces iron
 Acme has 3, with a cap of 2
 Reserves: clock, radio
 ```
-**A new cap can take many updates to be met, and may never be.** By default it forces nobody out. A member only gives way to an outsider who ranks above it, when one of them is due, within the turnover limit and after its minimum stay. Above, Acme keeps three places for as long as no other item overtakes the mixer. Watch `over_cap`.
+**A new cap can take many updates to be met, and may never be.** By default it forces nobody out, though a group that shrinks takes from categories over their caps first. Otherwise a member only gives way to an outsider who ranks above it, when one of them is due, within the turnover limit and after its minimum stay. Above, Acme keeps three places for as long as no other item overtakes the mixer. Watch `over_cap`.
 
 **To meet a cap sooner, set `rebalance`,** as in `Caps<Text> { all: 2, rebalance: true }`. Whatever is left of the turnover limit after the usual replacements then goes to bringing categories down to their caps (step 7 below). Neither item has to be due, and the margin doesn't apply, but the limit and minimum stays do. **The outsider still has to rank above the member,** so even then a cap isn't met while its category's unprotected members outrank every outsider with room. For a strong brand, the switch may gain you little. Above, it would take Acme's third place only in an update that has turnover to spare, and in which the clock or the radio has overtaken the mixer.
 
@@ -101,7 +101,7 @@ Reserves: clock, radio
 
 A category *has room* while the group, as it stands, holds fewer of its items than its cap. Uncapped categories, and items with none, always have room. Ranks are still positions in the whole ranking, and bad input is refused as it is by `update`.
 
-1. Ineligible members leave, and the group shrinks, as without caps. Nobody moves twice in one update, so a member who has just left isn't an outsider.
+1. Ineligible members leave. If there are still too many, they leave one at a time (`group_shrank`), and protected ones go last. Among the unprotected, and then among the protected, the next to go is the lowest whose category is over its cap, as the group stands, or else the lowest. That uses no turnover. Nobody moves twice in one update, so a member who has just left isn't an outsider.
 2. Each empty place goes to the best outsider whose category has room. If there's none, the size wins, and the best outsider takes it.
 3. A member is *replaceable* if it isn't protected, and either ranks below the top `size`, or has at least as many items of its category above it as the cap.
 4. An outsider whose category has room may replace only the lowest replaceable member. Any other may replace only the lowest replaceable member of its own category. One of the two must be due, and the outsider's rank must be better by more than the margin.

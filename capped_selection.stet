@@ -161,26 +161,33 @@ fn Group.after_shrinking(
 
   claim result.is_for(standings, categories, caps)
   claim result.is_before_swaps() and every item in result.items { item.verdict is not :enters(_) }
-  claim result.leavers() == surplus and result.has_shrunk(standings, rules)
+  claim result.leavers() == surplus
+  claim if result.has_loose_caps(rules) { result.has_shrunk(standings, rules) }
   claim result.size == standings.count(standing => standing != :outsider) - surplus
   claim if standings.count(standing => standing == :protected) <= rules.size {
     result.keeps_protected()
   }
 
-  // Caps play no part in shrinking, and with a limit of 0 nobody leaves for any other reason.
-  uncapped = selection.decide(standings, Rules { ..rules, turnover_limit: 0 })
-  proof selection.stays_are_served(uncapped, standings, Rules { ..rules, turnover_limit: 0 })
-  prove uncapped.count(verdict => verdict is :leaves(_)) == surplus
-  var items = List<Item>(), quotas = caps.map(cap => Quota { cap }), size = 0
-  for at, category in categories {
-    invariant items.count(item => item.verdict is :leaves(_))
-      == uncapped[..at].count(verdict => verdict is :leaves(_))
-    invariant size + items.count(item => item.verdict is :leaves(_))
-      == standings[..at].count(standing => standing != :outsider)
+  var group = Group.of(standings, categories, caps)
+  group.cut(:replaceable, rules, only_over_cap: true)
+  group.cut(:replaceable, rules, only_over_cap: false)
+  group.cut(:protected, rules, only_over_cap: true)
+  group.cut(:protected, rules, only_over_cap: false)
+  group
+}
 
-    verdict = before_filling(uncapped[at])
-    items.push(Item { standing: standings[at], category, verdict })
-    if verdict.is_in_group() {
+// Returns the group before anyone has moved.
+fn Group.of(standings: [Standing], categories: [Size], caps: [Size?]) -> Group {
+  proved require categories.size == standings.size
+  proved require every category in categories { category < caps.size }
+
+  var items = List<Item>(), quotas = caps.map(cap => Quota { cap }), size = 0
+  for at, standing in standings {
+    category = categories[at]
+    if standing == :outsider {
+      items.push(Item { standing, category, verdict: :stays_out(none) })
+    } else {
+      items.push(Item { standing, category, verdict: :stays_in(none) })
       quotas[category].members += 1
       size += 1
     }
@@ -189,11 +196,13 @@ fn Group.after_shrinking(
   Group { items, quotas, size }
 }
 
-fn before_filling(uncapped: Verdict) -> Verdict {
-  match uncapped {
-    :leaves(_) => :leaves(:group_shrank)
-    :stays_in(_) => :stays_in(none)
-    :enters(_) | :stays_out(_) => :stays_out(none)
+// Has members of this standing leave, lowest first, while the group has too many. Leaving puts no
+// category over its cap, so whoever is passed over stays so.
+fn Group.cut(edit self, standing: Standing, rules: Rules, only_over_cap: Bool) {
+  for at in reverse 0..@items.size {
+    if @size <= rules.size { return }
+    if @items[at].standing != standing or @has_moved(at) { continue }
+    if @quota_at(at).is_over() or not only_over_cap { @leave(at, :group_shrank) }
   }
 }
 

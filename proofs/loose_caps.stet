@@ -172,6 +172,14 @@ spec fn Group.has_shrunk(self, standings: [Standing], rules: Rules) -> Bool {
     }
 }
 
+spec fn before_filling(uncapped: Verdict) -> Verdict {
+  match uncapped {
+    :leaves(_) => :leaves(:group_shrank)
+    :stays_in(_) => :stays_in(none)
+    :enters(_) | :stays_out(_) => :stays_out(none)
+  }
+}
+
 proof fn filling_is_first_stage(group: Group, shrunk: Group, standings: [Standing], rules: Rules) {
   require shrunk.has_shrunk(standings, rules) and shrunk.has_loose_caps(rules)
   require group.is_like(shrunk) and group.swaps.is_empty()

@@ -95,13 +95,9 @@ test "categories over their caps are in the order of their best members, not the
   expect report(update).last() == "over cap: b 2/1, a 2/1"
 }
 
-test "a shrinking group takes no notice of caps, and nobody who leaves it is deferred" {
-  expect report(capped("a1 a2 a3 a4 b1", serving("a1 a2 a3 a4 b1"))) == [
-    "group: a1 (6), a2 (6), a3 (6), a4 (6)",
-    "exits: b1 group_shrank",
-    "reserves: b1",
-    "over cap: a 4/2",
-  ]
+test "a group only shrinks to its size, though a category is still over its cap" {
+  expect report(capped("a1 a2 a3 a4 b1", serving("a1 a2 a3 a4 b1")))
+    == ["group: a1 (6), a2 (6), a3 (6), b1 (6)", "exits: a4 group_shrank", "over cap: a 3/2"]
 }
 
 test "an entrant that's past the exit rank isn't deferred" {
@@ -224,13 +220,14 @@ test "an outsider with room holds up a category that's over its cap, though it c
 }
 
 test "a member who has just left isn't an outsider, so it holds up nobody" {
-  expect report(capped("a1 a2 a3 a4 a5 a6 b1", serving("a2 a3 a4 a6 b1"))) == [
-    "group: a1 (1), a2 (6), a3 (6), a4 (6)",
-    "entries: a1 reached_entry_rank",
-    "exits: a6 displaced, b1 group_shrank",
-    "replacements: a1 for a6",
+  rules = Rules { ..four, turnover_limit: 2 }
+  expect report(capped("a1 c1 a2 a3 a4 a5 b1", serving("a2 a3 a5 b1"), rules)) == [
+    "group: a1 (1), c1 (1), a2 (6), a3 (6)",
+    "entries: a1 reached_entry_rank, c1 reached_entry_rank",
+    "exits: a5 displaced, b1 past_exit_rank",
+    "replacements: c1 for b1, a1 for a5",
     "reserves: b1",
-    "over cap: a 4/2",
+    "over cap: a 3/2",
   ]
 }
 
