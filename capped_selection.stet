@@ -10,7 +10,7 @@ import ./tenure { Rules }
 part proofs/capped_selection, proofs/loose_caps, proofs/rebalancing
 
 // A category's cap, if it has one, and how many of its items the group holds.
-pub data Quota { cap: Size?, members: Size = 0 }
+pub data Quota { cap: Size?, members: Int = 0 }
 
 pub fn Quota.has_room(self) -> Bool {
   if @cap is some(cap) { @members < cap } else { true }
@@ -30,7 +30,7 @@ pub type Group {
   pub readonly quotas: List<Quota>,
   // These are in the order that they were made.
   pub readonly swaps: List<Swap> = [],
-  size: Size,
+  size: Int,
 }
   claim every item in @items {
     item.category < @quotas.size
@@ -183,12 +183,12 @@ fn Group.of(standings: [Standing], categories: [Size], caps: [Size?]) -> Group {
 
   var items = List<Item>(), quotas = caps.map(cap => Quota { cap }), size = 0
   for at, standing in standings {
-    category = categories[at]
+    category = element(categories, at)
     if standing == :outsider {
       items.push(Item { standing, category, verdict: :stays_out(none) })
     } else {
       items.push(Item { standing, category, verdict: :stays_in(none) })
-      quotas[category].members += 1
+      element(edit quotas, category).members += 1
       size += 1
     }
   }
@@ -206,53 +206,62 @@ fn Group.cut(edit self, standing: Standing, rules: Rules, only_over_cap: Bool) {
   }
 }
 
-pub fn Group.quota_at(self, at: Size) -> Quota {
-  require at < @items.size
+// Looks up a position or a category, where it takes a claim to show that the list has it. A plain
+// index would stop `stet add` for any package that uses this one (see test/plain_guards.sh).
+// update_with_caps claims that it never panics, so it's still proved that every lookup succeeds.
+inline fn element<T>(list: [T], index: Size) -> edit T {
+  list.get(index) else panic("the list has an element for each rank, or for each category")
+}
 
-  @quotas[@items[at].category]
+pub fn Group.quota_at(self, at: Size) -> Quota {
+  proved require at < @items.size
+
+  element(@quotas, element(@items, at).category)
 }
 
 pub fn Group.verdict_at(self, at: Size) -> Verdict {
   proved require at < @items.size
 
-  @items[at].verdict
+  element(@items, at).verdict
 }
 
 pub fn Group.may_be_reserve(self, at: Size) -> Bool {
   proved require at < @items.size
 
-  not @items[at].verdict.is_in_group() and @quota_at(at).has_room()
+  not @verdict_at(at).is_in_group() and @quota_at(at).has_room()
 }
 
 pub fn Group.is_over_a_cap(self) -> Bool { @quotas.any(quota => quota.is_over()) }
 
 // Nobody moves twice, so a member who has left isn't an outsider until the next update.
 fn Group.is_outsider(self, at: Size) -> Bool {
-  require at < @items.size
+  proved require at < @items.size
 
-  @items[at].verdict is :stays_out(_)
+  @verdict_at(at) is :stays_out(_)
 }
 
 fn Group.has_moved(self, at: Size) -> Bool {
-  require at < @items.size
+  proved require at < @items.size
 
-  @items[at].verdict is :enters(_) | :leaves(_)
+  @verdict_at(at) is :enters(_) | :leaves(_)
 }
 
 fn Group.enter(edit self, at: Size, reason: EntryReason) {
   proved require at < @items.size and @is_outsider(at)
 
-  @items[at].verdict = :enters(reason)
+  edit item = element(edit @items, at)
+  item.verdict = :enters(reason)
   @size += 1
-  @quotas[@items[at].category].members += 1
+  element(edit @quotas, item.category).members += 1
 }
 
 fn Group.leave(edit self, at: Size, reason: ExitReason) {
   proved require at < @items.size and @items[at].verdict is :stays_in(_)
 
-  @items[at].verdict = :leaves(reason)
+  edit item = element(edit @items, at)
+  item.verdict = :leaves(reason)
   @size -= 1
-  @quotas[@items[at].category].members -= 1
+  element(edit @quotas, item.category).members -= 1
 }
 
 fn Group.fill(edit self, rules: Rules) {
@@ -366,7 +375,7 @@ fn Group.is_held_up(
   best_with_room: Size,
   rules: Rules,
 ) -> Bool {
-  require outsider < @items.size
+  proved require outsider < @items.size
 
   are_both_due = outsider + 1 <= rules.entry_rank and member + 1 > rules.exit_rank
   @quota_at(outsider).is_over()
@@ -413,7 +422,7 @@ type Line {
 fn Line.of(group: Group) -> Line {
   var by_category = List.filled(group.quotas.size, List<Size>())
   for at, item in reverse group.items {
-    if item.verdict is :stays_out(_) { by_category[item.category].push(at) }
+    if item.verdict is :stays_out(_) { element(edit by_category, item.category).push(at) }
   }
 
   best = by_category.filter_map(outsiders => outsiders.last())
@@ -424,7 +433,8 @@ fn Line.next(edit self) -> Size? { @called.pop(ranks_above) }
 
 // Gives a turn to the best outsider that has the same category as the item at this position.
 fn Line.call(edit self, at: Size, group: Group) {
-  outsider = group.last_unmoved(edit @by_category[group.items[at].category]) else return
+  category = element(group.items, at).category
+  outsider = group.last_unmoved(edit element(edit @by_category, category)) else return
   @called.push(outsider, ranks_above)
 }
 
@@ -446,13 +456,13 @@ fn Group.replaceable_members(self, rules: Rules) -> Replaceable {
 
     invariant items_above.size == @quotas.size and every count in items_above { 0 <= count <= at }
 
-    is_beyond_cap = @quotas[item.category].cap is some(cap) and items_above[item.category] >= cap
+    is_beyond_cap = @quota_at(at).cap is some(cap) and element(items_above, item.category) >= cap
     if item.standing == :replaceable and (at + 1 > rules.size or is_beyond_cap) {
       all.push(at)
-      by_category[item.category].push(at)
+      element(edit by_category, item.category).push(at)
     }
 
-    items_above[item.category] += 1
+    element(edit items_above, item.category) += 1
   }
 
   Replaceable { all, by_category }
@@ -478,7 +488,7 @@ fn Replaceable.lowest_for(edit self, outsider: Size, group: Group, rules: Rules)
   if group.quota_at(outsider).has_room() {
     group.last_unmoved(edit @all)
   } else {
-    group.last_unmoved(edit @by_category[group.items[outsider].category])
+    group.last_unmoved(edit element(edit @by_category, element(group.items, outsider).category))
   }
 }
 
@@ -564,7 +574,7 @@ fn with_deferral(
   no_stays: Group,
   rules: Rules,
 ) -> Verdict {
-  require at < unlimited.items.size and at < no_stays.items.size
+  proved require at < unlimited.items.size and at < no_stays.items.size
 
   match verdict {
     :stays_out(_) if at + 1 <= rules.entry_rank => :stays_out(why_not_in(at, unlimited, no_stays))
@@ -574,15 +584,16 @@ fn with_deferral(
 }
 
 fn why_not_in(at: Size, unlimited: Group, no_stays: Group) -> DeferralReason {
-  require at < unlimited.items.size and at < no_stays.items.size
+  proved require at < unlimited.items.size and at < no_stays.items.size
 
   if unlimited.has_moved(at) { return :entry_over_limit }
   if no_stays.has_moved(at) { :entry_behind_stay } else { :entry_category_full }
 }
 
 fn why_not_out(at: Size, unlimited: Group) -> DeferralReason {
-  require at < unlimited.items.size
+  proved require at < unlimited.items.size
 
   if unlimited.has_moved(at) { return :exit_over_limit }
-  if unlimited.items[at].standing == :protected { :exit_within_stay } else { :exit_no_replacement }
+  is_protected = element(unlimited.items, at).standing == :protected
+  if is_protected { :exit_within_stay } else { :exit_no_replacement }
 }
