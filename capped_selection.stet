@@ -7,7 +7,7 @@ import ./reasons { DeferralReason, EntryReason, ExitReason }
 import ./selection { Standing, Verdict }
 import ./tenure { Rules }
 
-part proofs/capped_selection, proofs/loose_caps, proofs/rebalancing
+part proofs/capped_selection, proofs/loose_caps, proofs/rebalancing, proofs/shrinking, proofs/swaps
 
 // A category's cap, if it has one, and how many of its items the group holds.
 pub data Quota { cap: Size?, members: Int = 0 }
@@ -78,6 +78,7 @@ pub fn decide(
   if rebalance and group.is_over_a_cap() {
     unlimited.rebalance(rules.size)
     group.rebalance(rules.turnover_limit)
+    proof rebalancing_respects_caps(group, swapped, rules)
   }
 
   spec limited = group
@@ -135,11 +136,17 @@ fn without_stays(standings: [Standing], categories: [Size], caps: [Size?], rules
   proved require categories.size == standings.size
   proved require every category in categories { category < caps.size }
 
-  claim result.items.size == standings.size
+  claim result.items.size == standings.size and result.quotas.size == caps.size
+  claim every category, quota in result.quotas { quota.cap == caps[category] }
+  claim if result.has_loose_caps(rules) { result.admits_who_is_due(standings, rules) }
 
-  var group = Group.after_shrinking(standings.map(unprotected), categories, caps, rules)
+  lifted = standings.map(unprotected)
+  var group = Group.after_shrinking(lifted, categories, caps, rules)
+  spec shrunk = group
   group.fill(rules)
+  proof if shrunk.has_loose_caps(rules) { filling_is_first_stage(group, shrunk, lifted, rules) }
   group.make_swaps(rules.size, rules)
+  proof if shrunk.has_loose_caps(rules) { due_outsiders_enter(group, standings, lifted, rules) }
   group
 }
 
@@ -171,8 +178,10 @@ fn Group.after_shrinking(
   var group = Group.of(standings, categories, caps)
   group.cut(:replaceable, rules, only_over_cap: true)
   group.cut(:replaceable, rules, only_over_cap: false)
+  proof protected_fit(group, standings)
   group.cut(:protected, rules, only_over_cap: true)
   group.cut(:protected, rules, only_over_cap: false)
+  proof if group.has_loose_caps(rules) { shrinking_is_the_same(group, standings, rules) }
   group
 }
 
@@ -181,8 +190,14 @@ fn Group.of(standings: [Standing], categories: [Size], caps: [Size?]) -> Group {
   proved require categories.size == standings.size
   proved require every category in categories { category < caps.size }
 
+  claim result.is_for(standings, categories, caps) and result.swaps.is_empty()
+  claim every item in result.items { item.verdict is :stays_in(none) | :stays_out(none) }
+  claim result.size == standings.count(standing => standing != :outsider)
+
   var items = List<Item>(), quotas = caps.map(cap => Quota { cap }), size = 0
   for at, standing in standings {
+    invariant size == standings[..at].count(other => other != :outsider)
+
     category = element(categories, at)
     if standing == :outsider {
       items.push(Item { standing, category, verdict: :stays_out(none) })
@@ -199,10 +214,32 @@ fn Group.of(standings: [Standing], categories: [Size], caps: [Size?]) -> Group {
 // Has members of this standing leave, lowest first, while the group has too many. Leaving puts no
 // category over its cap, so whoever is passed over stays so.
 fn Group.cut(edit self, standing: Standing, rules: Rules, only_over_cap: Bool) {
+  proved require standing != :outsider
+  proved require standing == :replaceable or @size <= rules.size or @has_lost_all(:replaceable)
+
+  spec is_loose = (old self).has_loose_caps(rules) and (old self).has_lost_only_surplus(rules)
+
+  claim @is_cut_from(old self, standing, rules)
+  claim only_over_cap or @size <= rules.size or @has_lost_all(standing)
+  claim if is_loose { @has_lost_only_surplus(rules) }
+
   for at in reverse 0..@items.size {
+    invariant @is_cut_from(old self, standing, rules)
+    invariant every i, item in @items {
+      if i >= at and item.standing == standing and item.verdict is :stays_in(_) {
+        only_over_cap and not @quotas[item.category].is_over()
+      }
+    }
+
+    invariant if is_loose { @has_lost_only_surplus(rules) }
+
     if @size <= rules.size { return }
     if @items[at].standing != standing or @has_moved(at) { continue }
-    if @quota_at(at).is_over() or not only_over_cap { @leave(at, :group_shrank) }
+    if only_over_cap and not @quota_at(at).is_over() { continue }
+
+    spec before = self
+    @leave(at, :group_shrank)
+    proof if is_loose { leaver_is_surplus(self, before, at, rules, only_over_cap) }
   }
 }
 
@@ -326,23 +363,30 @@ fn Group.make_swaps(edit self, limit: Size, rules: Rules) {
   spec is_loose = (old self).is_at_stage(rules)
   spec due = (old self).swaps_due(rules)
 
-  claim @comes_from(old self, rules) and @swaps.size <= limit
+  claim @comes_from(old self, rules) and @swaps.size <= limit and @respects_caps(rules)
   claim if is_loose { @is_at_stage(rules) and @swaps.size == min(due, limit) }
 
   var line = Line.of(self), replaceable = @replaceable_members(rules)
   var best_with_room = @next_with_room(0)
+  proof first_turns(self, line, replaceable, best_with_room, rules)
   while @swaps.size < limit {
     invariant @comes_from(old self, rules) and @swaps.size <= limit
-    decreases (limit - @swaps.size, line.called.size)
+    invariant line.suits(self) and replaceable.suits(self, rules)
+    invariant line.misses_nobody(replaceable, self, rules)
+    invariant @is_best_with_room(best_with_room) and @only_trades_above(best_with_room, rules)
+    invariant if is_loose { @is_at_stage(rules) and @swaps_due(rules) == due }
+    decreases limit - @swaps.size
 
-    entrant = line.next() else break
-    if not @is_outsider(entrant) { continue }
+    next = line.next_swap(edit replaceable, self, best_with_room, rules)
+    proof if is_loose { next_swap_is_due(self, next, replaceable, rules) }
+    Swap { entrant, leaver } = next else break
 
-    leaver = replaceable.lowest_for(entrant, self, rules) else continue
-    if not may_replace(entrant, leaver, rules) { continue }
-    if @is_held_up(entrant, leaver, best_with_room, rules) { continue }
-
+    spec before = self
+    spec waiting = line
+    spec was_best = best_with_room
     @swap(entrant, leaver, rules)
+    proof if is_loose { swap_ends_stage(self, before, entrant, leaver, rules) }
+    proof swap_keeps_order(self, before, entrant, leaver, line, replaceable, best_with_room, rules)
     line.call(entrant, self)
     line.call(leaver, self)
 
@@ -350,16 +394,26 @@ fn Group.make_swaps(edit self, limit: Size, rules: Rules) {
     // member above the next such outsider, or if there's no next one.
     if entrant == best_with_room {
       best_with_room = @next_with_room(entrant)
-      first = if best_with_room < @items.size { entrant } else { 0 }
-      for at in first..best_with_room { line.call(at, self) }
+      line.call_each(if best_with_room < @items.size { entrant } else { 0 }, best_with_room, self)
     }
+
+    proof swap_misses_nobody(self, before, entrant, leaver, line, waiting, replaceable, rules)
+    proof swap_respects_caps(self, before, entrant, leaver, best_with_room, was_best, rules)
   }
+
+  proof if is_loose { swap_is_due(self, none, none, rules) }
+  proof trades_respect_caps(self, best_with_room, rules)
 }
 
 // Returns the position of the first outsider from `first` on whose category has room, or the number
 // of items if there's none.
 fn Group.next_with_room(self, first: Size) -> Size {
+  claim if first <= @items.size { first <= result }
+  claim if @none_has_room_above(first) { @is_best_with_room(result) }
+
   for at in first..@items.size {
+    invariant if @none_has_room_above(first) { @none_has_room_above(at) }
+
     if @is_outsider(at) and @quota_at(at).has_room() { return at }
   }
 
@@ -420,22 +474,103 @@ type Line {
 }
 
 fn Line.of(group: Group) -> Line {
+  claim result.suits(group)
+  claim every at in 0..group.items.size {
+    if group.is_outsider(at) { result.has_called(at, group) }
+  }
+
   var by_category = List.filled(group.quotas.size, List<Size>())
   for at, item in reverse group.items {
+    invariant by_category.size == group.quotas.size
+    invariant every category, outsiders in by_category {
+      every i, outsider in outsiders {
+        at <= outsider < group.items.size
+          and group.items[outsider].category == category
+          and group.items[outsider].standing == :outsider
+          and every j in 0..i { outsiders[j] > outsider }
+      }
+    }
+
+    invariant every i, other in group.items {
+      if i >= at and other.verdict is :stays_out(_) { by_category[other.category].has(i) }
+    }
+
     if item.verdict is :stays_out(_) { element(edit by_category, item.category).push(at) }
   }
 
-  best = by_category.filter_map(outsiders => outsiders.last())
-  Line { by_category, called: Heap.of(best, ranks_above) }
+  var line = Line { by_category, called: Heap() }
+  line.call_each(0, group.items.size, group)
+  line
 }
-
-fn Line.next(edit self) -> Size? { @called.pop(ranks_above) }
 
 // Gives a turn to the best outsider that has the same category as the item at this position.
 fn Line.call(edit self, at: Size, group: Group) {
+  proved require @suits(group) and at < group.items.size
+
+  claim @suits(group) and @follows(old self) and @has_called_alike(at, group)
+
   category = element(group.items, at).category
   outsider = group.last_unmoved(edit element(edit @by_category, category)) else return
   @called.push(outsider, ranks_above)
+}
+
+fn Line.call_each(edit self, first: Size, end: Size, group: Group) {
+  proved require @suits(group) and end <= group.items.size
+
+  claim @suits(group) and @follows(old self)
+  claim every at in first..end { @has_called_alike(at, group) }
+
+  for at in first..end {
+    invariant @suits(group) and @follows(old self)
+    invariant every done in first..at { @has_called_alike(done, group) }
+
+    @call(at, group)
+  }
+}
+
+// Returns the best outsider that may replace someone, and that member.
+fn Line.next_swap(
+  edit self,
+  edit replaceable: Replaceable,
+  group: Group,
+  best_with_room: Size,
+  rules: Rules,
+) -> Swap? {
+  proved require @suits(group) and replaceable.suits(group, rules)
+  proved require @misses_nobody(replaceable, group, rules)
+
+  claim @suits(group) and replaceable.suits(group, rules)
+  claim if result is some(swap) {
+    replaceable.offers(swap.leaver, swap.entrant, group)
+      and may_replace(swap.entrant, swap.leaver, rules)
+      and not group.is_held_up(swap.entrant, swap.leaver, best_with_room, rules)
+      and replaceable.has_nobody_above(swap.entrant, group, rules)
+      and @only_misses(swap.entrant, replaceable, group, rules)
+  } else {
+    replaceable.has_nobody_above(group.items.size, group, rules)
+  }
+
+  while not @called.is_empty() {
+    invariant @suits(group) and replaceable.suits(group, rules)
+    invariant @misses_nobody(replaceable, group, rules)
+    decreases @called.size
+
+    spec before = self
+    entrant = @called.pop(ranks_above) else break
+    proof turn_is_taken(self, before, entrant, replaceable, group, rules)
+    if not group.is_outsider(entrant) { continue }
+
+    spec listed = replaceable
+    lowest = replaceable.lowest_for(entrant, group, rules)
+    proof lowest_decides(self, entrant, lowest, replaceable, listed, group, rules)
+    if lowest is some(leaver)
+        and may_replace(entrant, leaver, rules)
+        and not group.is_held_up(entrant, leaver, best_with_room, rules) {
+      return Swap { entrant, leaver }
+    }
+  }
+
+  none
 }
 
 fn ranks_above(at: Size, other: Size) -> Bool { at < other }
@@ -444,8 +579,7 @@ fn ranks_above(at: Size, other: Size) -> Bool { at < other }
 data Replaceable { all: List<Size>, by_category: List<List<Size>> }
 
 fn Group.replaceable_members(self, rules: Rules) -> Replaceable {
-  claim result.suits(self)
-  claim if @has_loose_caps(rules) { result.is_complete(self, rules) }
+  claim result.suits(self, rules)
 
   var all = List<Size>(), by_category = List.filled(@quotas.size, List<Size>())
   var items_above = List.filled(@quotas.size, 0)
@@ -454,6 +588,16 @@ fn Group.replaceable_members(self, rules: Rules) -> Replaceable {
       member < at and every j in 0..i { all[j] < member }
     }
 
+    invariant by_category.size == @quotas.size and every category, members in by_category {
+      every i, member in members {
+        member < at
+          and @items[member].standing == :replaceable
+          and @items[member].category == category
+          and every j in 0..i { members[j] < member }
+      }
+    }
+
+    invariant every member in all { by_category[@items[member].category].has(member) }
     invariant items_above.size == @quotas.size and every count in items_above { 0 <= count <= at }
 
     is_beyond_cap = @quota_at(at).cap is some(cap) and element(items_above, item.category) >= cap
@@ -470,19 +614,15 @@ fn Group.replaceable_members(self, rules: Rules) -> Replaceable {
 
 // Returns the only member that this outsider could replace. `rules` is just for the claims.
 fn Replaceable.lowest_for(edit self, outsider: Size, group: Group, rules: Rules) -> Size? {
-  proved require @suits(group) and outsider < group.items.size
+  proved require @suits(group, rules)
+    and outsider < group.items.size
+    and group.is_outsider(outsider)
 
-  claim @suits(group)
+  claim @suits(group, rules) and @all.is_prefix_of(old @all)
   claim if result is some(at) {
-    at < group.items.size
-      and group.items[at].standing == :replaceable
-      and not group.has_moved(at)
-      and (group.quota_at(outsider).has_room()
-        or group.items[at].category == group.items[outsider].category)
-  }
-
-  claim if group.has_room_everywhere() and (old self).is_complete(group, rules) {
-    @is_complete(group, rules) and group.is_lowest(result, rules)
+    @offers(at, outsider, group)
+  } else {
+    every at in @all { not group.could_swap(outsider, at) }
   }
 
   if group.quota_at(outsider).has_room() {

@@ -55,6 +55,8 @@ pub spec fn Group.no_entrant_is_over(self) -> Bool {
 
 // While an outsider has room, whoever enters a category that's over its cap does so in a due swap.
 pub spec fn Group.respects_caps(self, rules: Rules) -> Bool {
+  opaque
+
   every i, entrant in @items {
     every j, outsider in @items {
       if entrant.verdict is :enters(_)
@@ -126,21 +128,6 @@ spec fn Group.comes_from(self, filled: Group, rules: Rules) -> Bool {
     and (not filled.keeps_protected() or @keeps_protected())
     and @has_no_deferrals()
     and @swaps_are_fair(rules)
-    and @respects_caps(rules)
-}
-
-spec fn Replaceable.suits(self, group: Group) -> Bool {
-  @by_category.size == group.quotas.size
-    and (every at in @all {
-      at < group.items.size and group.items[at].standing == :replaceable
-    })
-    and every category, members in @by_category {
-      every at in members {
-        at < group.items.size
-          and group.items[at].standing == :replaceable
-          and group.items[at].category == category
-      }
-    }
 }
 
 proof fn verdicts_add_up(items: [Item]) {

@@ -68,16 +68,6 @@ spec fn Group.is_filled_to(self, done: Int, before: Group, rules: Rules) -> Bool
     }
 }
 
-// Every member who may make way is listed, in order, and nobody within the size is.
-spec fn Replaceable.is_complete(self, group: Group, rules: Rules) -> Bool {
-  (every i, at in @all {
-    at >= rules.size and every j in 0..i { @all[j] < at }
-  })
-    and every at in 0..group.items.size {
-      if group.may_make_way(at, rules) { @all.has(at) }
-    }
-}
-
 pub proof fn loose_caps_have_room(group: Group, rules: Rules) {
   claim if group.has_loose_caps(rules) and group.size <= rules.size { group.has_room_everywhere() }
 }
@@ -118,21 +108,40 @@ proof fn swap_is_due(group: Group, outsider: Size?, member: Size?, rules: Rules)
   }
 }
 
-// The one swap has been made, and nothing else has changed.
-spec fn Group.has_swapped(self, before: Group, entrant: Size, leaver: Size, rules: Rules) -> Bool {
-  @is_like(before)
-    and @size == before.size
-    and @swaps.size == before.swaps.size + 1
-    and every at, item in @items {
-      item.verdict
-        == if at == entrant {
-          :enters(if at < rules.entry_rank { :reached_entry_rank } else { :best_outsider })
-        } else if at == leaver {
-          :leaves(if at >= rules.exit_rank { :past_exit_rank } else { :displaced })
-        } else {
-          before.items[at].verdict
-        }
-    }
+// The line offers the best outsider and the lowest member, just while a swap is due.
+proof fn next_swap_is_due(group: Group, next: Swap?, replaceable: Replaceable, rules: Rules) {
+  require group.is_at_stage(rules) and replaceable.suits(group, rules)
+  require if next is some(swap) {
+    replaceable.offers(swap.leaver, swap.entrant, group)
+      and may_replace(swap.entrant, swap.leaver, rules)
+      and replaceable.has_nobody_above(swap.entrant, group, rules)
+  } else {
+    replaceable.has_nobody_above(group.items.size, group, rules)
+  }
+
+  claim if next is some(swap) {
+    group.swaps.size < group.swaps_due(rules)
+      and group.is_best(swap.entrant)
+      and group.is_lowest(swap.leaver, rules)
+  } else {
+    group.swaps.size == group.swaps_due(rules)
+  }
+
+  swap_is_due(group, none, none, rules)
+  if next is some(swap) {
+    prove group.is_best(swap.entrant)
+    prove group.is_lowest(swap.leaver, rules)
+    swap_is_due(group, swap.entrant, swap.leaver, rules)
+  } else {
+    best = group.items.find_where(item => item.verdict is :stays_out(_))
+    lowest = group.items.find_last_where(item => {
+      item.standing == :replaceable and item.verdict is :stays_in(_)
+    })
+
+    member: Size? = if lowest is some(at) and at >= rules.size { at } else { none }
+    prove group.is_best(best) and group.is_lowest(member, rules)
+    swap_is_due(group, best, member, rules)
+  }
 }
 
 proof fn swap_ends_stage(group: Group, before: Group, entrant: Size, leaver: Size, rules: Rules) {
@@ -158,28 +167,6 @@ proof fn swap_ends_stage(group: Group, before: Group, entrant: Size, leaver: Siz
       .with_item_at(entrant, group.items[entrant].verdict)
 }
 
-// The group holds the members that it would under a limit of 0 with no caps, and nobody else.
-spec fn Group.has_shrunk(self, standings: [Standing], rules: Rules) -> Bool {
-  opaque
-
-  if not (rules.entry_rank <= rules.size <= rules.exit_rank) { return false }
-  if not (@items.size == standings.size <= 1 << 48) { return false }
-
-  frozen = selection.decide(standings, Rules { ..rules, turnover_limit: 0 })
-  @size == min(standings.count(standing => standing != :outsider), rules.size)
-    and every at, item in @items {
-      item.standing == standings[at] and item.verdict == before_filling(frozen[at])
-    }
-}
-
-spec fn before_filling(uncapped: Verdict) -> Verdict {
-  match uncapped {
-    :leaves(_) => :leaves(:group_shrank)
-    :stays_in(_) => :stays_in(none)
-    :enters(_) | :stays_out(_) => :stays_out(none)
-  }
-}
-
 proof fn filling_is_first_stage(group: Group, shrunk: Group, standings: [Standing], rules: Rules) {
   require shrunk.has_shrunk(standings, rules) and shrunk.has_loose_caps(rules)
   require group.is_like(shrunk) and group.swaps.is_empty()
@@ -192,6 +179,31 @@ proof fn filling_is_first_stage(group: Group, shrunk: Group, standings: [Standin
   same_standings(group, shrunk)
   frozen = selection.decide(standings, Rules { ..rules, turnover_limit: 0 })
   selection.first_stage(group.verdicts(), frozen, standings, rules)
+}
+
+spec fn Group.admits_who_is_due(self, standings: [Standing], rules: Rules) -> Bool {
+  @items.size == standings.size and every at, item in @items {
+    if standings[at] == :outsider and at < rules.entry_rank { item.verdict is :enters(_) }
+  }
+}
+
+// Without caps, only a stay or the limit can keep out an outsider who is due.
+proof fn due_outsiders_enter(
+  group: Group,
+  standings: [Standing],
+  lifted: [Standing],
+  rules: Rules,
+) {
+  require lifted.size == standings.size == group.items.size and every at, standing in standings {
+    lifted[at] == unprotected(standing) and group.items[at].standing == lifted[at]
+  }
+
+  require group.is_at_stage(rules) and group.swaps.size == min(group.swaps_due(rules), rules.size)
+
+  claim group.admits_who_is_due(standings, rules)
+
+  swap_is_due(group, none, none, rules)
+  selection.due_outsiders_enter(group.verdicts(), group.standings(), rules)
 }
 
 // The verdicts are the ones that there would be with no caps.
@@ -215,6 +227,7 @@ proof fn deferrals_are_the_same(
   require group.is_like(limited) and unlimited.is_like(limited) and limited.standings() == standings
   require limited.is_at_last_stage(rules.turnover_limit, standings, rules)
   require unlimited.is_at_last_stage(rules.size, standings, rules)
+  require no_stays.admits_who_is_due(standings, rules)
   require group.quotas == limited.quotas and every at, item in group.items {
     item.verdict == with_deferral(limited.items[at].verdict, at, unlimited, no_stays, rules)
   }

@@ -56,6 +56,13 @@ pub spec fn Group.has_nothing_to_rebalance(self) -> Bool {
   }
 }
 
+proof fn rebalancing_respects_caps(group: Group, before: Group, rules: Rules) {
+  require group.is_rebalanced(before) and before.swaps.is_prefix_of(group.swaps)
+  require before.respects_caps(rules)
+
+  claim group.respects_caps(rules)
+}
+
 proof fn deferrals_move_nobody(
   group: Group,
   limited: Group,
@@ -69,6 +76,7 @@ proof fn deferrals_move_nobody(
     group.has_nothing_to_rebalance()
   }
 
+  claim if limited.respects_caps(rules) { group.respects_caps(rules) }
   claim if limited.swaps_are_allowed() { group.swaps_are_allowed() }
   claim if limited.swaps_are_fair(rules) { group.swaps_are_fair(rules) }
 }

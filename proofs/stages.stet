@@ -59,6 +59,25 @@ pub spec fn may_make_way(
     and verdicts[at] is :stays_in(_)
 }
 
+// Without caps, there's no room for this member.
+pub spec fn is_surplus(standings: [Standing], at: Int, rules: Rules) -> Bool {
+  0 <= at < standings.size and match standings[at] {
+    :outsider => false
+    :protected => turn(standings, at) > rules.size
+    :replaceable => turn(standings, at) + tally(standings, :protected) > rules.size
+  }
+}
+
+pub proof fn surplus_leaves(frozen: [Verdict], standings: [Standing], rules: Rules) {
+  require follows_plan(frozen, standings, Rules { ..rules, turnover_limit: 0 })
+
+  claim every at, verdict in frozen { (verdict is :leaves(_)) == is_surplus(standings, at, rules) }
+  claim frozen.count(verdict => verdict is :leaves(_))
+    == max(standings.count(standing => standing != :outsider) - rules.size, 0)
+
+  turns_are_in_order(standings)
+}
+
 // The members have been cut as they are under a limit of 0, and the best outsiders fill the rest.
 pub proof fn first_stage(
   verdicts: [Verdict],
@@ -194,4 +213,23 @@ pub proof fn last_stage(
   }
 
   turns_follow_ranks(standings, rules.exit_rank)
+}
+
+// With nobody protected, the last stage has let in every outsider who is due.
+pub proof fn due_outsiders_enter(verdicts: [Verdict], standings: [Standing], rules: Rules) {
+  require is_stage(verdicts, swaps_due(standings, rules), standings, rules)
+  require every standing in standings { standing != :protected }
+
+  claim every at, verdict in verdicts {
+    if standings[at] == :outsider and at < rules.entry_rank { verdict is :enters(_) }
+  }
+
+  tallies_add_up(standings[..min(rules.size, standings.size)])
+  tally_grows(
+    standings,
+    min(rules.entry_rank, standings.size),
+    min(rules.size, standings.size),
+    :outsider,
+  )
+  turns_follow_ranks(standings, rules.entry_rank)
 }

@@ -1,0 +1,316 @@
+// The terms and lemmas for make_swaps. The claim about caps needs the best outsider with room never
+// to get better, and that needs the best outsider that may replace someone to go first.
+part of capped_selection
+
+// Each category's list is in order and has all of its outsiders, and only outsiders are called.
+spec fn Line.suits(self, group: Group) -> Bool {
+  opaque
+
+  @by_category.size == group.quotas.size
+    and (every category, outsiders in @by_category {
+      every i, at in outsiders {
+        at < group.items.size
+          and group.items[at].category == category
+          and group.items[at].standing == :outsider
+          and every j in 0..i { outsiders[j] > at }
+      }
+    })
+    and (every at, item in group.items {
+      if item.verdict is :stays_out(_) { @by_category[item.category].has(at) }
+    })
+    and is_heap(@called.items(), ranks_above)
+    and every at in @called.items() { at < group.items.size }
+}
+
+// Nobody has lost a turn.
+spec fn Line.follows(self, before: Line) -> Bool {
+  every at in before.called.items() { @called.items().has(at) }
+}
+
+// This outsider has a turn coming, or a better one of its category has.
+spec fn Line.has_called(self, outsider: Int, group: Group) -> Bool {
+  any at in @called.items() {
+    at <= outsider < group.items.size
+      and group.items[at].verdict is :stays_out(_)
+      and group.items[at].category == group.items[outsider].category
+  }
+}
+
+// So has every outsider that has the same category as this item.
+spec fn Line.has_called_alike(self, at: Int, group: Group) -> Bool {
+  0 <= at < group.items.size and every outsider, item in group.items {
+    if item.verdict is :stays_out(_) and item.category == group.items[at].category {
+      @has_called(outsider, group)
+    }
+  }
+}
+
+// The lists are in order, and each member who's still in `all` is in its category's list too.
+// Everyone below the size is listed, and with loose caps, nobody else is.
+spec fn Replaceable.suits(self, group: Group, rules: Rules) -> Bool {
+  opaque
+
+  @by_category.size == group.quotas.size
+    and (every i, at in @all {
+      at < group.items.size
+        and group.items[at].standing == :replaceable
+        and (at >= rules.size or not group.has_loose_caps(rules))
+        and every j in 0..i { @all[j] < at }
+    })
+    and (every category, members in @by_category {
+      every i, at in members {
+        at < group.items.size
+          and group.items[at].standing == :replaceable
+          and group.items[at].category == category
+          and every j in 0..i { members[j] < at }
+      }
+    })
+    and (every at in @all {
+      if group.items[at].verdict is :stays_in(_) { @by_category[group.items[at].category].has(at) }
+    })
+    and every at in 0..group.items.size {
+      if group.may_make_way(at, rules) { @all.has(at) }
+    }
+}
+
+// Neither has moved, and the outsider has room or is of the member's category.
+spec fn Group.could_swap(self, outsider: Int, member: Int) -> Bool {
+  0 <= outsider < @items.size
+    and 0 <= member < @items.size
+    and @items[outsider].verdict is :stays_out(_)
+    and @items[member].verdict is :stays_in(_)
+    and (@quotas[@items[outsider].category].has_room()
+      or @items[outsider].category == @items[member].category)
+}
+
+// No lower member could make way for this outsider.
+spec fn Replaceable.offers(self, member: Size, outsider: Size, group: Group) -> Bool {
+  group.could_swap(outsider, member)
+    and group.items[member].standing == :replaceable
+    and (@all.has(member) or not group.quotas[group.items[outsider].category].has_room())
+    and every at in @all {
+      if group.could_swap(outsider, at) { at <= member }
+    }
+}
+
+// There's no member for this outsider to replace, unless its category is over its cap.
+spec fn Replaceable.has_nobody_for(self, outsider: Size, group: Group, rules: Rules) -> Bool {
+  every at in @all {
+    if group.could_swap(outsider, at) and may_replace(outsider, at, rules) {
+      group.quotas[group.items[outsider].category].is_over()
+    }
+  }
+}
+
+spec fn Replaceable.has_nobody_above(self, end: Size, group: Group, rules: Rules) -> Bool {
+  opaque
+
+  every outsider in 0..end { @has_nobody_for(outsider, group, rules) }
+}
+
+// Every outsider who could use a turn has one coming.
+spec fn Line.misses_nobody(self, replaceable: Replaceable, group: Group, rules: Rules) -> Bool {
+  opaque
+
+  every at in 0..group.items.size {
+    @has_called(at, group) or replaceable.has_nobody_for(at, group, rules)
+  }
+}
+
+// The same, except for the outsider whose turn it is, and those behind it in its category.
+spec fn Line.only_misses(
+  self,
+  outsider: Size,
+  replaceable: Replaceable,
+  group: Group,
+  rules: Rules,
+) -> Bool {
+  opaque
+
+  outsider < group.items.size and every at, item in group.items {
+    @has_called(at, group)
+      or replaceable.has_nobody_for(at, group, rules)
+      or (at >= outsider and item.category == group.items[outsider].category)
+  }
+}
+
+spec fn Group.none_has_room_above(self, end: Int) -> Bool {
+  every at, item in @items {
+    if at < end and item.verdict is :stays_out(_) { not @quotas[item.category].has_room() }
+  }
+}
+
+// It's the best outsider with room, or the number of items if there isn't one.
+spec fn Group.is_best_with_room(self, at: Size) -> Bool {
+  @none_has_room_above(at)
+    and at <= @items.size
+    and (at == @items.size
+      or (@items[at].verdict is :stays_out(_) and @quotas[@items[at].category].has_room()))
+}
+
+// Whoever has entered a category that's over its cap did so in a due swap above this position.
+spec fn Group.only_trades_above(self, end: Size, rules: Rules) -> Bool {
+  opaque
+
+  end >= @items.size or every at, item in @items {
+    if item.verdict is :enters(_) and @quotas[item.category].is_over() {
+      any swap in @swaps {
+        swap.entrant == at
+          and at < rules.entry_rank
+          and rules.exit_rank <= swap.leaver < end
+          and @items[swap.leaver].category == item.category
+      }
+    }
+  }
+}
+
+// The one swap has been made, and nothing else has changed.
+spec fn Group.has_swapped(self, before: Group, entrant: Size, leaver: Size, rules: Rules) -> Bool {
+  @is_like(before)
+    and @size == before.size
+    and @swaps == before.swaps + [Swap { entrant, leaver }]
+    and entrant < @items.size
+    and leaver < @items.size
+    and (every category, quota in @quotas {
+      quota.members + Int(category == @items[leaver].category)
+        == before.quotas[category].members + Int(category == @items[entrant].category)
+    })
+    and every at, item in @items {
+      item.verdict
+        == if at == entrant {
+          :enters(if at < rules.entry_rank { :reached_entry_rank } else { :best_outsider })
+        } else if at == leaver {
+          :leaves(if at >= rules.exit_rank { :past_exit_rank } else { :displaced })
+        } else {
+          before.items[at].verdict
+        }
+    }
+}
+
+proof fn first_turns(
+  group: Group,
+  line: Line,
+  replaceable: Replaceable,
+  best_with_room: Size,
+  rules: Rules,
+) {
+  require group.swaps.is_empty() and group.respects_caps(rules)
+  require group.is_best_with_room(best_with_room)
+  require every at in 0..group.items.size {
+    if group.is_outsider(at) { line.has_called(at, group) }
+  }
+
+  claim line.misses_nobody(replaceable, group, rules)
+  claim group.only_trades_above(best_with_room, rules)
+}
+
+proof fn turn_is_taken(
+  line: Line,
+  before: Line,
+  entrant: Size,
+  replaceable: Replaceable,
+  group: Group,
+  rules: Rules,
+) {
+  require before.misses_nobody(replaceable, group, rules) and entrant < group.items.size
+  require every at in before.called.items() {
+    at == entrant or (at > entrant and line.called.items().has(at))
+  }
+
+  claim replaceable.has_nobody_above(entrant, group, rules)
+  claim line.only_misses(entrant, replaceable, group, rules)
+  claim group.is_outsider(entrant) or line.misses_nobody(replaceable, group, rules)
+}
+
+// If an outsider can't replace the lowest member, nobody behind it in its category can replace any.
+proof fn lowest_decides(
+  line: Line,
+  entrant: Size,
+  lowest: Size?,
+  replaceable: Replaceable,
+  before: Replaceable,
+  group: Group,
+  rules: Rules,
+) {
+  require entrant < group.items.size and group.is_outsider(entrant)
+  require replaceable.all.is_prefix_of(before.all)
+    and before.has_nobody_above(entrant, group, rules)
+  require line.only_misses(entrant, before, group, rules)
+  require if lowest is some(at) {
+    replaceable.offers(at, entrant, group)
+  } else {
+    every at in replaceable.all { not group.could_swap(entrant, at) }
+  }
+
+  claim replaceable.has_nobody_above(entrant, group, rules)
+  claim line.only_misses(entrant, replaceable, group, rules)
+  claim line.misses_nobody(replaceable, group, rules)
+    or (lowest is some(at)
+      and may_replace(entrant, at, rules)
+      and not group.quota_at(entrant).is_over())
+}
+
+// An outsider with room only enters if it's the best of them, and it gives none above it room.
+proof fn swap_keeps_order(
+  group: Group,
+  before: Group,
+  entrant: Size,
+  leaver: Size,
+  line: Line,
+  replaceable: Replaceable,
+  best_with_room: Size,
+  rules: Rules,
+) {
+  require group.has_swapped(before, entrant, leaver, rules)
+  require replaceable.offers(leaver, entrant, before) and may_replace(entrant, leaver, rules)
+  require replaceable.has_nobody_above(entrant, before, rules)
+  require before.is_best_with_room(best_with_room)
+  require line.suits(before) and replaceable.suits(before, rules)
+
+  claim line.suits(group)
+  claim replaceable.suits(group, rules)
+  claim if before.quota_at(entrant).has_room() {
+    entrant == best_with_room and group.none_has_room_above(entrant)
+  } else {
+    entrant != best_with_room and group.is_best_with_room(best_with_room)
+  }
+}
+
+proof fn swap_misses_nobody(
+  group: Group,
+  before: Group,
+  entrant: Size,
+  leaver: Size,
+  line: Line,
+  waiting: Line,
+  replaceable: Replaceable,
+  rules: Rules,
+) {
+  require group.has_swapped(before, entrant, leaver, rules)
+  require waiting.only_misses(entrant, replaceable, before, rules) and line.follows(waiting)
+  require line.has_called_alike(entrant, group) and line.has_called_alike(leaver, group)
+
+  claim line.misses_nobody(replaceable, group, rules)
+}
+
+proof fn swap_respects_caps(
+  group: Group,
+  before: Group,
+  entrant: Size,
+  leaver: Size,
+  best_with_room: Size,
+  was_best: Size,
+  rules: Rules,
+) {
+  require group.has_swapped(before, entrant, leaver, rules) and before.could_swap(entrant, leaver)
+  require not before.is_held_up(entrant, leaver, was_best, rules)
+  require before.only_trades_above(was_best, rules) and was_best <= best_with_room
+
+  claim group.only_trades_above(best_with_room, rules)
+}
+
+proof fn trades_respect_caps(group: Group, best_with_room: Size, rules: Rules) {
+  require group.is_best_with_room(best_with_room) and group.only_trades_above(best_with_room, rules)
+
+  claim group.respects_caps(rules)
+}
