@@ -151,6 +151,7 @@ These promises carry over, and are proved for every call of `update_with_caps`, 
 
 These are new, and proved too:
 - While an outsider with room is left, nobody enters a category that ends over its cap, except in place of a member of that category who ranks above every such outsider, with both of them due. A member who has just left doesn't count as an outsider.
+- A list doesn't freeze behind an outsider who ranks below it. Without `rebalance`, and with some of the limit left, a due outsider only waits while a due, unprotected member of its own category stays if an outsider with room ranks above one of that category's unprotected members.
 - The reserves are the best items outside the new group whose categories have room in it, in order, up to `reserve_size`.
 - `over_cap` lists just the categories that end over their caps, once each, with the right count and cap.
 - If every cap is above the size, the `outcome` is exactly what `update` returns.

@@ -62,6 +62,7 @@ pub fn decide(
     result.has_nothing_to_rebalance()
   }
 
+  claim rebalance or result.swaps.size == rules.turnover_limit or result.is_not_frozen(rules)
   claim result.respects_caps(rules)
   claim result.defers_who_is_due(rules)
   claim if result.has_loose_caps(rules) { result.is_as_uncapped(standings, rules) }
@@ -109,6 +110,7 @@ fn after_swaps(
   claim result.0.is_for(standings, categories, caps) and result.0.keeps_rules(standings, rules)
   claim result.0.swaps_are_fair(rules) and result.0.respects_caps(rules)
   claim result.0.has_no_deferrals()
+  claim result.0.swaps.size == rules.turnover_limit or result.0.is_not_frozen(rules)
   claim result.1.is_like(result.0) and result.1.swaps_are_fair(rules)
   claim result.1.swaps.size <= rules.size
   claim if result.0.has_loose_caps(rules) {
@@ -364,6 +366,7 @@ fn Group.make_swaps(edit self, limit: Size, rules: Rules) {
   spec due = (old self).swaps_due(rules)
 
   claim @comes_from(old self, rules) and @swaps.size <= limit and @respects_caps(rules)
+  claim @swaps.size == limit or @is_not_frozen(rules)
   claim if is_loose { @is_at_stage(rules) and @swaps.size == min(due, limit) }
 
   var line = Line.of(self), replaceable = @replaceable_members(rules)
@@ -372,13 +375,17 @@ fn Group.make_swaps(edit self, limit: Size, rules: Rules) {
   while @swaps.size < limit {
     invariant @comes_from(old self, rules) and @swaps.size <= limit
     invariant line.suits(self) and replaceable.suits(self, rules)
-    invariant line.misses_nobody(replaceable, self, rules)
+    invariant line.misses_nobody(replaceable, self, best_with_room, rules)
     invariant @is_best_with_room(best_with_room) and @only_trades_above(best_with_room, rules)
     invariant if is_loose { @is_at_stage(rules) and @swaps_due(rules) == due }
     decreases limit - @swaps.size
 
     next = line.next_swap(edit replaceable, self, best_with_room, rules)
-    proof if is_loose { next_swap_is_due(self, next, replaceable, rules) }
+    proof if is_loose {
+      next_swap_is_due(self, next, replaceable, best_with_room, rules)
+    }
+
+    proof if next is none { nothing_is_frozen(self, replaceable, best_with_room, rules) }
     Swap { entrant, leaver } = next else break
 
     spec before = self
@@ -397,7 +404,9 @@ fn Group.make_swaps(edit self, limit: Size, rules: Rules) {
       line.call_each(if best_with_room < @items.size { entrant } else { 0 }, best_with_room, self)
     }
 
-    proof swap_misses_nobody(self, before, entrant, leaver, line, waiting, replaceable, rules)
+    proof swap_misses_nobody(
+      self, before, entrant, leaver, line, waiting, replaceable, best_with_room, was_best, rules,
+    )
     proof swap_respects_caps(self, before, entrant, leaver, best_with_room, was_best, rules)
   }
 
@@ -537,32 +546,32 @@ fn Line.next_swap(
   rules: Rules,
 ) -> Swap? {
   proved require @suits(group) and replaceable.suits(group, rules)
-  proved require @misses_nobody(replaceable, group, rules)
+  proved require @misses_nobody(replaceable, group, best_with_room, rules)
 
   claim @suits(group) and replaceable.suits(group, rules)
   claim if result is some(swap) {
     replaceable.offers(swap.leaver, swap.entrant, group)
       and may_replace(swap.entrant, swap.leaver, rules)
       and not group.is_held_up(swap.entrant, swap.leaver, best_with_room, rules)
-      and replaceable.has_nobody_above(swap.entrant, group, rules)
-      and @only_misses(swap.entrant, replaceable, group, rules)
+      and replaceable.has_nobody_above(swap.entrant, group, best_with_room, rules)
+      and @only_misses(swap.entrant, replaceable, group, best_with_room, rules)
   } else {
-    replaceable.has_nobody_above(group.items.size, group, rules)
+    replaceable.has_nobody_above(group.items.size, group, best_with_room, rules)
   }
 
   while not @called.is_empty() {
     invariant @suits(group) and replaceable.suits(group, rules)
-    invariant @misses_nobody(replaceable, group, rules)
+    invariant @misses_nobody(replaceable, group, best_with_room, rules)
     decreases @called.size
 
     spec before = self
     entrant = @called.pop(ranks_above) else break
-    proof turn_is_taken(self, before, entrant, replaceable, group, rules)
+    proof turn_is_taken(self, before, entrant, replaceable, group, best_with_room, rules)
     if not group.is_outsider(entrant) { continue }
 
     spec listed = replaceable
     lowest = replaceable.lowest_for(entrant, group, rules)
-    proof lowest_decides(self, entrant, lowest, replaceable, listed, group, rules)
+    proof lowest_decides(self, entrant, lowest, replaceable, listed, group, best_with_room, rules)
     if lowest is some(leaver)
         and may_replace(entrant, leaver, rules)
         and not group.is_held_up(entrant, leaver, best_with_room, rules) {

@@ -93,6 +93,12 @@ pub fn update_with_caps<Id: Owned + Key + Copy, Category: Owned + Key + Copy>(
     every pair in result.replacements { is_fair(pair, result.outcome, ranking, members, rules) }
   }
 
+  // While some of the limit is left, a category only keeps a due member from one of its own due
+  // outsiders if an outsider with room is ahead of one of its unprotected members.
+  claim if succeeds and not caps.rebalance and result.replacements.size < rules.turnover_limit {
+    is_not_frozen(result.outcome, ranking, members, rules, categories, caps)
+  }
+
   // Rebalancing only leaves some of the limit unused if it has no replacement left to make.
   claim if succeeds and caps.rebalance and result.replacements.size < rules.turnover_limit {
     has_nothing_to_rebalance(result.outcome, ranking, members, rules, categories, caps)
@@ -151,6 +157,7 @@ pub fn update_with_caps<Id: Owned + Key + Copy, Category: Owned + Key + Copy>(
   proof caps_carry_over(
     outcome, replacements, ranking, members, rules, categories, caps, names, group,
   )
+  proof waits_carry_over(outcome, ranking, members, rules, categories, caps, names, group)
   proof over_cap_carries_over(over_cap, outcome.members, ranking, categories, caps, names, group)
   proof reserves_carry_over(outcome.members, ranking, categories, caps, names, group)
   proof reserves_are_the_same(outcome.members, ranking, group)
@@ -181,6 +188,10 @@ fn group_for<Id: Owned + Key + Copy, Category: Owned + Key + Copy>(
   claim caps.rebalance or result.1.swaps_are_fair(rules)
   claim if caps.rebalance and result.1.swaps.size < rules.turnover_limit {
     result.1.has_nothing_to_rebalance()
+  }
+
+  claim if not caps.rebalance and result.1.swaps.size < rules.turnover_limit {
+    result.1.is_not_frozen(rules)
   }
 
   claim result.1.defers_who_is_due(rules)
@@ -398,8 +409,7 @@ spec fn respects_caps<Id: Owned + Key, Category: Owned + Key>(
     every j, outsider in ranking {
       if enters(entrant, members, outcome)
           and is_over(categories.get(entrant), outcome.members, categories, caps)
-          and not is_in(members, outsider)
-          and not is_in(outcome.members, outsider)
+          and waits(outsider, members, outcome)
           and has_room(categories.get(outsider), outcome.members, categories, caps) {
         any at, leaver in ranking {
           (any pair in pairs { pair.entrant == entrant and pair.leaver == leaver })
@@ -407,6 +417,50 @@ spec fn respects_caps<Id: Owned + Key, Category: Owned + Key>(
             and at < j
             and is_due(false, i + 1, rules)
             and is_due(true, at + 1, rules)
+        }
+      }
+    }
+  }
+}
+
+spec fn waits<Id: Owned + Key>(id: Id, members: [Member<Id>], outcome: Outcome<Id>) -> Bool {
+  not is_in(members, id) and not is_in(outcome.members, id)
+}
+
+spec fn stays_unprotected<Id: Owned + Key>(
+  id: Id,
+  members: [Member<Id>],
+  outcome: Outcome<Id>,
+  rules: Rules,
+) -> Bool {
+  is_in(members, id) and is_in(outcome.members, id) and not is_protected(members, id, rules)
+}
+
+spec fn is_not_frozen<Id: Owned + Key, Category: Owned + Key>(
+  outcome: Outcome<Id>,
+  ranking: [Id],
+  members: [Member<Id>],
+  rules: Rules,
+  categories: Map<Id, Category>,
+  caps: Caps<Category>,
+) -> Bool {
+  opaque
+
+  every i, outsider in ranking {
+    every at, member in ranking {
+      if waits(outsider, members, outcome)
+          and is_due(false, i + 1, rules)
+          and stays_unprotected(member, members, outcome, rules)
+          and is_due(true, at + 1, rules)
+          and categories.get(member) == categories.get(outsider) {
+        any j, other in ranking {
+          waits(other, members, outcome)
+            and has_room(categories.get(other), outcome.members, categories, caps)
+            and any k, lower in ranking {
+              j < k
+                and stays_unprotected(lower, members, outcome, rules)
+                and categories.get(lower) == categories.get(outsider)
+            }
         }
       }
     }

@@ -74,6 +74,33 @@ pub spec fn Group.respects_caps(self, rules: Rules) -> Bool {
   }
 }
 
+// It's an unprotected member who hasn't left, of this outsider's category.
+spec fn Group.is_rival(self, member: Int, outsider: Int) -> Bool {
+  0 <= member < @items.size
+    and 0 <= outsider < @items.size
+    and @items[member].standing == :replaceable
+    and @items[member].verdict is :stays_in(_)
+    and @items[member].category == @items[outsider].category
+}
+
+// A due outsider only has a rival who is due if an outsider with room ranks above one of its
+// rivals.
+pub spec fn Group.is_not_frozen(self, rules: Rules) -> Bool {
+  opaque
+
+  every i, outsider in @items {
+    every due in rules.exit_rank..@items.size {
+      if i < rules.entry_rank and outsider.verdict is :stays_out(_) and @is_rival(due, i) {
+        any j, other in @items {
+          other.verdict is :stays_out(_)
+            and @quotas[other.category].has_room()
+            and any lower in j + 1..@items.size { @is_rival(lower, i) }
+        }
+      }
+    }
+  }
+}
+
 // Each swap is allowed and has been made, nobody is in two, and nobody else has been replaced.
 pub spec fn Group.swaps_are_fair(self, rules: Rules) -> Bool {
   opaque

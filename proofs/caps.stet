@@ -163,6 +163,27 @@ proof fn caps_carry_over<Id: Owned + Key, Category: Owned + Key>(
   quotas_match(outcome.members, ranking, categories, caps, names, group)
 }
 
+proof fn waits_carry_over<Id: Owned + Key, Category: Owned + Key>(
+  outcome: Outcome<Id>,
+  ranking: [Id],
+  members: [Member<Id>],
+  rules: Rules,
+  categories: Map<Id, Category>,
+  caps: Caps<Category>,
+  names: [Category?],
+  group: Group,
+) {
+  require matches_group(outcome, ranking, members, rules, group)
+  require holds_just(outcome.members, ranking, group)
+  require numbers_match(ranking, categories, caps, names, group)
+
+  claim if group.is_not_frozen(rules) {
+    is_not_frozen(outcome, ranking, members, rules, categories, caps)
+  }
+
+  quotas_match(outcome.members, ranking, categories, caps, names, group)
+}
+
 // The list has each named category whose quota is over its cap, once.
 spec fn names_over_cap<Category: Owned + Key>(
   over_cap: [OverCap<Category>],

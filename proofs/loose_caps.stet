@@ -109,14 +109,20 @@ proof fn swap_is_due(group: Group, outsider: Size?, member: Size?, rules: Rules)
 }
 
 // The line offers the best outsider and the lowest member, just while a swap is due.
-proof fn next_swap_is_due(group: Group, next: Swap?, replaceable: Replaceable, rules: Rules) {
+proof fn next_swap_is_due(
+  group: Group,
+  next: Swap?,
+  replaceable: Replaceable,
+  best_with_room: Size,
+  rules: Rules,
+) {
   require group.is_at_stage(rules) and replaceable.suits(group, rules)
   require if next is some(swap) {
     replaceable.offers(swap.leaver, swap.entrant, group)
       and may_replace(swap.entrant, swap.leaver, rules)
-      and replaceable.has_nobody_above(swap.entrant, group, rules)
+      and replaceable.has_nobody_above(swap.entrant, group, best_with_room, rules)
   } else {
-    replaceable.has_nobody_above(group.items.size, group, rules)
+    replaceable.has_nobody_above(group.items.size, group, best_with_room, rules)
   }
 
   claim if next is some(swap) {

@@ -77,6 +77,7 @@ proof fn deferrals_move_nobody(
   }
 
   claim if limited.respects_caps(rules) { group.respects_caps(rules) }
+  claim if limited.is_not_frozen(rules) { group.is_not_frozen(rules) }
   claim if limited.swaps_are_allowed() { group.swaps_are_allowed() }
   claim if limited.swaps_are_fair(rules) { group.swaps_are_fair(rules) }
 }

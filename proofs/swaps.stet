@@ -93,27 +93,61 @@ spec fn Replaceable.offers(self, member: Size, outsider: Size, group: Group) -> 
     }
 }
 
-// There's no member for this outsider to replace, unless its category is over its cap.
-spec fn Replaceable.has_nobody_for(self, outsider: Size, group: Group, rules: Rules) -> Bool {
+// The outsider is held up, whether or not this is its category's lowest replaceable member.
+spec fn Group.waits(
+  self,
+  outsider: Size,
+  member: Size,
+  best_with_room: Size,
+  rules: Rules,
+) -> Bool {
+  outsider < @items.size
+    and @quotas[@items[outsider].category].is_over()
+    and best_with_room < @items.size
+    and (outsider >= rules.entry_rank
+      or member < rules.exit_rank
+      or any at in best_with_room..@items.size { @is_rival(at, outsider) })
+}
+
+// There's no member that this outsider may replace.
+spec fn Replaceable.has_nobody_for(
+  self,
+  outsider: Size,
+  group: Group,
+  best_with_room: Size,
+  rules: Rules,
+) -> Bool {
   every at in @all {
     if group.could_swap(outsider, at) and may_replace(outsider, at, rules) {
-      group.quotas[group.items[outsider].category].is_over()
+      group.waits(outsider, at, best_with_room, rules)
     }
   }
 }
 
-spec fn Replaceable.has_nobody_above(self, end: Size, group: Group, rules: Rules) -> Bool {
+spec fn Replaceable.has_nobody_above(
+  self,
+  end: Size,
+  group: Group,
+  best_with_room: Size,
+  rules: Rules,
+) -> Bool {
   opaque
 
-  every outsider in 0..end { @has_nobody_for(outsider, group, rules) }
+  every outsider in 0..end { @has_nobody_for(outsider, group, best_with_room, rules) }
 }
 
 // Every outsider who could use a turn has one coming.
-spec fn Line.misses_nobody(self, replaceable: Replaceable, group: Group, rules: Rules) -> Bool {
+spec fn Line.misses_nobody(
+  self,
+  replaceable: Replaceable,
+  group: Group,
+  best_with_room: Size,
+  rules: Rules,
+) -> Bool {
   opaque
 
   every at in 0..group.items.size {
-    @has_called(at, group) or replaceable.has_nobody_for(at, group, rules)
+    @has_called(at, group) or replaceable.has_nobody_for(at, group, best_with_room, rules)
   }
 }
 
@@ -123,13 +157,14 @@ spec fn Line.only_misses(
   outsider: Size,
   replaceable: Replaceable,
   group: Group,
+  best_with_room: Size,
   rules: Rules,
 ) -> Bool {
   opaque
 
   outsider < group.items.size and every at, item in group.items {
     @has_called(at, group)
-      or replaceable.has_nobody_for(at, group, rules)
+      or replaceable.has_nobody_for(at, group, best_with_room, rules)
       or (at >= outsider and item.category == group.items[outsider].category)
   }
 }
@@ -200,7 +235,7 @@ proof fn first_turns(
     if group.is_outsider(at) { line.has_called(at, group) }
   }
 
-  claim line.misses_nobody(replaceable, group, rules)
+  claim line.misses_nobody(replaceable, group, best_with_room, rules)
   claim group.only_trades_above(best_with_room, rules)
 }
 
@@ -210,16 +245,18 @@ proof fn turn_is_taken(
   entrant: Size,
   replaceable: Replaceable,
   group: Group,
+  best_with_room: Size,
   rules: Rules,
 ) {
-  require before.misses_nobody(replaceable, group, rules) and entrant < group.items.size
+  require before.misses_nobody(replaceable, group, best_with_room, rules)
+    and entrant < group.items.size
   require every at in before.called.items() {
     at == entrant or (at > entrant and line.called.items().has(at))
   }
 
-  claim replaceable.has_nobody_above(entrant, group, rules)
-  claim line.only_misses(entrant, replaceable, group, rules)
-  claim group.is_outsider(entrant) or line.misses_nobody(replaceable, group, rules)
+  claim replaceable.has_nobody_above(entrant, group, best_with_room, rules)
+  claim line.only_misses(entrant, replaceable, group, best_with_room, rules)
+  claim group.is_outsider(entrant) or line.misses_nobody(replaceable, group, best_with_room, rules)
 }
 
 // If an outsider can't replace the lowest member, nobody behind it in its category can replace any.
@@ -230,24 +267,25 @@ proof fn lowest_decides(
   replaceable: Replaceable,
   before: Replaceable,
   group: Group,
+  best_with_room: Size,
   rules: Rules,
 ) {
   require entrant < group.items.size and group.is_outsider(entrant)
   require replaceable.all.is_prefix_of(before.all)
-    and before.has_nobody_above(entrant, group, rules)
-  require line.only_misses(entrant, before, group, rules)
+    and before.has_nobody_above(entrant, group, best_with_room, rules)
+  require line.only_misses(entrant, before, group, best_with_room, rules)
   require if lowest is some(at) {
     replaceable.offers(at, entrant, group)
   } else {
     every at in replaceable.all { not group.could_swap(entrant, at) }
   }
 
-  claim replaceable.has_nobody_above(entrant, group, rules)
-  claim line.only_misses(entrant, replaceable, group, rules)
-  claim line.misses_nobody(replaceable, group, rules)
+  claim replaceable.has_nobody_above(entrant, group, best_with_room, rules)
+  claim line.only_misses(entrant, replaceable, group, best_with_room, rules)
+  claim line.misses_nobody(replaceable, group, best_with_room, rules)
     or (lowest is some(at)
       and may_replace(entrant, at, rules)
-      and not group.quota_at(entrant).is_over())
+      and not group.is_held_up(entrant, at, best_with_room, rules))
 }
 
 // An outsider with room only enters if it's the best of them, and it gives none above it room.
@@ -263,7 +301,7 @@ proof fn swap_keeps_order(
 ) {
   require group.has_swapped(before, entrant, leaver, rules)
   require replaceable.offers(leaver, entrant, before) and may_replace(entrant, leaver, rules)
-  require replaceable.has_nobody_above(entrant, before, rules)
+  require replaceable.has_nobody_above(entrant, before, best_with_room, rules)
   require before.is_best_with_room(best_with_room)
   require line.suits(before) and replaceable.suits(before, rules)
 
@@ -284,13 +322,21 @@ proof fn swap_misses_nobody(
   line: Line,
   waiting: Line,
   replaceable: Replaceable,
+  best_with_room: Size,
+  was_best: Size,
   rules: Rules,
 ) {
   require group.has_swapped(before, entrant, leaver, rules)
-  require waiting.only_misses(entrant, replaceable, before, rules) and line.follows(waiting)
+  require waiting.only_misses(entrant, replaceable, before, was_best, rules)
+    and line.follows(waiting)
   require line.has_called_alike(entrant, group) and line.has_called_alike(leaver, group)
+  require every at in 0..group.items.size {
+    if was_best <= at < best_with_room or was_best < group.items.size <= best_with_room {
+      line.has_called_alike(at, group)
+    }
+  }
 
-  claim line.misses_nobody(replaceable, group, rules)
+  claim line.misses_nobody(replaceable, group, best_with_room, rules)
 }
 
 proof fn swap_respects_caps(
@@ -313,4 +359,17 @@ proof fn trades_respect_caps(group: Group, best_with_room: Size, rules: Rules) {
   require group.is_best_with_room(best_with_room) and group.only_trades_above(best_with_room, rules)
 
   claim group.respects_caps(rules)
+}
+
+proof fn nothing_is_frozen(
+  group: Group,
+  replaceable: Replaceable,
+  best_with_room: Size,
+  rules: Rules,
+) {
+  require rules.entry_rank <= rules.size <= rules.exit_rank
+  require replaceable.suits(group, rules) and group.is_best_with_room(best_with_room)
+  require replaceable.has_nobody_above(group.items.size, group, best_with_room, rules)
+
+  claim group.is_not_frozen(rules)
 }
