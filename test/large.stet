@@ -9,13 +9,43 @@ data WrongCount { replacements: Int }
 
 // The members are the lowest items, and there's no turnover limit, so all of them are replaced.
 fn run(title: Str, size: Size, cap: Size, category_of: fn(Int) -> Int) {
-  time_update(title, no_margin(size), Caps<Text> { all: cap }, size, category_of)
+  time_update(title, no_margin(size), Caps<Text> { all: cap }, size, lowest(size), category_of)
 }
 
 // Nobody is due, so every replacement is made by rebalancing.
 fn run_rebalancing(title: Str, cap: Size, expected: Int, category_of: fn(Int) -> Int) {
   rules = Rules { ..no_margin(500_000), entry_rank: 0, exit_rank: items }
-  time_update(title, rules, Caps<Text> { all: cap, rebalance: true }, expected, category_of)
+  caps = Caps<Text> { all: cap, rebalance: true }
+  time_update(title, rules, caps, expected, lowest(rules.size), category_of)
+}
+
+// 50,000 categories are over their caps, and each has four due outsiders and four due members. An
+// outsider with room follows each category's members, so each one that enters frees the next.
+fn run_held_up() {
+  members = List.filled_by(200_000, nth => member_at(500_000 + nth + nth / 4, 1)) + lowest(50_000)
+  rules = Rules { ..no_margin(250_000), entry_rank: 200_000 }
+  time_update("categories are freed one by one", rules, Caps { all: 1 }, 250_000, members, at => {
+    if at >= 950_000 {
+      100_000
+    } else if not 500_000 <= at < 750_000 {
+      at % 50_000
+    } else {
+      (at - 500_000) / 5 + if at % 5 == 4 { 50_000 } else { 0 }
+    }
+  })
+}
+
+// Every item is a member, and half are protected. Every category starts over its cap.
+fn run_shrinking() {
+  members = List.filled_by(items, at => member_at(at, 1 + at % 2))
+  rules = Rules { ..no_margin(100_000), minimum_stay: 2 }
+  time_update("the group shrinks", rules, Caps { all: 3 }, 0, members, at => at / 10)
+}
+
+fn member_at(at: Int, served: Int) -> Member<Text> { Member { id: "item {at}", served } }
+
+fn lowest(size: Size) -> List<Member<Text>> {
+  List.filled_by(size, nth => member_at(items - size + nth, 1))
 }
 
 fn no_margin(size: Size) -> Rules {
@@ -27,10 +57,10 @@ fn time_update(
   rules: Rules,
   caps: Caps<Text>,
   expected: Int,
+  members: [Member<Text>],
   category_of: fn(Int) -> Int,
 ) {
   ranking = List.filled_by(items, at => "item {at}")
-  members = ranking.last_items(rules.size).map(id => Member { id, served: 1 })
   var categories = Map<Text, Text>()
   for at, id in ranking { categories[id] = "brand {category_of(at)}" }
 
@@ -65,6 +95,8 @@ fn main() {
     }
   })
 
+  run_held_up()
+  run_shrinking()
   run_rebalancing("rebalancing halves 50,000 categories", 5, 250_000, at => at / 10)
   run_rebalancing("rebalancing empties most of one category", 10, 499_990, at => {
     min(at / 10, 50_000)
