@@ -198,8 +198,6 @@ fn Group.of(standings: [Standing], categories: [Size], caps: [Size?]) -> Group {
 
   var items = List<Item>(), quotas = caps.map(cap => Quota { cap }), size = 0
   for at, standing in standings {
-    invariant size == standings[..at].count(other => other != :outsider)
-
     category = element(categories, at)
     if standing == :outsider {
       items.push(Item { standing, category, verdict: :stays_out(none) })
@@ -232,8 +230,6 @@ fn Group.cut(edit self, standing: Standing, rules: Rules, only_over_cap: Bool) {
         only_over_cap and not @quotas[item.category].is_over()
       }
     }
-
-    invariant if is_loose { @has_lost_only_surplus(rules) }
 
     if @size <= rules.size { return }
     if @items[at].standing != standing or @has_moved(at) { continue }
@@ -371,13 +367,14 @@ fn Group.make_swaps(edit self, limit: Size, rules: Rules) {
 
   var line = Line.of(self), replaceable = @replaceable_members(rules)
   var best_with_room = @next_with_room(0)
-  proof first_turns(self, line, replaceable, best_with_room, rules)
   while @swaps.size < limit {
     invariant @comes_from(old self, rules) and @swaps.size <= limit
-    invariant line.suits(self) and replaceable.suits(self, rules)
+
+    // Whoever may replace someone has a turn coming, so nobody is overtaken.
     invariant line.misses_nobody(replaceable, self, best_with_room, rules)
+
+    // So no outsider with room turns up above a member who left under the exception.
     invariant @is_best_with_room(best_with_room) and @only_trades_above(best_with_room, rules)
-    invariant if is_loose { @is_at_stage(rules) and @swaps_due(rules) == due }
     decreases limit - @swaps.size
 
     next = line.next_swap(edit replaceable, self, best_with_room, rules)
@@ -421,8 +418,6 @@ fn Group.next_with_room(self, first: Size) -> Size {
   claim if @none_has_room_above(first) { @is_best_with_room(result) }
 
   for at in first..@items.size {
-    invariant if @none_has_room_above(first) { @none_has_room_above(at) }
-
     if @is_outsider(at) and @quota_at(at).has_room() { return at }
   }
 
@@ -490,7 +485,6 @@ fn Line.of(group: Group) -> Line {
 
   var by_category = List.filled(group.quotas.size, List<Size>())
   for at, item in reverse group.items {
-    invariant by_category.size == group.quotas.size
     invariant every category, outsiders in by_category {
       every i, outsider in outsiders {
         at <= outsider < group.items.size
@@ -498,10 +492,6 @@ fn Line.of(group: Group) -> Line {
           and group.items[outsider].standing == :outsider
           and every j in 0..i { outsiders[j] > outsider }
       }
-    }
-
-    invariant every i, other in group.items {
-      if i >= at and other.verdict is :stays_out(_) { by_category[other.category].has(i) }
     }
 
     if item.verdict is :stays_out(_) { element(edit by_category, item.category).push(at) }
@@ -529,12 +519,7 @@ fn Line.call_each(edit self, first: Size, end: Size, group: Group) {
   claim @suits(group) and @follows(old self)
   claim every at in first..end { @has_called_alike(at, group) }
 
-  for at in first..end {
-    invariant @suits(group) and @follows(old self)
-    invariant every done in first..at { @has_called_alike(done, group) }
-
-    @call(at, group)
-  }
+  for at in first..end { @call(at, group) }
 }
 
 // Returns the best outsider that may replace someone, and that member.
@@ -561,7 +546,6 @@ fn Line.next_swap(
 
   while not @called.is_empty() {
     invariant @suits(group) and replaceable.suits(group, rules)
-    invariant @misses_nobody(replaceable, group, best_with_room, rules)
     decreases @called.size
 
     spec before = self
@@ -569,9 +553,7 @@ fn Line.next_swap(
     proof turn_is_taken(self, before, entrant, replaceable, group, best_with_room, rules)
     if not group.is_outsider(entrant) { continue }
 
-    spec listed = replaceable
     lowest = replaceable.lowest_for(entrant, group, rules)
-    proof lowest_decides(self, entrant, lowest, replaceable, listed, group, best_with_room, rules)
     if lowest is some(leaver)
         and may_replace(entrant, leaver, rules)
         and not group.is_held_up(entrant, leaver, best_with_room, rules) {
@@ -593,19 +575,6 @@ fn Group.replaceable_members(self, rules: Rules) -> Replaceable {
   var all = List<Size>(), by_category = List.filled(@quotas.size, List<Size>())
   var items_above = List.filled(@quotas.size, 0)
   for at, item in @items {
-    invariant every i, member in all {
-      member < at and every j in 0..i { all[j] < member }
-    }
-
-    invariant by_category.size == @quotas.size and every category, members in by_category {
-      every i, member in members {
-        member < at
-          and @items[member].standing == :replaceable
-          and @items[member].category == category
-          and every j in 0..i { members[j] < member }
-      }
-    }
-
     invariant every member in all { by_category[@items[member].category].has(member) }
     invariant items_above.size == @quotas.size and every count in items_above { 0 <= count <= at }
 

@@ -208,7 +208,6 @@ proof fn due_outsiders_enter(
 
   claim group.admits_who_is_due(standings, rules)
 
-  swap_is_due(group, none, none, rules)
   selection.due_outsiders_enter(group.verdicts(), group.standings(), rules)
 }
 
@@ -242,7 +241,6 @@ proof fn deferrals_are_the_same(
 
   same_standings(unlimited, limited)
   swap_is_due(limited, none, none, rules)
-  swap_is_due(unlimited, none, none, rules)
   decided = selection.decide(standings, rules)
   selection.last_stage(decided, limited.verdicts(), unlimited.verdicts(), standings, rules)
   prove every at, item in group.items { item.verdict == decided[at] }

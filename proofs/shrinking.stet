@@ -94,7 +94,6 @@ proof fn leaver_is_surplus(
 
   claim group.has_lost_only_surplus(rules)
 
-  same_standings(group, before)
   if only_over_cap {
     category = before.items[leaver].category
     rivals_fit(before.items, before.standings(), leaver, standing, item => {
@@ -147,7 +146,6 @@ proof fn shrinking_is_the_same(group: Group, standings: [Standing], rules: Rules
 
   prove group.standings() == standings
   frozen = selection.decide(standings, Rules { ..rules, turnover_limit: 0 })
-  selection.surplus_leaves(frozen, standings, rules)
   leavers_match(group.items, frozen)
 }
 

@@ -68,16 +68,6 @@ pub spec fn is_surplus(standings: [Standing], at: Int, rules: Rules) -> Bool {
   }
 }
 
-pub proof fn surplus_leaves(frozen: [Verdict], standings: [Standing], rules: Rules) {
-  require follows_plan(frozen, standings, Rules { ..rules, turnover_limit: 0 })
-
-  claim every at, verdict in frozen { (verdict is :leaves(_)) == is_surplus(standings, at, rules) }
-  claim frozen.count(verdict => verdict is :leaves(_))
-    == max(standings.count(standing => standing != :outsider) - rules.size, 0)
-
-  turns_are_in_order(standings)
-}
-
 // The members have been cut as they are under a limit of 0, and the best outsiders fill the rest.
 pub proof fn first_stage(
   verdicts: [Verdict],
@@ -224,7 +214,6 @@ pub proof fn due_outsiders_enter(verdicts: [Verdict], standings: [Standing], rul
     if standings[at] == :outsider and at < rules.entry_rank { verdict is :enters(_) }
   }
 
-  tallies_add_up(standings[..min(rules.size, standings.size)])
   tally_grows(
     standings,
     min(rules.entry_rank, standings.size),

@@ -222,23 +222,6 @@ spec fn Group.has_swapped(self, before: Group, entrant: Size, leaver: Size, rule
     }
 }
 
-proof fn first_turns(
-  group: Group,
-  line: Line,
-  replaceable: Replaceable,
-  best_with_room: Size,
-  rules: Rules,
-) {
-  require group.swaps.is_empty() and group.respects_caps(rules)
-  require group.is_best_with_room(best_with_room)
-  require every at in 0..group.items.size {
-    if group.is_outsider(at) { line.has_called(at, group) }
-  }
-
-  claim line.misses_nobody(replaceable, group, best_with_room, rules)
-  claim group.only_trades_above(best_with_room, rules)
-}
-
 proof fn turn_is_taken(
   line: Line,
   before: Line,
@@ -257,35 +240,6 @@ proof fn turn_is_taken(
   claim replaceable.has_nobody_above(entrant, group, best_with_room, rules)
   claim line.only_misses(entrant, replaceable, group, best_with_room, rules)
   claim group.is_outsider(entrant) or line.misses_nobody(replaceable, group, best_with_room, rules)
-}
-
-// If an outsider can't replace the lowest member, nobody behind it in its category can replace any.
-proof fn lowest_decides(
-  line: Line,
-  entrant: Size,
-  lowest: Size?,
-  replaceable: Replaceable,
-  before: Replaceable,
-  group: Group,
-  best_with_room: Size,
-  rules: Rules,
-) {
-  require entrant < group.items.size and group.is_outsider(entrant)
-  require replaceable.all.is_prefix_of(before.all)
-    and before.has_nobody_above(entrant, group, best_with_room, rules)
-  require line.only_misses(entrant, before, group, best_with_room, rules)
-  require if lowest is some(at) {
-    replaceable.offers(at, entrant, group)
-  } else {
-    every at in replaceable.all { not group.could_swap(entrant, at) }
-  }
-
-  claim replaceable.has_nobody_above(entrant, group, best_with_room, rules)
-  claim line.only_misses(entrant, replaceable, group, best_with_room, rules)
-  claim line.misses_nobody(replaceable, group, best_with_room, rules)
-    or (lowest is some(at)
-      and may_replace(entrant, at, rules)
-      and not group.is_held_up(entrant, at, best_with_room, rules))
 }
 
 // An outsider with room only enters if it's the best of them, and it gives none above it room.
