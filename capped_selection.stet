@@ -248,10 +248,16 @@ inline fn element<T>(list: [T], index: Size) -> edit T {
   list.get(index) else panic("the list has an element for each rank, or for each category")
 }
 
+fn Group.category_at(self, at: Size) -> Size {
+  proved require at < @items.size
+
+  element(@items, at).category
+}
+
 pub fn Group.quota_at(self, at: Size) -> Quota {
   proved require at < @items.size
 
-  element(@quotas, element(@items, at).category)
+  element(@quotas, @category_at(at))
 }
 
 pub fn Group.verdict_at(self, at: Size) -> Verdict {
@@ -367,14 +373,21 @@ fn Group.make_swaps(edit self, limit: Size, rules: Rules) {
 
   var line = Line.of(self), replaceable = @replaceable_members(rules)
   var best_with_room = @next_with_room(0)
+
+  // Without this, the proof takes a long search.
+  proof first_turns(self, line, replaceable, best_with_room, rules)
   while @swaps.size < limit {
     invariant @comes_from(old self, rules) and @swaps.size <= limit
 
     // Whoever may replace someone has a turn coming, so nobody is overtaken.
+    invariant line.suits(self) and replaceable.suits(self, rules)
     invariant line.misses_nobody(replaceable, self, best_with_room, rules)
 
     // So no outsider with room turns up above a member who left under the exception.
     invariant @is_best_with_room(best_with_room) and @only_trades_above(best_with_room, rules)
+
+    // Under loose caps, each swap is the next one that there would be without caps.
+    invariant if is_loose { @is_at_stage(rules) and @swaps_due(rules) == due }
     decreases limit - @swaps.size
 
     next = line.next_swap(edit replaceable, self, best_with_room, rules)
@@ -383,32 +396,71 @@ fn Group.make_swaps(edit self, limit: Size, rules: Rules) {
     }
 
     proof if next is none { nothing_is_frozen(self, replaceable, best_with_room, rules) }
-    Swap { entrant, leaver } = next else break
-
+    swap = next else break
     spec before = self
-    spec waiting = line
-    spec was_best = best_with_room
-    @swap(entrant, leaver, rules)
-    proof if is_loose { swap_ends_stage(self, before, entrant, leaver, rules) }
-    proof swap_keeps_order(self, before, entrant, leaver, line, replaceable, best_with_room, rules)
-    line.call(entrant, self)
-    line.call(leaver, self)
-
-    // Once an outsider with room has entered, a category may no longer be held up: if it has a
-    // member above the next such outsider, or if there's no next one.
-    if entrant == best_with_room {
-      best_with_room = @next_with_room(entrant)
-      line.call_each(if best_with_room < @items.size { entrant } else { 0 }, best_with_room, self)
+    @take_turn(swap, edit line, replaceable, edit best_with_room, rules)
+    proof if is_loose {
+      swap_ends_stage(self, before, swap.entrant, swap.leaver, rules)
     }
-
-    proof swap_misses_nobody(
-      self, before, entrant, leaver, line, waiting, replaceable, best_with_room, was_best, rules,
-    )
-    proof swap_respects_caps(self, before, entrant, leaver, best_with_room, was_best, rules)
   }
 
   proof if is_loose { swap_is_due(self, none, none, rules) }
   proof trades_respect_caps(self, best_with_room, rules)
+}
+
+// Makes the swap, and calls each category that may have one of its own as a result. `replaceable`
+// is just for the claims.
+fn Group.take_turn(
+  edit self,
+  swap: Swap,
+  edit line: Line,
+  replaceable: Replaceable,
+  edit best_with_room: Size,
+  rules: Rules,
+) {
+  proved require rules.entry_rank <= rules.size <= rules.exit_rank
+  proved require line.suits(self) and replaceable.suits(self, rules)
+  proved require line.has_chosen(swap, replaceable, self, best_with_room, rules)
+  proved require @is_best_with_room(best_with_room) and @only_trades_above(best_with_room, rules)
+
+  claim @has_swapped(old self, swap.entrant, swap.leaver, rules)
+  claim @leavers() == (old self).leavers() + 1
+  claim if (old self).swaps_are_fair(rules) { @swaps_are_fair(rules) }
+  claim line.suits(self) and replaceable.suits(self, rules)
+  claim line.misses_nobody(replaceable, self, best_with_room, rules)
+  claim @is_best_with_room(best_with_room) and @only_trades_above(best_with_room, rules)
+
+  Swap { entrant, leaver } = swap
+  @swap(entrant, leaver, rules)
+  proof swap_keeps_order(self, old self, entrant, leaver, line, replaceable, best_with_room, rules)
+  line.call(@category_at(entrant), self)
+  line.call(@category_at(leaver), self)
+
+  // Once an outsider with room has entered, a category may no longer be held up: if it has a member
+  // above the next such outsider, or if there's no next one.
+  if entrant == best_with_room {
+    best_with_room = @next_with_room(entrant)
+    if best_with_room < @items.size {
+      line.call_between(entrant, best_with_room, self)
+    } else {
+      line.call_all(self)
+    }
+  }
+
+  spec was_best = old best_with_room
+  proof swap_misses_nobody(
+    self,
+    old self,
+    entrant,
+    leaver,
+    line,
+    old line,
+    replaceable,
+    best_with_room,
+    was_best,
+    rules,
+  )
+  proof swap_respects_caps(self, old self, entrant, leaver, best_with_room, was_best, rules)
 }
 
 // Returns the position of the first outsider from `first` on whose category has room, or the number
@@ -479,9 +531,7 @@ type Line {
 
 fn Line.of(group: Group) -> Line {
   claim result.suits(group)
-  claim every at in 0..group.items.size {
-    if group.is_outsider(at) { result.has_called(at, group) }
-  }
+  claim every item in group.items { result.has_called_category(item.category, group) }
 
   var by_category = List.filled(group.quotas.size, List<Size>())
   for at, item in reverse group.items {
@@ -498,28 +548,37 @@ fn Line.of(group: Group) -> Line {
   }
 
   var line = Line { by_category, called: Heap() }
-  line.call_each(0, group.items.size, group)
+  line.call_all(group)
   line
 }
 
-// Gives a turn to the best outsider that has the same category as the item at this position.
-fn Line.call(edit self, at: Size, group: Group) {
-  proved require @suits(group) and at < group.items.size
+// Gives a turn to this category's best outsider.
+fn Line.call(edit self, category: Size, group: Group) {
+  proved require @suits(group) and category < group.quotas.size
 
-  claim @suits(group) and @follows(old self) and @has_called_alike(at, group)
+  claim @suits(group) and @follows(old self) and @has_called_category(category, group)
 
-  category = element(group.items, at).category
   outsider = group.last_unmoved(edit element(edit @by_category, category)) else return
   @called.push(outsider, ranks_above)
 }
 
-fn Line.call_each(edit self, first: Size, end: Size, group: Group) {
+// Calls the category of each item in first..end.
+fn Line.call_between(edit self, first: Size, end: Size, group: Group) {
   proved require @suits(group) and end <= group.items.size
 
   claim @suits(group) and @follows(old self)
-  claim every at in first..end { @has_called_alike(at, group) }
+  claim every at in first..end { @has_called_category(group.items[at].category, group) }
 
-  for at in first..end { @call(at, group) }
+  for at in first..end { @call(group.category_at(at), group) }
+}
+
+fn Line.call_all(edit self, group: Group) {
+  proved require @suits(group)
+
+  claim @suits(group) and @follows(old self)
+  claim every category in 0..group.quotas.size { @has_called_category(category, group) }
+
+  for category in 0..group.quotas.size { @call(category, group) }
 }
 
 // Returns the best outsider that may replace someone, and that member.
@@ -535,11 +594,7 @@ fn Line.next_swap(
 
   claim @suits(group) and replaceable.suits(group, rules)
   claim if result is some(swap) {
-    replaceable.offers(swap.leaver, swap.entrant, group)
-      and may_replace(swap.entrant, swap.leaver, rules)
-      and not group.is_held_up(swap.entrant, swap.leaver, best_with_room, rules)
-      and replaceable.has_nobody_above(swap.entrant, group, best_with_room, rules)
-      and @only_misses(swap.entrant, replaceable, group, best_with_room, rules)
+    @has_chosen(swap, replaceable, group, best_with_room, rules)
   } else {
     replaceable.has_nobody_above(group.items.size, group, best_with_room, rules)
   }
@@ -606,7 +661,7 @@ fn Replaceable.lowest_for(edit self, outsider: Size, group: Group, rules: Rules)
   if group.quota_at(outsider).has_room() {
     group.last_unmoved(edit @all)
   } else {
-    group.last_unmoved(edit element(edit @by_category, element(group.items, outsider).category))
+    group.last_unmoved(edit element(edit @by_category, group.category_at(outsider)))
   }
 }
 

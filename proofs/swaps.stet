@@ -36,12 +36,11 @@ spec fn Line.has_called(self, outsider: Int, group: Group) -> Bool {
   }
 }
 
-// So has every outsider that has the same category as this item.
-spec fn Line.has_called_alike(self, at: Int, group: Group) -> Bool {
-  0 <= at < group.items.size and every outsider, item in group.items {
-    if item.verdict is :stays_out(_) and item.category == group.items[at].category {
-      @has_called(outsider, group)
-    }
+spec fn Line.has_called_category(self, category: Int, group: Group) -> Bool {
+  opaque
+
+  every outsider, item in group.items {
+    if item.verdict is :stays_out(_) and item.category == category { @has_called(outsider, group) }
   }
 }
 
@@ -169,6 +168,22 @@ spec fn Line.only_misses(
   }
 }
 
+// The swap may be made, and no better outsider may make one.
+spec fn Line.has_chosen(
+  self,
+  swap: Swap,
+  replaceable: Replaceable,
+  group: Group,
+  best_with_room: Size,
+  rules: Rules,
+) -> Bool {
+  replaceable.offers(swap.leaver, swap.entrant, group)
+    and may_replace(swap.entrant, swap.leaver, rules)
+    and not group.is_held_up(swap.entrant, swap.leaver, best_with_room, rules)
+    and replaceable.has_nobody_above(swap.entrant, group, best_with_room, rules)
+    and @only_misses(swap.entrant, replaceable, group, best_with_room, rules)
+}
+
 spec fn Group.none_has_room_above(self, end: Int) -> Bool {
   every at, item in @items {
     if at < end and item.verdict is :stays_out(_) { not @quotas[item.category].has_room() }
@@ -177,6 +192,8 @@ spec fn Group.none_has_room_above(self, end: Int) -> Bool {
 
 // It's the best outsider with room, or the number of items if there isn't one.
 spec fn Group.is_best_with_room(self, at: Size) -> Bool {
+  opaque
+
   @none_has_room_above(at)
     and at <= @items.size
     and (at == @items.size
@@ -220,6 +237,21 @@ spec fn Group.has_swapped(self, before: Group, entrant: Size, leaver: Size, rule
           before.items[at].verdict
         }
     }
+}
+
+proof fn first_turns(
+  group: Group,
+  line: Line,
+  replaceable: Replaceable,
+  best_with_room: Size,
+  rules: Rules,
+) {
+  require group.swaps.is_empty() and group.respects_caps(rules)
+  require group.is_best_with_room(best_with_room)
+  require every item in group.items { line.has_called_category(item.category, group) }
+
+  claim line.misses_nobody(replaceable, group, best_with_room, rules)
+  claim group.only_trades_above(best_with_room, rules)
 }
 
 proof fn turn_is_taken(
@@ -283,10 +315,12 @@ proof fn swap_misses_nobody(
   require group.has_swapped(before, entrant, leaver, rules)
   require waiting.only_misses(entrant, replaceable, before, was_best, rules)
     and line.follows(waiting)
-  require line.has_called_alike(entrant, group) and line.has_called_alike(leaver, group)
-  require every at in 0..group.items.size {
-    if was_best <= at < best_with_room or was_best < group.items.size <= best_with_room {
-      line.has_called_alike(at, group)
+  require every at, item in group.items {
+    if at == entrant
+        or at == leaver
+        or was_best <= at < best_with_room
+        or was_best < group.items.size <= best_with_room {
+      line.has_called_category(item.category, group)
     }
   }
 
