@@ -13,8 +13,8 @@ None.
 6. Borderline members don't flicker: in every replacement, the outsider has reached the entry rank,
    or the member has fallen past the exit rank. Only rebalancing, if I switch it on, is exempt.
 7. Every entry, exit and deferral is reported once, with a reason that's true.
-8. I can add the package to a new program, on a machine that has never seen it, and the command
-   passes.
+8. I can add the package to a new program, directly or inside another package, on a machine that
+   has never seen it, and the command passes.
 9. While an outsider with room is left, nobody enters a category that ends over its cap, except in
    place of a member of that category who ranks above every such outsider, with both of them due.
 10. With caps too, the size is exact, ineligible members leave, the turnover limit and minimum stays
@@ -53,6 +53,8 @@ None.
   members, which have no rank, in the order that they were passed.
 - A member who has just left isn't an outsider until the next update. So it can't come back in by
   rebalancing, and it doesn't hold up the outsiders of a category that's over its cap.
+- An outsider who's told that its category is full can still be a reserve. The reason is about the
+  group that there would be with no stays and no limit, and the reserves are for the one there is.
 - A member who has just left can be a reserve. If it comes back, its service starts again at 1.
 - The items of its category above a member are counted in the ranking, members or not.
 - A named cap takes the place of the cap for all categories, whether it's higher or lower. A cap for

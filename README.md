@@ -1,7 +1,7 @@
 # tenure
 Updates a top group, such as a weekly featured list, from a new ranking, without its last few members flickering in and out. Outsiders need a better rank to enter than members need to stay, a new member gets a minimum stay, and each update replaces only so many. You get the new members, a reserve list, and a reason for every entry, exit and deferral. You can also [cap](#caps) the places that one brand or author may hold.
 
-Add it to a Stet program with `stet add PATH_TO_THIS_FOLDER local/tenure`. That proves some of the package again on your machine, which takes ten to thirty seconds. `stet prove deps` proves all of it.
+Add it to a Stet program with `stet add PATH_TO_THIS_FOLDER local/tenure`. You can add it to a package of your own in the same way. A program's first release proves some of the package again, which takes about fifteen seconds with caps. `stet prove deps` proves all of it.
 
 ```stet
 import local/tenure { Member, Rules }
@@ -113,7 +113,7 @@ A category *has room* while the group, as it stands, holds fewer of its items th
 
 `update` never gives `rebalanced`, `category_over_cap`, `entry_category_full` or `exit_no_replacement`, but a `match` on a reason has to cover them.
 
-Time and memory still grow in step with the lists, whatever the size and the limit. A million Text ids in 100,000 categories take under a second, with or without `rebalance`.
+Time and memory still grow in step with the lists, whatever the size and the limit. A million Text ids in 100,000 categories take about a second, with or without `rebalance`.
 
 ## What's proved
 The proofs cover Int and Text ids, but not every type of id or category. [Where the proofs stop](#where-the-proofs-stop) has the list.
@@ -151,7 +151,7 @@ These promises carry over, and are proved for every call of `update_with_caps`, 
 
 These are new, and proved too:
 - While an outsider with room is left, nobody enters a category that ends over its cap, except in place of a member of that category who ranks above every such outsider, with both of them due. A member who has just left doesn't count as an outsider.
-- A list doesn't freeze behind an outsider who ranks below it. Without `rebalance`, and with some of the limit left, a due outsider only waits while a due, unprotected member of its own category stays if an outsider with room ranks above one of that category's unprotected members.
+- A category doesn't freeze behind an outsider who ranks below its members. Take a call without `rebalance` that leaves some of the limit unused. If an outsider who is due stays out, and an unprotected member of its category who is due stays in, then an outsider with room ranks above one of that category's unprotected members.
 - The reserves are the best items outside the new group whose categories have room in it, in order, up to `reserve_size`.
 - `over_cap` lists just the categories that end over their caps, once each, with the right count and cap.
 - If every cap is above the size, the `outcome` is exactly what `update` returns.
@@ -184,12 +184,18 @@ The rest hold with caps, but aren't proved for them. They're under "What's only 
 - The wording of the reasons and problems.
 - That while the ranking and the rules hold still, and the turnover limit isn't 0, the group settles with nobody left waiting.
 - Other kinds of id: tuples, variants, optionals, lists of bytes, u64 and a second record.
-- With caps, that the moves are just the ones that the steps call for: who leaves a shrinking group, who fills a place, and who replaces whom, in what order. That includes making the replacements that step 6 calls for at all, and, without `rebalance`, making none if nobody is due.
+- With caps, that the moves are just the ones that the steps call for: who leaves a shrinking group, who fills a place, and who replaces whom, in what order. That includes making the replacements that step 6 calls for at all, beyond the promise that a category doesn't freeze, and, without `rebalance`, making none if nobody is due.
 - With caps, a record as an id, and an optional as a category.
 - With caps, that each reason is the one that the steps give. That includes which of `entry_behind_stay` and `entry_category_full` an outsider gets.
 - With caps, the order of `over_cap` and of the ineligible exits.
 - With caps, over a run of updates: that the members are never refused, that a new member serves its whole minimum stay, and that the group stops changing while the ranking holds still.
 
-The tests also compare whole outcomes with a slow model, on every mix of outsiders and members among up to five ranked items, and on random runs of larger updates. A second model follows the steps for caps, with and without `rebalance`, on random updates of up to 24 items.
+The tests also compare whole outcomes with a slow model, on every mix of outsiders and members among up to five ranked items, and on random runs of larger updates. A second model follows the steps for caps, with and without `rebalance`, on random updates of up to 30 items. Each reason that an outsider gets for waiting is also tried, by making the call again with no limit, and with no stays.
 
-Three scripts, which `stet test --scripts` runs, start with no saved proof results. test/add.sh adds the package to a new program, and releases and runs the examples above. test/prove_deps.sh proves the whole package in such a program. test/short_proofs.sh fails if any proof takes a long search, which it does well before adding the package would. proofs/rules.stet says how to add a rule and keep the searches short. A fourth script, test/large.stet, times a million items with caps, and with rebalancing.
+`stet test --scripts` runs six scripts. These four start with no saved proof results:
+- test/add.sh adds the package to a new program, and releases and runs the examples above.
+- test/add_inside.sh does that with a package that uses this one, with and without caps.
+- test/prove_deps.sh proves the whole package in a new program.
+- test/short_proofs.sh fails if any proof takes a long search, which it does well before a user's release would. proofs/rules.stet says how to add a rule and keep the searches short.
+
+test/plain_guards.sh fails if any guard needs a claim, since that would stop the package from being added inside another. test/large.stet times a million items with caps, with rebalancing, and in a group that shrinks.

@@ -1,8 +1,8 @@
 // Lemmas that restate the harder claims of update, and prove them from those in selection.
 //
-// All of a function's claims share one search, and `stet add` fails if that's too long. So prove a
-// new rule in a lemma here, which gets a search of its own, and cite that in a `by` on update's
-// claim. The claims below that one can then use the lemma too.
+// All of a function's claims share one search, and a user's proof fails if that's too long. So
+// prove a new rule in a lemma here, which gets a search of its own, and cite that in a `by` on
+// update's claim. The claims below that one can then use the lemma too.
 part of tenure
 
 // The outcome has the verdicts that `decide` gives for these inputs.

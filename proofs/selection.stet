@@ -18,7 +18,7 @@ pub spec fn follows_plan(verdicts: [Verdict], standings: [Standing], rules: Rule
 }
 
 // These six are update's claims in terms of positions, and they're explained there. Each lemma
-// gets a search of its own. As claims of `decide`, they'd share one that's too long for `stet add`.
+// gets a search of its own. As claims of `decide`, they'd share one that's too long for a user.
 
 pub proof fn moves_follow_ranks(verdicts: [Verdict], standings: [Standing], rules: Rules) {
   require follows_plan(verdicts, standings, rules)

@@ -1,7 +1,8 @@
 #!/bin/sh
-# Every claim has to be proved from nothing by a short search, since `stet add` proves the package
-# again on the user's machine, and doesn't copy proofs/found/. Stet saves a proof in that folder
-# well before its search is long enough to fail, so this gives warning before add.sh would.
+# Every claim has to be proved from nothing by a short search, since a release or `stet prove deps`
+# proves the package again on the user's machine, and `stet add` doesn't copy proofs/found/. Stet
+# saves a proof in that folder well before its search is long enough to fail, so this gives warning
+# before add.sh or prove_deps.sh would.
 set -eu
 
 work=$(mktemp -d)
