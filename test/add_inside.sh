@@ -1,22 +1,7 @@
 #!/bin/sh
 # Makes a package that uses this one, and adds it to a new program, on a machine with no saved proof
 # results. It then releases and runs that program. It does so without caps, and then with them.
-set -eu
-
-package=$PWD
-work=$(mktemp -d)
-trap 'rm -rf "$work"' EXIT
-
-# Runs a command, which has to exit with 0 and report nothing as unproved.
-passes() {
-  status=0
-  "$@" > "$work/log" 2>&1 || status=$?
-  if [ "$status" -ne 0 ] || grep -q -e 'NOT PROVED' -e 'NOT READY' -e ': not proved' "$work/log"; then
-    cat "$work/log"
-    echo "'$*' didn't pass. It exited with $status."
-    exit 1
-  fi
-}
+. test/support/new_user.sh
 
 # $1 names the case, $2 is the outcome that the package picks from, and $3 is what it should pick.
 add_inside() {

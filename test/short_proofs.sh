@@ -3,11 +3,7 @@
 # proves the package again on the user's machine, and `stet add` doesn't copy proofs/found/. Stet
 # saves a proof in that folder well before its search is long enough to fail, so this gives warning
 # before add.sh or prove_deps.sh would.
-set -eu
-
-work=$(mktemp -d)
-trap 'rm -rf "$work"' EXIT
-export STET_CACHE="$work/cache"
+. test/support/new_user.sh
 
 mkdir "$work/tenure"
 tar -c --exclude ./.git --exclude ./tmp --exclude ./out --exclude ./proofs/found . |
