@@ -1,17 +1,13 @@
-// In these tests an id is one letter, so that a ranking or a group can be written as a word.
-fn letters(word: Str) -> List<Text> { word.char_list().map(letter => "{letter}") }
-
-fn serving(word: Str, served: Int = 9) -> List<Member<Text>> {
-  letters(word).map(id => Member { id, served })
-}
+// Cases without caps. The rest of the tests are in tests/.
+import ./tests/helpers { ids, serving, three }
 
 fn group_after(ranking: Str, members: [Member<Text>], rules: Rules) -> Text {
-  update(letters(ranking), members, rules).members.map(member => member.id).join("")
+  update(ids(ranking), members, rules).members.map(member => member.id).join(" ")
 }
 
 // Lists the entries, the exits and the deferrals, as "+a1 vacancy", "-x ineligible" and so on.
 fn reasons_for(ranking: Str, members: [Member<Text>], rules: Rules) -> List<Text> {
-  outcome = update(letters(ranking), members, rules)
+  outcome = update(ids(ranking), members, rules)
   entries = outcome.entries.map(entry => "+{entry.id}{entry.rank} {entry.reason.name}")
   exits = outcome.exits.map(exit => {
     rank = if exit.rank is some(number) { "{number}" } else { "" }
@@ -23,30 +19,23 @@ fn reasons_for(ranking: Str, members: [Member<Text>], rules: Rules) -> List<Text
     + outcome.deferrals.map(put_off => "{put_off.id}{put_off.rank} {put_off.reason.name}")
 }
 
-const three = Rules {
-  size: 3,
-  entry_rank: 2,
-  exit_rank: 4,
-  turnover_limit: 3,
-  reserve_size: 2,
-  minimum_stay: 2,
-}
-
 const frozen = Rules { ..three, turnover_limit: 0 }
 
-test "the first group is the top of the ranking" { expect group_after("abcde", [], three) == "abc" }
+test "the first group is the top of the ranking" {
+  expect group_after("a b c d e", [], three) == "a b c"
+}
 
 test "with too few eligible items, all of them are members" {
-  expect group_after("ab", serving("bxy"), three) == "ab"
-  expect group_after("", serving("abc"), three) == ""
+  expect group_after("a b", serving("b x y"), three) == "a b"
+  expect group_after("", serving("a b c"), three) == ""
 }
 
 test "an ineligible member's place goes to the best outsider" {
-  expect group_after("abcde", serving("xda"), three) == "abd"
+  expect group_after("a b c d e", serving("x d a"), three) == "a b d"
 }
 
 test "a group that shrinks loses its lowest members" {
-  expect group_after("abcde", serving("edcba"), three) == "abc"
+  expect group_after("a b c d e", serving("e d c b a"), three) == "a b c"
 }
 
 test "each update adds one to a member's service, and a new member starts at one" {
@@ -55,8 +44,8 @@ test "each update adds one to a member's service, and a new member starts at one
 }
 
 test "a repeated id is refused" {
-  expect group_after("abcb", [], three) fails :repeated_in_ranking(3)
-  expect group_after("abc", serving("xax"), three) fails :repeated_in_members(2)
+  expect group_after("a b c b", [], three) fails :repeated_in_ranking(3)
+  expect group_after("a b c", serving("x a x"), three) fails :repeated_in_members(2)
 }
 
 test "an id of several parts is repeated only if all of them are" {
@@ -69,150 +58,155 @@ test "an id of several parts is repeated only if all of them are" {
 
 test "a length of service that can't be counted on from is refused" {
   members = serving("a") + serving("b", each(-1, Int.max_value()))
-  expect group_after("abc", members, three) fails :served_out_of_range(1)
+  expect group_after("a b c", members, three) fails :served_out_of_range(1)
 }
 
 test "of several faults, the first is reported" {
-  members = serving("a") + serving("b", -1) + serving("ac")
-  expect group_after("abab", members, Rules { ..three, size: 9 }) fails :ranks_out_of_order
-  expect group_after("abab", members, three) fails :repeated_in_ranking(2)
-  expect group_after("ab", members, three) fails :served_out_of_range(1)
-  expect group_after("ab", serving("a") + members, three) fails :repeated_in_members(1)
+  members = serving("a") + serving("b", -1) + serving("a c")
+  expect group_after("a b a b", members, Rules { ..three, size: 9 }) fails :ranks_out_of_order
+  expect group_after("a b a b", members, three) fails :repeated_in_ranking(2)
+  expect group_after("a b", members, three) fails :served_out_of_range(1)
+  expect group_after("a b", serving("a") + members, three) fails :repeated_in_members(1)
 }
 
 test "a member at the exit rank keeps its place from an outsider just short of the entry rank" {
-  expect group_after("abcde", serving("abd"), three) == "abd"
+  expect group_after("a b c d e", serving("a b d"), three) == "a b d"
 }
 
 test "an outsider at the entry rank displaces the lowest member" {
-  expect group_after("abcde", serving("acd"), three) == "abc"
+  expect group_after("a b c d e", serving("a c d"), three) == "a b c"
 }
 
 test "a member past the exit rank gives way to the best outsider" {
-  expect group_after("abcde", serving("abe"), three) == "abc"
+  expect group_after("a b c d e", serving("a b e"), three) == "a b c"
 }
 
 test "neighbors who trade ranks don't trade places, if both ranks are clear of the size" {
-  expect group_after("abdc", serving("abc"), three) == "abc"
+  expect group_after("a b d c", serving("a b c"), three) == "a b c"
 }
 
 test "either rank at the size leaves no buffer, however far off the other is" {
   (entry_rank, exit_rank) = each((3, 100), (0, 3))
   rules = Rules { ..three, entry_rank, exit_rank }
-  expect group_after("abdc", serving("abc"), rules) == "abd"
-  expect group_after("abcd", serving("abd"), rules) == "abc"
+  expect group_after("a b d c", serving("a b c"), rules) == "a b d"
+  expect group_after("a b c d", serving("a b d"), rules) == "a b c"
 }
 
 test "one replacement settles both an entry and an exit that are due" {
-  expect group_after("abcde", serving("ade"), three) == "abd"
+  expect group_after("a b c d e", serving("a d e"), three) == "a b d"
 }
 
 test "a replacement that's due doesn't bring others with it, though the limit has room" {
   wide = Rules { ..three, entry_rank: 1, exit_rank: 5 }
-  expect group_after("abcdef", serving("cde"), wide) == "acd"
-  expect group_after("abcdef", serving("aef"), wide) == "abe"
+  expect group_after("a b c d e f", serving("c d e"), wide) == "a c d"
+  expect group_after("a b c d e f", serving("a e f"), wide) == "a b e"
 }
 
 test "an outsider at the entry rank takes an empty place before anyone else's" {
-  expect group_after("abcde", serving("adx"), three) == "abd"
+  expect group_after("a b c d e", serving("a d x"), three) == "a b d"
 }
 
 test "under the turnover limit, the best outsiders replace the lowest members" {
-  expect group_after("abcdefg", serving("efg"), three) == "abc"
-  expect group_after("abcdefg", serving("efg"), Rules { ..three, turnover_limit: 2 }) == "abe"
-  expect group_after("abcdefg", serving("efg"), Rules { ..three, turnover_limit: 1 }) == "aef"
-  expect group_after("abcdefg", serving("efg"), frozen) == "efg"
+  expect group_after("a b c d e f g", serving("e f g"), three) == "a b c"
+  expect group_after("a b c d e f g", serving("e f g"), Rules { ..three, turnover_limit: 2 })
+    == "a b e"
+  expect group_after("a b c d e f g", serving("e f g"), Rules { ..three, turnover_limit: 1 })
+    == "a e f"
+  expect group_after("a b c d e f g", serving("e f g"), frozen) == "e f g"
 }
 
 test "ineligible members are replaced without using up the turnover limit" {
-  expect group_after("abcdefg", serving("xyz"), frozen) == "abc"
-  expect group_after("abcdefg", serving("xfg"), Rules { ..three, turnover_limit: 1 }) == "abf"
+  expect group_after("a b c d e f g", serving("x y z"), frozen) == "a b c"
+  expect group_after("a b c d e f g", serving("x f g"), Rules { ..three, turnover_limit: 1 })
+    == "a b f"
 }
 
 test "the turnover limit doesn't stop a group from growing or shrinking" {
-  expect group_after("abcdefg", serving("g"), frozen) == "abg"
-  expect group_after("abcdefg", serving("cdefg"), frozen) == "cde"
+  expect group_after("a b c d e f g", serving("g"), frozen) == "a b g"
+  expect group_after("a b c d e f g", serving("c d e f g"), frozen) == "c d e"
 }
 
 test "a group can have no places" {
-  expect group_after("ab", serving("ab"), Rules { ..three, size: 0, entry_rank: 0 }) == ""
+  expect group_after("a b", serving("a b"), Rules { ..three, size: 0, entry_rank: 0 }) == ""
 }
 
 test "the size has to lie between the two ranks" {
-  expect group_after("abc", [], Rules { ..three, size: each(1, 5) }) fails :ranks_out_of_order
-  expect group_after("abcde", [], Rules { ..three, size: 2 }) == "ab"
-  expect group_after("abcde", [], Rules { ..three, size: 4 }) == "abcd"
+  expect group_after("a b c", [], Rules { ..three, size: each(1, 5) }) fails :ranks_out_of_order
+  expect group_after("a b c d e", [], Rules { ..three, size: 2 }) == "a b"
+  expect group_after("a b c d e", [], Rules { ..three, size: 4 }) == "a b c d"
 }
 
 test "a member can be replaced once it has served exactly the minimum stay" {
-  expect group_after("abcde", serving("ab") + serving("e", 1), three) == "abe"
-  expect group_after("abcde", serving("ab") + serving("e", 2), three) == "abc"
+  expect group_after("a b c d e", serving("a b") + serving("e", 1), three) == "a b e"
+  expect group_after("a b c d e", serving("a b") + serving("e", 2), three) == "a b c"
 }
 
 test "a new member is chosen by exactly its minimum stay of updates, however far it falls" {
   rules = Rules { ..three, minimum_stay: each(1..=4) }
-  var members = update(letters("abecd"), [], rules).members
+  var members = update(ids("a b e c d"), [], rules).members
   for _ in 1..rules.minimum_stay {
-    expect group_after("abcde", members, rules) == "abe"
-    members = update(letters("abcde"), members, rules).members
+    expect group_after("a b c d e", members, rules) == "a b e"
+    members = update(ids("a b c d e"), members, rules).members
   }
 
-  expect group_after("abcde", members, rules) == "abc"
+  expect group_after("a b c d e", members, rules) == "a b c"
 }
 
 test "nobody is protected if the minimum stay is left out" {
   rules = Rules { size: 3, entry_rank: 2, exit_rank: 4, turnover_limit: 3, reserve_size: 2 }
-  expect group_after("abcde", serving("abe", each(0, 1)), rules) == "abc"
+  expect group_after("a b c d e", serving("a b e", each(0, 1)), rules) == "a b c"
 }
 
 test "a minimum stay doesn't keep an ineligible member" {
-  expect group_after("abcde", serving("abx", 1), three) == "abc"
+  expect group_after("a b c d e", serving("a b x", 1), three) == "a b c"
 }
 
 test "an outsider passes over a protected member, and displaces the next lowest" {
-  expect group_after("abcde", serving("ad") + serving("e", 1), three) == "abe"
+  expect group_after("a b c d e", serving("a d") + serving("e", 1), three) == "a b e"
 }
 
 test "a member who ranks within the size doesn't pay for a worse one's minimum stay" {
-  expect group_after("abcde", serving("bc") + serving("e", 1), three) == "bce"
+  expect group_after("a b c d e", serving("b c") + serving("e", 1), three) == "b c e"
 }
 
 test "a group that shrinks keeps its protected members while it has room" {
-  expect group_after("abcdef", serving("ab") + serving("ef", 1), three) == "aef"
-  expect group_after("abcdef", serving("a") + serving("cdef", 1), three) == "cde"
+  expect group_after("a b c d e f", serving("a b") + serving("e f", 1), three) == "a e f"
+  expect group_after("a b c d e f", serving("a") + serving("c d e f", 1), three) == "c d e"
 }
 
 test "there's nothing to report while everyone is between the two ranks" {
-  expect reasons_for("abcde", serving("abd"), three).is_empty()
+  expect reasons_for("a b c d e", serving("a b d"), three).is_empty()
 }
 
 test "each entry and exit has its reason" {
-  expect reasons_for("abcde", serving("acd"), three) == ["+b2 reached_entry_rank", "-d4 displaced"]
-  expect reasons_for("abcde", serving("abe"), three) == ["+c3 best_outsider", "-e5 past_exit_rank"]
-  expect reasons_for("abcde", serving("abx"), three) == ["+c3 vacancy", "-x ineligible"]
-  expect reasons_for("abcde", serving("yxabcd"), three)
+  expect reasons_for("a b c d e", serving("a c d"), three)
+    == ["+b2 reached_entry_rank", "-d4 displaced"]
+  expect reasons_for("a b c d e", serving("a b e"), three)
+    == ["+c3 best_outsider", "-e5 past_exit_rank"]
+  expect reasons_for("a b c d e", serving("a b x"), three) == ["+c3 vacancy", "-x ineligible"]
+  expect reasons_for("a b c d e", serving("y x a b c d"), three)
     == ["-d4 group_shrank", "-y ineligible", "-x ineligible"]
 }
 
 test "a replacement comes after the empty places are filled, or the group has shrunk" {
-  expect reasons_for("abcde", serving("be"), three)
+  expect reasons_for("a b c d e", serving("b e"), three)
     == ["+a1 vacancy", "+c3 best_outsider", "-e5 past_exit_rank"]
-  expect reasons_for("abcde", serving("bcde"), three)
+  expect reasons_for("a b c d e", serving("b c d e"), three)
     == ["+a1 reached_entry_rank", "-d4 displaced", "-e5 group_shrank"]
 }
 
 test "the turnover limit defers both sides of a replacement" {
-  expect reasons_for("abcde", serving("ace"), frozen)
+  expect reasons_for("a b c d e", serving("a c e"), frozen)
     == ["b2 entry_over_limit", "e5 exit_over_limit"]
 }
 
 test "a minimum stay defers both sides of a replacement, whatever the limit" {
-  expect reasons_for("abcde", serving("ace", 1), each(three, frozen))
+  expect reasons_for("a b c d e", serving("a c e", 1), each(three, frozen))
     == ["b2 entry_behind_stay", "e5 exit_within_stay"]
 }
 
 test "two outsiders can be waiting for different reasons" {
-  expect reasons_for("abcde", serving("cd") + serving("e", 1), frozen)
+  expect reasons_for("a b c d e", serving("c d") + serving("e", 1), frozen)
     == ["a1 entry_over_limit", "b2 entry_behind_stay", "e5 exit_within_stay"]
 }
 
@@ -226,9 +220,9 @@ const two = Rules {
 }
 
 test "a member within the size leaves a shrinking group, so that a worse one can finish its stay" {
-  expect update(letters("abcd"), serving("ab", 5) + serving("d", 1), two) == Outcome {
+  expect update(ids("a b c d"), serving("a b", 5) + serving("d", 1), two) == Outcome {
     members: serving("a", 6) + serving("d", 2),
-    reserves: letters("b"),
+    reserves: ids("b"),
     entries: [],
     exits: [Exit { id: "b", rank: 2, reason: :group_shrank }],
     deferrals: [Deferral { id: "d", rank: 4, reason: :exit_within_stay }],
@@ -237,16 +231,16 @@ test "a member within the size leaves a shrinking group, so that a worse one can
 
 test "a member who left for a worse one's stay can come back, though the ranking holds still" {
   rules = Rules { ..two, turnover_limit: 1 }
-  shrunk = update(letters("abcd"), serving("ab", 5) + serving("d", 1), rules).members
+  shrunk = update(ids("a b c d"), serving("a b", 5) + serving("d", 1), rules).members
   expect shrunk == serving("a", 6) + serving("d", 2)
-  expect update(letters("abcd"), shrunk, rules).members == serving("a", 7) + serving("b", 1)
+  expect update(ids("a b c d"), shrunk, rules).members == serving("a", 7) + serving("b", 1)
 }
 
 test "an ineligible member is replaced even under a limit of 0, and nothing is deferred" {
   rules = Rules { ..two, minimum_stay: 0 }
-  expect update(letters("abc"), serving("c", 3) + serving("x", 1), rules) == Outcome {
+  expect update(ids("a b c"), serving("c", 3) + serving("x", 1), rules) == Outcome {
     members: serving("a", 1) + serving("c", 4),
-    reserves: letters("b"),
+    reserves: ids("b"),
     entries: [Entry { id: "a", rank: 1, reason: :vacancy }],
     exits: [Exit { id: "x", rank: none, reason: :ineligible }],
     deferrals: [],
@@ -255,9 +249,9 @@ test "an ineligible member is replaced even under a limit of 0, and nothing is d
 
 test "the outsider waits for a minimum stay to end, though the limit has room" {
   rules = Rules { ..two, turnover_limit: 1 }
-  expect update(letters("abcd"), serving("b", 5) + serving("d", 1), rules) == Outcome {
+  expect update(ids("a b c d"), serving("b", 5) + serving("d", 1), rules) == Outcome {
     members: serving("b", 6) + serving("d", 2),
-    reserves: letters("a"),
+    reserves: ids("a"),
     entries: [],
     exits: [],
     deferrals: [
@@ -290,13 +284,13 @@ test "reasons and problems print as sentences" {
 }
 
 test "the reserves are the best items left outside, even one that has just left" {
-  expect update(letters("abcdefg"), serving("abd"), three).reserves == ["c", "e"]
-  expect update(letters("abcdefg"), serving("acd"), three).reserves == ["d", "e"]
+  expect update(ids("a b c d e f g"), serving("a b d"), three).reserves == ["c", "e"]
+  expect update(ids("a b c d e f g"), serving("a c d"), three).reserves == ["d", "e"]
 }
 
 test "the reserve list is short if too few eligible items are left" {
-  expect update(letters("abcd"), serving("x"), three).reserves == ["d"]
-  expect update(letters("abcd"), [], Rules { ..three, reserve_size: 0 }).reserves.is_empty()
+  expect update(ids("a b c d"), serving("x"), three).reserves == ["d"]
+  expect update(ids("a b c d"), [], Rules { ..three, reserve_size: 0 }).reserves.is_empty()
 }
 
 test "a large group is turned over up to its limit" {

@@ -1,61 +1,7 @@
-// In these tests an item's letter is its category, except that an x has none.
-import tenure { CappedOutcome, Caps, Member, Rules }
+// Cases with caps.
+import tenure { Caps, Rules }
 
-const four = Rules {
-  size: 4,
-  entry_rank: 3,
-  exit_rank: 6,
-  turnover_limit: 1,
-  reserve_size: 2,
-  minimum_stay: 2,
-}
-
-pub const three = Rules { ..four, size: 3, entry_rank: 2, exit_rank: 4, turnover_limit: 3 }
-
-const two_each = Caps<Text> { all: 2 }
-
-pub fn serving(ids: Str, served: Int = 5) -> List<Member<Text>> {
-  ids.words().map(id => Member<Text> { id, served })
-}
-
-pub fn capped(
-  ranking: Str,
-  members: [Member<Text>],
-  rules: Rules = four,
-  caps: Caps<Text> = two_each,
-) -> CappedOutcome<Text, Text> {
-  ids = ranking.words().map(id => copy id)
-  categories = Map.of(ids.filter(id => not id.starts_with("x")), id => (id, copy id[..1]))
-  tenure.update_with_caps(ids, members, rules, categories, caps)
-}
-
-// Gives a line for each list in the outcome that isn't empty. A member's number is its `served`.
-pub fn report(update: CappedOutcome<Text, Text>) -> List<Text> {
-  outcome = update.outcome
-  lists: List<(Text, List<Text>)> = [
-    ("group", outcome.members.map(member => "{member.id} ({member.served})")),
-    ("entries", outcome.entries.map(entry => "{entry.id} {entry.reason.name}")),
-    ("exits", outcome.exits.map(exit => "{exit.id} {exit.reason.name}")),
-    ("replacements", update.replacements.map(pair => "{pair.entrant} for {pair.leaver}")),
-    ("deferrals", outcome.deferrals.map(put_off => "{put_off.id} {put_off.reason.name}")),
-    ("reserves", outcome.reserves),
-    ("over cap", update.over_cap.map(over => "{over.category} {over.count}/{over.cap}")),
-  ]
-
-  lists.filter(list => not list.1.is_empty()).map(((title, items)) => "{title}: {items.join(", ")}")
-}
-
-// Reports on an update that has to be the same with `rebalance` off and on.
-pub fn either_way(
-  ranking: Str,
-  members: [Member<Text>],
-  rules: Rules = three,
-  cap: Size = 2,
-) -> List<Text> {
-  off = capped(ranking, members, rules, Caps { all: cap })
-  expect capped(ranking, members, rules, Caps { all: cap, rebalance: true }) == off
-  report(off)
-}
+import ./helpers { capped, four, report, serving }
 
 test "the first fill passes over a full category" {
   expect report(capped("a1 a2 a3 b1 b2 b3 c1", [])) == [

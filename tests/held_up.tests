@@ -1,8 +1,8 @@
 // When the outsiders of a category that's over its cap are held up by one with room, and when they
-// aren't. As in caps.tests, an item's letter is its category.
+// aren't.
 import tenure { Caps, Rules }
 
-import ./caps { capped, either_way, report, serving, three }
+import ./helpers { capped, either_way, report, serving, three }
 
 test "an outsider with room doesn't hold up a due pair who both rank above it" {
   ranking = "a1 a2 a3 a4 a5 a6 a7 a8 a9 b1"

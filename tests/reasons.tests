@@ -1,8 +1,7 @@
-// Whether an outsider is told that a minimum stay or a cap keeps it out. As in caps.tests, an
-// item's letter is its category.
+// Whether an outsider is told that a minimum stay or a cap keeps it out.
 import tenure { Rules }
 
-import ./caps { either_way, serving, three }
+import ./helpers { either_way, serving, three }
 
 test "an outsider whose category is full is behind a stay, if it would enter without stays" {
   rules = Rules { ..three, size: 4, entry_rank: 3, exit_rank: 5, turnover_limit: 1 }

@@ -1,16 +1,10 @@
-// As in caps.tests, an item's letter is its category, except that an x has none.
+// What `rebalance` adds to an update.
 import tenure { Caps, Member, Rules }
 
-import ./caps { capped, report, serving }
+import ./helpers { capped, four, report, serving }
 
-const four = Rules {
-  size: 4,
-  entry_rank: 1,
-  exit_rank: 8,
-  turnover_limit: 2,
-  reserve_size: 2,
-  minimum_stay: 2,
-}
+// Few items are due under these, so most of the limit is left to rebalancing.
+const wide_margin = Rules { ..four, entry_rank: 1, exit_rank: 8 }
 
 const switched_on = Caps<Text> { all: 2, rebalance: true }
 const switched_off = Caps<Text> { all: 2 }
@@ -21,7 +15,7 @@ fn updated(
   limit: Size = 2,
   caps: Caps<Text> = switched_on,
 ) -> List<Text> {
-  report(capped(ranking, members, Rules { ..four, turnover_limit: limit }, caps))
+  report(capped(ranking, members, Rules { ..wide_margin, turnover_limit: limit }, caps))
 }
 
 test "rebalancing needs nobody to be due, and is off unless it's set" {

@@ -1,8 +1,7 @@
-// Who leaves a group with caps that has more members than places. As in caps.tests, an item's
-// letter is its category.
+// Who leaves a group with caps that has more members than places.
 import tenure { Rules }
 
-import ./caps { either_way, serving, three }
+import ./helpers { either_way, serving, three }
 
 const ranking = "a1 a2 a3 b1 c1"
 
