@@ -2,7 +2,76 @@
 // aren't.
 import tenure { Caps, Rules }
 
-import ./helpers { capped, either_way, report, serving, three }
+import ./helpers { capped, either_way, four, report, serving, three }
+
+test "a category that's over its cap lets outsiders with room go first" {
+  expect report(capped("a1 b1 a2 c1 a3 d1 a4", serving("a2 c1 a3 a4"))) == [
+    "group: b1 (1), a2 (6), c1 (6), a3 (6)",
+    "entries: b1 reached_entry_rank",
+    "exits: a4 past_exit_rank",
+    "replacements: b1 for a4",
+    "deferrals: a1 entry_over_limit",
+    "reserves: d1",
+  ]
+}
+
+test "a category's outsiders get their turn once it's down to its cap" {
+  rules = Rules { ..four, turnover_limit: 4 }
+  expect report(capped("a1 b1 a2 c1 a3 d1 a4", serving("a2 c1 a3 a4"), rules)) == [
+    "group: a1 (1), b1 (1), a2 (6), c1 (6)",
+    "entries: a1 reached_entry_rank, b1 reached_entry_rank",
+    "exits: a3 displaced, a4 past_exit_rank",
+    "replacements: b1 for a4, a1 for a3",
+    "reserves: d1",
+  ]
+}
+
+test "with no room anywhere, a category that's over its cap replaces its own members" {
+  expect report(capped("a1 a2 a3 a4 b1 a5 a6", serving("a2 a3 b1 a6"))) == [
+    "group: a1 (1), a2 (6), a3 (6), b1 (6)",
+    "entries: a1 reached_entry_rank",
+    "exits: a6 past_exit_rank",
+    "replacements: a1 for a6",
+    "over cap: a 3/2",
+  ]
+}
+
+test "a category that's over its cap gets its turn once the last outsider with room has entered" {
+  update =
+    capped("a1 b1 a2 a3 a4 a5 a6", serving("a3 a4 a5 a6"), Rules { ..four, turnover_limit: 2 })
+  expect report(update).has("replacements: b1 for a6, a1 for a5")
+}
+
+test "an outsider with room holds up a category that's over its cap, though it can't enter itself" {
+  expect report(capped("a1 a2 a3 a4 b1 a5 c1 a6", serving("a2 a3 b1 a6"))) == [
+    "group: a2 (6), a3 (6), b1 (6), a6 (6)",
+    "deferrals: a1 entry_category_full, a6 exit_no_replacement",
+    "reserves: c1",
+    "over cap: a 3/2",
+  ]
+
+  // One rank lower, it's behind the member.
+  expect report(capped("a1 a2 a3 a4 b1 a5 a6 c1", serving("a2 a3 b1 a6"))) == [
+    "group: a1 (1), a2 (6), a3 (6), b1 (6)",
+    "entries: a1 reached_entry_rank",
+    "exits: a6 past_exit_rank",
+    "replacements: a1 for a6",
+    "reserves: c1",
+    "over cap: a 3/2",
+  ]
+}
+
+test "a member who has just left isn't an outsider, so it holds up nobody" {
+  rules = Rules { ..four, turnover_limit: 2 }
+  expect report(capped("a1 c1 a2 a3 a4 a5 b1", serving("a2 a3 a5 b1"), rules)) == [
+    "group: a1 (1), c1 (1), a2 (6), a3 (6)",
+    "entries: a1 reached_entry_rank, c1 reached_entry_rank",
+    "exits: a5 displaced, b1 past_exit_rank",
+    "replacements: c1 for b1, a1 for a5",
+    "reserves: b1",
+    "over cap: a 3/2",
+  ]
+}
 
 test "an outsider with room doesn't hold up a due pair who both rank above it" {
   ranking = "a1 a2 a3 a4 a5 a6 a7 a8 a9 b1"

@@ -1,7 +1,7 @@
 // Who leaves a group with caps that has more members than places.
 import tenure { Rules }
 
-import ./helpers { either_way, serving, three }
+import ./helpers { capped, either_way, report, serving, three }
 
 const ranking = "a1 a2 a3 b1 c1"
 
@@ -28,4 +28,9 @@ test "protected members still leave last, and then in the same order" {
 test "shrinking for a cap uses no turnover" {
   expect either_way(ranking, serving("a1 a2 a3 b1 c1"), Rules { ..three, turnover_limit: 0 })
     .has("exits: a3 group_shrank, c1 group_shrank")
+}
+
+test "a group only shrinks to its size, though a category is still over its cap" {
+  expect report(capped("a1 a2 a3 a4 b1", serving("a1 a2 a3 a4 b1")))
+    == ["group: a1 (6), a2 (6), a3 (6), b1 (6)", "exits: a4 group_shrank", "over cap: a 3/2"]
 }

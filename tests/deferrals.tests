@@ -1,7 +1,31 @@
-// Whether an outsider is told that a minimum stay or a cap keeps it out.
+// Who is deferred under caps, and whether it's put down to the limit, a minimum stay or a cap.
 import tenure { Rules }
 
-import ./helpers { either_way, serving, three }
+import ./helpers { capped, either_way, four, report, serving, three }
+
+test "an entrant that's past the exit rank isn't deferred" {
+  expect report(capped("a1 a2 b1 a3 a4 a5 c1", [])) == [
+    "group: a1 (1), a2 (1), b1 (1), c1 (1)",
+    "entries: a1 vacancy, a2 vacancy, b1 vacancy, c1 vacancy",
+  ]
+}
+
+test "an outsider's category is judged full as it would have ended with no limit" {
+  frozen = Rules { ..four, turnover_limit: 0 }
+  expect report(capped("a1 a2 a3 b1 c1 d1 e1", serving("a1 c1 d1 e1"), frozen)) == [
+    "group: a1 (6), c1 (6), d1 (6), e1 (6)",
+    "deferrals: a2 entry_over_limit, a3 entry_category_full, e1 exit_over_limit",
+    "reserves: a2, a3",
+  ]
+}
+
+test "with caps, a minimum stay defers both sides of a replacement" {
+  expect report(capped("a1 b1 c1 d1 e1 f1 g1", serving("b1 c1 d1") + serving("g1", 1))) == [
+    "group: b1 (6), c1 (6), d1 (6), g1 (2)",
+    "deferrals: a1 entry_behind_stay, g1 exit_within_stay",
+    "reserves: a1, e1",
+  ]
+}
 
 test "an outsider whose category is full is behind a stay, if it would enter without stays" {
   rules = Rules { ..three, size: 4, entry_rank: 3, exit_rank: 5, turnover_limit: 1 }
