@@ -1,7 +1,9 @@
 // Who is deferred under caps, and whether it's put down to the limit, a minimum stay or a cap.
+import random
 import tenure { Rules }
 
 import ./helpers { capped, either_way, four, report, serving, three }
+import ./weeks { Week, random_week, week_to_hold_up }
 
 test "an entrant that's past the exit rank isn't deferred" {
   expect report(capped("a1 a2 b1 a3 a4 a5 c1", [])) == [
@@ -52,4 +54,30 @@ test "an outsider whose category has room is told that it's full, if it would be
       + "c1 exit_within_stay, d1 exit_within_stay",
     "reserves: a1, a2",
   ]
+}
+
+// Each reason is tried by lifting what it blames, and making the same call again.
+test "an outsider is told that a stay or a cap keeps it out just when that's so" (seed: u64) {
+  rebalance = each(false, true)
+  var rng = random.new(seed)
+  for _ in 0..50 {
+    for drawn in [random_week(edit rng, 16), week_to_hold_up(edit rng)] {
+      week = if rebalance { drawn.switched_on() } else { drawn }
+      no_limit = Rules { ..week.rules, turnover_limit: week.ranking.size }
+      unlimited = Week { ..week, rules: no_limit }.update().outcome
+      no_stays = Week { ..week, rules: Rules { ..no_limit, minimum_stay: 0 } }.update().outcome
+      outcome = week.update().outcome
+      for deferral in outcome.deferrals.filter(deferral => not week.was_member(deferral.id)) {
+        if unlimited.entries.any(entry => entry.id == deferral.id) {
+          expect deferral.reason == :entry_over_limit
+        } else if no_stays.entries.any(entry => entry.id == deferral.id) {
+          expect deferral.reason == :entry_behind_stay
+          expect outcome.members.any(member => week.is_protected(member.id))
+        } else {
+          expect deferral.reason == :entry_category_full
+          expect not week.has_room(deferral.id, no_stays.members.map(member => member.id))
+        }
+      }
+    }
+  }
 }

@@ -1,8 +1,10 @@
 // When the outsiders of a category that's over its cap are held up by one with room, and when they
 // aren't.
+import random
 import tenure { Caps, Rules }
 
 import ./helpers { capped, either_way, four, report, serving, three }
+import ./weeks { random_week, week_to_hold_up }
 
 test "a category that's over its cap lets outsiders with room go first" {
   expect report(capped("a1 b1 a2 c1 a3 d1 a4", serving("a2 c1 a3 a4"))) == [
@@ -133,4 +135,49 @@ test "an outsider stops being held up once those with room above the member have
     "reserves: c1, d1",
     "over cap: a 3/2",
   ]
+}
+
+test "a category keeps a due member from a due outsider only if one with room is ahead of it" (
+  seed: u64,
+) {
+  var rng = random.new(seed)
+  for _ in 0..50 {
+    for week in [random_week(edit rng, 16), week_to_hold_up(edit rng)] {
+      update = week.update()
+      if update.replacements.size == week.rules.turnover_limit { continue }
+
+      group = update.outcome.members.map(member => member.id)
+      overdue = group.filter(id => {
+        week.was_member(id) and not week.is_protected(id) and week.rank(id) > week.rules.exit_rank
+      })
+
+      for outsider in week.outsiders(group).filter(id => week.rank(id) <= week.rules.entry_rank) {
+        lowest = week.alike(outsider, overdue).last() else continue
+        expect week.with_room(group).any(id => week.rank(id) < week.rank(lowest))
+      }
+    }
+  }
+}
+
+test "while an outsider has room, a category that ends over its cap only trades a due pair" (
+  seed: u64,
+) {
+  rebalance = each(false, true)
+  var rng = random.new(seed)
+  for _ in 0..100 {
+    for drawn in [random_week(edit rng, 16), week_to_hold_up(edit rng)] {
+      week = if rebalance { drawn.switched_on() } else { drawn }
+      update = week.update()
+      group = update.outcome.members.map(member => member.id)
+      best_with_room = week.with_room(group).first() else continue
+      for entry in update.outcome.entries.filter(entry => week.is_over(entry.id, group)) {
+        expect update.replacements.any(pair => {
+          pair.entrant == entry.id
+            and week.categories.get(pair.leaver) == week.categories.get(entry.id)
+            and entry.rank <= week.rules.entry_rank
+            and week.rules.exit_rank < week.rank(pair.leaver) < week.rank(best_with_room)
+        })
+      }
+    }
+  }
 }

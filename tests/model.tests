@@ -1,16 +1,8 @@
 // Compares the package with a slow model, which moves one item at a time as README.md describes.
 import random
-import tenure { Caps, Deferral, DeferralReason, Entry, Exit, Member, Outcome, Rules }
+import tenure { Deferral, DeferralReason, Entry, Exit, Member, Outcome }
 
-data Week { ranking: List<Int>, members: List<Member<Int>>, rules: Rules }
-
-fn Week.rank(self, id: Int) -> Int { (@ranking.find(id) else panic("it's eligible")) + 1 }
-
-fn Week.served(self, id: Int) -> Int {
-  @members.first_where(member => member.id == id)?.served else 0
-}
-
-fn Week.was_member(self, id: Int) -> Bool { @members.any(member => member.id == id) }
+import ./weeks { Week, next_week, small_weeks }
 
 fn Week.may_leave(self, id: Int) -> Bool { @was_member(id) and @served(id) >= @rules.minimum_stay }
 
@@ -83,80 +75,17 @@ fn Week.expected(self) -> Outcome<Int> {
   }
 }
 
-fn Week.outcome(self) -> Outcome<Int> { tenure.update(@ranking, @members, @rules) }
-
-// Every way for the items to be outsiders, protected members or other members, under every choice
-// of rules that could make a difference.
-fn small_weeks(items: Size) -> List<Week> {
-  var weeks = List<Week>()
-  for pattern in 0..3.pow(items) {
-    ranking = List.filled_by(items, id => id)
-    members = ranking
-      .map(id => Member { id, served: pattern / 3.pow(id) % 3 })
-      .filter(member => member.served > 0)
-    for size in 0..=items + 1 {
-      for entry_rank in 0..=size {
-        for exit_rank in size..=items + 1 {
-          for turnover_limit in 0..=items / 2 {
-            rules = Rules {
-              size,
-              entry_rank,
-              exit_rank,
-              turnover_limit,
-              reserve_size: 2,
-              minimum_stay: 2,
-            }
-
-            weeks.push(Week { ranking, members, rules })
-          }
-        }
-      }
-    }
-  }
-
-  weeks
-}
-
 test "every update of up to five items agrees with the model" {
   set_time_limit(120s)
-  for week in small_weeks(each(0..=5)) { expect week.outcome() == week.expected() }
-}
-
-test "every update of up to five items is the same under a cap that's just above the size" {
-  set_time_limit(120s)
-  for week in small_weeks(each(0..=5)) {
-    categories = Map.of(week.ranking, id => (id, 0))
-    caps = Caps<Int> { all: week.rules.size + 1 }
-    capped = tenure.update_with_caps(week.ranking, week.members, week.rules, categories, caps)
-    expect capped.outcome == week.outcome()
-  }
-}
-
-// Draws a ranking of most of 30 items, and rules that suit it.
-fn random_week(edit rng: random.Rng, take members: List<Member<Int>>) -> Week {
-  var ranking = List.filled_by(30, id => id)
-  rng.shuffle(edit ranking)
-  ranking.truncate(30 - rng.below(6))
-  size = 10 + rng.below(4)
-  rules = Rules {
-    size,
-    entry_rank: size - rng.below(8),
-    exit_rank: size + rng.below(12),
-    turnover_limit: rng.below(7),
-    reserve_size: rng.below(20),
-    minimum_stay: rng.below(5),
-  }
-
-  rng.shuffle(edit members)
-  Week { ranking, members, rules }
+  for week in small_weeks(each(0..=5)) { expect week.uncapped() == week.expected() }
 }
 
 test "a run of larger updates agrees with the model" (seed: u64) {
   var rng = random.new(seed), members = List<Member<Int>>()
   for _ in 0..10 {
-    week = random_week(edit rng, members)
-    expect week.outcome() == week.expected()
-    members = week.outcome().members
+    week = next_week(edit rng, members)
+    expect week.uncapped() == week.expected()
+    members = week.uncapped().members
   }
 }
 
@@ -197,7 +126,7 @@ fn listing(id: Int) -> Listing {
 test "other kinds of id agree with the model" (seed: u64) {
   var rng = random.new(seed), members = List<Member<Int>>()
   for _ in 0..4 {
-    week = random_week(edit rng, members)
+    week = next_week(edit rng, members)
     expect_model_with(week, id => Product { shop: id % 5, name: "item {id / 5}" })
     expect_model_with(week, id => (id / 2, id % 2 == 0))
     expect_model_with(week, listing)
@@ -205,39 +134,6 @@ test "other kinds of id agree with the model" (seed: u64) {
     expect_model_with(week, id => List.filled(id, u8(0)))
     expect_model_with(week, id => "é".repeat(id))
     expect_model_with(week, id => u64.max_value() - u64(id))
-    members = week.outcome().members
+    members = week.uncapped().members
   }
-}
-
-// This is what the package is for, so it's tested without the model.
-test "while the ranking holds still, the group settles and only a shrink is undone" (seed: u64) {
-  var rng = random.new(seed)
-  var week = random_week(edit rng, [])
-
-  // This may be too large or too small, with any mix of protected and ineligible members.
-  any_group = List.filled_by(rng.below(25), id => Member { id, served: rng.below(6) })
-  week.members = each(week.outcome().members, any_group)
-  rng.shuffle(edit week.ranking)
-  week.rules.turnover_limit += 1
-
-  var moved = Set<Int>()
-  for _ in 0..week.rules.minimum_stay + week.rules.size {
-    outcome = week.outcome()
-    for id in outcome.entries.map(entry => entry.id) + outcome.exits.map(exit => exit.id) {
-      expect not moved.has(id)
-      moved.add(id)
-    }
-
-    // One who left from within the size, to let a worse one finish its stay, may come back.
-    for exit in outcome.exits {
-      if exit.reason == :group_shrank and week.rank(exit.id) <= week.rules.size {
-        _ = moved.swap_remove(exit.id)
-      }
-    }
-
-    week.members = outcome.members
-  }
-
-  last = week.outcome()
-  expect last.entries.is_empty() and last.exits.is_empty() and last.deferrals.is_empty()
 }

@@ -1,7 +1,9 @@
 // What `rebalance` adds to an update.
+import random
 import tenure { Caps, Member, Rules }
 
 import ./helpers { capped, four, report, serving }
+import ./weeks { week_to_rebalance }
 
 // Few items are due under these, so most of the limit is left to rebalancing.
 const wide_margin = Rules { ..four, entry_rank: 1, exit_rank: 8 }
@@ -165,4 +167,30 @@ test "the usual replacements don't start again, though a category is down to its
     "deferrals: a1 entry_category_full",
     "reserves: c1, d1",
   ]
+}
+
+test "the switch only adds replacements, which move places to categories with room" (seed: u64) {
+  var rng = random.new(seed)
+  for _ in 0..100 {
+    week = week_to_rebalance(edit rng)
+    off = week.update()
+    on = week.switched_on().update()
+    if off.over_cap.is_empty() { expect on == off }
+
+    expect on.replacements.first_items(off.replacements.size) == off.replacements
+    expect on.replacements.size <= week.rules.turnover_limit
+    for pair in on.replacements {
+      expect week.rank(pair.entrant) < week.rank(pair.leaver) and not week.is_protected(pair.leaver)
+    }
+
+    before = off.outcome.members.map(member => member.id)
+    after = on.outcome.members.map(member => member.id)
+    for id in week.ranking {
+      if before.has(id) and not after.has(id) {
+        expect week.is_over(id, before) and not week.has_room(id, after)
+      }
+
+      if after.has(id) and not before.has(id) { expect not week.is_over(id, after) }
+    }
+  }
 }

@@ -1,7 +1,9 @@
 // Who leaves a group with caps that has more members than places.
+import random
 import tenure { Rules }
 
 import ./helpers { capped, either_way, report, serving, three }
+import ./weeks { week_to_shrink }
 
 const ranking = "a1 a2 a3 b1 c1"
 
@@ -33,4 +35,19 @@ test "shrinking for a cap uses no turnover" {
 test "a group only shrinks to its size, though a category is still over its cap" {
   expect report(capped("a1 a2 a3 a4 b1", serving("a1 a2 a3 a4 b1")))
     == ["group: a1 (6), a2 (6), a3 (6), b1 (6)", "exits: a4 group_shrank", "over cap: a 3/2"]
+}
+
+test "shrinking takes no category below its cap while one that's over could give way" (seed: u64) {
+  var rng = random.new(seed)
+  for _ in 0..100 {
+    var week = week_to_shrink(edit rng)
+    week.rules.turnover_limit = 0
+    outcome = week.update().outcome
+    group = outcome.members.map(member => member.id)
+    for exit in outcome.exits.filter(exit => week.has_room(exit.id, group)) {
+      for kept in group.filter(id => week.is_over(id, group)) {
+        expect week.is_protected(kept) and not week.is_protected(exit.id)
+      }
+    }
+  }
 }
