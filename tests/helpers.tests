@@ -37,7 +37,7 @@ pub fn capped(
 }
 
 // Gives a line for each list in the outcome that isn't empty. A member's number is its `served`.
-pub fn report(update: CappedOutcome<Text, Text>) -> List<Text> {
+pub fn report<Id: Owned + Shown>(update: CappedOutcome<Id, Text>) -> List<Text> {
   outcome = update.outcome
   lists: List<(Text, List<Text>)> = [
     ("group", outcome.members.map(member => "{member.id} ({member.served})")),
@@ -45,7 +45,7 @@ pub fn report(update: CappedOutcome<Text, Text>) -> List<Text> {
     ("exits", outcome.exits.map(exit => "{exit.id} {exit.reason.name}")),
     ("replacements", update.replacements.map(pair => "{pair.entrant} for {pair.leaver}")),
     ("deferrals", outcome.deferrals.map(put_off => "{put_off.id} {put_off.reason.name}")),
-    ("reserves", outcome.reserves),
+    ("reserves", outcome.reserves.map(id => "{id}")),
     ("over cap", update.over_cap.map(over => "{over.category} {over.count}/{over.cap}")),
   ]
 

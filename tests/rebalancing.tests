@@ -2,7 +2,7 @@
 import random
 import tenure { Caps, Member, Rules }
 
-import ./helpers { capped, four, report, serving }
+import ./helpers { capped, categories_in, four, ids, report, serving, three }
 import ./weeks { week_to_rebalance }
 
 // Few items are due under these, so most of the limit is left to rebalancing.
@@ -166,6 +166,24 @@ test "the usual replacements don't start again, though a category is down to its
     "replacements: b1 for a4",
     "deferrals: a1 entry_category_full",
     "reserves: c1, d1",
+  ]
+}
+
+test "a member who changes category can put the new one over its cap" {
+  ranking = "a1 b1 a2 c1 d1"
+  members = serving("a1 a2 c1")
+  rules = Rules { ..three, entry_rank: 1, exit_rank: 5 }
+  var categories = categories_in(ranking)
+  categories["c1"] = "a"
+
+  expect report(tenure.update_with_caps(ids(ranking), members, rules, categories, switched_off))
+    == ["group: a1 (6), a2 (6), c1 (6)", "reserves: b1, d1", "over cap: a 3/2"]
+  expect report(tenure.update_with_caps(ids(ranking), members, rules, categories, switched_on)) == [
+    "group: a1 (6), b1 (1), a2 (6)",
+    "entries: b1 rebalanced",
+    "exits: c1 category_over_cap",
+    "replacements: b1 for c1",
+    "reserves: d1",
   ]
 }
 

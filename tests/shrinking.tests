@@ -37,6 +37,17 @@ test "a group only shrinks to its size, though a category is still over its cap"
     == ["group: a1 (6), a2 (6), a3 (6), b1 (6)", "exits: a4 group_shrank", "over cap: a 3/2"]
 }
 
+test "one update can shrink the group, replace a member and drop an ineligible one" {
+  rules = Rules { ..three, turnover_limit: 1 }
+  expect either_way("b1 a1 a2 a3 c1 d1", serving("z1 a1 a2 a3 c1 d1"), rules) == [
+    "group: b1 (1), a1 (6), a2 (6)",
+    "entries: b1 reached_entry_rank",
+    "exits: a3 group_shrank, c1 past_exit_rank, d1 group_shrank, z1 ineligible",
+    "replacements: b1 for c1",
+    "reserves: c1, d1",
+  ]
+}
+
 test "shrinking takes no category below its cap while one that's over could give way" (seed: u64) {
   var rng = random.new(seed)
   for _ in 0..100 {
