@@ -35,52 +35,28 @@ pub fn update_with_caps<Id: Owned + Key + Copy, Category: Owned + Key + Copy>(
   categories: Map<Id, Category>,
   caps: Caps<Category>,
 ) -> CappedOutcome<Id, Category> fails Problem {
-  // How many eligible members leave, and how many there's no room for.
-  spec leavers = ranking.count(id => leaves(id, members, result.outcome))
-  spec surplus = max(ranking.count(id => is_in(members, id)) - rules.size, 0)
-
   claim never panics
   claim terminates
 
-  // Bad input is refused as it is without caps.
-  claim succeeds
-    == (rules.entry_rank <= rules.size <= rules.exit_rank
-      and is_valid_ranking(ranking)
-      and is_valid_group(members))
+  // These are in promises.stet, and update claims them too.
+  claim succeeds == is_valid_input(ranking, members, rules)
   claim if fails problem { is_first_problem(problem, ranking, members, rules) }
-
-  // The group is as full as it can be, of different items that are all eligible, best first.
-  claim if succeeds { result.outcome.members.size == min(rules.size, ranking.size) }
-  claim if succeeds { has_no_repeats(result.outcome.members) }
+  claim if succeeds { is_full_group(result.outcome.members, ranking, rules) }
   claim if succeeds {
-    every member in result.outcome.members { ranking.has(member.id) }
+    keeps_turnover_limit(result.outcome, ranking, members, rules)
   }
 
-  claim if succeeds {
-    result.outcome.members.map(member => member.id)
-      == ranking.filter(id => is_in(result.outcome.members, id))
-  }
-
-  claim if succeeds { leavers <= rules.turnover_limit + surplus }
-
-  // An eligible member serves its minimum stay, if there's room for all such members.
-  claim if succeeds and ranking.count(id => is_protected(members, id, rules)) <= rules.size {
-    every id in ranking {
-      if is_protected(members, id, rules) { is_in(result.outcome.members, id) }
-    }
-  }
-
-  // A new member comes back with 1 served, and one who stays with one more than before.
-  claim if succeeds {
-    every member in result.outcome.members {
-      (is_in(members, member.id) or member.served == 1) and every earlier in members {
-        if earlier.id == member.id { member.served == earlier.served + 1 }
-      }
-    }
-  }
+  claim if succeeds { keeps_stays(result.outcome, ranking, members, rules) }
+  claim if succeeds { counts_service(result.outcome.members, members) }
+  claim if succeeds { reports_each_once(result.outcome, ranking, members, rules) }
+  claim if succeeds { reports_give_ranks(result.outcome, ranking) }
+  claim if succeeds { is_best_first(result.outcome) }
 
   // Every eligible member who leaves is in a replacement, except for those there's no room for.
-  claim if succeeds { result.replacements.size == leavers - surplus }
+  claim if succeeds {
+    result.replacements.size == turnover(result.outcome, ranking, members, rules)
+  }
+
   claim if succeeds { shares_nobody(result.replacements) }
 
   // Whoever replaces a member ranks above it, and that member isn't protected.
@@ -130,10 +106,6 @@ pub fn update_with_caps<Id: Owned + Key + Copy, Category: Owned + Key + Copy>(
   claim if succeeds and are_above(rules.size, caps) {
     is_uncapped(result.outcome, ranking, members, rules)
   }
-
-  claim if succeeds { reports_each_once(result.outcome, ranking, members, rules) }
-  claim if succeeds { reports_give_ranks(result.outcome, ranking) }
-  claim if succeeds { is_best_first(result.outcome) }
 
   // This lets a call that rebalances be compared with one that doesn't.
   claim if succeeds { is_capped(result, ranking, members, rules, categories, caps) }
@@ -409,7 +381,7 @@ spec fn respects_caps<Id: Owned + Key, Category: Owned + Key>(
     every j, outsider in ranking {
       if enters(entrant, members, outcome)
           and is_over(categories.get(entrant), outcome.members, categories, caps)
-          and waits(outsider, members, outcome)
+          and stays_out(outsider, members, outcome)
           and has_room(categories.get(outsider), outcome.members, categories, caps) {
         any at, leaver in ranking {
           (any pair in pairs { pair.entrant == entrant and pair.leaver == leaver })
@@ -421,19 +393,6 @@ spec fn respects_caps<Id: Owned + Key, Category: Owned + Key>(
       }
     }
   }
-}
-
-spec fn waits<Id: Owned + Key>(id: Id, members: [Member<Id>], outcome: Outcome<Id>) -> Bool {
-  not is_in(members, id) and not is_in(outcome.members, id)
-}
-
-spec fn stays_unprotected<Id: Owned + Key>(
-  id: Id,
-  members: [Member<Id>],
-  outcome: Outcome<Id>,
-  rules: Rules,
-) -> Bool {
-  is_in(members, id) and is_in(outcome.members, id) and not is_protected(members, id, rules)
 }
 
 spec fn is_not_frozen<Id: Owned + Key, Category: Owned + Key>(
@@ -448,13 +407,13 @@ spec fn is_not_frozen<Id: Owned + Key, Category: Owned + Key>(
 
   every i, outsider in ranking {
     every at, member in ranking {
-      if waits(outsider, members, outcome)
+      if stays_out(outsider, members, outcome)
           and is_due(false, i + 1, rules)
           and stays_unprotected(member, members, outcome, rules)
           and is_due(true, at + 1, rules)
           and categories.get(member) == categories.get(outsider) {
         any j, other in ranking {
-          waits(other, members, outcome)
+          stays_out(other, members, outcome)
             and has_room(categories.get(other), outcome.members, categories, caps)
             and any k, lower in ranking {
               j < k
@@ -536,29 +495,6 @@ spec fn lists_over_cap<Id: Owned + Key, Category: Owned + Key>(
     }
 }
 
-// The problem names the first fault: in the rules, or else the ranking, or else the members.
-spec fn is_first_problem<Id: Owned + Key>(
-  problem: Problem,
-  ranking: [Id],
-  members: [Member<Id>],
-  rules: Rules,
-) -> Bool {
-  if not (rules.entry_rank <= rules.size <= rules.exit_rank) {
-    return problem == :ranks_out_of_order
-  }
-
-  match problem {
-    :ranks_out_of_order => false
-    :repeated_in_ranking(at) => is_first_repeat(at, ranking)
-    :repeated_in_members(at) => is_valid_ranking(ranking)
-      and is_first_fault(at, members)
-      and is_in(members[..at], members[at].id)
-    :served_out_of_range(at) => is_valid_ranking(ranking)
-      and is_first_fault(at, members)
-      and not is_in(members[..at], members[at].id)
-  }
-}
-
 spec fn shares_nobody<Id: Owned + Key>(pairs: [Replacement<Id>]) -> Bool {
   opaque
 
@@ -593,7 +529,6 @@ spec fn is_fair<Id: Owned + Key>(
 ) -> Bool {
   opaque
 
-  margin = min(rules.size - rules.entry_rank, rules.exit_rank - rules.size)
   enters(pair.entrant, members, outcome)
     and leaves(pair.leaver, members, outcome)
     and not is_protected(members, pair.leaver, rules)
@@ -602,46 +537,10 @@ spec fn is_fair<Id: Owned + Key>(
     and every i, leaver in ranking {
       every j, entrant in ranking {
         if leaver == pair.leaver and entrant == pair.entrant {
-          j < i and i - j > margin and (is_due(true, i + 1, rules) or is_due(false, j + 1, rules))
+          j < i
+            and i - j > margin(rules)
+            and (is_due(true, i + 1, rules) or is_due(false, j + 1, rules))
         }
       }
     }
-}
-
-// Each entry, exit and deferral is reported once, and nothing else is.
-spec fn reports_each_once<Id: Owned + Key>(
-  outcome: Outcome<Id>,
-  ranking: [Id],
-  members: [Member<Id>],
-  rules: Rules,
-) -> Bool {
-  opaque
-
-  (every id: Id {
-    outcome.entries.count(entry => entry.id == id) == Int(enters(id, members, outcome))
-  })
-    and (every id: Id {
-      outcome.exits.count(exit => exit.id == id) == Int(leaves(id, members, outcome))
-    })
-    and (every deferral in outcome.deferrals { ranking.has(deferral.id) })
-    and every at, id in ranking {
-      outcome.deferrals.count(deferral => deferral.id == id) == Int(
-        is_in(members, id) == is_in(outcome.members, id)
-          and is_due(is_in(members, id), at + 1, rules)
-      )
-    }
-}
-
-spec fn reports_give_ranks<Id: Owned + Key>(outcome: Outcome<Id>, ranking: [Id]) -> Bool {
-  opaque
-
-  (every entry in outcome.entries { has_rank(entry.id, entry.rank, ranking) })
-    and (every exit in outcome.exits {
-      if exit.rank is some(rank) {
-        has_rank(exit.id, rank, ranking)
-      } else {
-        not ranking.has(exit.id)
-      }
-    })
-    and every deferral in outcome.deferrals { has_rank(deferral.id, deferral.rank, ranking) }
 }

@@ -145,6 +145,8 @@ fn without_limit(ranking: [Int], members: [Member<Int>], rules: Rules) -> Outcom
       any deferral in outcome.deferrals { deferral.id == id and deferral.rank == at + 1 }
     }
   } by {
+    unfold tenure.reports_each_once(outcome, ranking, members, no_limit)
+    unfold tenure.reports_give_ranks(outcome, ranking)
     prove outcome.deferrals.count(deferral => deferral.id == id) > 0
   }
 
@@ -220,7 +222,8 @@ pub fn move_is_kept(
 ) -> Bool {
   claim if succeeds { result }
 
-  var group = tenure.update(ranking, members, rules).members
+  first = tenure.update(ranking, members, rules)
+  var group = copy first.members
   was_in = members.any(member => member.id == id)
   has_moved = group.any(member => member.id == id) != was_in
   has_shrunk = ranking.count(other => members.any(member => member.id == other)) > rules.size
@@ -230,6 +233,9 @@ pub fn move_is_kept(
   // The move put it on the side of the size where it ranks, and nothing moves it from there.
   prove every at, other in ranking {
     if other == id { was_in == (at + 1 > rules.size) }
+  } by {
+    unfold tenure.best_outsiders_enter(first, ranking, members, rules)
+    unfold tenure.keeps_top_members(first, ranking, members, rules)
   }
 
   for _ in 0..later_updates {

@@ -7,7 +7,7 @@ must only panic explicitly
 import ./reasons
 import ./selection { Standing, Verdict }
 
-part caps, proofs/caps, proofs/rules, proofs/switch, proofs/tenure
+part caps, promises, promises_without_caps, proofs/caps, proofs/rules, proofs/switch, proofs/tenure
 
 // Ranks count from 1, and have to satisfy entry_rank <= size <= exit_rank. They only stop flicker
 // if neither of them equals `size`.
@@ -77,333 +77,61 @@ pub fn update<Id: Owned + Key + Copy>(
   members: [Member<Id>],
   rules: Rules,
 ) -> Outcome<Id> fails Problem {
-  // How many eligible members leave, how many there's no room for, and how many places are empty.
-  spec leavers = ranking.count(id => leaves(id, members, result))
-  spec surplus = max(ranking.count(id => is_in(members, id)) - rules.size, 0)
-  spec vacancies = max(min(rules.size, ranking.size) - ranking.count(id => is_in(members, id)), 0)
-  spec is_at_limit = leavers == rules.turnover_limit + surplus
-
   // The other claims say nothing of a call that panics or never ends.
   claim never panics
   claim terminates
 
-  claim succeeds
-    == (rules.entry_rank <= rules.size <= rules.exit_rank
-      and is_valid_ranking(ranking)
-      and is_valid_group(members))
-
-  // A problem names the first fault: in the rules, or else the ranking, or else the members.
-  claim (fails :ranks_out_of_order) == not (rules.entry_rank <= rules.size <= rules.exit_rank)
-  claim if fails :repeated_in_ranking(at) { is_first_repeat(at, ranking) }
-  claim if fails :repeated_in_members(at) {
-    is_valid_ranking(ranking)
-      and is_first_fault(at, members)
-      and is_in(members[..at], members[at].id)
-  }
-
-  claim if fails :served_out_of_range(at) {
-    is_valid_ranking(ranking)
-      and is_first_fault(at, members)
-      and not is_in(members[..at], members[at].id)
-  }
-
-  // The group is as full as it can be, of different items that are all eligible.
-  claim if succeeds { result.members.size == min(rules.size, ranking.size) }
-  claim if succeeds { has_no_repeats(result.members) }
-  claim if succeeds {
-    every member in result.members { ranking.has(member.id) }
-  }
-
-  // The group is listed best first.
-  claim if succeeds {
-    result.members.map(member => member.id) == ranking.filter(id => is_in(result.members, id))
-  }
-
-  claim if succeeds { leavers <= rules.turnover_limit + surplus }
-
-  // Everyone who enters ranks above every eligible member who leaves.
-  claim if succeeds {
-    every i, leaver in ranking {
-      every j, entrant in ranking {
-        if leaves(leaver, members, result) and enters(entrant, members, result) { j < i }
-      }
-    }
-  } by {
-    moves_follow_ranks(result, ranking, members, rules)
-  }
-
-  // Only the best outsiders enter, and only from within the top `size`.
-  claim if succeeds {
-    every i, entrant in ranking {
-      if enters(entrant, members, result) {
-        i + 1 <= rules.size and every j in 0..i {
-          is_in(members, ranking[j]) or is_in(result.members, ranking[j])
-        }
-      }
-    }
-  }
-
-  // The lowest members are the ones who leave, and protected ones go last.
-  claim if succeeds {
-    every i, leaver in ranking {
-      every j, kept in ranking {
-        if leaves(leaver, members, result)
-            and is_in(members, kept)
-            and is_in(result.members, kept) {
-          if is_protected(members, leaver, rules) == is_protected(members, kept, rules) {
-            j < i
-          } else {
-            is_protected(members, kept, rules)
-          }
-        }
-      }
-    }
-  }
-
-  // A member within the top `size` is never replaced. It leaves only if the group has to shrink.
-  claim if succeeds {
-    every at, id in ranking {
-      if at + 1 <= rules.size and leaves(id, members, result) {
-        surplus > 0 and every other in ranking { not enters(other, members, result) }
-      }
-    }
-  }
-
-  // An eligible member serves its minimum stay, if there's room for all such members.
-  claim if succeeds and ranking.count(id => is_protected(members, id, rules)) <= rules.size {
-    every id in ranking {
-      if is_protected(members, id, rules) { is_in(result.members, id) }
-    }
-  } by {
+  // These are in promises.stet.
+  claim succeeds == is_valid_input(ranking, members, rules)
+  claim if fails problem { is_first_problem(problem, ranking, members, rules) }
+  claim if succeeds { is_full_group(result.members, ranking, rules) }
+  claim if succeeds { keeps_turnover_limit(result, ranking, members, rules) }
+  claim if succeeds { keeps_stays(result, ranking, members, rules) } by {
     stays_are_served(result, ranking, members, rules)
   }
 
-  // A new member comes back with 1 served, and one who stays with one more than before.
-  claim if succeeds {
-    every member in result.members {
-      if not is_in(members, member.id) { member.served == 1 }
-    }
+  claim if succeeds { counts_service(result.members, members) }
+  claim if succeeds { reports_each_once(result, ranking, members, rules) }
+  claim if succeeds { reports_give_ranks(result, ranking) }
+  claim if succeeds { is_best_first(result) }
+
+  // These are in promises_without_caps.stet. A lemma that one cites also serves those below it.
+  claim if succeeds { entrants_outrank_leavers(result, ranking, members) } by {
+    moves_follow_ranks(result, ranking, members, rules)
   }
 
-  claim if succeeds {
-    every earlier in members {
-      every member in result.members {
-        if member.id == earlier.id { member.served == earlier.served + 1 }
-      }
-    }
-  }
-
-  // If there's room, and nobody has crossed the entry or the exit rank, no eligible member leaves.
-  claim if succeeds
-      and surplus == 0
-      and every at, id in ranking { not is_due(is_in(members, id), at + 1, rules) } {
-    every id in ranking {
-      if is_in(members, id) { is_in(result.members, id) }
-    }
-  }
-
-  // However many others are due, nobody gives way to an outsider unless one of the two is due.
-  claim if succeeds {
-    every i, leaver in ranking {
-      every j, entrant in ranking {
-        if leaves(leaver, members, result) and enters(entrant, members, result) {
-          is_due(true, i + 1, rules) or is_due(false, j + 1, rules)
-        }
-      }
-    }
-  } by {
+  claim if succeeds { best_outsiders_enter(result, ranking, members, rules) }
+  claim if succeeds { lowest_members_leave(result, ranking, members, rules) }
+  claim if succeeds { keeps_top_members(result, ranking, members, rules) }
+  claim if succeeds { keeps_all_if_none_is_due(result, ranking, members, rules) }
+  claim if succeeds { replaces_only_if_due(result, ranking, members, rules) } by {
     moves_are_due(result, ranking, members, rules)
   }
 
-  // So a small difference never costs a member its place. The narrower side sets the margin.
-  claim if succeeds {
-    every i, leaver in ranking {
-      every j, entrant in ranking {
-        if leaves(leaver, members, result) and enters(entrant, members, result) {
-          i - j > min(rules.size - rules.entry_rank, rules.exit_rank - rules.size)
-        }
-      }
-    }
-  }
-
-  // The turnover limit is used up before a replacement is put off, if a member could make way.
-  claim if succeeds {
-    every i, member in ranking {
-      every j, outsider in ranking {
-        if is_in(members, member)
-            and is_in(result.members, member)
-            and not is_protected(members, member, rules)
-            and i + 1 > rules.size
-            and not is_in(members, outsider)
-            and not is_in(result.members, outsider)
-            and (is_due(true, i + 1, rules) or is_due(false, j + 1, rules)) {
-          is_at_limit
-        }
-      }
-    }
-  }
-
-  // The reserves are the best items outside the new group, in order.
-  claim if succeeds {
-    result.reserves
-      == ranking.filter(id => not is_in(result.members, id)).first_items(rules.reserve_size)
-  }
-
-  // So a caller can fill any place from them: none is ineligible, already a member or repeated.
-  claim if succeeds {
-    result.reserves.all_distinct(id => id)
-      and every id in result.reserves { ranking.has(id) and not is_in(result.members, id) }
-  } by {
+  claim if succeeds { keeps_margin(result, ranking, members, rules) }
+  claim if succeeds { defers_only_at_limit(result, ranking, members, rules) }
+  claim if succeeds { reserves_are_best(result, ranking, rules) }
+  claim if succeeds { reserves_are_usable(result, ranking, rules) } by {
     picks_are_distinct(ranking, id => not is_in(result.members, id), rules.reserve_size)
-  }
-
-  claim if succeeds {
-    result.reserves.size == min(rules.reserve_size, ranking.size - result.members.size)
-  } by {
     filters_add_up(ranking, id => is_in(result.members, id), id => not is_in(result.members, id))
   }
 
-  // Each entry, exit and deferral is reported once, and nothing else is.
-  claim if succeeds {
-    every id: Id {
-      result.entries.count(entry => entry.id == id) == Int(enters(id, members, result))
-    }
-  }
-
-  claim if succeeds {
-    every id: Id {
-      result.exits.count(exit => exit.id == id) == Int(leaves(id, members, result))
-    }
-  }
-
-  claim if succeeds {
-    (every deferral in result.deferrals { ranking.has(deferral.id) }) and every at, id in ranking {
-      result.deferrals.count(deferral => deferral.id == id) == Int(
-        is_in(members, id) == is_in(result.members, id)
-          and is_due(is_in(members, id), at + 1, rules)
-      )
-    }
-  }
-
-  // Each report gives its item's rank, and each list of them is best first.
-  claim if succeeds {
-    every entry in result.entries { has_rank(entry.id, entry.rank, ranking) }
-  }
-
-  claim if succeeds {
-    every exit in result.exits {
-      if exit.rank is some(rank) {
-        has_rank(exit.id, rank, ranking)
-      } else {
-        not ranking.has(exit.id)
-      }
-    }
-  }
-
-  claim if succeeds {
-    every deferral in result.deferrals { has_rank(deferral.id, deferral.rank, ranking) }
-  }
-
-  claim if succeeds { is_best_first(result) }
-
-  // The exits end with the ineligible members, in the order given.
-  claim if succeeds {
-    ineligible = members.filter(member => not ranking.has(member.id)).map(member => member.id)
-    result.exits.last_items(ineligible.size).map(exit => exit.id) == ineligible
-  }
-
-  // The reason for each entry and exit is true, as its explanation words it.
-  claim if succeeds {
-    every entry in result.entries {
-      match entry.reason {
-        :vacancy => vacancies > 0
-        :reached_entry_rank => entry.rank <= rules.entry_rank
-        :best_outsider => entry.rank > rules.entry_rank
-          and any at, id in ranking { leaves(id, members, result) and at + 1 > rules.exit_rank }
-        :rebalanced => false
-      }
-    }
-  } by {
+  claim if succeeds { lists_ineligible_last(result, ranking, members) }
+  claim if succeeds { entry_reasons_are_true(result, ranking, members, rules) } by {
     moves_have_true_reasons(result, ranking, members, rules)
   }
 
-  claim if succeeds {
-    every exit in result.exits {
-      match exit.reason {
-        :ineligible => not ranking.has(exit.id)
-        :group_shrank => exit.rank is not none and surplus > 0
-        :past_exit_rank => exit.rank is some(rank) and rank > rules.exit_rank
-        :displaced => exit.rank is some(rank)
-          and rank <= rules.exit_rank
-          and any at, id in ranking {
-            enters(id, members, result) and at + 1 <= rules.entry_rank and at + 1 < rank
-          }
-        :category_over_cap => false
-      }
-    }
-  }
-
-  // No replacement is passed off as filling an empty place or as shrinking, which have no limit.
-  claim if succeeds {
-    result.entries.count(entry => entry.reason == :vacancy) == vacancies
-  }
-
-  claim if succeeds {
-    result.exits.count(exit => exit.reason == :group_shrank) == surplus
-  }
-
-  // The best entrants take the empty places, and the lowest leavers are the ones without room.
-  claim if succeeds {
-    every filler in result.entries {
-      every entry in result.entries {
-        if filler.reason == :vacancy and entry.reason != :vacancy { filler.rank < entry.rank }
-      }
-    }
-  } by {
+  claim if succeeds { exit_reasons_are_true(result, ranking, members, rules) }
+  claim if succeeds { hides_no_replacement(result, ranking, members, rules) }
+  claim if succeeds { replaces_last(result) } by {
     replacements_come_last(result, ranking, members, rules)
   }
 
-  claim if succeeds {
-    every cut in result.exits {
-      every exit in result.exits {
-        if cut.reason == :group_shrank and exit.reason is :past_exit_rank | :displaced {
-          cut.rank is some(lower) and exit.rank is some(rank) and rank < lower
-        }
-      }
-    }
-  }
-
-  // The reason for each deferral is true. A limit of `size` never holds anyone up.
-  claim if succeeds {
-    every deferral in result.deferrals {
-      match deferral.reason {
-        :entry_over_limit => not is_in(members, deferral.id)
-          and is_at_limit
-          and rules.turnover_limit < rules.size
-          and has_room_for(deferral.rank, ranking, members, rules)
-        :entry_behind_stay => not is_in(members, deferral.id)
-          and not has_room_for(deferral.rank, ranking, members, rules)
-          and any at, id in ranking {
-            at + 1 > rules.size and is_protected(members, id, rules) and is_in(result.members, id)
-          }
-        :exit_over_limit => is_in(members, deferral.id)
-          and not is_protected(members, deferral.id, rules)
-          and is_at_limit
-          and rules.turnover_limit < rules.size
-        :exit_within_stay => is_protected(members, deferral.id, rules)
-        :entry_category_full | :exit_no_replacement => false
-      }
-    }
-  } by {
+  claim if succeeds { deferral_reasons_are_true(result, ranking, members, rules) } by {
     deferrals_have_true_reasons(result, ranking, members, rules)
   }
 
-  // Nobody enters unless there's room for it.
-  claim if succeeds {
-    every at, id in ranking {
-      if enters(id, members, result) { has_room_for(at + 1, ranking, members, rules) }
-    }
-  }
+  claim if succeeds { entrants_have_room(result, ranking, members, rules) }
 
   // This lets update_with_caps be compared with update.
   claim if succeeds { is_uncapped(result, ranking, members, rules) }
@@ -600,88 +328,4 @@ fn served_by_id<Id: Owned + Key + Copy>(members: [Member<Id>]) -> Map<Id, Served
   }
 
   served
-}
-
-// The rest are the terms that update's claims use.
-
-internal spec fn is_in<Id: Owned + Key>(members: [Member<Id>], id: Id) -> Bool {
-  any member in members { member.id == id }
-}
-
-spec fn enters<Id: Owned + Key>(id: Id, members: [Member<Id>], outcome: Outcome<Id>) -> Bool {
-  not is_in(members, id) and is_in(outcome.members, id)
-}
-
-spec fn leaves<Id: Owned + Key>(id: Id, members: [Member<Id>], outcome: Outcome<Id>) -> Bool {
-  is_in(members, id) and not is_in(outcome.members, id)
-}
-
-internal spec fn is_protected<Id: Owned + Key>(
-  members: [Member<Id>],
-  id: Id,
-  rules: Rules,
-) -> Bool {
-  any member in members { member.id == id and member.served < rules.minimum_stay }
-}
-
-internal spec fn is_due(is_member: Bool, rank: Int, rules: Rules) -> Bool {
-  if is_member { rank > rules.exit_rank } else { rank <= rules.entry_rank }
-}
-
-// The outsiders down to this rank fit in the group beside the members who can't be replaced, which
-// are the protected ones and the others within the top `size`.
-internal spec fn has_room_for<Id: Owned + Key>(
-  rank: Int,
-  ranking: [Id],
-  members: [Member<Id>],
-  rules: Rules,
-) -> Bool {
-  top = ranking[..min(rules.size, ranking.size)]
-  held = ranking.count(id => is_protected(members, id, rules))
-    + top.count(id => is_in(members, id) and not is_protected(members, id, rules))
-  0 <= rank <= ranking.size
-    and ranking[..rank].count(id => not is_in(members, id)) + held <= rules.size
-}
-
-internal spec fn has_no_repeats<Id: Owned + Key>(members: [Member<Id>]) -> Bool {
-  every i in 0..members.size {
-    every j in 0..i { members[i].id != members[j].id }
-  }
-}
-
-spec fn is_valid_group<Id: Owned + Key>(members: [Member<Id>]) -> Bool {
-  has_no_repeats(members) and every member in members { 0 <= member.served < Int.max_value() }
-}
-
-internal spec fn is_valid_ranking<Id: Owned + Key>(ranking: [Id]) -> Bool {
-  every i in 0..ranking.size {
-    every j in 0..i { ranking[i] != ranking[j] }
-  }
-}
-
-spec fn is_first_repeat<Id: Owned + Key>(at: Int, ranking: [Id]) -> Bool {
-  0 <= at < ranking.size and is_valid_ranking(ranking[..at]) and ranking[..at].has(ranking[at])
-}
-
-spec fn is_first_fault<Id: Owned + Key>(at: Int, members: [Member<Id>]) -> Bool {
-  0 <= at < members.size and is_valid_group(members[..at]) and not is_valid_group(members[..at + 1])
-}
-
-spec fn has_rank<Id: Owned + Key>(id: Id, rank: Int, ranking: [Id]) -> Bool {
-  1 <= rank <= ranking.size and ranking[rank - 1] == id
-}
-
-// The exits that have no rank come last.
-spec fn is_best_first<Id: Owned + Key>(outcome: Outcome<Id>) -> Bool {
-  (every i, entry in outcome.entries {
-    every j in 0..i { outcome.entries[j].rank < entry.rank }
-  })
-    and (every i, exit in outcome.exits {
-      every j in 0..i {
-        if exit.rank is some(rank) { outcome.exits[j].rank is some(better) and better < rank }
-      }
-    })
-    and every i, deferral in outcome.deferrals {
-      every j in 0..i { outcome.deferrals[j].rank < deferral.rank }
-    }
 }

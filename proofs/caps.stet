@@ -31,16 +31,10 @@ proof fn rules_carry_over<Id: Owned + Key>(
   require standings.size == group.items.size and group.keeps_rules(standings, rules)
   require every at, item in group.items { item.standing == standings[at] }
 
-  spec surplus = max(ranking.count(id => is_in(members, id)) - rules.size, 0)
-
   claim group.items.count(item => item.verdict.is_in_group()) == min(rules.size, ranking.size)
   claim group.swaps.size <= rules.turnover_limit
-  claim ranking.count(id => leaves(id, members, outcome)) == group.swaps.size + surplus
-  claim if ranking.count(id => is_protected(members, id, rules)) <= rules.size {
-    every id in ranking {
-      if is_protected(members, id, rules) { is_in(outcome.members, id) }
-    }
-  }
+  claim turnover(outcome, ranking, members, rules) == group.swaps.size
+  claim keeps_stays(outcome, ranking, members, rules)
 
   counts_match(ranking, standings, id => is_in(members, id), standing => standing != :outsider)
   counts_match(

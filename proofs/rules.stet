@@ -72,41 +72,10 @@ proof fn moves_follow_ranks<Id: Owned + Key>(
 ) {
   require is_outcome(outcome, ranking, members, rules)
 
-  spec surplus = max(ranking.count(id => is_in(members, id)) - rules.size, 0)
-
-  claim every i, leaver in ranking {
-    every j, entrant in ranking {
-      if leaves(leaver, members, outcome) and enters(entrant, members, outcome) { j < i }
-    }
-  }
-
-  claim every i, entrant in ranking {
-    if enters(entrant, members, outcome) {
-      i + 1 <= rules.size and every j in 0..i {
-        is_in(members, ranking[j]) or is_in(outcome.members, ranking[j])
-      }
-    }
-  }
-
-  claim every i, leaver in ranking {
-    every j, kept in ranking {
-      if leaves(leaver, members, outcome)
-          and is_in(members, kept)
-          and is_in(outcome.members, kept) {
-        if is_protected(members, leaver, rules) == is_protected(members, kept, rules) {
-          j < i
-        } else {
-          is_protected(members, kept, rules)
-        }
-      }
-    }
-  }
-
-  claim every at, id in ranking {
-    if at + 1 <= rules.size and leaves(id, members, outcome) {
-      surplus > 0 and every other in ranking { not enters(other, members, outcome) }
-    }
-  }
+  claim entrants_outrank_leavers(outcome, ranking, members)
+  claim best_outsiders_enter(outcome, ranking, members, rules)
+  claim lowest_members_leave(outcome, ranking, members, rules)
+  claim keeps_top_members(outcome, ranking, members, rules)
 
   standings = standings_for(ranking, members, rules)
   verdicts = selection.decide(standings, rules)
@@ -121,11 +90,7 @@ proof fn stays_are_served<Id: Owned + Key>(
 ) {
   require is_outcome(outcome, ranking, members, rules)
 
-  claim if ranking.count(id => is_protected(members, id, rules)) <= rules.size {
-    every id in ranking {
-      if is_protected(members, id, rules) { is_in(outcome.members, id) }
-    }
-  }
+  claim keeps_stays(outcome, ranking, members, rules)
 
   standings = standings_for(ranking, members, rules)
   verdicts = selection.decide(standings, rules)
@@ -146,38 +111,9 @@ proof fn moves_are_due<Id: Owned + Key>(
 ) {
   require is_outcome(outcome, ranking, members, rules)
 
-  spec leavers = ranking.count(id => leaves(id, members, outcome))
-  spec surplus = max(ranking.count(id => is_in(members, id)) - rules.size, 0)
-  spec is_at_limit = leavers == rules.turnover_limit + surplus
-
-  claim if surplus == 0
-      and every at, id in ranking { not is_due(is_in(members, id), at + 1, rules) } {
-    every id in ranking {
-      if is_in(members, id) { is_in(outcome.members, id) }
-    }
-  }
-
-  claim every i, leaver in ranking {
-    every j, entrant in ranking {
-      if leaves(leaver, members, outcome) and enters(entrant, members, outcome) {
-        is_due(true, i + 1, rules) or is_due(false, j + 1, rules)
-      }
-    }
-  }
-
-  claim every i, member in ranking {
-    every j, outsider in ranking {
-      if is_in(members, member)
-          and is_in(outcome.members, member)
-          and not is_protected(members, member, rules)
-          and i + 1 > rules.size
-          and not is_in(members, outsider)
-          and not is_in(outcome.members, outsider)
-          and (is_due(true, i + 1, rules) or is_due(false, j + 1, rules)) {
-        is_at_limit
-      }
-    }
-  }
+  claim keeps_all_if_none_is_due(outcome, ranking, members, rules)
+  claim replaces_only_if_due(outcome, ranking, members, rules)
+  claim defers_only_at_limit(outcome, ranking, members, rules)
 
   standings = standings_for(ranking, members, rules)
   verdicts = selection.decide(standings, rules)
@@ -192,30 +128,8 @@ proof fn moves_have_true_reasons<Id: Owned + Key>(
 ) {
   require is_outcome(outcome, ranking, members, rules)
 
-  spec surplus = max(ranking.count(id => is_in(members, id)) - rules.size, 0)
-  spec vacancies = max(min(rules.size, ranking.size) - ranking.count(id => is_in(members, id)), 0)
-
-  claim every entry in outcome.entries {
-    match entry.reason {
-      :vacancy => vacancies > 0
-      :reached_entry_rank => entry.rank <= rules.entry_rank
-      :best_outsider => entry.rank > rules.entry_rank
-        and any at, id in ranking { leaves(id, members, outcome) and at + 1 > rules.exit_rank }
-      :rebalanced => false
-    }
-  }
-
-  claim every exit in outcome.exits {
-    match exit.reason {
-      :ineligible => not ranking.has(exit.id)
-      :group_shrank => exit.rank is not none and surplus > 0
-      :past_exit_rank => exit.rank is some(rank) and rank > rules.exit_rank
-      :displaced => exit.rank is some(rank) and rank <= rules.exit_rank and any at, id in ranking {
-        enters(id, members, outcome) and at + 1 <= rules.entry_rank and at + 1 < rank
-      }
-      :category_over_cap => false
-    }
-  }
+  claim entry_reasons_are_true(outcome, ranking, members, rules)
+  claim exit_reasons_are_true(outcome, ranking, members, rules)
 
   standings = standings_for(ranking, members, rules)
   verdicts = selection.decide(standings, rules)
@@ -232,19 +146,7 @@ proof fn replacements_come_last<Id: Owned + Key>(
 ) {
   require is_outcome(outcome, ranking, members, rules)
 
-  claim every filler in outcome.entries {
-    every entry in outcome.entries {
-      if filler.reason == :vacancy and entry.reason != :vacancy { filler.rank < entry.rank }
-    }
-  }
-
-  claim every cut in outcome.exits {
-    every exit in outcome.exits {
-      if cut.reason == :group_shrank and exit.reason is :past_exit_rank | :displaced {
-        cut.rank is some(lower) and exit.rank is some(rank) and rank < lower
-      }
-    }
-  }
+  claim replaces_last(outcome)
 
   standings = standings_for(ranking, members, rules)
   verdicts = selection.decide(standings, rules)
@@ -259,33 +161,8 @@ proof fn deferrals_have_true_reasons<Id: Owned + Key>(
 ) {
   require is_outcome(outcome, ranking, members, rules)
 
-  spec leavers = ranking.count(id => leaves(id, members, outcome))
-  spec surplus = max(ranking.count(id => is_in(members, id)) - rules.size, 0)
-  spec is_at_limit = leavers == rules.turnover_limit + surplus
-
-  claim every deferral in outcome.deferrals {
-    match deferral.reason {
-      :entry_over_limit => not is_in(members, deferral.id)
-        and is_at_limit
-        and rules.turnover_limit < rules.size
-        and has_room_for(deferral.rank, ranking, members, rules)
-      :entry_behind_stay => not is_in(members, deferral.id)
-        and not has_room_for(deferral.rank, ranking, members, rules)
-        and any at, id in ranking {
-          at + 1 > rules.size and is_protected(members, id, rules) and is_in(outcome.members, id)
-        }
-      :exit_over_limit => is_in(members, deferral.id)
-        and not is_protected(members, deferral.id, rules)
-        and is_at_limit
-        and rules.turnover_limit < rules.size
-      :exit_within_stay => is_protected(members, deferral.id, rules)
-      :entry_category_full | :exit_no_replacement => false
-    }
-  }
-
-  claim every at, id in ranking {
-    if enters(id, members, outcome) { has_room_for(at + 1, ranking, members, rules) }
-  }
+  claim deferral_reasons_are_true(outcome, ranking, members, rules)
+  claim entrants_have_room(outcome, ranking, members, rules)
 
   standings = standings_for(ranking, members, rules)
   verdicts = selection.decide(standings, rules)
