@@ -3,6 +3,7 @@
 //
 // Each move changes which categories have room, so the moves are made one at a time.
 
+import ./lists { element }
 import ./reasons { DeferralReason, EntryReason, ExitReason }
 import ./selection { Standing, Verdict }
 import ./tenure { Rules }
@@ -64,7 +65,7 @@ pub fn decide(
 
   claim rebalance or result.swaps.size == rules.turnover_limit or result.is_not_frozen(rules)
   claim result.respects_caps(rules)
-  claim result.defers_who_is_due(rules)
+  claim selection.defers_who_is_due(result.verdicts(), rules)
   claim if result.has_loose_caps(rules) { result.is_as_uncapped(standings, rules) }
   claim result.is_decided(standings, categories, caps, rules, rebalance)
 
@@ -239,13 +240,6 @@ fn Group.cut(edit self, standing: Standing, rules: Rules, only_over_cap: Bool) {
     @leave(at, :group_shrank)
     proof if is_loose { leaver_is_surplus(self, before, at, rules, only_over_cap) }
   }
-}
-
-// Looks up a position or a category, where it takes a claim to show that the list has it. A plain
-// index would stop `stet add` for any package that uses this one (see test/plain_guards.sh).
-// update_with_caps claims that it never panics, so it's still proved that every lookup succeeds.
-inline fn element<T>(list: [T], index: Size) -> edit T {
-  list.get(index) else panic("the list has an element for each rank, or for each category")
 }
 
 fn Group.category_at(self, at: Size) -> Size {
@@ -714,9 +708,9 @@ fn Group.rebalance(edit self, limit: Size) {
 
 // It's an unprotected member who hasn't moved, and whose category is over its cap.
 fn Group.is_spare(self, at: Size) -> Bool {
-  require at < @items.size
+  proved require at < @items.size
 
-  @items[at].standing == :replaceable and not @has_moved(at) and @quota_at(at).is_over()
+  element(@items, at).standing == :replaceable and not @has_moved(at) and @quota_at(at).is_over()
 }
 
 // Gives a reason to each item that's still due to move.

@@ -2,6 +2,7 @@
 part of tenure
 
 import ./capped_selection { Group, Quota }
+import ./lists { element }
 
 // The most places that each category may hold. A category that neither field covers has no cap.
 pub data Caps<Category: Owned + Key> {
@@ -116,9 +117,11 @@ pub fn update_with_caps<Id: Owned + Key + Copy, Category: Owned + Key + Copy>(
   served = served_by_id(members)
   standings = ranking.map(id => standing_of(served.get(id), rules))
   (names, group) = group_for(ranking, standings, rules, categories, caps)
-  var outcome = reports_of(group, ranking, members, eligible, served, rules)
-  spec reports = outcome
-  outcome.reserves = reserves_with_room(ranking, group, rules.reserve_size)
+  verdicts = List.filled_by(ranking.size, at => group.verdict_at(at))
+  prove verdicts == group.verdicts()
+  may_be_reserve = List.filled_by(ranking.size, at => group.may_be_reserve(at))
+  reserves = reserves_of(ranking, may_be_reserve, rules.reserve_size)
+  outcome = outcome_of(verdicts, reserves, ranking, members, eligible, served, rules)
   replacements = replacements_of(group, ranking)
   over_cap = categories_over_cap(names, group)
 
@@ -131,12 +134,13 @@ pub fn update_with_caps<Id: Owned + Key + Copy, Category: Owned + Key + Copy>(
   )
   proof waits_carry_over(outcome, ranking, members, rules, categories, caps, names, group)
   proof over_cap_carries_over(over_cap, outcome.members, ranking, categories, caps, names, group)
-  proof reserves_carry_over(outcome.members, ranking, categories, caps, names, group)
-  proof reserves_are_the_same(outcome.members, ranking, group)
+  proof reserves_carry_over(
+    outcome.members, may_be_reserve, ranking, categories, caps, names, group,
+  )
+  proof reserves_are_the_same(outcome.members, may_be_reserve, ranking, group)
   prove standings == standings_for(ranking, members, rules)
-  prove if are_above(rules.size, caps) { is_uncapped(reports, ranking, members, rules) }
   capped = CappedOutcome { outcome, replacements, over_cap }
-  prove tells_of(capped, group, ranking, members, rules)
+  prove tells_of(capped, group, ranking, members)
   capped
 }
 
@@ -166,7 +170,7 @@ fn group_for<Id: Owned + Key + Copy, Category: Owned + Key + Copy>(
     result.1.is_not_frozen(rules)
   }
 
-  claim result.1.defers_who_is_due(rules)
+  claim selection.defers_who_is_due(result.1.verdicts(), rules)
   claim is_group_for(result.1, ranking, standings, rules, categories, caps)
   claim if are_above(rules.size, caps) {
     result.1.is_as_uncapped(standings, rules) and result.1.has_room_everywhere()
@@ -211,78 +215,15 @@ fn number_categories<Id: Owned + Key + Copy, Category: Owned + Key + Copy>(
   (names, numbers)
 }
 
-// Puts the ids back on the group's verdicts. The reserves take no notice of caps.
-fn reports_of<Id: Owned + Key + Copy>(
-  group: Group,
-  ranking: [Id],
-  members: [Member<Id>],
-  eligible: Set<Id>,
-  served: Map<Id, Served>,
-  rules: Rules,
-) -> Outcome<Id> {
-  proved require is_valid_ranking(ranking) and has_no_repeats(members)
-  proved require every id: Id { eligible.has(id) == ranking.has(id) }
-  proved require group.items.size == ranking.size and group.defers_who_is_due(rules)
-  proved require every at, id in ranking {
-    is_in(members, id) == (group.items[at].standing != :outsider)
-  }
-
-  claim reports_each_once(result, ranking, members, rules)
-  claim reports_give_ranks(result, ranking)
-  claim is_best_first(result)
-  claim if is_parsed(eligible, served, ranking, members) {
-    is_report_of(group.verdicts(), result, ranking, members, rules)
-  }
-
-  claim result.reserves
-    == ranking.filter(id => not is_in(result.members, id)).first_items(rules.reserve_size)
-  claim holds_just(result.members, ranking, group)
-  claim result.members.size == group.items.count(item => item.verdict.is_in_group())
-  claim has_no_repeats(result.members)
-  claim every member in result.members { ranking.has(member.id) }
-  claim every member in result.members { member.served == (served.get(member.id) else 0) + 1 }
-
-  verdicts = List.filled_by(ranking.size, at => group.verdict_at(at))
-  prove verdicts == group.verdicts()
-  var outcome = outcome_of(ranking, verdicts, served, rules.reserve_size)
-  outcome.exits.append(ineligible_exits(members, eligible))
-  outcome
-}
-
 fn replacements_of<Id: Owned + Key + Copy>(group: Group, ranking: [Id]) -> List<Replacement<Id>> {
   proved require group.items.size == ranking.size
 
   claim names_swaps(result, ranking, group)
 
   group.swaps.map(swap => Replacement {
-    entrant: ranking.get(swap.entrant) else panic("the group has an item for each rank"),
-    leaver: ranking.get(swap.leaver) else panic("the group has an item for each rank"),
+    entrant: element(ranking, swap.entrant),
+    leaver: element(ranking, swap.leaver),
   })
-}
-
-fn reserves_with_room<Id: Owned + Key + Copy>(
-  ranking: [Id],
-  group: Group,
-  reserve_size: Size,
-) -> List<Id> {
-  proved require group.items.size == ranking.size
-
-  claim if is_valid_ranking(ranking) {
-    result == ranking.filter(id => may_be_reserve(id, ranking, group)).first_items(reserve_size)
-  }
-
-  var reserves = List<Id>()
-  for at, id in ranking {
-    invariant if is_valid_ranking(ranking) {
-      reserves == ranking[..at]
-        .filter(other => may_be_reserve(other, ranking, group))
-        .first_items(reserve_size)
-    }
-
-    if group.may_be_reserve(at) and reserves.size < reserve_size { reserves.push(id) }
-  }
-
-  reserves
 }
 
 fn categories_over_cap<Category: Owned + Key + Copy>(
@@ -317,7 +258,7 @@ fn categories_over_cap<Category: Owned + Key + Copy>(
     if not item.verdict.is_in_group() or listed.has(item.category) { continue }
 
     quota = group.quota_at(at)
-    name = names.get(item.category) else panic("each of the group's categories has a name")
+    name = element(names, item.category)
     if name is some(category) and quota.cap is some(cap) and quota.members > cap {
       over_cap.push(OverCap { category, count: quota.members, cap })
       listed.add(item.category)

@@ -35,14 +35,7 @@ pub fn decide(standings: [Standing], rules: Rules) -> List<Verdict> {
     (standings[at] == :outsider) == (verdict is :enters(_) | :stays_out(_))
   }
 
-  claim every at, verdict in result {
-    match verdict {
-      :stays_in(reason) => (reason is not none) == (at + 1 > rules.exit_rank)
-      :stays_out(reason) => (reason is not none) == (at + 1 <= rules.entry_rank)
-      else => true
-    }
-  }
-
+  claim defers_who_is_due(result, rules)
   claim result.count(verdict => verdict.is_in_group()) == min(rules.size, standings.size)
   claim leavers <= rules.turnover_limit + surplus
   claim result.count(verdict => verdict is :enters(:vacancy)) == vacancies
@@ -207,6 +200,17 @@ fn Plan.for_replaceable(self, nth: Int, rank: Int, rules: Rules) -> Verdict {
 }
 
 // The rest are the terms that the claims use.
+
+// An item that stays where it was has a reason just if it was due to move.
+pub spec fn defers_who_is_due(verdicts: [Verdict], rules: Rules) -> Bool {
+  every at, verdict in verdicts {
+    match verdict {
+      :stays_in(reason) => (reason is not none) == (at + 1 > rules.exit_rank)
+      :stays_out(reason) => (reason is not none) == (at + 1 <= rules.entry_rank)
+      else => true
+    }
+  }
+}
 
 // No outsider has reached the entry rank, and no member is past the exit rank.
 pub spec fn nothing_is_due(standings: [Standing], rules: Rules) -> Bool {

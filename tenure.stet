@@ -7,7 +7,14 @@ must only panic explicitly
 import ./reasons
 import ./selection { Standing, Verdict }
 
-part caps, promises, promises_without_caps, proofs/caps, proofs/rules, proofs/switch, proofs/tenure
+part caps
+part outcome
+part promises
+part promises_without_caps
+part proofs/caps
+part proofs/rules
+part proofs/switch
+part proofs/tenure
 
 // Ranks count from 1, and have to satisfy entry_rank <= size <= exit_rank. They only stop flicker
 // if neither of them equals `size`.
@@ -143,9 +150,15 @@ pub fn update<Id: Owned + Key + Copy>(
   served = served_by_id(members)
   standings = ranking.map(id => standing_of(served.get(id), rules))
   verdicts = selection.decide(standings, rules)
-  var outcome = outcome_of(ranking, verdicts, served, rules.reserve_size)
-  outcome.exits.append(ineligible_exits(members, eligible))
+  is_outside = verdicts.map(verdict => not verdict.is_in_group())
+  reserves = reserves_of(ranking, is_outside, rules.reserve_size)
+  outcome = outcome_of(verdicts, reserves, ranking, members, eligible, served, rules)
 
+  proof filter_same(
+    ranking,
+    id => is_marked(id, ranking, is_outside),
+    id => not is_in(outcome.members, id),
+  )
   prove every at, id in ranking { is_in(members, id) == (standings[at] != :outsider) }
   prove every at, id in ranking {
     is_protected(members, id, rules) == (standings[at] == :protected)
@@ -164,108 +177,6 @@ pub fn update<Id: Owned + Key + Copy>(
   // The lemmas that the claims cite all start from this.
   prove is_outcome(outcome, ranking, members, rules)
   outcome
-}
-
-// Puts the ids back on the verdicts.
-fn outcome_of<Id: Owned + Key + Copy>(
-  ranking: [Id],
-  verdicts: [Verdict],
-  served: Map<Id, Served>,
-  reserve_size: Size,
-) -> Outcome<Id> {
-  // Without the plain one, a program that calls update_with_caps can't be released.
-  require verdicts.size == ranking.size
-  proved require verdicts.size == ranking.size and is_valid_ranking(ranking)
-
-  claim result.members.size == verdicts.count(verdict => verdict.is_in_group())
-  claim has_no_repeats(result.members)
-  claim every member in result.members { ranking.has(member.id) }
-  claim every at, id in ranking { is_in(result.members, id) == verdicts[at].is_in_group() }
-  claim every member in result.members { member.served == (served.get(member.id) else 0) + 1 }
-  claim result.members.map(member => member.id) == ranking.filter(id => is_in(result.members, id))
-  claim result.reserves
-    == ranking.filter(id => not is_in(result.members, id)).first_items(reserve_size)
-  claim matches_verdicts(ranking.size, result, ranking, verdicts)
-  claim result.entries.count(entry => entry.reason == :vacancy)
-    == verdicts.count(verdict => verdict is :enters(:vacancy))
-  claim result.exits.count(exit => exit.reason == :group_shrank)
-    == verdicts.count(verdict => verdict is :leaves(:group_shrank))
-  claim is_best_first(result)
-  claim reports_first(ranking.size, result, ranking, verdicts)
-
-  var outcome = Outcome<Id> { members: [], reserves: [], entries: [], exits: [], deferrals: [] }
-  for at, verdict in verdicts {
-    invariant every member in outcome.members { ranking.has(member.id) }
-    invariant every i, id in ranking {
-      is_in(outcome.members, id) == (i < at and verdicts[i].is_in_group())
-    }
-
-    invariant outcome.members.map(member => member.id)
-      == ranking[..at].filter(id => is_chosen(id, ranking, verdicts))
-    invariant outcome.reserves
-      == ranking[..at].filter(id => not is_chosen(id, ranking, verdicts)).first_items(reserve_size)
-
-    invariant matches_verdicts(at, outcome, ranking, verdicts)
-    invariant is_best_first(outcome)
-
-    // Without this, the proof's search takes over a minute.
-    invariant reports_first(at, outcome, ranking, verdicts)
-
-    id = ranking[at]
-    rank = at + 1
-    if verdict.is_in_group() {
-      outcome.members.push(Member { id, served: (served.get(id) else 0) + 1 })
-    } else if outcome.reserves.size < reserve_size {
-      outcome.reserves.push(id)
-    }
-
-    match verdict {
-      :enters(reason) => outcome.entries.push(Entry { id, rank, reason })
-      :leaves(reason) => outcome.exits.push(Exit { id, rank, reason })
-      :stays_in(some(reason)) | :stays_out(some(reason)) => {
-        outcome.deferrals.push(Deferral { id, rank, reason })
-      }
-      :stays_in(none) | :stays_out(none) => {}
-    }
-  }
-
-  proof filter_same(
-    ranking,
-    id => is_chosen(id, ranking, verdicts),
-    id => is_in(outcome.members, id),
-  )
-  proof filter_same(
-    ranking,
-    id => not is_chosen(id, ranking, verdicts),
-    id => not is_in(outcome.members, id),
-  )
-  outcome
-}
-
-fn ineligible_exits<Id: Owned + Key + Copy>(
-  members: [Member<Id>],
-  eligible: Set<Id>,
-) -> List<Exit<Id>> {
-  proved require has_no_repeats(members)
-
-  claim every id: Id {
-    result.count(exit => exit.id == id) == Int(is_in(members, id) and not eligible.has(id))
-  }
-
-  claim result.map(exit => exit.id)
-    == members.filter(member => not eligible.has(member.id)).map(member => member.id)
-  claim every exit in result {
-    exit.rank is none and exit.reason == :ineligible and not eligible.has(exit.id)
-  }
-
-  var exits = List<Exit<Id>>()
-  for member in members {
-    if not eligible.has(member.id) {
-      exits.push(Exit { id: member.id, rank: none, reason: :ineligible })
-    }
-  }
-
-  exits
 }
 
 // A count of updates that one more can be added to.

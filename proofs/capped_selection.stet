@@ -126,16 +126,6 @@ pub spec fn Group.swaps_are_fair(self, rules: Rules) -> Bool {
     }
 }
 
-pub spec fn Group.defers_who_is_due(self, rules: Rules) -> Bool {
-  every at, item in @items {
-    match item.verdict {
-      :stays_in(reason) => (reason is not none) == (at + 1 > rules.exit_rank)
-      :stays_out(reason) => (reason is not none) == (at + 1 <= rules.entry_rank)
-      else => true
-    }
-  }
-}
-
 // The only moves so far are those that have no limit, and nobody has been deferred.
 spec fn Group.is_before_swaps(self) -> Bool {
   @swaps.is_empty() and every item in @items {

@@ -31,7 +31,7 @@ proof fn rules_carry_over<Id: Owned + Key>(
   require standings.size == group.items.size and group.keeps_rules(standings, rules)
   require every at, item in group.items { item.standing == standings[at] }
 
-  claim group.items.count(item => item.verdict.is_in_group()) == min(rules.size, ranking.size)
+  claim group.verdicts().count(verdict => verdict.is_in_group()) == min(rules.size, ranking.size)
   claim group.swaps.size <= rules.turnover_limit
   claim turnover(outcome, ranking, members, rules) == group.swaps.size
   claim keeps_stays(outcome, ranking, members, rules)
@@ -220,8 +220,15 @@ proof fn over_cap_carries_over<Id: Owned + Key, Category: Owned + Key>(
   quotas_match(chosen, ranking, categories, caps, names, group)
 }
 
+spec fn marks_reserves(marks: [Bool], group: Group) -> Bool {
+  marks.size == group.items.size and every at, item in group.items {
+    marks[at] == (not item.verdict.is_in_group() and group.quotas[item.category].has_room())
+  }
+}
+
 proof fn reserves_carry_over<Id: Owned + Key, Category: Owned + Key>(
   chosen: [Member<Id>],
+  marks: [Bool],
   ranking: [Id],
   categories: Map<Id, Category>,
   caps: Caps<Category>,
@@ -230,39 +237,37 @@ proof fn reserves_carry_over<Id: Owned + Key, Category: Owned + Key>(
 ) {
   require holds_just(chosen, ranking, group)
   require numbers_match(ranking, categories, caps, names, group)
+  require marks_reserves(marks, group)
 
-  claim ranking.filter(id => may_be_reserve(id, ranking, group)) == ranking.filter(id => {
+  claim ranking.filter(id => is_marked(id, ranking, marks)) == ranking.filter(id => {
     not is_in(chosen, id) and has_room(categories.get(id), chosen, categories, caps)
   })
 
   quotas_match(chosen, ranking, categories, caps, names, group)
   filter_same(
     ranking,
-    id => may_be_reserve(id, ranking, group),
+    id => is_marked(id, ranking, marks),
     id => not is_in(chosen, id) and has_room(categories.get(id), chosen, categories, caps),
   )
-}
-
-spec fn may_be_reserve<Id: Owned + Key>(id: Id, ranking: [Id], group: Group) -> Bool {
-  any at, item in group.items {
-    ranking.get(at) == id
-      and not item.verdict.is_in_group()
-      and group.quotas[item.category].has_room()
-  }
 }
 
 spec fn describes<Category: Owned>(over: OverCap<Category>, quota: Quota) -> Bool {
   over.count == quota.members and quota.cap == over.cap and over.count > over.cap
 }
 
-proof fn reserves_are_the_same<Id: Owned + Key>(chosen: [Member<Id>], ranking: [Id], group: Group) {
-  require holds_just(chosen, ranking, group)
+proof fn reserves_are_the_same<Id: Owned + Key>(
+  chosen: [Member<Id>],
+  marks: [Bool],
+  ranking: [Id],
+  group: Group,
+) {
+  require holds_just(chosen, ranking, group) and marks_reserves(marks, group)
 
   claim if group.has_room_everywhere() {
-    ranking.filter(id => may_be_reserve(id, ranking, group))
+    ranking.filter(id => is_marked(id, ranking, marks))
       == ranking.filter(id => not is_in(chosen, id))
   } by {
-    filter_same(ranking, id => may_be_reserve(id, ranking, group), id => not is_in(chosen, id))
+    filter_same(ranking, id => is_marked(id, ranking, marks), id => not is_in(chosen, id))
   }
 }
 
@@ -285,7 +290,6 @@ spec fn is_report_of<Id: Owned + Key + Copy>(
   outcome: Outcome<Id>,
   ranking: [Id],
   members: [Member<Id>],
-  rules: Rules,
 ) -> Bool {
   opaque
 
@@ -296,7 +300,7 @@ spec fn is_report_of<Id: Owned + Key + Copy>(
     and served_by_id(members) returns served
     and is_joined(
       outcome,
-      outcome_of(ranking, verdicts, served, rules.reserve_size),
+      ranked_outcome(ranking, verdicts, served),
       ineligible_exits(members, eligible),
     )
 }
@@ -307,7 +311,6 @@ spec fn is_joined<Id: Owned + Key>(
   ineligible: [Exit<Id>],
 ) -> Bool {
   outcome.members == ranked.members
-    and outcome.reserves == ranked.reserves
     and outcome.entries == ranked.entries
     and outcome.exits == ranked.exits + ineligible
     and outcome.deferrals == ranked.deferrals
@@ -325,5 +328,6 @@ internal spec fn is_uncapped<Id: Owned + Key + Copy>(
   if not (rules.entry_rank <= rules.size <= rules.exit_rank) { return false }
   if not (standings.size == ranking.size <= 1 << 48) { return false }
 
-  is_report_of(selection.decide(standings, rules), outcome, ranking, members, rules)
+  is_report_of(selection.decide(standings, rules), outcome, ranking, members)
+    and reserves_are_best(outcome, ranking, rules)
 }

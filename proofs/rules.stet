@@ -29,21 +29,7 @@ spec fn is_outcome<Id: Owned + Key>(
       == standings.count(standing => standing != :outsider)
     and ranking.count(id => leaves(id, members, outcome))
       == verdicts.count(verdict => verdict is :leaves(_))
-    and (every entry in outcome.entries {
-      has_rank(entry.id, entry.rank, ranking) and verdicts[entry.rank - 1] == :enters(entry.reason)
-    })
-    and (every exit in outcome.exits {
-      if exit.rank is some(rank) {
-        has_rank(exit.id, rank, ranking) and verdicts[rank - 1] == :leaves(exit.reason)
-      } else {
-        exit.reason == :ineligible and not ranking.has(exit.id)
-      }
-    })
-    and every deferral in outcome.deferrals {
-      has_rank(deferral.id, deferral.rank, ranking)
-        and verdicts[deferral.rank - 1] is :stays_in(some(reason)) | :stays_out(some(reason))
-        and reason == deferral.reason
-    }
+    and matches_verdicts(ranking.size, outcome, ranking, verdicts)
 }
 
 spec fn standings_for<Id: Owned + Key>(

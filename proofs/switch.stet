@@ -33,16 +33,12 @@ spec fn tells_of<Id: Owned + Key + Copy, Category: Owned + Key + Copy>(
   group: Group,
   ranking: [Id],
   members: [Member<Id>],
-  rules: Rules,
 ) -> Bool {
   opaque
 
   holds_just(capped.outcome.members, ranking, group)
     and names_swaps(capped.replacements, ranking, group)
-    and any reports: Outcome<Id> {
-      is_report_of(group.verdicts(), reports, ranking, members, rules)
-        and capped.outcome == Outcome { ..reports, reserves: capped.outcome.reserves }
-    }
+    and is_report_of(group.verdicts(), capped.outcome, ranking, members)
 }
 
 internal spec fn is_capped<Id: Owned + Key + Copy, Category: Owned + Key + Copy>(
@@ -57,7 +53,7 @@ internal spec fn is_capped<Id: Owned + Key + Copy, Category: Owned + Key + Copy>
 
   any group: Group {
     is_group_for(group, ranking, standings_for(ranking, members, rules), rules, categories, caps)
-      and tells_of(capped, group, ranking, members, rules)
+      and tells_of(capped, group, ranking, members)
   }
 }
 
@@ -121,10 +117,9 @@ proof fn moves_compare(
   off_group: Group,
   ranking: [Int],
   members: [Member<Int>],
-  rules: Rules,
 ) {
-  require tells_of(on, on_group, ranking, members, rules)
-  require tells_of(off, off_group, ranking, members, rules)
+  require tells_of(on, on_group, ranking, members)
+  require tells_of(off, off_group, ranking, members)
   require on_group.only_relieves(off_group)
 
   claim off.replacements.is_prefix_of(on.replacements)
@@ -161,13 +156,13 @@ proof fn results_compare(
     rebalance: false,
   })
 
-  require tells_of(on, on_group, ranking, members, rules)
-  require tells_of(off, off_group, ranking, members, rules)
+  require tells_of(on, on_group, ranking, members)
+  require tells_of(off, off_group, ranking, members)
 
   claim differ_by_rebalancing(on, off, ranking, categories, caps)
 
   groups_compare(on_group, off_group, ranking, standings, rules, categories, caps)
-  moves_compare(on, off, on_group, off_group, ranking, members, rules)
+  moves_compare(on, off, on_group, off_group, ranking, members)
   (names, _) = number_categories(ranking, categories)
   places_compare(
     on.outcome.members, off.outcome.members, on_group, off_group, ranking, categories, caps, names,
@@ -216,8 +211,8 @@ internal proof fn switch_only_relieves(
     every off_group: Group {
       if is_group_for(on_group, ranking, standings, rules, categories, switched_on)
           and is_group_for(off_group, ranking, standings, rules, categories, switched_off)
-          and tells_of(on, on_group, ranking, members, rules)
-          and tells_of(off, off_group, ranking, members, rules) {
+          and tells_of(on, on_group, ranking, members)
+          and tells_of(off, off_group, ranking, members) {
         differ_by_rebalancing(on, off, ranking, categories, caps)
       }
     }

@@ -1,7 +1,36 @@
 // Terms and lemmas that carry the claims about verdicts over to ids. No claim of update names them.
 part of tenure
 
-// Each report has the id, the rank and the reason of one of the first `done` verdicts.
+// The group has just the items that the verdicts put in it, best first, each with one more served.
+spec fn lists_members<Id: Owned + Key>(
+  group: [Member<Id>],
+  ranking: [Id],
+  verdicts: [Verdict],
+  served: Map<Id, Served>,
+) -> Bool {
+  ranking.size == verdicts.size
+    and group.size == verdicts.count(verdict => verdict.is_in_group())
+    and has_no_repeats(group)
+    and (every member in group { ranking.has(member.id) })
+    and (every member in group { member.served == (served.get(member.id) else 0) + 1 })
+    and (every at, id in ranking { is_in(group, id) == verdicts[at].is_in_group() })
+    and group.map(member => member.id) == ranking.filter(id => is_in(group, id))
+}
+
+// As many reports as verdicts are of filling a place, and of shrinking.
+spec fn counts_unlimited_moves<Id: Owned + Key>(outcome: Outcome<Id>, verdicts: [Verdict]) -> Bool {
+  outcome.entries.count(entry => entry.reason == :vacancy)
+      == verdicts.count(verdict => verdict is :enters(:vacancy))
+    and outcome.exits.count(exit => exit.reason == :group_shrank)
+      == verdicts.count(verdict => verdict is :leaves(:group_shrank))
+}
+
+spec fn is_marked<Id: Owned + Key>(id: Id, ranking: [Id], marks: [Bool]) -> Bool {
+  any at, mark in marks { ranking.get(at) == id and mark }
+}
+
+// Each report has the id, the rank and the reason of one of the first `done` verdicts, unless it's
+// the exit of an ineligible member.
 spec fn matches_verdicts<Id: Owned + Key>(
   done: Int,
   outcome: Outcome<Id>,
@@ -15,10 +44,13 @@ spec fn matches_verdicts<Id: Owned + Key>(
         and verdicts[entry.rank - 1] == :enters(entry.reason)
     })
     and (every exit in outcome.exits {
-      exit.rank is some(rank)
-        and rank <= done
-        and has_rank(exit.id, rank, ranking)
-        and verdicts[rank - 1] == :leaves(exit.reason)
+      if exit.rank is some(rank) {
+        rank <= done
+          and has_rank(exit.id, rank, ranking)
+          and verdicts[rank - 1] == :leaves(exit.reason)
+      } else {
+        exit.reason == :ineligible and not ranking.has(exit.id)
+      }
     })
     and every deferral in outcome.deferrals {
       deferral.rank <= done
