@@ -58,47 +58,32 @@ pub fn update_with_caps<Id: Owned + Key + Copy, Category: Owned + Key + Copy>(
     result.replacements.size == turnover(result.outcome, ranking, members, rules)
   }
 
+  // These are in promises_with_caps.stet.
   claim if succeeds { shares_nobody(result.replacements) }
-
-  // Whoever replaces a member ranks above it, and that member isn't protected.
   claim if succeeds {
     every pair in result.replacements { is_allowed(pair, result.outcome, ranking, members, rules) }
   }
 
-  // Without rebalancing, it's ahead by more than the margin, and one of the two is due.
   claim if succeeds and not caps.rebalance {
-    every pair in result.replacements { is_fair(pair, result.outcome, ranking, members, rules) }
+    every pair in result.replacements { is_fair(pair, ranking, rules) }
   }
 
-  // While some of the limit is left, a category only keeps a due member from one of its own due
-  // outsiders if an outsider with room is ahead of one of its unprotected members.
   claim if succeeds and not caps.rebalance and result.replacements.size < rules.turnover_limit {
     is_not_frozen(result.outcome, ranking, members, rules, categories, caps)
   }
 
-  // Rebalancing only leaves some of the limit unused if it has no replacement left to make.
   claim if succeeds and caps.rebalance and result.replacements.size < rules.turnover_limit {
     has_nothing_to_rebalance(result.outcome, ranking, members, rules, categories, caps)
   }
 
-  // While an outsider with room is left, nobody enters a category that ends over its cap, except in
-  // place of a member of that category who ranks above every such outsider, with both of them due.
   claim if succeeds {
     respects_caps(result.outcome, result.replacements, ranking, members, rules, categories, caps)
   }
 
-  // The reserves are the best items outside the new group whose categories have room in it.
   claim if succeeds {
-    result.outcome.reserves
-      == ranking
-        .filter(id => {
-          not is_in(result.outcome.members, id)
-            and has_room(categories.get(id), result.outcome.members, categories, caps)
-        })
-        .first_items(rules.reserve_size)
+    reserves_have_room(result.outcome, ranking, rules, categories, caps)
   }
 
-  // Just the categories that end over their caps are listed, once each, with the right numbers.
   claim if succeeds {
     lists_over_cap(result.over_cap, result.outcome.members, categories, caps)
   }
@@ -266,222 +251,4 @@ fn categories_over_cap<Category: Owned + Key + Copy>(
   }
 
   over_cap
-}
-
-// The rest are the terms that update_with_caps's claims use.
-
-spec fn cap_for<Category: Owned + Key>(category: Category?, caps: Caps<Category>) -> Size? {
-  name = category else return none
-  if caps.named.has(name) { caps.named.get(name) } else { caps.all }
-}
-
-internal spec fn are_above<Category: Owned + Key>(size: Size, caps: Caps<Category>) -> Bool {
-  (caps.all is none or (caps.all is some(all) and all > size))
-    and every _, cap in caps.named { cap > size }
-}
-
-spec fn places_held<Id: Owned + Key, Category: Owned + Key>(
-  category: Category?,
-  group: [Member<Id>],
-  categories: Map<Id, Category>,
-) -> Int {
-  group.count(member => categories.get(member.id) == category)
-}
-
-spec fn has_room<Id: Owned + Key, Category: Owned + Key>(
-  category: Category?,
-  group: [Member<Id>],
-  categories: Map<Id, Category>,
-  caps: Caps<Category>,
-) -> Bool {
-  cap = cap_for(category, caps) else return true
-  places_held(category, group, categories) < cap
-}
-
-spec fn is_over<Id: Owned + Key, Category: Owned + Key>(
-  category: Category?,
-  group: [Member<Id>],
-  categories: Map<Id, Category>,
-  caps: Caps<Category>,
-) -> Bool {
-  cap_for(category, caps) is some(cap) and places_held(category, group, categories) > cap
-}
-
-spec fn respects_caps<Id: Owned + Key, Category: Owned + Key>(
-  outcome: Outcome<Id>,
-  pairs: [Replacement<Id>],
-  ranking: [Id],
-  members: [Member<Id>],
-  rules: Rules,
-  categories: Map<Id, Category>,
-  caps: Caps<Category>,
-) -> Bool {
-  opaque
-
-  every i, entrant in ranking {
-    every j, outsider in ranking {
-      if enters(entrant, members, outcome)
-          and is_over(categories.get(entrant), outcome.members, categories, caps)
-          and stays_out(outsider, members, outcome)
-          and has_room(categories.get(outsider), outcome.members, categories, caps) {
-        any at, leaver in ranking {
-          (any pair in pairs { pair.entrant == entrant and pair.leaver == leaver })
-            and categories.get(leaver) == categories.get(entrant)
-            and at < j
-            and is_due(false, i + 1, rules)
-            and is_due(true, at + 1, rules)
-        }
-      }
-    }
-  }
-}
-
-spec fn is_not_frozen<Id: Owned + Key, Category: Owned + Key>(
-  outcome: Outcome<Id>,
-  ranking: [Id],
-  members: [Member<Id>],
-  rules: Rules,
-  categories: Map<Id, Category>,
-  caps: Caps<Category>,
-) -> Bool {
-  opaque
-
-  every i, outsider in ranking {
-    every at, member in ranking {
-      if stays_out(outsider, members, outcome)
-          and is_due(false, i + 1, rules)
-          and stays_unprotected(member, members, outcome, rules)
-          and is_due(true, at + 1, rules)
-          and categories.get(member) == categories.get(outsider) {
-        any j, other in ranking {
-          stays_out(other, members, outcome)
-            and has_room(categories.get(other), outcome.members, categories, caps)
-            and any k, lower in ranking {
-              j < k
-                and stays_unprotected(lower, members, outcome, rules)
-                and categories.get(lower) == categories.get(outsider)
-            }
-        }
-      }
-    }
-  }
-}
-
-// No outsider with room ranks above an unprotected member whose category is over its cap.
-spec fn has_nothing_to_rebalance<Id: Owned + Key, Category: Owned + Key>(
-  outcome: Outcome<Id>,
-  ranking: [Id],
-  members: [Member<Id>],
-  rules: Rules,
-  categories: Map<Id, Category>,
-  caps: Caps<Category>,
-) -> Bool {
-  opaque
-
-  every i, member in ranking {
-    every j, outsider in ranking {
-      if is_in(members, member)
-          and is_in(outcome.members, member)
-          and not is_protected(members, member, rules)
-          and is_over(categories.get(member), outcome.members, categories, caps)
-          and not is_in(members, outsider)
-          and not is_in(outcome.members, outsider)
-          and has_room(categories.get(outsider), outcome.members, categories, caps) {
-        i < j
-      }
-    }
-  }
-}
-
-// Whoever loses a place to the switch is of a category that would end over its cap without it, and
-// isn't taken below that cap. Whoever gains one is of a category that had room, and isn't put over.
-internal spec fn only_relieves(
-  on: [Member<Int>],
-  off: [Member<Int>],
-  ranking: [Int],
-  categories: Map<Int, Int>,
-  caps: Caps<Int>,
-) -> Bool {
-  opaque
-
-  every id in ranking {
-    category: Int? = categories.get(id)
-    (if is_in(off, id) and not is_in(on, id) {
-      is_over(category, off, categories, caps) and not has_room(category, on, categories, caps)
-    })
-      and (if is_in(on, id) and not is_in(off, id) {
-        has_room(category, off, categories, caps) and not is_over(category, on, categories, caps)
-      })
-  }
-}
-
-spec fn lists_over_cap<Id: Owned + Key, Category: Owned + Key>(
-  over_cap: [OverCap<Category>],
-  group: [Member<Id>],
-  categories: Map<Id, Category>,
-  caps: Caps<Category>,
-) -> Bool {
-  opaque
-
-  over_cap.all_distinct(over => over.category)
-    and (every over in over_cap {
-      over.count == places_held(over.category, group, categories)
-        and cap_for(over.category, caps) == over.cap
-        and over.count > over.cap
-    })
-    and every member in group {
-      if is_over(categories.get(member.id), group, categories, caps) {
-        any over in over_cap { categories.get(member.id) == over.category }
-      }
-    }
-}
-
-spec fn shares_nobody<Id: Owned + Key>(pairs: [Replacement<Id>]) -> Bool {
-  opaque
-
-  every i, pair in pairs {
-    every j in 0..i {
-      pairs[j].entrant != pair.entrant and pairs[j].leaver != pair.leaver
-    }
-  }
-}
-
-spec fn is_allowed<Id: Owned + Key>(
-  pair: Replacement<Id>,
-  outcome: Outcome<Id>,
-  ranking: [Id],
-  members: [Member<Id>],
-  rules: Rules,
-) -> Bool {
-  opaque
-
-  enters(pair.entrant, members, outcome)
-    and leaves(pair.leaver, members, outcome)
-    and not is_protected(members, pair.leaver, rules)
-    and any i, leaver in ranking { leaver == pair.leaver and ranking[..i].has(pair.entrant) }
-}
-
-spec fn is_fair<Id: Owned + Key>(
-  pair: Replacement<Id>,
-  outcome: Outcome<Id>,
-  ranking: [Id],
-  members: [Member<Id>],
-  rules: Rules,
-) -> Bool {
-  opaque
-
-  enters(pair.entrant, members, outcome)
-    and leaves(pair.leaver, members, outcome)
-    and not is_protected(members, pair.leaver, rules)
-    and ranking.has(pair.entrant)
-    and ranking.has(pair.leaver)
-    and every i, leaver in ranking {
-      every j, entrant in ranking {
-        if leaver == pair.leaver and entrant == pair.entrant {
-          j < i
-            and i - j > margin(rules)
-            and (is_due(true, i + 1, rules) or is_due(false, j + 1, rules))
-        }
-      }
-    }
 }

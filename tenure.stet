@@ -10,6 +10,7 @@ import ./selection { Standing, Verdict }
 part caps
 part outcome
 part promises
+part promises_with_caps
 part promises_without_caps
 part proofs/caps
 part proofs/rules

@@ -101,23 +101,33 @@ pub spec fn Group.is_not_frozen(self, rules: Rules) -> Bool {
   }
 }
 
-// Each swap is allowed and has been made, nobody is in two, and nobody else has been replaced.
-pub spec fn Group.swaps_are_fair(self, rules: Rules) -> Bool {
+// In each swap, a better outsider has replaced an unprotected member. Nobody is in two.
+pub spec fn Group.swaps_are_allowed(self) -> Bool {
   opaque
 
   (every swap in @swaps {
     swap.entrant < swap.leaver < @items.size
-      and swap.leaver - swap.entrant
-        > min(rules.size - rules.entry_rank, rules.exit_rank - rules.size)
-      and (swap.entrant < rules.entry_rank or swap.leaver >= rules.exit_rank)
-      and @items[swap.entrant].verdict is :enters(:reached_entry_rank | :best_outsider)
-      and @items[swap.leaver].verdict is :leaves(:past_exit_rank | :displaced)
+      and @items[swap.entrant].verdict is :enters(_)
+      and @items[swap.leaver].verdict is :leaves(_)
       and @items[swap.leaver].standing == :replaceable
   })
-    and (every i, swap in @swaps {
+    and every i, swap in @swaps {
       every j in 0..i {
         @swaps[j].entrant != swap.entrant and @swaps[j].leaver != swap.leaver
       }
+    }
+}
+
+// Besides that, each swap is one of the usual replacements, and nobody else has been replaced.
+pub spec fn Group.swaps_are_fair(self, rules: Rules) -> Bool {
+  opaque
+
+  @swaps_are_allowed()
+    and (every swap in @swaps {
+      swap.leaver - swap.entrant > min(rules.size - rules.entry_rank, rules.exit_rank - rules.size)
+        and (swap.entrant < rules.entry_rank or swap.leaver >= rules.exit_rank)
+        and @items[swap.entrant].verdict is :enters(:reached_entry_rank | :best_outsider)
+        and @items[swap.leaver].verdict is :leaves(:past_exit_rank | :displaced)
     })
     and every at, item in @items {
       if item.verdict is :leaves(reason) and reason != :group_shrank {

@@ -69,7 +69,7 @@ proof fn swaps_carry_over<Id: Owned + Key>(
   claim shares_nobody(pairs)
   claim every pair in pairs { is_allowed(pair, outcome, ranking, members, rules) }
   claim if group.swaps_are_fair(rules) {
-    every pair in pairs { is_fair(pair, outcome, ranking, members, rules) }
+    every pair in pairs { is_fair(pair, ranking, rules) }
   }
 }
 

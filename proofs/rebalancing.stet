@@ -24,23 +24,6 @@ pub spec fn Group.is_rebalanced(self, before: Group) -> Bool {
     }
 }
 
-// Each swap is fair or rebalances, and has been made. Nobody is in two.
-pub spec fn Group.swaps_are_allowed(self) -> Bool {
-  opaque
-
-  (every swap in @swaps {
-    swap.entrant < swap.leaver < @items.size
-      and @items[swap.entrant].verdict is :enters(_)
-      and @items[swap.leaver].verdict is :leaves(_)
-      and @items[swap.leaver].standing == :replaceable
-  })
-    and every i, swap in @swaps {
-      every j in 0..i {
-        @swaps[j].entrant != swap.entrant and @swaps[j].leaver != swap.leaver
-      }
-    }
-}
-
 // No outsider with room ranks above an unprotected member whose category is over its cap.
 pub spec fn Group.has_nothing_to_rebalance(self) -> Bool {
   opaque
