@@ -224,24 +224,25 @@ pub spec fn Group.is_as_uncapped(self, standings: [Standing], rules: Rules) -> B
 proof fn deferrals_are_the_same(
   group: Group,
   limited: Group,
-  unlimited: Group,
-  no_stays: Group,
+  what_if: WhatIf,
   standings: [Standing],
   rules: Rules,
 ) {
-  require group.is_like(limited) and unlimited.is_like(limited) and limited.standings() == standings
+  require group.is_like(limited)
+    and what_if.no_limit.is_like(limited)
+    and limited.standings() == standings
   require limited.is_at_last_stage(rules.turnover_limit, standings, rules)
-  require unlimited.is_at_last_stage(rules.size, standings, rules)
-  require no_stays.admits_who_is_due(standings, rules)
+  require what_if.no_limit.is_at_last_stage(rules.size, standings, rules)
+  require what_if.no_stays.admits_who_is_due(standings, rules)
   require group.quotas == limited.quotas and every at, item in group.items {
-    item.verdict == with_deferral(limited.items[at].verdict, at, unlimited, no_stays, rules)
+    item.verdict == with_deferral(limited.items[at].verdict, at, what_if, rules)
   }
 
   claim group.is_as_uncapped(standings, rules)
 
-  same_standings(unlimited, limited)
+  same_standings(what_if.no_limit, limited)
   swap_is_due(limited, none, none, rules)
   decided = selection.decide(standings, rules)
-  selection.last_stage(decided, limited.verdicts(), unlimited.verdicts(), standings, rules)
+  selection.last_stage(decided, limited.verdicts(), what_if.no_limit.verdicts(), standings, rules)
   prove every at, item in group.items { item.verdict == decided[at] }
 }

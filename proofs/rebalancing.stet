@@ -46,14 +46,8 @@ proof fn rebalancing_respects_caps(group: Group, before: Group, rules: Rules) {
   claim group.respects_caps(rules)
 }
 
-proof fn deferrals_move_nobody(
-  group: Group,
-  limited: Group,
-  unlimited: Group,
-  no_stays: Group,
-  rules: Rules,
-) {
-  require group.is_deferred(limited, unlimited, no_stays, rules)
+proof fn deferrals_move_nobody(group: Group, limited: Group, what_if: WhatIf, rules: Rules) {
+  require group.is_deferred(limited, what_if, rules)
 
   claim if limited.has_nothing_to_rebalance() or not limited.is_over_a_cap() {
     group.has_nothing_to_rebalance()
@@ -81,30 +75,30 @@ pub spec fn Group.is_decided(
   if not (categories.size == standings.size <= 1 << 48 and caps.size <= 1 << 48) { return false }
   if not (every category in categories { category < caps.size }) { return false }
 
-  if not (after_swaps(standings, categories, caps, rules) returns _) { return false }
-  if not (without_stays(standings, categories, caps, rules) returns _) { return false }
+  if not (Group.after_shrinking_and_filling(standings, categories, caps, rules) returns _) {
+    return false
+  }
 
-  (limited, unlimited) = after_swaps(standings, categories, caps, rules)
+  filled = Group.after_shrinking_and_filling(standings, categories, caps, rules)
+  if not (filled.after_swaps(rules.turnover_limit, rules) returns _) { return false }
+
+  limited = filled.after_swaps(rules.turnover_limit, rules)
   if rebalance and limited.is_over_a_cap() { return @only_relieves(limited) }
-  @is_deferred(limited, unlimited, without_stays(standings, categories, caps, rules), rules)
+  if not (WhatIf.of(filled, standings, categories, caps, rules, false) returns _) { return false }
+
+  @is_deferred(limited, WhatIf.of(filled, standings, categories, caps, rules, false), rules)
 }
 
 // Deferrals have been added to the limited group, and nothing else has changed.
-spec fn Group.is_deferred(
-  self,
-  limited: Group,
-  unlimited: Group,
-  no_stays: Group,
-  rules: Rules,
-) -> Bool {
+spec fn Group.is_deferred(self, limited: Group, what_if: WhatIf, rules: Rules) -> Bool {
   opaque
 
   @is_like(limited)
-    and unlimited.items.size == no_stays.items.size == limited.items.size
+    and what_if.has_size(limited.items.size)
     and @quotas == limited.quotas
     and @swaps == limited.swaps
     and every at, item in @items {
-      item.verdict == with_deferral(limited.items[at].verdict, at, unlimited, no_stays, rules)
+      item.verdict == with_deferral(limited.items[at].verdict, at, what_if, rules)
     }
 }
 
@@ -126,12 +120,11 @@ pub spec fn Group.only_relieves(self, other: Group) -> Bool {
 proof fn rebalancing_relieves(
   group: Group,
   limited: Group,
-  unlimited: Group,
-  no_stays: Group,
+  what_if: WhatIf,
   swapped: Group,
   rules: Rules,
 ) {
-  require group.is_deferred(limited, unlimited, no_stays, rules)
+  require group.is_deferred(limited, what_if, rules)
   require limited.is_rebalanced(swapped) and swapped.swaps.is_prefix_of(limited.swaps)
 
   claim group.only_relieves(swapped)
@@ -151,24 +144,26 @@ pub proof fn switch_only_relieves(
   claim on.only_relieves(off)
   claim off.is_over_a_cap() or (on.verdicts() == off.verdicts() and on.swaps == off.swaps)
 
-  (limited, unlimited) = after_swaps(standings, categories, caps, rules)
-  no_stays = without_stays(standings, categories, caps, rules)
-  deferrals_compare(on, off, limited, unlimited, no_stays, rules)
+  filled = Group.after_shrinking_and_filling(standings, categories, caps, rules)
+  limited = filled.after_swaps(rules.turnover_limit, rules)
+  what_if = WhatIf.of(filled, standings, categories, caps, rules, false)
+  deferrals_compare(on, off, limited, what_if, rules)
 }
 
-proof fn deferrals_compare(
-  on: Group,
-  off: Group,
-  limited: Group,
-  unlimited: Group,
-  no_stays: Group,
-  rules: Rules,
-) {
-  require off.is_deferred(limited, unlimited, no_stays, rules)
+proof fn deferrals_compare(on: Group, off: Group, limited: Group, what_if: WhatIf, rules: Rules) {
+  require off.is_deferred(limited, what_if, rules)
 
   claim off.is_over_a_cap() == limited.is_over_a_cap()
   claim if on.only_relieves(limited) { on.only_relieves(off) }
-  claim if on.is_deferred(limited, unlimited, no_stays, rules) {
+  claim if on.is_deferred(limited, what_if, rules) {
     on.only_relieves(off) and on.verdicts() == off.verdicts() and on.swaps == off.swaps
   }
+}
+
+spec fn WhatIf.has_size(self, size: Int) -> Bool {
+  @no_limit.items.size == @no_stays.items.size == size
+}
+
+spec fn WhatIf.has_item(self, at: Size) -> Bool {
+  at < @no_limit.items.size and at < @no_stays.items.size
 }
