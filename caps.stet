@@ -240,11 +240,12 @@ fn categories_over_cap<Category: Owned + Key + Copy>(
       }
     }
 
-    if not item.verdict.is_in_group() or listed.has(item.category) { continue }
+    if not item.verdict.is_in_group() { continue }
 
     quota = group.quota_at(at)
-    name = element(names, item.category)
-    if name is some(category) and quota.cap is some(cap) and quota.members > cap {
+    if not quota.is_over() or listed.has(item.category) { continue }
+
+    if element(names, item.category) is some(category) and quota.cap is some(cap) {
       over_cap.push(OverCap { category, count: quota.members, cap })
       listed.add(item.category)
     }

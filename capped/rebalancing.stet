@@ -19,13 +19,13 @@ fn Group.rebalance(edit self, limit: Size) {
   while @swaps.size < limit and entrant < end {
     // Nobody who has been passed over could move now.
     invariant every at in 0..entrant { not (@is_outsider(at) and @quota_at(at).has_room()) }
-    invariant every at in end..@items.size { not @is_spare(at) }
+    invariant every at in end..@items.size { not @may_leave_for_cap(at) }
     decreases (limit - @swaps.size, end - entrant)
 
     leaver = end - 1
     if not (@is_outsider(entrant) and @quota_at(entrant).has_room()) {
       entrant += 1
-    } else if not @is_spare(leaver) {
+    } else if not @may_leave_for_cap(leaver) {
       end -= 1
     } else {
       @leave(leaver, :category_over_cap)
@@ -36,7 +36,7 @@ fn Group.rebalance(edit self, limit: Size) {
 }
 
 // It's an unprotected member who hasn't moved, and whose category is over its cap.
-fn Group.is_spare(self, at: Size) -> Bool {
+fn Group.may_leave_for_cap(self, at: Size) -> Bool {
   proved require at < @items.size
 
   element(@items, at).standing == :replaceable and not @has_moved(at) and @quota_at(at).is_over()
