@@ -196,6 +196,6 @@ The tests also compare whole outcomes with a slow model, on every mix of outside
 - test/add.sh adds the package to a new program, and releases and runs the examples above.
 - test/add_inside.sh does that with a package that uses this one, with and without caps.
 - test/prove_deps.sh proves the whole package in a new program.
-- test/short_proofs.sh fails if any proof takes a long search, which it does well before a user's release would. proofs/rules.stet says how to add a rule and keep the searches short.
+- test/short_proofs.sh fails if any proof takes a long search, which it does well before a user's release would. proofs/tenure/update.stet says how to add a rule and keep the searches short.
 
 test/plain_guards.sh fails if any guard needs a claim, since that would stop the package from being added inside another. test/large.stet times a million items with caps, with rebalancing, and in a group that shrinks.

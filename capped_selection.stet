@@ -17,11 +17,14 @@ part capped/line
 part capped/replaceable
 part capped/rebalancing
 part capped/deferrals
-part proofs/capped_selection
-part proofs/loose_caps
-part proofs/rebalancing
-part proofs/shrinking
-part proofs/swaps
+part proofs/capped/group
+part proofs/capped/shrinking
+part proofs/capped/filling
+part proofs/capped/swaps
+part proofs/capped/rebalancing
+part proofs/capped/deferrals
+part proofs/capped/loose_caps
+part proofs/capped/with_and_without_rebalancing
 
 // `standings` and `categories` are in the ranking's order. Each category is an index into `caps`.
 pub fn decide(
@@ -35,7 +38,7 @@ pub fn decide(
   proved require categories.size == standings.size
   proved require every category in categories { category < caps.size }
 
-  // These are update_with_caps's claims in terms of positions.
+  // These are update_with_caps's promises in terms of positions.
   claim result.is_for(standings, categories, caps)
   claim result.keeps_rules(standings, rules)
   claim result.swaps_are_allowed() and (rebalance or result.swaps_are_fair(rules))

@@ -110,7 +110,7 @@ pub fn update_with_caps<Id: Owned + Key + Copy, Category: Owned + Key + Copy>(
   replacements = replacements_of(group, ranking)
   over_cap = categories_over_cap(names, group)
 
-  // The lemmas in proofs/caps.stet restate what's known of the group in terms of ids.
+  // The lemmas in proofs/tenure/update_with_caps.stet restate what's known of the group by id.
   prove matches_group(outcome, ranking, members, rules, group)
   proof rules_carry_over(outcome, ranking, members, rules, group, standings)
   proof swaps_carry_over(outcome, replacements, ranking, members, rules, group)
@@ -140,6 +140,8 @@ fn group_for<Id: Owned + Key + Copy, Category: Owned + Key + Copy>(
   proved require rules.entry_rank <= rules.size <= rules.exit_rank
     and standings.size == ranking.size
 
+  // Most of these pass on what `decide` claims. Numbering the categories here, and not in
+  // update_with_caps, gives it a search of its own.
   claim numbers_match(ranking, categories, caps, result.0, result.1)
   claim result.1.items.size == ranking.size and result.1.quotas.size == result.0.size
   claim result.0.all_distinct(name => name)

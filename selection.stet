@@ -6,7 +6,7 @@
 import ./reasons { DeferralReason, EntryReason, ExitReason }
 import ./tenure { Rules }
 
-part proofs/selection, proofs/stages
+part proofs/selection/plan, proofs/selection/stages
 
 // What an eligible item is before the update. A member is protected during its minimum stay.
 pub type Standing = outsider | protected | replaceable
@@ -24,7 +24,7 @@ pub fn Verdict.is_in_group(self) -> Bool { self is :enters(_) | :stays_in(_) }
 pub fn decide(standings: [Standing], rules: Rules) -> List<Verdict> {
   proved require rules.entry_rank <= rules.size <= rules.exit_rank
 
-  // These are update's claims in terms of positions. They're explained there.
+  // These are update's promises in terms of positions.
   spec leavers = result.count(verdict => verdict is :leaves(_))
   spec surplus = max(standings.count(standing => standing != :outsider) - rules.size, 0)
   spec vacancies =
@@ -41,7 +41,7 @@ pub fn decide(standings: [Standing], rules: Rules) -> List<Verdict> {
   claim result.count(verdict => verdict is :enters(:vacancy)) == vacancies
   claim result.count(verdict => verdict is :leaves(:group_shrank)) == surplus
 
-  // The lemmas in proofs/selection.stet take it from here: who moves, who waits, and why.
+  // The lemmas in proofs/selection/plan.stet take it from here: who moves, who waits, and why.
   claim follows_plan(result, standings, rules)
 
   proof tallies_add_up(standings)

@@ -12,10 +12,11 @@ part outcome
 part promises
 part promises_with_caps
 part promises_without_caps
-part proofs/caps
-part proofs/rules
-part proofs/switch
-part proofs/tenure
+part proofs/tenure/outcome
+part proofs/tenure/update
+part proofs/tenure/update_with_caps
+part proofs/tenure/loose_caps
+part proofs/tenure/with_and_without_rebalancing
 
 // Ranks count from 1, and have to satisfy entry_rank <= size <= exit_rank. They only stop flicker
 // if neither of them equals `size`.

@@ -216,6 +216,16 @@ spec fn Group.only_trades_above(self, end: Size, rules: Rules) -> Bool {
   }
 }
 
+// Nothing but fair swaps has changed the group since it was filled.
+spec fn Group.comes_from(self, filled: Group, rules: Rules) -> Bool {
+  @is_like(filled)
+    and @size == filled.size
+    and @leavers() == filled.leavers() + @swaps.size
+    and (not filled.keeps_protected() or @keeps_protected())
+    and @has_no_deferrals()
+    and @swaps_are_fair(rules)
+}
+
 // The one swap has been made, and nothing else has changed.
 spec fn Group.has_swapped(self, before: Group, entrant: Size, leaver: Size, rules: Rules) -> Bool {
   @is_like(before)

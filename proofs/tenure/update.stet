@@ -1,8 +1,8 @@
-// Lemmas that restate the harder claims of update, and prove them from those in selection.
+// Lemmas that prove update's harder promises, from those about positions in proofs/selection/.
 //
-// All of a function's claims share one search, and a user's proof fails if that's too long. So
-// prove a new rule in a lemma here, which gets a search of its own, and cite that in a `by` on
-// update's claim. The claims below that one can then use the lemma too.
+// All of a function's claims share one search, and a user's proof fails if that's too long. So give
+// a new promise a name in one of the promises files, prove it in a lemma here, which gets a search
+// of its own, and cite that in a `by` on update's claim.
 part of tenure
 
 // The outcome has the verdicts that `decide` gives for these inputs.
@@ -30,24 +30,6 @@ spec fn is_outcome<Id: Owned + Key>(
     and ranking.count(id => leaves(id, members, outcome))
       == verdicts.count(verdict => verdict is :leaves(_))
     and matches_verdicts(ranking.size, outcome, ranking, verdicts)
-}
-
-spec fn standings_for<Id: Owned + Key>(
-  ranking: [Id],
-  members: [Member<Id>],
-  rules: Rules,
-) -> [Standing] {
-  opaque
-
-  ranking.map(id => {
-    if is_protected(members, id, rules) {
-      Standing.protected
-    } else if is_in(members, id) {
-      Standing.replaceable
-    } else {
-      Standing.outsider
-    }
-  })
 }
 
 proof fn moves_follow_ranks<Id: Owned + Key>(
@@ -154,6 +136,24 @@ proof fn deferrals_have_true_reasons<Id: Owned + Key>(
   verdicts = selection.decide(standings, rules)
   selection.deferrals_have_true_reasons(verdicts, standings, rules)
   room_matches(ranking, members, rules, standings)
+}
+
+// The standings describe the ranking, so there's room by one if there is by the other.
+proof fn room_matches<Id: Owned + Key>(
+  ranking: [Id],
+  members: [Member<Id>],
+  rules: Rules,
+  standings: [Standing],
+) {
+  require standings.size == ranking.size
+  require every at, id in ranking {
+    is_in(members, id) == (standings[at] != :outsider)
+      and is_protected(members, id, rules) == (standings[at] == :protected)
+  }
+
+  claim every rank in 1..=ranking.size {
+    has_room_for(rank, ranking, members, rules) == selection.has_room_for(rank, standings, rules)
+  }
 }
 
 // These two are for the reserves.

@@ -1,4 +1,5 @@
-// The terms and lemmas for the claims about a group with caps.
+// The terms that several steps share. Most of them are update_with_caps's promises in terms of
+// positions, since a Group has no ids.
 part of capped_selection
 
 // The group is for these inputs.
@@ -21,6 +22,10 @@ spec fn Group.is_like(self, other: Group) -> Bool {
     and every category, quota in @quotas { quota.cap == other.quotas[category].cap }
 }
 
+pub spec fn Group.verdicts(self) -> [Verdict] { @items.map(item => item.verdict) }
+
+spec fn Group.standings(self) -> [Standing] { @items.map(item => item.standing) }
+
 pub spec fn Group.leavers(self) -> Int { @items.count(item => item.verdict is :leaves(_)) }
 
 pub spec fn Group.keeps_protected(self) -> Bool {
@@ -39,18 +44,6 @@ pub spec fn Group.keeps_rules(self, standings: [Standing], rules: Rules) -> Bool
     and @swaps.size <= rules.turnover_limit
     and @leavers() == @swaps.size + surplus
     and (protected > rules.size or @keeps_protected())
-}
-
-pub spec fn Group.no_outsider_has_room(self) -> Bool {
-  every item in @items {
-    if item.verdict is :stays_out(_) { not @quotas[item.category].has_room() }
-  }
-}
-
-pub spec fn Group.no_entrant_is_over(self) -> Bool {
-  every item in @items {
-    if item.verdict is :enters(_) { not @quotas[item.category].is_over() }
-  }
 }
 
 // While an outsider has room, whoever enters a category that's over its cap does so in a due swap.
@@ -141,25 +134,4 @@ spec fn Group.is_before_swaps(self) -> Bool {
   @swaps.is_empty() and every item in @items {
     item.verdict is :enters(:vacancy) | :leaves(:group_shrank) | :stays_in(none) | :stays_out(none)
   }
-}
-
-spec fn Group.has_no_deferrals(self) -> Bool {
-  every item in @items { item.verdict is not :stays_in(some(_)) | :stays_out(some(_)) }
-}
-
-// Nothing but fair swaps has changed the group since it was filled.
-spec fn Group.comes_from(self, filled: Group, rules: Rules) -> Bool {
-  @is_like(filled)
-    and @size == filled.size
-    and @leavers() == filled.leavers() + @swaps.size
-    and (not filled.keeps_protected() or @keeps_protected())
-    and @has_no_deferrals()
-    and @swaps_are_fair(rules)
-}
-
-proof fn verdicts_add_up(items: [Item]) {
-  claim items.size
-    == items.count(item => item.verdict.is_in_group())
-      + items.count(item => item.verdict is :leaves(_))
-      + items.count(item => item.verdict is :stays_out(_))
 }

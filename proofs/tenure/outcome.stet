@@ -1,4 +1,4 @@
-// Terms and lemmas that carry the claims about verdicts over to ids. No claim of update names them.
+// The terms for the claims in outcome.stet, which say how an outcome follows from the verdicts.
 part of tenure
 
 // The group has just the items that the verdicts put in it, best first, each with one more served.
@@ -85,22 +85,71 @@ spec fn reports_first<Id: Owned + Key>(
     }
 }
 
-// The standings describe the ranking, so there's room by one if there is by the other.
-proof fn room_matches<Id: Owned + Key>(
+// `eligible` and `served` are what reading the ranking and the members gives.
+spec fn is_parsed<Id: Owned + Key + Copy>(
+  eligible: Set<Id>,
+  served: Map<Id, Served>,
+  ranking: [Id],
+  members: [Member<Id>],
+) -> Bool {
+  opaque
+
+  eligible_ids(ranking) returns ids
+    and identical(ids, eligible)
+    and served_by_id(members) returns counts
+    and identical(counts, served)
+}
+
+// Apart from its reserves, the outcome is the one that these verdicts give.
+spec fn is_report_of<Id: Owned + Key + Copy>(
+  verdicts: [Verdict],
+  outcome: Outcome<Id>,
+  ranking: [Id],
+  members: [Member<Id>],
+) -> Bool {
+  opaque
+
+  if not (verdicts.size == ranking.size <= 1 << 48 and members.size <= 1 << 48) { return false }
+  if not (is_valid_ranking(ranking) and has_no_repeats(members)) { return false }
+
+  eligible_ids(ranking) returns eligible
+    and served_by_id(members) returns served
+    and is_joined(
+      outcome,
+      ranked_outcome(ranking, verdicts, served),
+      ineligible_exits(members, eligible),
+    )
+}
+
+spec fn is_joined<Id: Owned + Key>(
+  outcome: Outcome<Id>,
+  ranked: Outcome<Id>,
+  ineligible: [Exit<Id>],
+) -> Bool {
+  outcome.members == ranked.members
+    and outcome.entries == ranked.entries
+    and outcome.exits == ranked.exits + ineligible
+    and outcome.deferrals == ranked.deferrals
+}
+
+// The rest are shared by the lemmas for both functions.
+
+spec fn standings_for<Id: Owned + Key>(
   ranking: [Id],
   members: [Member<Id>],
   rules: Rules,
-  standings: [Standing],
-) {
-  require standings.size == ranking.size
-  require every at, id in ranking {
-    is_in(members, id) == (standings[at] != :outsider)
-      and is_protected(members, id, rules) == (standings[at] == :protected)
-  }
+) -> [Standing] {
+  opaque
 
-  claim every rank in 1..=ranking.size {
-    has_room_for(rank, ranking, members, rules) == selection.has_room_for(rank, standings, rules)
-  }
+  ranking.map(id => {
+    if is_protected(members, id, rules) {
+      Standing.protected
+    } else if is_in(members, id) {
+      Standing.replaceable
+    } else {
+      Standing.outsider
+    }
+  })
 }
 
 proof fn counts_match<A: Exact, B: Exact>(a: [A], b: [B], f: fn(A) -> Bool, g: fn(B) -> Bool) {

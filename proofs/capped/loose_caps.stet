@@ -1,10 +1,6 @@
 // Terms and lemmas for the claim that caps above the size change nothing. Under such caps, the
-// group goes through the stages of proofs/stages.stet.
+// group goes through the stages of proofs/selection/stages.stet.
 part of capped_selection
-
-pub spec fn Group.verdicts(self) -> [Verdict] { @items.map(item => item.verdict) }
-
-spec fn Group.standings(self) -> [Standing] { @items.map(item => item.standing) }
 
 pub spec fn Group.has_loose_caps(self, rules: Rules) -> Bool {
   every quota in @quotas {

@@ -1,66 +1,8 @@
-// The terms and lemmas for the claims about rebalancing.
+// Terms and lemmas that compare a group that's decided with rebalancing to the one that's decided
+// without.
 part of capped_selection
 
-// Places have only gone from categories that were over their caps to those that had room. None has
-// been taken below its cap, or put over it.
-pub spec fn Group.is_rebalanced(self, before: Group) -> Bool {
-  opaque
-
-  @is_like(before)
-    and (every at, item in @items {
-      earlier = before.items[at].verdict
-      if item.verdict is :enters(_) and earlier is :stays_out(_) {
-        before.quotas[item.category].has_room()
-      } else if item.verdict is :leaves(_) and earlier is :stays_in(_) {
-        before.quotas[item.category].is_over() and item.standing == :replaceable
-      } else {
-        item.verdict == earlier
-      }
-    })
-    and every category, quota in @quotas {
-      earlier = before.quotas[category]
-      if earlier.is_over() { not quota.has_room() } else { not quota.is_over() }
-        and (earlier.has_room() or not quota.has_room())
-    }
-}
-
-// No outsider with room ranks above an unprotected member whose category is over its cap.
-pub spec fn Group.has_nothing_to_rebalance(self) -> Bool {
-  opaque
-
-  every i, member in @items {
-    every j in 0..i {
-      not (member.verdict is :stays_in(_)
-        and member.standing == :replaceable
-        and @quotas[member.category].is_over()
-        and @items[j].verdict is :stays_out(_)
-        and @quotas[@items[j].category].has_room())
-    }
-  }
-}
-
-proof fn rebalancing_respects_caps(group: Group, before: Group, rules: Rules) {
-  require group.is_rebalanced(before) and before.swaps.is_prefix_of(group.swaps)
-  require before.respects_caps(rules)
-
-  claim group.respects_caps(rules)
-}
-
-proof fn deferrals_move_nobody(group: Group, limited: Group, what_if: WhatIf, rules: Rules) {
-  require group.is_deferred(limited, what_if, rules)
-
-  claim if limited.has_nothing_to_rebalance() or not limited.is_over_a_cap() {
-    group.has_nothing_to_rebalance()
-  }
-
-  claim if limited.respects_caps(rules) { group.respects_caps(rules) }
-  claim if limited.is_not_frozen(rules) { group.is_not_frozen(rules) }
-  claim if limited.swaps_are_allowed() { group.swaps_are_allowed() }
-  claim if limited.swaps_are_fair(rules) { group.swaps_are_fair(rules) }
-}
-
-// The rest compare a group that's decided with rebalancing to the one that's decided without.
-
+// The group is what `decide` gives for these inputs, or relieves the one that it rebalanced.
 pub spec fn Group.is_decided(
   self,
   standings: [Standing],
@@ -87,19 +29,6 @@ pub spec fn Group.is_decided(
   if not (WhatIf.of(filled, standings, categories, caps, rules, false) returns _) { return false }
 
   @is_deferred(limited, WhatIf.of(filled, standings, categories, caps, rules, false), rules)
-}
-
-// Deferrals have been added to the limited group, and nothing else has changed.
-spec fn Group.is_deferred(self, limited: Group, what_if: WhatIf, rules: Rules) -> Bool {
-  opaque
-
-  @is_like(limited)
-    and what_if.has_size(limited.items.size)
-    and @quotas == limited.quotas
-    and @swaps == limited.swaps
-    and every at, item in @items {
-      item.verdict == with_deferral(limited.items[at].verdict, at, what_if, rules)
-    }
 }
 
 // This group has the other's swaps, and any more are at the cost of categories that were over their
@@ -158,12 +87,4 @@ proof fn deferrals_compare(on: Group, off: Group, limited: Group, what_if: WhatI
   claim if on.is_deferred(limited, what_if, rules) {
     on.only_relieves(off) and on.verdicts() == off.verdicts() and on.swaps == off.swaps
   }
-}
-
-spec fn WhatIf.has_size(self, size: Int) -> Bool {
-  @no_limit.items.size == @no_stays.items.size == size
-}
-
-spec fn WhatIf.has_item(self, at: Size) -> Bool {
-  at < @no_limit.items.size and at < @no_stays.items.size
 }

@@ -1,5 +1,5 @@
-// Lemmas that carry the claims about a group with caps over to ids and categories. As in
-// proofs/rules.stet, each gets a search of its own.
+// Lemmas that prove update_with_caps's promises, by carrying the claims about a Group over to ids
+// and categories. As in update.stet, each gets a search of its own.
 part of tenure
 
 // The outcome has the verdicts that the group gives to its items.
@@ -253,81 +253,4 @@ proof fn reserves_carry_over<Id: Owned + Key, Category: Owned + Key>(
 
 spec fn describes<Category: Owned>(over: OverCap<Category>, quota: Quota) -> Bool {
   over.count == quota.members and quota.cap == over.cap and over.count > over.cap
-}
-
-proof fn reserves_are_the_same<Id: Owned + Key>(
-  chosen: [Member<Id>],
-  marks: [Bool],
-  ranking: [Id],
-  group: Group,
-) {
-  require holds_just(chosen, ranking, group) and marks_reserves(marks, group)
-
-  claim if group.has_room_everywhere() {
-    ranking.filter(id => is_marked(id, ranking, marks))
-      == ranking.filter(id => not is_in(chosen, id))
-  } by {
-    filter_same(ranking, id => is_marked(id, ranking, marks), id => not is_in(chosen, id))
-  }
-}
-
-spec fn is_parsed<Id: Owned + Key + Copy>(
-  eligible: Set<Id>,
-  served: Map<Id, Served>,
-  ranking: [Id],
-  members: [Member<Id>],
-) -> Bool {
-  opaque
-
-  eligible_ids(ranking) returns ids
-    and identical(ids, eligible)
-    and served_by_id(members) returns counts
-    and identical(counts, served)
-}
-
-spec fn is_report_of<Id: Owned + Key + Copy>(
-  verdicts: [Verdict],
-  outcome: Outcome<Id>,
-  ranking: [Id],
-  members: [Member<Id>],
-) -> Bool {
-  opaque
-
-  if not (verdicts.size == ranking.size <= 1 << 48 and members.size <= 1 << 48) { return false }
-  if not (is_valid_ranking(ranking) and has_no_repeats(members)) { return false }
-
-  eligible_ids(ranking) returns eligible
-    and served_by_id(members) returns served
-    and is_joined(
-      outcome,
-      ranked_outcome(ranking, verdicts, served),
-      ineligible_exits(members, eligible),
-    )
-}
-
-spec fn is_joined<Id: Owned + Key>(
-  outcome: Outcome<Id>,
-  ranked: Outcome<Id>,
-  ineligible: [Exit<Id>],
-) -> Bool {
-  outcome.members == ranked.members
-    and outcome.entries == ranked.entries
-    and outcome.exits == ranked.exits + ineligible
-    and outcome.deferrals == ranked.deferrals
-}
-
-internal spec fn is_uncapped<Id: Owned + Key + Copy>(
-  outcome: Outcome<Id>,
-  ranking: [Id],
-  members: [Member<Id>],
-  rules: Rules,
-) -> Bool {
-  opaque
-
-  standings = standings_for(ranking, members, rules)
-  if not (rules.entry_rank <= rules.size <= rules.exit_rank) { return false }
-  if not (standings.size == ranking.size <= 1 << 48) { return false }
-
-  is_report_of(selection.decide(standings, rules), outcome, ranking, members)
-    and reserves_are_best(outcome, ranking, rules)
 }

@@ -17,8 +17,9 @@ pub spec fn follows_plan(verdicts: [Verdict], standings: [Standing], rules: Rule
     and verdicts.count(verdict => verdict is :leaves(_)) == surplus + plan.replacements
 }
 
-// These six are update's claims in terms of positions, and they're explained there. Each lemma
-// gets a search of its own. As claims of `decide`, they'd share one that's too long for a user.
+// These six repeat update's promises in terms of positions, since there are no ids here. The lemmas
+// of the same names in proofs/tenure/update.stet carry them over. Each gets a search of its own. As
+// claims of `decide`, they'd share one that's too long for a user.
 
 pub proof fn moves_follow_ranks(verdicts: [Verdict], standings: [Standing], rules: Rules) {
   require follows_plan(verdicts, standings, rules)

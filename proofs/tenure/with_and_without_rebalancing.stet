@@ -1,4 +1,5 @@
-// Lemmas that compare an update that rebalances with the same one that doesn't.
+// Terms and lemmas that compare an update that rebalances with the same one that doesn't. They
+// carry the comparison in proofs/capped/ over to ids, for proved.stet.
 part of tenure
 
 // The group is the one that's decided for these inputs.
