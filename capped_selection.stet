@@ -4,7 +4,7 @@
 // Each move changes which categories have room, so the moves are made one at a time. `decide` goes
 // through README.md's steps in order, and each of them has a file in capped/.
 
-import ./lists { element }
+import ./lists { element, max_list_size }
 import ./reasons { DeferralReason, EntryReason, ExitReason }
 import ./selection { Standing, Verdict }
 import ./tenure { Rules }

@@ -2,7 +2,7 @@
 part of tenure
 
 import ./capped_selection { Group, Quota }
-import ./lists { element }
+import ./lists { element, max_list_size }
 
 // The most places that each category may hold. A category that neither field covers has no cap.
 pub data Caps<Category: Owned + Key> {
@@ -117,7 +117,7 @@ pub fn update_with_caps<Id: Owned + Key + Copy, Category: Owned + Key + Copy>(
   proof caps_carry_over(
     outcome, replacements, ranking, members, rules, categories, caps, names, group,
   )
-  proof waits_carry_over(outcome, ranking, members, rules, categories, caps, names, group)
+  proof not_frozen_carries_over(outcome, ranking, members, rules, categories, caps, names, group)
   proof over_cap_carries_over(over_cap, outcome.members, ranking, categories, caps, names, group)
   proof reserves_carry_over(
     outcome.members, may_be_reserve, ranking, categories, caps, names, group,

@@ -3,6 +3,7 @@
 // Among items of the same standing, a better rank always wins. So it's enough to work out how many
 // of each standing get a place, and then to hand those places out from the top.
 
+import ./lists { max_list_size }
 import ./reasons { DeferralReason, EntryReason, ExitReason }
 import ./tenure { Rules }
 
@@ -200,6 +201,12 @@ fn Plan.for_replaceable(self, nth: Int, rank: Int, rules: Rules) -> Verdict {
 }
 
 // The rest are the terms that the claims use.
+
+// `decide` and `plan_for` can only be called with ranks that are in order, and a list that code
+// could hold.
+pub spec fn can_plan(standings: [Standing], rules: Rules) -> Bool {
+  rules.entry_rank <= rules.size <= rules.exit_rank and standings.size <= max_list_size
+}
 
 // An item that stays where it was has a reason just if it was due to move.
 pub spec fn defers_who_is_due(verdicts: [Verdict], rules: Rules) -> Bool {

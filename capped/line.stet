@@ -86,7 +86,7 @@ fn Line.next_swap(
 
     spec before = self
     entrant = @called.pop(ranks_above) else break
-    proof turn_is_taken(self, before, entrant, replaceable, group, best_with_room, rules)
+    proof best_called_goes_first(self, before, entrant, replaceable, group, best_with_room, rules)
     if not group.is_outsider(entrant) { continue }
 
     lowest = replaceable.lowest_for(entrant, group, rules)

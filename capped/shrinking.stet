@@ -25,7 +25,7 @@ fn Group.after_shrinking(
   var group = Group.of(standings, categories, caps)
   group.cut(:replaceable, rules, only_over_cap: true)
   group.cut(:replaceable, rules, only_over_cap: false)
-  proof protected_fit(group, standings)
+  proof only_protected_are_left(group, standings)
   group.cut(:protected, rules, only_over_cap: true)
   group.cut(:protected, rules, only_over_cap: false)
   proof if group.has_loose_caps(rules) { shrinking_is_the_same(group, standings, rules) }

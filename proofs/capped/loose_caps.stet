@@ -211,8 +211,7 @@ proof fn due_outsiders_enter(
 pub spec fn Group.is_as_uncapped(self, standings: [Standing], rules: Rules) -> Bool {
   opaque
 
-  if not (rules.entry_rank <= rules.size <= rules.exit_rank) { return false }
-  if not (standings.size <= 1 << 48) { return false }
+  if not selection.can_plan(standings, rules) { return false }
 
   @has_room_everywhere() and @verdicts() == selection.decide(standings, rules)
 }

@@ -21,7 +21,7 @@ spec fn Group.has_lost_all(self, standing: Standing) -> Bool {
   }
 }
 
-proof fn protected_fit(group: Group, standings: [Standing]) {
+proof fn only_protected_are_left(group: Group, standings: [Standing]) {
   require group.items.size == standings.size
   require every at, item in group.items { item.standing == standings[at] }
 
@@ -38,8 +38,7 @@ proof fn protected_fit(group: Group, standings: [Standing]) {
 spec fn Group.has_shrunk(self, standings: [Standing], rules: Rules) -> Bool {
   opaque
 
-  if not (rules.entry_rank <= rules.size <= rules.exit_rank) { return false }
-  if not (@items.size == standings.size <= 1 << 48) { return false }
+  if not (selection.can_plan(standings, rules) and @items.size == standings.size) { return false }
 
   frozen = selection.decide(standings, Rules { ..rules, turnover_limit: 0 })
   @size == min(standings.count(standing => standing != :outsider), rules.size)
@@ -133,7 +132,7 @@ proof fn rivals_fit(
 }
 
 proof fn shrinking_is_the_same(group: Group, standings: [Standing], rules: Rules) {
-  require rules.entry_rank <= rules.size <= rules.exit_rank and standings.size <= 1 << 48
+  require selection.can_plan(standings, rules)
   require group.items.size == standings.size and group.is_before_swaps()
   require every at, item in group.items { item.standing == standings[at] }
   require group.has_lost_only_surplus(rules)

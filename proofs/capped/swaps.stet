@@ -93,7 +93,7 @@ spec fn Replaceable.offers(self, member: Size, outsider: Size, group: Group) -> 
 }
 
 // The outsider is held up, whether or not this is its category's lowest replaceable member.
-spec fn Group.waits(
+spec fn Group.may_be_held_up(
   self,
   outsider: Size,
   member: Size,
@@ -118,7 +118,7 @@ spec fn Replaceable.has_nobody_for(
 ) -> Bool {
   every at in @all {
     if group.could_swap(outsider, at) and may_replace(outsider, at, rules) {
-      group.waits(outsider, at, best_with_room, rules)
+      group.may_be_held_up(outsider, at, best_with_room, rules)
     }
   }
 }
@@ -264,7 +264,7 @@ proof fn first_turns(
   claim group.only_trades_above(best_with_room, rules)
 }
 
-proof fn turn_is_taken(
+proof fn best_called_goes_first(
   line: Line,
   before: Line,
   entrant: Size,

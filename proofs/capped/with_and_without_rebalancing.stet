@@ -13,8 +13,8 @@ pub spec fn Group.is_decided(
 ) -> Bool {
   opaque
 
-  if not (rules.entry_rank <= rules.size <= rules.exit_rank) { return false }
-  if not (categories.size == standings.size <= 1 << 48 and caps.size <= 1 << 48) { return false }
+  if not selection.can_plan(standings, rules) { return false }
+  if not (categories.size == standings.size and caps.size <= max_list_size) { return false }
   if not (every category in categories { category < caps.size }) { return false }
 
   if not (Group.after_shrinking_and_filling(standings, categories, caps, rules) returns _) {

@@ -6,9 +6,7 @@ part of selection
 pub spec fn follows_plan(verdicts: [Verdict], standings: [Standing], rules: Rules) -> Bool {
   opaque
 
-  // `plan_for` can only be called with ranks that are in order, and a list that code could hold.
-  if not (rules.entry_rank <= rules.size <= rules.exit_rank) { return false }
-  if not (verdicts.size == standings.size <= 1 << 48) { return false }
+  if not (can_plan(standings, rules) and verdicts.size == standings.size) { return false }
 
   plan = plan_for(standings, rules)
   surplus = max(standings.count(standing => standing != :outsider) - rules.size, 0)
@@ -199,7 +197,7 @@ pub proof fn deferrals_have_true_reasons(verdicts: [Verdict], standings: [Standi
   turns_follow_ranks(standings, rules.size)
   turns_follow_ranks(standings, rules.exit_rank)
   turns_are_in_order(standings)
-  turn_is_taken(standings, :protected, tally_in_top(standings, rules.size, :protected) + 1)
+  some_item_has_turn(standings, :protected, tally_in_top(standings, rules.size, :protected) + 1)
 }
 
 // This is 1 for the best item of each standing, 2 for the next, and so on.
@@ -210,6 +208,7 @@ pub spec fn turn(standings: [Standing], at: Int) -> Int {
 }
 
 spec fn Plan.verdict_at(self, standings: [Standing], at: Int, rules: Rules) -> Verdict {
+  // That is the largest Size, so the turn and the rank fit in the Ints that the code takes.
   require 0 <= at < standings.size <= 1 << 56
 
   match standings[at] {
@@ -226,12 +225,14 @@ proof fn turns_follow_ranks(standings: [Standing], last_rank: Size) {
   }
 }
 
-proof fn turn_is_taken(standings: [Standing], wanted: Standing, nth: Int) {
+proof fn some_item_has_turn(standings: [Standing], wanted: Standing, nth: Int) {
   claim if 1 <= nth <= tally(standings, wanted) {
     any at, standing in standings { standing == wanted and turn(standings, at) == nth }
   }
 
-  if standings.size > 0 { turn_is_taken(standings[..standings.size - 1], wanted, nth) }
+  if standings.size > 0 {
+    some_item_has_turn(standings[..standings.size - 1], wanted, nth)
+  }
 }
 
 proof fn turns_are_in_order(standings: [Standing]) {

@@ -10,10 +10,6 @@ pub spec fn swaps_due(standings: [Standing], rules: Rules) -> Int {
   plan_for(standings, rules).replacements_due
 }
 
-spec fn can_plan(standings: [Standing], rules: Rules) -> Bool {
-  rules.entry_rank <= rules.size <= rules.exit_rank and standings.size <= 1 << 48
-}
-
 // The places have been filled and this many replacements made, and nobody has been deferred yet.
 pub spec fn is_stage(verdicts: [Verdict], swaps: Int, standings: [Standing], rules: Rules) -> Bool {
   opaque
@@ -121,8 +117,8 @@ pub proof fn stage_has_pair(verdicts: [Verdict], swaps: Int, standings: [Standin
   turns_follow_ranks(standings, rules.entry_rank)
   turns_follow_ranks(standings, rules.size)
   turns_follow_ranks(standings, rules.exit_rank)
-  turn_is_taken(standings, :outsider, plan.vacancies + swaps + 1)
-  turn_is_taken(standings, :replaceable, plan.replaceable_with_room - swaps)
+  some_item_has_turn(standings, :outsider, plan.vacancies + swaps + 1)
+  some_item_has_turn(standings, :replaceable, plan.replaceable_with_room - swaps)
 }
 
 // The next replacement that's due is of the lowest member by the best outsider.
@@ -161,8 +157,8 @@ pub proof fn next_stage(
   turns_follow_ranks(standings, rules.size)
   turns_follow_ranks(standings, rules.exit_rank)
   turns_are_in_order(standings)
-  turn_is_taken(standings, :outsider, plan.vacancies + swaps + 1)
-  turn_is_taken(standings, :replaceable, plan.replaceable_with_room - swaps)
+  some_item_has_turn(standings, :outsider, plan.vacancies + swaps + 1)
+  some_item_has_turn(standings, :replaceable, plan.replaceable_with_room - swaps)
   prove turn(standings, entrant) == plan.vacancies + swaps + 1
   prove turn(standings, leaver) == plan.replaceable_with_room - swaps
 }

@@ -13,8 +13,7 @@ internal spec fn is_uncapped<Id: Owned + Key + Copy>(
   opaque
 
   standings = standings_for(ranking, members, rules)
-  if not (rules.entry_rank <= rules.size <= rules.exit_rank) { return false }
-  if not (standings.size == ranking.size <= 1 << 48) { return false }
+  if not (selection.can_plan(standings, rules) and standings.size == ranking.size) { return false }
 
   is_report_of(selection.decide(standings, rules), outcome, ranking, members)
     and reserves_are_best(outcome, ranking, rules)

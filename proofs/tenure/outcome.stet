@@ -109,7 +109,10 @@ spec fn is_report_of<Id: Owned + Key + Copy>(
 ) -> Bool {
   opaque
 
-  if not (verdicts.size == ranking.size <= 1 << 48 and members.size <= 1 << 48) { return false }
+  if not (verdicts.size == ranking.size <= max_list_size and members.size <= max_list_size) {
+    return false
+  }
+
   if not (is_valid_ranking(ranking) and has_no_repeats(members)) { return false }
 
   eligible_ids(ranking) returns eligible

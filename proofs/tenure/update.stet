@@ -14,10 +14,8 @@ spec fn is_outcome<Id: Owned + Key>(
 ) -> Bool {
   opaque
 
-  // `decide` can only be called with ranks that are in order, and a list that code could hold.
   standings = standings_for(ranking, members, rules)
-  if not (rules.entry_rank <= rules.size <= rules.exit_rank) { return false }
-  if not (standings.size == ranking.size <= 1 << 48) { return false }
+  if not (selection.can_plan(standings, rules) and standings.size == ranking.size) { return false }
 
   verdicts = selection.decide(standings, rules)
   (every at, id in ranking {

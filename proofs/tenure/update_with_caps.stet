@@ -157,7 +157,7 @@ proof fn caps_carry_over<Id: Owned + Key, Category: Owned + Key>(
   quotas_match(outcome.members, ranking, categories, caps, names, group)
 }
 
-proof fn waits_carry_over<Id: Owned + Key, Category: Owned + Key>(
+proof fn not_frozen_carries_over<Id: Owned + Key, Category: Owned + Key>(
   outcome: Outcome<Id>,
   ranking: [Id],
   members: [Member<Id>],

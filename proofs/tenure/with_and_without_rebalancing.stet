@@ -13,7 +13,7 @@ spec fn is_group_for<Id: Owned + Key + Copy, Category: Owned + Key + Copy>(
 ) -> Bool {
   opaque
 
-  if not (ranking.size <= 1 << 48 and number_categories(ranking, categories) returns _) {
+  if not (ranking.size <= max_list_size and number_categories(ranking, categories) returns _) {
     return false
   }
 
