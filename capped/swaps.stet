@@ -25,9 +25,9 @@ fn Group.make_swaps(edit self, limit: Size, rules: Rules) {
   proof first_turns(self, line, replaceable, best_with_room, rules)
   while @swaps.size < limit {
     invariant @comes_from(old self, rules) and @swaps.size <= limit
+    invariant line.suits(self) and replaceable.suits(self, rules)
 
     // Whoever may replace someone has a turn coming, so nobody is overtaken.
-    invariant line.suits(self) and replaceable.suits(self, rules)
     invariant line.misses_nobody(replaceable, self, best_with_room, rules)
 
     // So no outsider with room turns up above a member who left under the exception.
@@ -107,6 +107,8 @@ fn Group.take_turn(
     was_best,
     rules,
   )
+
+  // If the entrant's category is over its cap, the swap came under the exception.
   proof swap_respects_caps(self, old self, entrant, leaver, best_with_room, was_best, rules)
 }
 
