@@ -134,6 +134,7 @@ fn reserves_of<Id: Owned + Key + Copy>(
 
   var reserves = List<Id>()
   for at, id in ranking {
+    // These are the reserves among the items above this one.
     invariant if is_valid_ranking(ranking) {
       reserves
         == ranking[..at]

@@ -60,6 +60,7 @@ fn Group.add_deferrals(edit self, what_if: WhatIf, rules: Rules) {
   }
 
   for at in 0..@items.size {
+    // Only the items above this one have their reasons.
     invariant every i, item in @items {
       before = (old @items)[i].verdict
       item.verdict == if i < at { with_deferral(before, i, what_if, rules) } else { before }

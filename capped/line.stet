@@ -81,6 +81,7 @@ fn Line.next_swap(
   }
 
   while not @called.is_empty() {
+    // Without this, the proof takes a long search.
     invariant @suits(group) and replaceable.suits(group, rules)
     decreases @called.size
 

@@ -10,6 +10,7 @@ fn Group.replaceable_members(self, rules: Rules) -> Replaceable {
   var all = List<Size>(), by_category = List.filled(@quotas.size, List<Size>())
   var items_above = List.filled(@quotas.size, 0)
   for at, item in @items {
+    // Each member who's listed is in its category's list too.
     invariant every member in all { by_category[@items[member].category].has(member) }
     invariant items_above.size == @quotas.size and every count in items_above { 0 <= count <= at }
 

@@ -25,6 +25,8 @@ fn Group.make_swaps(edit self, limit: Size, rules: Rules) {
   proof first_turns(self, line, replaceable, best_with_room, rules)
   while @swaps.size < limit {
     invariant @comes_from(old self, rules) and @swaps.size <= limit
+
+    // The line and the lists of members stay true to the group.
     invariant line.suits(self) and replaceable.suits(self, rules)
 
     // Whoever may replace someone has a turn coming, so nobody is overtaken.

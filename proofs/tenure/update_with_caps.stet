@@ -37,12 +37,6 @@ proof fn rules_carry_over<Id: Owned + Key>(
   claim keeps_stays(outcome, ranking, members, rules)
 
   counts_match(ranking, standings, id => is_in(members, id), standing => standing != :outsider)
-  counts_match(
-    ranking,
-    standings,
-    id => is_protected(members, id, rules),
-    standing => standing == :protected,
-  )
 }
 
 spec fn names_swaps<Id: Owned + Key>(
