@@ -39,4 +39,3 @@ These hold with and without caps, and with `rebalance` on or off.
   who takes an ineligible member's place fills a vacancy.
 - An outsider who's told that its category is full can still be a reserve. The reason is about the
   group that there would be with no stays and no limit, and the reserves are for the one there is.
-- A cap for a category that no ranked item has is ignored.

@@ -1,69 +1,103 @@
 # tenure
-Updates a top group, such as a weekly featured list, from a new ranking, without its last few members flickering in and out. Outsiders need a better rank to enter than members need to stay, a new member gets a minimum stay, and each update replaces only so many. You get the new members, a reserve list, and a reason for every entry, exit and deferral. You can also [cap](#caps) the places that one brand or author may hold.
+This Stet package keeps a top group, such as a weekly featured list, from flickering. If you simply take the top of each week's ranking, the last few members keep swapping over tiny differences. Here an outsider needs a better rank to enter than a member needs to stay, a new member gets a minimum stay, and each update replaces only so many.
 
-Add it to a Stet program with `stet add PATH_TO_THIS_FOLDER local/tenure`. You can add it to a package of your own in the same way. A program's first release proves some of the package again, which takes about fifteen seconds with caps. `stet prove deps` proves all of it.
+You get back the new members, a list of reserves, and a reason for every entry, exit and deferral. You can also [cap](#caps) the places that one brand or author may hold.
+
+## Running a weekly update
+Add the package to a program, or to a package of your own, with `stet add PATH_TO_THIS_FOLDER local/tenure`. Put this in src/main.stet, and `stet run` prints what follows it.
 
 ```stet
 import local/tenure { Member, Rules }
 
+const rules = Rules {
+  size: 3,
+  entry_rank: 2,
+  exit_rank: 4,
+  turnover_limit: 1,
+  reserve_size: 2,
+  minimum_stay: 2,
+}
+
 fn main() {
-  rules = Rules { size: 3, entry_rank: 2, exit_rank: 4, turnover_limit: 1, reserve_size: 2, minimum_stay: 2 }
-  ranking: List<Text> = ["ash", "birch", "cedar", "elm", "fir"]
-  members: List<Member<Text>> = [
-    Member { id: "ash", served: 5 },
-    Member { id: "elm", served: 3 },
-    Member { id: "fir", served: 1 },
+  weeks: List<List<Text>> = [
+    ["ash", "birch", "cedar", "elm", "fir"],
+    ["ash", "elm", "birch", "fir", "cedar"],
+    ["ash", "elm", "birch", "fir", "cedar"],
   ]
 
-  outcome = tenure.update(ranking, members, rules)
-  Console.print(outcome.members.map(member => member.id).join(", "))
-  for entry in outcome.entries { Console.print("{entry.id} enters: {entry.reason}") }
-  for exit in outcome.exits { Console.print("{exit.id} leaves: {exit.reason}") }
-  for deferral in outcome.deferrals { Console.print("{deferral.id} waits: {deferral.reason}") }
-  Console.print("Reserves: {outcome.reserves.join(", ")}")
+  // The first week has no members. Each later one is passed those of the week before.
+  var members = List<Member<Text>>()
+  for index, ranking in weeks {
+    outcome = tenure.update(ranking, members, rules)
+    members = outcome.members
+
+    Console.print("Week {index + 1}: {members.map(member => member.id).join(", ")}")
+    for entry in outcome.entries { Console.print("  {entry.id} enters: {entry.reason}") }
+    for exit in outcome.exits { Console.print("  {exit.id} leaves: {exit.reason}") }
+    for deferral in outcome.deferrals { Console.print("  {deferral.id} waits: {deferral.reason}") }
+    Console.print("  Reserves: {outcome.reserves.join(", ")}")
+  }
 }
 ```
 ```text
-ash, birch, fir
-birch enters: it has reached the entry rank
-elm leaves: a better outsider has reached the entry rank
-fir waits: it's due to leave, but hasn't served its minimum stay
-Reserves: cedar, elm
+Week 1: ash, birch, cedar
+  ash enters: a place was empty
+  birch enters: a place was empty
+  cedar enters: a place was empty
+  Reserves: elm, fir
+Week 2: ash, birch, cedar
+  elm waits: it's due to enter, but its place is held by a member's minimum stay
+  cedar waits: it's due to leave, but hasn't served its minimum stay
+  Reserves: elm, fir
+Week 3: ash, elm, birch
+  elm enters: it has reached the entry rank
+  cedar leaves: it has fallen past the exit rank
+  Reserves: fir, cedar
 ```
-Keep `outcome.members`, and pass it to the next update. The first time, pass an empty list. demo/main.stet does that for five weeks.
+To keep the members and the rules between weeks, put them in a record of your own that `is Json`. A reason has no JSON form, and so neither has a whole outcome. Store the reason's `name`, such as `"vacancy"`.
 
-To save the members or the rules, put them in a record of your own that `is Json`. A reason has no JSON form, so store its `name`, such as `"vacancy"`.
+### What you pass
+**The ranking** lists every eligible item, best first, with any ties already broken. The first has rank 1. A member that isn't in it is ineligible, so don't cut it short: an empty ranking, as from a feed that failed, empties the group. An id can be a Text, an Int or any other key of a Map that owns its data.
 
-## What you pass
-- **The ranking** lists every eligible item, best first, with any ties already broken. The first has rank 1. Don't cut it short, since a member that isn't in it is ineligible. An id is a Text, an Int or any other key of a Map that owns its data, such as a record, a tuple or a variant. A Str is borrowed, so copy it to a Text.
-- **The members** may be in any order. `served` counts the updates in a row that have chosen a member: a new one comes back with 1, and each update adds 1.
-- **The rules** may change from one update to the next.
+**The members** may be in any order. Each has a count, `served`, of the updates in a row that have chosen it, which is 1 for a new member.
+
+**The rules** may change from one update to the next.
 
 | Rule | Meaning |
 |-|-|
-| `size` | How many members the group should have. |
-| `entry_rank` | An outsider at this rank or better is due to enter. At most `size`. |
-| `exit_rank` | A member ranked worse than this is due to leave. At least `size`. |
-| `turnover_limit` | The most eligible members that one update may replace. For no limit, pass `size`. |
-| `reserve_size` | The most items that the reserve list may have. |
-| `minimum_stay` | A member is protected while `served` is below this. It's 0 if you leave it out. |
+| `size` | The group should have this many members. |
+| `entry_rank` | An outsider at this rank or better is *due* to enter. It's at most `size`. |
+| `exit_rank` | A member ranked worse than this is *due* to leave. It's at least `size`. |
+| `turnover_limit` | One update replaces at most this many eligible members. For no limit, pass `size`. |
+| `reserve_size` | There are at most this many reserves. |
+| `minimum_stay` | A member is *protected* while `served` is below this. It's 0 if you leave it out. |
 
-**Set both ranks apart from `size`.** Either rank can start a replacement, so the *margin* that stops flicker is the smaller of `size - entry_rank` and `exit_rank - size`. A group of 10 with ranks of 8 and 15 has a margin of 2. With ranks of 10 and 15 it has none: the items at 10 and 11 trade places whenever they trade ranks, unless a minimum stay or the turnover limit stops them.
+Set both ranks apart from `size`. Either one can start a replacement, so the *margin* that stops flicker is the smaller of `size - entry_rank` and `exit_rank - size`. A group of 10 with ranks of 8 and 15 has a margin of 2, but with ranks of 10 and 15 it has none.
 
 `update` fails with a `Problem` if `size` isn't between the two ranks, an id is repeated in either list, or a `served` is negative or the largest Int.
 
-## How an update goes
-1. Ineligible members leave (`ineligible`).
-2. If there are still too many members, the lowest leave, and protected ones go last (`group_shrank`).
-3. The best outsiders fill any empty places (`vacancy`).
-4. The best outsider replaces the lowest unprotected member, if the outsider is due to enter (`reached_entry_rank`, or else `best_outsider`) or the member is due to leave (`past_exit_rank`, or else `displaced`). This repeats up to the turnover limit, which only this step uses. A member ranked within the top `size` is never replaced.
-5. Whoever is still due to move is deferred: by the limit if a higher one would have moved them (`entry_over_limit`, `exit_over_limit`), and otherwise by a minimum stay (`entry_behind_stay`, `exit_within_stay`). A deferral isn't remembered, so the next update judges it afresh.
-6. The best items left outside are the reserves.
+### How an update goes
+1. **Shrink.** Ineligible members leave (`ineligible`). If there are still too many, the lowest leave, and protected ones go last (`group_shrank`).
+2. **Fill.** The best outsiders take any empty places (`vacancy`).
+3. **Swap.** The best outsider replaces the lowest unprotected member below the top `size`, if the outsider is due (`reached_entry_rank`, or else `best_outsider`) or the member is (`past_exit_rank`, or else `displaced`). This repeats up to the turnover limit, which the first two steps don't use.
+4. **Defer.** Whoever is still due is told that it waits for the limit if a higher one would have moved it (`entry_over_limit`, `exit_over_limit`), and otherwise for a minimum stay (`entry_behind_stay`, `exit_within_stay`). The next update judges it afresh.
+5. **Pick reserves.** They're the best items left outside.
 
-Time and memory grow in step with the two lists. Five million Text ids take about three seconds.
+The members and the reports are listed best first. Ineligible members have no rank, so their exits come last, in the order that you passed them. Time and memory grow in step with the lists, and a million items take under a second, with or without caps.
+
+## What's proved and what's only tested
+These are proved for every update, with or without caps:
+- It comes to an end, and never panics. It fails only for the bad input above, and always for that. The `Problem` names the first fault: in the rules, or else the ranking, or else the members.
+- The group has exactly `size` members, or every eligible item if there are fewer. All of them are eligible, none is there twice, and they're best first.
+- No more eligible members leave than the turnover limit, plus any that there's no room for.
+- Whoever replaces a member ranks above it. Unless you switch on `rebalance`, it's by more than the margin, and one of the two was due.
+- An eligible member who is protected stays, unless there are more such members than places. `served` is counted correctly.
+- Every entry, exit and deferral is reported exactly once, best first and with the right rank, and nothing else is.
+
+Without caps, it's also proved that the right items move, and that each reason is true. **With caps, those two are only tested.** The tests compare whole outcomes with slow models that follow the steps on this page. [The proofs in detail](#the-proofs-in-detail) has the rest.
 
 ## Caps
-`update_with_caps` limits the places that one category may hold. It takes what `update` does, and then each item's category and the caps.
+`update_with_caps` limits the places that one category may hold. It takes what `update` does, and then the categories and the caps.
 
 ```stet
 import local/tenure { Caps, Member, Rules }
@@ -91,111 +125,76 @@ lamp replaces iron
 Acme has 3, with a cap of 2
 Reserves: clock, radio
 ```
-**A new cap can take many updates to be met, and may never be.** By default it forces nobody out, though a group that shrinks takes from categories over their caps first. Otherwise a member only gives way to an outsider who ranks above it, when one of them is due, within the turnover limit and after its minimum stay. Above, Acme keeps three places for as long as no other item overtakes the mixer. Watch `over_cap`.
-
-**To meet a cap sooner, set `rebalance`,** as in `Caps<Text> { all: 2, rebalance: true }`. Whatever is left of the turnover limit after the usual replacements then goes to bringing categories down to their caps (step 7 below). Neither item has to be due, and the margin doesn't apply, but the limit and minimum stays do. **The outsider still has to rank above the member,** so even then a cap isn't met while its category's unprotected members outrank every outsider with room. For a strong brand, the switch may gain you little. Above, it would take Acme's third place only in an update that has turnover to spare, and in which the clock or the radio has overtaken the mixer.
-
 - **The categories** are a Map from id to category, and may change between updates. An id that isn't in it has no category. A category can be of any type that an id can.
-- **The caps** are `all`, for every category, and `named`, for those that have their own. You can leave either out, and a cap may be 0. `rebalance` is off unless you set it.
+- **The caps** are `all`, for every category, and `named`, for those that have their own. You can leave either out. A cap for an unknown or misspelled category is ignored, with no warning.
 - **The result** has the usual `outcome`. Its `replacements` say who replaced whom, in the order that it happened. `over_cap` lists the categories that end over their caps, in the order of their best members.
 
-A category *has room* while the group, as it stands, holds fewer of its items than its cap. Uncapped categories, and items with none, always have room. Ranks are still positions in the whole ranking, and bad input is refused as it is by `update`.
+**A cap may never be met,** so watch `over_cap`. The size wins over a cap, and a member only gives way to an outsider who ranks above it. Above, Acme keeps three places until another item overtakes the mixer. For the same reasons, a cap of 0 isn't a ban. To keep an item out, leave it out of the ranking.
 
-1. Ineligible members leave. If there are still too many, they leave one at a time (`group_shrank`), and protected ones go last. Among the unprotected, and then among the protected, the next to go is the lowest whose category is over its cap, as the group stands, or else the lowest. That uses no turnover. Nobody moves twice in one update, so a member who has just left isn't an outsider.
-2. Each empty place goes to the best outsider whose category has room. If there's none, the size wins, and the best outsider takes it.
-3. A member is *replaceable* if it isn't protected, and either ranks below the top `size`, or has at least as many items of its category above it as the cap.
-4. An outsider whose category has room may replace only the lowest replaceable member. Any other may replace only the lowest replaceable member of its own category. One of the two must be due, and the outsider's rank must be better by more than the margin.
-5. The outsiders of a category that's over its cap replace nobody while any outsider's category has room. The one exception is an outsider who is due to enter, if the lowest replaceable member of its category is due to leave, and ranks above every outsider with room.
-6. The best outsider that may replace someone does so, with the same reasons as without caps. That repeats up to the turnover limit.
-7. With `rebalance`, the best outsider whose category has room (`rebalanced`) then replaces the lowest unprotected member of all the categories that are over their caps (`category_over_cap`). That repeats until the turnover limit is used up, there's no such outsider or member, or the outsider ranks below the member. Step 6 doesn't start again.
-8. Whoever hasn't moved and is still due is deferred: by the limit if a higher one would have moved them, in step 6 or 7. Otherwise an outsider gets `entry_behind_stay` if the same call, with no turnover limit and a `minimum_stay` of 0, would have let it in, or else `entry_category_full`. A member gets `exit_within_stay` if it's protected, or else `exit_no_replacement`.
-9. The reserves skip items whose category has no room in the new group, so any one of them can take any place. Two of them together may not fit.
+To meet a cap sooner, switch on step 4 below, as in `Caps<Text> { all: 2, rebalance: true }`.
 
-`update` never gives `rebalanced`, `category_over_cap`, `entry_category_full` or `exit_no_replacement`, but a `match` on a reason has to cover them.
+### How an update goes with caps
+A category *has room* while the group, as it stands, holds fewer of its items than its cap. Uncapped categories, and items with none, always have room. Ranks are still positions in the whole ranking. Nobody moves twice in one update, so a member who has just left isn't an outsider.
 
-Time and memory still grow in step with the lists, whatever the size and the limit. A million Text ids in 100,000 categories take about a second, with or without `rebalance`.
+1. **Shrink.** Ineligible members leave. If there are still too many, they leave one at a time, and protected ones go last. The next to go is the lowest whose category is over its cap, or else the lowest.
+2. **Fill.** Each empty place goes to the best outsider with room, or else to the best outsider.
+3. **Swap.** The best outsider that may replace someone does so, and this repeats up to the turnover limit.
+   - A member is *replaceable* if it isn't protected, and either ranks below the top `size`, or has at least as many items of its category above it as the cap.
+   - An outsider with room may replace only the lowest replaceable member. Any other may replace only the lowest replaceable member of its own category. One of the two must be due, and the outsider must be ahead by more than the margin.
+   - The outsiders of a category that's over its cap are *held up* while any outsider has room. The exception is a pair who are both due, if the member ranks above every outsider with room.
+4. **Rebalance,** if it's switched on. The best outsider with room (`rebalanced`) replaces the lowest unprotected member of all the categories that are over their caps (`category_over_cap`). Neither has to be due, and the margin doesn't apply. This repeats until the turnover limit is used up, there's no such pair, or the outsider ranks below the member. The swaps don't start again.
+5. **Defer.** Whoever hasn't moved and is still due waits for the limit if a higher one would have moved it. Otherwise an outsider gets `entry_behind_stay` if it would have entered with no limit and no minimum stay, or else `entry_category_full`. A member gets `exit_within_stay` if it's protected, or else `exit_no_replacement`.
+6. **Pick reserves.** They're the best items left outside that have room, so any one of them fits, though two may not. A group whose categories are all at their caps has no reserves.
 
-## What's proved
-The proofs cover Int and Text ids, but not every type of id or category. [Where the proofs stop](#where-the-proofs-stop) has the list.
+`update` never gives the four reasons that are new here, but a `match` on a reason has to cover them.
 
-These hold for every call of `update`:
-- It comes to an end, and never panics.
-- It fails for the inputs listed above, and for no others. The `Problem` names the first fault and its index: in the rules, or else the ranking, or else the members.
-- The group has exactly `size` members, or every eligible item if there are fewer. All of them are eligible, none is there twice, and they're listed best first.
-- No more eligible members leave than the turnover limit, plus any that a smaller `size` has no room for.
-- Everyone who enters ranks above every eligible member who leaves.
+## Limits
+- A program that says `must not panic` can call `update`, but can't use caps. `stet add` counts a few guards and a `panic` in their code, though none is ever reached. `must only panic explicitly` works.
+- An `Outcome` can't be exported to Python or Rust. Export its members and each reason's `name` instead.
+- `stet publish` passes, but prints `malformed-claim` errors.
+- A program's first release proves some of the package again, which takes about fifteen seconds with caps. `stet prove deps` proves all of it.
+
+## The proofs in detail
+Stet proves a generic function one type at a time. `update` is proved for Int ids, Text ids and one record. `update_with_caps` is proved for Int ids with Int categories, and Text ids with Text categories. Whatever compares two calls, or follows a run of them, is proved only for Int. No proof covers time or memory, or a call that runs out of memory.
+
+### Proved only without caps
+Caps can break these:
 - Those who enter are the best outsiders, and rank within the top `size`. The eligible members who leave are the lowest, and protected ones go last.
-- A member within the top `size` is never replaced. It leaves only if the group has to shrink, and then nobody enters.
-- An eligible member who is protected stays, unless there are more such members than places.
-- A new member comes back with a `served` of 1, and one who stays with one more than before.
-- Take any outsider who enters and any eligible member who leaves: at least one of the two was due to, and their ranks differ by more than the margin. If nobody is due and there's room, every eligible member stays.
-- A replacement that step 4 calls for is put off only once the turnover limit is used up.
-- The reserves are the best items outside the new group, in order, up to `reserve_size`. So they're eligible, and none is a member or is there twice.
-- Every entry, exit and deferral is reported exactly once, and nothing else is. Each list is best first, and each report gives the item's rank, or none if it's ineligible. The ineligible exits come last, in the order that you passed them.
-- Each report's reason is true. There are as many `vacancy` entries as there were empty places to fill, and as many `group_shrank` exits as eligible members without room. Those go to the best entrants and the lowest leavers.
+- Take any entrant and any eligible leaver, and not just a pair. The entrant is ahead by more than the margin, and one of the two was due.
+- A member within the top `size` leaves only if the group has to shrink, and then nobody enters.
+- A swap that's due is put off only once the turnover limit is used up.
+- The best entrants are the ones who fill vacancies, and the lowest leavers are the ones without room.
+- The reserves are the best items outside the new group, in order, up to `reserve_size`.
+- While the ranking and the rules hold still, no move is undone, except that a member within the top `size` who left a shrinking group may come back.
 
-These hold across calls of `update` (proved.stet):
-- If you start with no members and pass each update's members to the next, they're never refused.
-- In a run of updates, a new member is chosen until it has served its minimum stay, as long as it's eligible and `size` isn't cut. The rankings and the other rules may change.
-- A move that's put down to the turnover limit would have been made with a limit of `size`. An entry that's put down to a minimum stay wouldn't.
-- While the ranking and the rules hold still, no move is undone. The one exception is a member within the top `size` who left a shrinking group, and may come back.
+With caps, these are only tested:
+- Each reason is true, and no replacement is passed off as `vacancy` or `group_shrank`. A move that's put down to the limit would have been made without one, and an entry that's put down to a minimum stay wouldn't.
+- If nobody is due and there's room, every eligible member stays, unless you switch on `rebalance`.
+- The exits of ineligible members are in the order that you passed them.
+- If you start with no members and pass each update's members to the next, they're never refused. A new member is chosen until it has served its minimum stay, as long as it's eligible and `size` isn't cut.
 
-### With caps
-These promises carry over, and are proved for every call of `update_with_caps`, with or without `rebalance`:
-- It comes to an end, and never panics. It fails for the same inputs, with the same `Problem`.
-- The group has exactly `size` members, or every eligible item if there are fewer. All of them are eligible, none is there twice, and they're listed best first.
-- No more eligible members leave than the turnover limit, plus any that a smaller `size` has no room for.
-- An eligible member who is protected stays, unless there are more such members than places. `served` is counted in the same way.
-- Whoever replaces a member ranks above it. Without `rebalance`, it's by more than the margin, and one of the two was due. There's one replacement for each eligible member who leaves, less those there's no room for, and nobody is in two.
-- Every entry, exit and deferral is reported exactly once, and nothing else is. Each list is best first, and each report gives the item's rank, or none if it's ineligible.
-
-These are new, and proved too:
-- While an outsider with room is left, nobody enters a category that ends over its cap, except in place of a member of that category who ranks above every such outsider, with both of them due. A member who has just left doesn't count as an outsider.
-- A category doesn't freeze behind an outsider who ranks below its members. Take a call without `rebalance` that leaves some of the limit unused. If an outsider who is due stays out, and an unprotected member of its category who is due stays in, then an outsider with room ranks above one of that category's unprotected members.
-- The reserves are the best items outside the new group whose categories have room in it, in order, up to `reserve_size`.
+### Proved with caps
+- There's one replacement for each eligible member who leaves, less those there's no room for, and nobody is in two.
+- While an outsider with room is left, nobody enters a category that ends over its cap, except in place of a member of that category who ranks above every such outsider, with both of them due.
+- Without `rebalance`, and with turnover to spare, a due outsider and a due, unprotected member of its category are left waiting only if an outsider with room ranks above one of that category's unprotected members.
+- The reserves are the ones that step 6 calls for.
 - `over_cap` lists just the categories that end over their caps, once each, with the right count and cap.
 - If every cap is above the size, the `outcome` is exactly what `update` returns.
+- With `rebalance` and turnover to spare, no outsider with room ranks above an unprotected member who has stayed and whose category is over its cap.
+- `rebalance` leaves the usual replacements first, in the same order. It takes places only from categories that would have ended over their caps, and none below its cap. It gives them only to categories that would have had room, and puts none over. If no category would have ended over its cap, it changes nothing.
 
-These are proved of `rebalance`. The first three compare a call that sets it with the same call that doesn't:
-- The usual replacements still come first, in the same order. Only the extra ones can be within the margin, or have neither item due.
-- The switch only takes places from categories that would have ended over their caps, and takes none of them below its cap. It only gives places to categories that would have had room, and puts none of them over.
-- If no category would have ended over its cap, the whole result is the same.
-- If some of the turnover limit is left, no outsider with room ranks above an unprotected member who has stayed and whose category is over its cap.
+### Also only tested
+The tests alone check the wording of the reasons and problems, the order of `over_cap`, saving as JSON, and other types of id and category. They also check that a group stops changing while the ranking and the rules hold still. Without caps, nobody is then left waiting, unless the turnover limit is 0.
 
-**None of this says that a cap is ever met.** Even with `rebalance`, a category can stay over its cap for good, and that includes a cap of 0.
+## Working on the package
+`stet prove` proves the claims, and `stet test --scripts` runs the tests. Its scripts add the package to new programs, run this page's examples, and fail if a proof takes a long search.
 
-These promises don't hold with caps:
-- That every entrant ranks above every leaver, by the margin and with one of them due. That's only so within each replacement, and one that rebalances needs only the better rank.
-- With `rebalance`, that every eligible member stays if nobody is due.
-- That the best outsiders enter, from within the top `size`, and the lowest members leave.
-- That a member within the top `size` is never replaced, and that a replacement is put off only by the limit or a minimum stay.
-- That the entrants who fill vacancies are the best ones, and that the reserves are the best items outside the group.
-- That while the ranking holds still, no move is undone and nobody is left waiting. A member can stay past the exit rank for good. One outsider with room, who ranks too low to enter, can still hold up the outsiders of a category that's over its cap, if it ranks above that category's lowest replaceable member or either of the pair isn't due.
-
-The rest hold with caps, but aren't proved for them. They're under "What's only tested".
-
-### Where the proofs stop
-- Stet proves a generic function one type at a time. `update` is proved for Int ids, Text ids and one record, which holds an Int, a Text and an optional. `update_with_caps` is proved for Int ids with Int categories, and Text ids with Text categories, but not for a mix, such as Int ids with Text categories. The promises across calls, and those that compare a call with and without caps or `rebalance`, are proved only for Int.
-- `stet add` counts a few guards and calls of `panic` in the code for caps. The proofs show that none of them is reached. Even so, a program that says `must not panic` can only be released with `update`, and not with `update_with_caps`.
-- The proofs don't cover a call that runs out of memory. Time and memory aren't proved.
-- They take the ranking and the `served` counts as you pass them. Both functions check at run time only for the `Problem`s above.
-
-### What's only tested
-- The wording of the reasons and problems.
-- That while the ranking and the rules hold still, and the turnover limit isn't 0, the group settles with nobody left waiting.
-- Other kinds of id: tuples, variants, optionals, lists of bytes, u64 and a second record.
-- With caps, that the moves are just the ones that the steps call for: who leaves a shrinking group, who fills a place, and who replaces whom, in what order. That includes making the replacements that step 6 calls for at all, beyond the promise that a category doesn't freeze, and, without `rebalance`, making none if nobody is due.
-- With caps, a record as an id, and an optional as a category.
-- With caps, that each reason is the one that the steps give. That includes which of `entry_behind_stay` and `entry_category_full` an outsider gets.
-- With caps, the order of `over_cap` and of the ineligible exits.
-- With caps, over a run of updates: that the members are never refused, that a new member serves its whole minimum stay, and that the group stops changing while the ranking holds still.
-
-The tests also compare whole outcomes with a slow model, on every mix of outsiders and members among up to five ranked items, and on random runs of larger updates. A second model follows the steps for caps, with and without `rebalance`, on random updates of up to 30 items. Each reason that an outsider gets for waiting is also tried, by making the call again with no limit, and with no stays.
-
-`stet test --scripts` runs six scripts. These four start with no saved proof results:
-- test/add.sh adds the package to a new program, and releases and runs the examples above.
-- test/add_inside.sh does that with a package that uses this one, with and without caps.
-- test/prove_deps.sh proves the whole package in a new program.
-- test/short_proofs.sh fails if any proof takes a long search, which it does well before a user's release would. proofs/tenure/update.stet says how to add a rule and keep the searches short.
-
-test/plain_guards.sh fails if any guard needs a claim, since that would stop the package from being added inside another. test/large.stet times a million items with caps, with rebalancing, and in a group that shrinks.
+| Where | What it holds |
+|-|-|
+| tenure.stet, caps.stet | These have the two updates, and outcome.stet builds what they return. |
+| selection.stet | This decides who moves without caps. |
+| capped_selection.stet | This decides who moves with caps, and capped/ has a file for each step. |
+| promises*.stet, proved.stet | These word what's proved of one call, and of several. |
+| proofs/ | This has each module's lemmas. proofs/tenure/update.stet says how to add a promise. |
+| tenure.tests, tests/, test/ | These have the cases without caps, the other tests by subject, and the scripts. |
+| demo/ | This runs five weeks of a bookshop's table. |

@@ -318,7 +318,7 @@ test "the largest rules and length of service are accepted" {
   expect update([7], outcome.members, rules) fails :served_out_of_range(0)
 }
 
-test "the example in README.md gives what it says" {
+test "one update can have an entry, an exit and a deferral" {
   ranking: List<Text> = ["ash", "birch", "cedar", "elm", "fir"]
   members: List<Member<Text>> = [
     Member { id: "ash", served: 5 },
