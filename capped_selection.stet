@@ -52,8 +52,7 @@ pub fn decide(
   claim if result.has_loose_caps(rules) { result.is_as_uncapped(standings, rules) }
   claim result.is_decided(standings, categories, caps, rules, rebalance)
 
-  filled = Group.after_shrinking_and_filling(standings, categories, caps, rules)
-  var group = filled.after_swaps(rules.turnover_limit, rules)
+  var group = Group.after_swaps(standings, categories, caps, rules, rules.turnover_limit)
 
   must_rebalance = rebalance and group.is_over_a_cap()
   spec before_rebalancing = group
@@ -65,7 +64,7 @@ pub fn decide(
 
   // All the moves have been made. `what_if` only explains those that weren't. A swap puts no
   // category over its cap, so if there was nothing to rebalance, there'd be nothing with no limit.
-  what_if = WhatIf.of(filled, standings, categories, caps, rules, must_rebalance)
+  what_if = WhatIf.of(standings, categories, caps, rules, must_rebalance)
   spec before_deferrals = group
   group.add_deferrals(what_if, rules)
 
@@ -81,34 +80,30 @@ pub fn decide(
   group
 }
 
-// These are the moves that the turnover limit has no say in.
-fn Group.after_shrinking_and_filling(
+// Takes the first three steps: shrinks the group, fills it, and makes up to `limit` swaps.
+fn Group.after_swaps(
   standings: [Standing],
   categories: [Size],
   caps: [Size?],
   rules: Rules,
+  limit: Size,
 ) -> Group {
   proved require rules.entry_rank <= rules.size <= rules.exit_rank
   proved require categories.size == standings.size
   proved require every category in categories { category < caps.size }
 
-  claim result.is_for(standings, categories, caps) and result.keeps_rules(standings, rules)
-  claim result.is_before_swaps() and result.respects_caps(rules)
+  claim result.is_for(standings, categories, caps) and result.swaps.size <= limit
+  claim if limit == rules.turnover_limit { result.keeps_rules(standings, rules) }
+  claim result.swaps_are_fair(rules) and result.respects_caps(rules) and result.has_no_deferrals()
+  claim result.swaps.size == limit or result.is_not_frozen(rules)
   claim if result.has_loose_caps(rules) {
-    result.is_at_stage(rules) and result.standings() == standings
+    result.is_at_last_stage(limit, standings, rules) and result.standings() == standings
   }
 
   var group = Group.after_shrinking(standings, categories, caps, rules)
   spec shrunk = group
   group.fill(rules)
   proof if shrunk.has_loose_caps(rules) { filling_is_first_stage(group, shrunk, standings, rules) }
+  group.make_swaps(limit, rules)
   group
-}
-
-fn Group.after_swaps(take self, limit: Size, rules: Rules) -> Group {
-  proved require rules.entry_rank <= rules.size <= rules.exit_rank
-  proved require @is_before_swaps() and @respects_caps(rules)
-
-  @make_swaps(limit, rules)
-  self
 }

@@ -9,9 +9,8 @@ data WhatIf {
   no_stays: Group,
 }
 
-// `filled` is the group for these inputs, before its swaps. A limit of `size` is no limit.
+// A limit of `size` is no limit.
 fn WhatIf.of(
-  take filled: Group,
   standings: [Standing],
   categories: [Size],
   caps: [Size?],
@@ -19,25 +18,22 @@ fn WhatIf.of(
   rebalance: Bool,
 ) -> WhatIf {
   proved require rules.entry_rank <= rules.size <= rules.exit_rank
-  proved require filled.is_for(standings, categories, caps)
+  proved require categories.size == standings.size
   proved require every category in categories { category < caps.size }
-  proved require filled.is_before_swaps() and filled.respects_caps(rules)
 
-  claim result.has_size(standings.size)
-  claim if not rebalance and (old filled).is_at_stage(rules) {
-    result.no_limit.is_like(old filled)
-      and result.no_limit.is_at_last_stage(rules.size, (old filled).standings(), rules)
+  claim result.has_size(standings.size) and result.no_limit.is_for(standings, categories, caps)
+  claim if not rebalance and result.no_limit.has_loose_caps(rules) {
+    result.no_limit.is_at_last_stage(rules.size, standings, rules)
       and result.no_stays.admits_who_is_due(standings, rules)
   }
 
-  var no_limit = filled.after_swaps(rules.size, rules)
+  var no_limit = Group.after_swaps(standings, categories, caps, rules, rules.size)
   if rebalance { no_limit.rebalance(rules.size) }
 
   // Rebalancing would let in nobody who's due here. An outsider who is due and has room could still
   // replace a member below the size, so the swaps don't end while there is one.
   lifted = standings.map(unprotected)
-  no_stays = Group.after_shrinking_and_filling(lifted, categories, caps, rules)
-    .after_swaps(rules.size, rules)
+  no_stays = Group.after_swaps(lifted, categories, caps, rules, rules.size)
   proof if no_stays.has_loose_caps(rules) {
     due_outsiders_enter(no_stays, standings, lifted, rules)
   }

@@ -17,18 +17,15 @@ pub spec fn Group.is_decided(
   if not (categories.size == standings.size and caps.size <= max_list_size) { return false }
   if not (every category in categories { category < caps.size }) { return false }
 
-  if not (Group.after_shrinking_and_filling(standings, categories, caps, rules) returns _) {
+  if not (Group.after_swaps(standings, categories, caps, rules, rules.turnover_limit) returns _) {
     return false
   }
 
-  filled = Group.after_shrinking_and_filling(standings, categories, caps, rules)
-  if not (filled.after_swaps(rules.turnover_limit, rules) returns _) { return false }
-
-  limited = filled.after_swaps(rules.turnover_limit, rules)
+  limited = Group.after_swaps(standings, categories, caps, rules, rules.turnover_limit)
   if rebalance and limited.is_over_a_cap() { return @only_relieves(limited) }
-  if not (WhatIf.of(filled, standings, categories, caps, rules, false) returns _) { return false }
+  if not (WhatIf.of(standings, categories, caps, rules, false) returns _) { return false }
 
-  @is_deferred(limited, WhatIf.of(filled, standings, categories, caps, rules, false), rules)
+  @is_deferred(limited, WhatIf.of(standings, categories, caps, rules, false), rules)
 }
 
 // This group has the other's swaps, and any more are at the cost of categories that were over their
@@ -73,9 +70,8 @@ pub proof fn switch_only_relieves(
   claim on.only_relieves(off)
   claim off.is_over_a_cap() or (on.verdicts() == off.verdicts() and on.swaps == off.swaps)
 
-  filled = Group.after_shrinking_and_filling(standings, categories, caps, rules)
-  limited = filled.after_swaps(rules.turnover_limit, rules)
-  what_if = WhatIf.of(filled, standings, categories, caps, rules, false)
+  limited = Group.after_swaps(standings, categories, caps, rules, rules.turnover_limit)
+  what_if = WhatIf.of(standings, categories, caps, rules, false)
   deferrals_compare(on, off, limited, what_if, rules)
 }
 
