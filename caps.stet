@@ -96,37 +96,71 @@ pub fn update_with_caps<Id: Owned + Key + Copy, Category: Owned + Key + Copy>(
   // This lets a call that rebalances be compared with one that doesn't.
   claim if succeeds { is_capped(result, ranking, members, rules, categories, caps) }
 
+  (capped, names, group) = decide_with_caps(ranking, members, rules, categories, caps)
+
+  // The lemmas in proofs/tenure/update_with_caps.stet restate what's known of the group by id.
+  spec outcome = capped.outcome
+  spec pairs = capped.replacements
+  proof rules_carry_over(
+    outcome,
+    ranking,
+    members,
+    rules,
+    group,
+    standings_for(ranking, members, rules),
+  )
+  proof swaps_carry_over(outcome, pairs, ranking, members, rules, group)
+  proof caps_carry_over(outcome, pairs, ranking, members, rules, categories, caps, names, group)
+  proof not_frozen_carries_over(outcome, ranking, members, rules, categories, caps, names, group)
+  proof over_cap_carries_over(
+    capped.over_cap, outcome.members, ranking, categories, caps, names, group,
+  )
+  proof reserves_carry_over(outcome.members, ranking, categories, caps, names, group)
+  proof reserves_are_the_same(outcome.members, ranking, group)
+  prove tells_of(capped, group, ranking, members)
+  capped
+}
+
+// Does update_with_caps's work, and also returns what `group_for` gave, for the lemmas. A program's
+// first release proves this again, but not update_with_caps, so keep the lemmas out of it.
+fn decide_with_caps<Id: Owned + Key + Copy, Category: Owned + Key + Copy>(
+  ranking: [Id],
+  members: [Member<Id>],
+  rules: Rules,
+  categories: Map<Id, Category>,
+  caps: Caps<Category>,
+) -> (CappedOutcome<Id, Category>, List<Category?>, Group) fails Problem {
+  claim if succeeds {
+    is_group_for(result.2, ranking, standings_for(ranking, members, rules), rules, categories, caps)
+  }
+
+  claim if succeeds {
+    is_report_of(result.2.verdicts(), result.0.outcome, ranking, members)
+  }
+
+  claim if succeeds {
+    result.0.outcome.reserves
+      == ranking
+        .filter(id => is_marked(id, ranking, result.2.reserve_marks()))
+        .first_items(rules.reserve_size)
+  }
+
   if not (rules.entry_rank <= rules.size <= rules.exit_rank) { fail :ranks_out_of_order }
 
   eligible = eligible_ids(ranking)
   served = served_by_id(members)
   standings = ranking.map(id => standing_of(served.get(id), rules))
+  prove standings == standings_for(ranking, members, rules)
   (names, group) = group_for(ranking, standings, rules, categories, caps)
   verdicts = List.filled_by(ranking.size, at => group.verdict_at(at))
   prove verdicts == group.verdicts()
   may_be_reserve = List.filled_by(ranking.size, at => group.may_be_reserve(at))
+  prove may_be_reserve == group.reserve_marks()
   reserves = reserves_of(ranking, may_be_reserve, rules.reserve_size)
   outcome = outcome_of(verdicts, reserves, ranking, members, eligible, served, rules)
   replacements = replacements_of(group, ranking)
   over_cap = categories_over_cap(names, group)
-
-  // The lemmas in proofs/tenure/update_with_caps.stet restate what's known of the group by id.
-  prove matches_group(outcome, ranking, members, rules, group)
-  proof rules_carry_over(outcome, ranking, members, rules, group, standings)
-  proof swaps_carry_over(outcome, replacements, ranking, members, rules, group)
-  proof caps_carry_over(
-    outcome, replacements, ranking, members, rules, categories, caps, names, group,
-  )
-  proof not_frozen_carries_over(outcome, ranking, members, rules, categories, caps, names, group)
-  proof over_cap_carries_over(over_cap, outcome.members, ranking, categories, caps, names, group)
-  proof reserves_carry_over(
-    outcome.members, may_be_reserve, ranking, categories, caps, names, group,
-  )
-  proof reserves_are_the_same(outcome.members, may_be_reserve, ranking, group)
-  prove standings == standings_for(ranking, members, rules)
-  capped = CappedOutcome { outcome, replacements, over_cap }
-  prove tells_of(capped, group, ranking, members)
-  capped
+  (CappedOutcome { outcome, replacements, over_cap }, names, group)
 }
 
 // Returns the new group, and the category that each of its numbers stands for.

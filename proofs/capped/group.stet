@@ -26,6 +26,11 @@ pub spec fn Group.verdicts(self) -> [Verdict] { @items.map(item => item.verdict)
 
 spec fn Group.standings(self) -> [Standing] { @items.map(item => item.standing) }
 
+// Says whether each item may be a reserve.
+pub spec fn Group.reserve_marks(self) -> [Bool] {
+  @items.map(item => not item.verdict.is_in_group() and @quotas[item.category].has_room())
+}
+
 pub spec fn Group.leavers(self) -> Int { @items.count(item => item.verdict is :leaves(_)) }
 
 pub spec fn Group.keeps_protected(self) -> Bool {

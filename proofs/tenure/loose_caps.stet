@@ -19,13 +19,10 @@ internal spec fn is_uncapped<Id: Owned + Key + Copy>(
     and reserves_are_best(outcome, ranking, rules)
 }
 
-proof fn reserves_are_the_same<Id: Owned + Key>(
-  chosen: [Member<Id>],
-  marks: [Bool],
-  ranking: [Id],
-  group: Group,
-) {
-  require holds_just(chosen, ranking, group) and marks_reserves(marks, group)
+proof fn reserves_are_the_same<Id: Owned + Key>(chosen: [Member<Id>], ranking: [Id], group: Group) {
+  require holds_just(chosen, ranking, group)
+
+  spec marks = group.reserve_marks()
 
   claim if group.has_room_everywhere() {
     ranking.filter(id => is_marked(id, ranking, marks))

@@ -223,15 +223,8 @@ proof fn over_cap_carries_over<Id: Owned + Key, Category: Owned + Key>(
   quotas_match(chosen, ranking, categories, caps, names, group)
 }
 
-spec fn marks_reserves(marks: [Bool], group: Group) -> Bool {
-  marks.size == group.items.size and every at, item in group.items {
-    marks[at] == (not item.verdict.is_in_group() and group.quotas[item.category].has_room())
-  }
-}
-
 proof fn reserves_carry_over<Id: Owned + Key, Category: Owned + Key>(
   chosen: [Member<Id>],
-  marks: [Bool],
   ranking: [Id],
   categories: Map<Id, Category>,
   caps: Caps<Category>,
@@ -240,7 +233,8 @@ proof fn reserves_carry_over<Id: Owned + Key, Category: Owned + Key>(
 ) {
   require holds_just(chosen, ranking, group)
   require numbers_match(ranking, categories, caps, names, group)
-  require marks_reserves(marks, group)
+
+  spec marks = group.reserve_marks()
 
   claim ranking.filter(id => is_marked(id, ranking, marks)) == ranking.filter(id => {
     not is_in(chosen, id) and has_room(categories.get(id), chosen, categories, caps)
