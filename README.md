@@ -129,7 +129,7 @@ Reserves: clock, radio
 - **The caps** are `all`, for every category, and `named`, for those that have their own. You can leave either out. A cap for an unknown or misspelled category is ignored, with no warning.
 - **The result** has the usual `outcome`. Its `replacements` say who replaced whom, in the order that it happened. `over_cap` lists the categories that end over their caps, in the order of their best members.
 
-**A cap may never be met,** so watch `over_cap`. The size wins over a cap, and a member only gives way to an outsider who ranks above it. Above, Acme keeps three places until another item overtakes the mixer. For the same reasons, a cap of 0 isn't a ban. To keep an item out, leave it out of the ranking.
+**A cap may never be met,** so watch `over_cap`. The size wins over a cap, and a member only gives way to an outsider who ranks above it. Above, Acme keeps three places for as long as no other item overtakes the mixer. For the same reasons, a cap of 0 isn't a ban. To keep an item out, leave it out of the ranking.
 
 To meet a cap sooner, switch on step 4 below, as in `Caps<Text> { all: 2, rebalance: true }`.
 
@@ -184,7 +184,7 @@ With caps, these are only tested:
 - `rebalance` leaves the usual replacements first, in the same order. It takes places only from categories that would have ended over their caps, and none below its cap. It gives them only to categories that would have had room, and puts none over. If no category would have ended over its cap, it changes nothing.
 
 ### Also only tested
-The tests alone check the wording of the reasons and problems, the order of `over_cap`, saving as JSON, and other types of id and category. They also check that a group stops changing while the ranking and the rules hold still. Without caps, nobody is then left waiting, unless the turnover limit is 0.
+The tests alone check the wording of the reasons and problems, the order of `over_cap`, saving as JSON, and other types of id and category. They also check that a group stops changing while the ranking and the rules hold still. Without caps, nobody is then left waiting, unless the turnover limit is 0. With caps, a member can stay past the exit rank for good.
 
 ## Working on the package
 `stet prove` proves the claims, and `stet test --scripts` runs the tests. Its scripts add the package to new programs, run this page's examples, and fail if a proof takes a long search.
