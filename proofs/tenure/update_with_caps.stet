@@ -148,10 +148,8 @@ proof fn caps_carry_over<Id: Owned + Key, Category: Owned + Key>(
     has_nothing_to_rebalance(outcome, ranking, members, rules, categories, caps)
   }
 
-  // These keep the search short, which a program's first release waits for.
+  // Unfolding keeps the search short.
   unfold respects_caps(outcome, pairs, ranking, members, rules, categories, caps)
-  unfold group.respects_caps(rules)
-  unfold matches_group(outcome, ranking, members, rules, group)
   quotas_match(outcome.members, ranking, categories, caps, names, group)
 }
 
@@ -173,9 +171,8 @@ proof fn not_frozen_carries_over<Id: Owned + Key, Category: Owned + Key>(
     is_not_frozen(outcome, ranking, members, rules, categories, caps)
   }
 
-  // These keep the search short, which a program's first release waits for.
+  // Unfolding keeps the search short.
   unfold is_not_frozen(outcome, ranking, members, rules, categories, caps)
-  unfold group.is_not_frozen(rules)
   unfold matches_group(outcome, ranking, members, rules, group)
   unfold numbers_match(ranking, categories, caps, names, group)
   quotas_match(outcome.members, ranking, categories, caps, names, group)
